@@ -1,0 +1,85 @@
+// One funeral home's price list.
+import json { Json }
+import ./items { Count, Item }
+import ./money { Cents }
+import ./price { Price }
+
+// Homes sell some packages only for one kind of funeral. Without this, a cheap direct cremation
+// would seem to be a way to get a full funeral's basic fee for less.
+pub table Terms    | label: Str {
+  any_funeral      | "Any funeral"
+  cremation        | "A cremation"
+  burial           | "A burial"
+  direct_cremation | "A cremation with no viewing or funeral ceremony"
+  immediate_burial | "A burial with no viewing or funeral ceremony"
+}
+
+pub data Package {
+  key name: Text,
+  price: Cents,
+  contents: Map<Item, Count>,
+  terms: Terms = :any_funeral,
+}
+
+pub data Home {
+  key id: Int,
+  name: Text,
+  phone: Text = "",
+  prices: Map<Item, Price> = Map(),
+  // The names of the fees that everyone has to pay here, besides the basic one.
+  fees: List<Text> = [],
+  packages: List<Package> = [],
+}
+
+pub Home is Json
+
+table allows(terms: Terms, is_cremation: Bool, has_gathering: Bool) -> Bool {
+  :any_funeral      | _     | _     => true
+  :cremation        | true  | _     => true
+  :burial           | false | _     => true
+  :direct_cremation | true  | false => true
+  :immediate_burial | false | false => true
+  _                 | _     | _     => false
+}
+
+// Whether the home would sell this package to a family with these wishes.
+pub fn Package.suits(self, wishes: Map<Item, Count>) -> Bool {
+  has_gathering = wishes.has(:standard(:viewing)) or wishes.has(:standard(:ceremony))
+  allows(@terms, wishes.has(:standard(:cremation)), has_gathering)
+}
+
+pub fn Home.listed(self, item: Item) -> Price { @prices.get(item) else :unlisted }
+
+pub fn Home.required(self) -> List<Item> {
+  claim result.has(items.basic_fee)
+  claim every name in @fees { result.has(:fee(name)) }
+
+  var required: List<Item> = [items.basic_fee]
+  for name in @fees { required.push(:fee(name)) }
+  required
+}
+
+pub fn Home.add_fee(edit self, name: Str) {
+  if not @fees.has(name) { @fees.push(name) }
+}
+
+// Takes an item off the price list, and out of its packages.
+pub fn Home.forget(edit self, item: Item) {
+  @fees.retain(name => Item.fee(name) != item)
+  @prices.swap_remove(item)
+  for edit package in @packages { package.contents.swap_remove(item) }
+}
+
+// Puts a package in the place of the one that's called `replaced`, or else at the end.
+pub fn Home.save_package(edit self, package: Package, replaced: Str) {
+  if @packages.find_where(other => other.name == replaced) is some(position) {
+    @packages[position] = package
+  } else {
+    @remove_package(package.name)
+    @packages.push(package)
+  }
+}
+
+pub fn Home.remove_package(edit self, name: Str) {
+  @packages.retain(package => package.name != name)
+}

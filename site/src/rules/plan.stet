@@ -1,0 +1,64 @@
+// All that a family has entered.
+import json { Json }
+import ./home { Home }
+import ./items { Count, Item }
+import ./price { Price }
+
+pub data Plan {
+  person: Text = "",
+  homes: List<Home> = [],
+  wishes: Map<Item, Count> = Map(),
+  own_items: List<Item> = [],
+  // What the cemetery, the newspaper and others charge, whichever home is used.
+  outside_costs: Map<Item, Price> = Map(),
+}
+
+pub Plan is Json
+
+// What has to be bought at a home, and how many of each: the wishes and its required fees.
+pub fn Plan.needs(self, home: Home) -> Map<Item, Count> {
+  var needs = @wishes
+  for item in home.required() {
+    if not needs.has(item) { needs[item] = 1 }
+  }
+
+  needs
+}
+
+// Whether the family's own figure for an outside cost stands in for a home that has none.
+pub fn uses_outside_cost(home: Home, item: Item) -> Bool {
+  item.is_outside() and home.listed(item).amount() is none
+}
+
+pub fn Plan.price_at(self, home: Home, item: Item) -> Price {
+  if uses_outside_cost(home, item) { @outside_cost(item) } else { home.listed(item) }
+}
+
+pub fn Plan.outside_cost(self, item: Item) -> Price { @outside_costs.get(item) else :unlisted }
+
+// Every item that a home's price list could have.
+pub fn Plan.items_at(self, home: Home) -> List<Item> {
+  fees = home.fees.map(name => Item.fee(name))
+  items.in_order(items.standard_items() + fees + @own_items)
+}
+
+pub fn Plan.home(self, id: Int) -> read Home? { @homes.first_where(home => home.id == id) }
+
+// Returns the new home's id.
+pub fn Plan.add_home(edit self, name: Str, phone: Str) -> Int {
+  id = (@homes.map(home => home.id).max() else 0) + 1
+  @homes.push(Home { id, name, phone })
+  id
+}
+
+pub fn Plan.add_own_item(edit self, item: Item) {
+  if not @own_items.has(item) { @own_items.push(item) }
+  @wishes[item] = 1
+}
+
+pub fn Plan.remove_own_item(edit self, item: Item) {
+  @own_items.retain(other => other != item)
+  @wishes.swap_remove(item)
+  @outside_costs.swap_remove(item)
+  for edit home in @homes { home.forget(item) }
+}
