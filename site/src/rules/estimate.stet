@@ -1,0 +1,43 @@
+// A home's estimate: every way to buy the wishes there, and the one that's chosen.
+import ./home { Home }
+import ./plan { Plan }
+import ./quote { Quote, quote_for }
+
+pub data Estimate { home: Home, separately: Quote, packages: List<Quote>, chosen: Quote }
+
+pub fn estimate_for(plan: Plan, home: Home) -> Estimate {
+  separately = quote_for(plan, home, none)
+  suitable = home.packages.filter(package => package.suits(plan.wishes))
+  packages = suitable.map(package => quote_for(plan, home, package))
+  chosen = best_of(separately, packages)
+  Estimate { home, separately, packages, chosen }
+}
+
+// A missing price counts for nothing here, so a package has to win even if all that's unpriced
+// turns out to be free.
+fn best_of(separately: Quote, packages: [Quote]) -> Quote {
+  var best = separately
+  for candidate in packages {
+    if is_better(candidate, best) { best = candidate }
+  }
+
+  best
+}
+
+// At the same total, a package only helps if it leaves less unpriced.
+fn is_better(candidate: Quote, best: Quote) -> Bool {
+  (candidate.total(), candidate.gaps().size) < (best.total(), best.gaps().size)
+}
+
+pub fn Estimate.total(self) -> Int { @chosen.total() }
+
+pub fn Estimate.is_complete(self) -> Bool { @chosen.is_complete() }
+
+// What the chosen package saves, at the least, over buying separately.
+pub fn Estimate.saving(self) -> Int { @separately.total() - @total() }
+
+// If the estimate has gaps but a dearer package has none, the family needn't pay more than that.
+pub fn Estimate.sure_alternative(self) -> Quote? {
+  if @is_complete() { return none }
+  @packages.filter(option => option.is_complete()).min_by(option => option.total())
+}

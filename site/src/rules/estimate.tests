@@ -1,0 +1,111 @@
+import ./helpers { home_with, package_of, wishing }
+import ./home { Package }
+import ./items { Count, Item, Standard }
+import ./price { Price }
+
+fn summary(estimate: Estimate) -> Text {
+  gaps = estimate.chosen.gaps().map(line => line.item.label())
+  "{estimate.chosen.package?.name else "separately"} {estimate.total() / 100} [{gaps.join(", ")}]"
+}
+
+fn urn_and_hearse(packages: List<Package>) -> Estimate {
+  home = home_with("Ash", [(:basic_services, 1000), (:urn, 200), (:hearse, 300)], packages)
+  estimate_for(wishing([(:urn, 1), (:hearse, 1)]), home)
+}
+
+test "a package is chosen only if it costs less, with its extras" {
+  for (price, expected) in [(1199, "Set 1499 []"), (1200, "separately 1500 []")] {
+    package = package_of("Set", price, [(:basic_services, 1), (:urn, 1), (:casket, 1)])
+    expect summary(urn_and_hearse([package])) == expected
+  }
+}
+
+test "a required fee is added to a package that leaves it out" {
+  package = package_of("Set", 400, [(:urn, 1), (:hearse, 1)])
+  expect summary(urn_and_hearse([package])) == "Set 1400 []"
+}
+
+test "a package that isn't sold for these wishes is passed over" {
+  package = Package { ..package_of("Set", 1, [(:basic_services, 1)]), terms: :cremation }
+  expect summary(urn_and_hearse([package])) == "separately 1500 []"
+}
+
+test "only the days beyond a package's are charged" {
+  package = package_of("Set", 1100, [(:basic_services, 1), (:refrigeration, 3)])
+  home = home_with("Ash", [(:basic_services, 1000), (:refrigeration, 80)], [package])
+  expect summary(estimate_for(wishing([(:refrigeration, 5)]), home)) == "Set 1260 []"
+  expect summary(estimate_for(wishing([(:refrigeration, 2)]), home)) == "Set 1100 []"
+}
+
+test "a missing basic fee is a gap like any other" {
+  estimate = estimate_for(wishing([(:urn, 1)]), home_with("Ash", []))
+  expect summary(estimate) == "separately 0 [Basic services fee, Urn]"
+}
+
+test "a package that fills a gap is chosen only if it can't be the dearer" {
+  plan = wishing([(:urn, 1)])
+  contents: List<(Standard, Int)> = [(:basic_services, 1), (:urn, 1)]
+  level = home_with("Ash", [(:basic_services, 1000)], [package_of("Set", 1000, contents)])
+  expect summary(estimate_for(plan, level)) == "Set 1000 []"
+
+  dearer = home_with("Ash", [(:basic_services, 1000)], [package_of("Set", 1001, contents)])
+  estimate = estimate_for(plan, dearer)
+  expect summary(estimate) == "separately 1000 [Urn]"
+  expect estimate.sure_alternative()?.total() == 100_100
+}
+
+// With so few items and amounts, wishes, prices and packages often overlap and tie.
+type Few = Int where 0 <= it <= 3
+type Listing = firm(Few) | from(Few) | blank | refused
+data Row { wanted: Few, listing: Listing, in_first: Few, in_second: Few }
+
+const model_items: [Standard] = [:basic_services, :viewing, :limousine, :urn]
+
+// The model buys one unit at a time, and returns the cost and the number of unpriced items.
+fn model_cost(rows: [Row], package_price: Int, allowance: fn(Row) -> Int) -> (Int, Int) {
+  var cost = package_price, unpriced = Set<Int>()
+  for position, row in rows {
+    wanted = if position == 0 and row.wanted == 0 { 1 } else { row.wanted }
+    for _ in allowance(row)..wanted {
+      if row.listing is :firm(amount) | :from(amount) { cost += amount }
+      if row.listing is not :firm(_) { unpriced.add(position) }
+    }
+  }
+
+  (cost, unpriced.size)
+}
+
+fn counts_of(rows: [Row], count: fn(Row) -> Int) -> Map<Item, Count> {
+  var counts = Map<Item, Count>()
+  for position, row in rows {
+    if count(row) > 0 { counts[:standard(model_items[position])] = count(row) }
+  }
+
+  counts
+}
+
+test "an estimate agrees with buying one unit at a time" (rows: [Row; 4], first: Few, second: Few) {
+  var home = Home { id: 1, name: "Ash" }
+  for position, row in rows {
+    home.prices[:standard(model_items[position])] = match row.listing {
+      :firm(amount) => Price.exactly(amount)
+      :from(amount) => Price.starting_at(amount)
+      :blank => Price.unlisted
+      :refused => Price.not_offered
+    }
+  }
+
+  home.packages = [
+    Package { name: "First", price: first * 2, contents: counts_of(rows, row => row.in_first) },
+    Package { name: "Second", price: second * 3, contents: counts_of(rows, row => row.in_second) },
+  ]
+
+  options = [
+    (model_cost(rows, 0, _ => 0), ""),
+    (model_cost(rows, first * 2, row => row.in_first), "First"),
+    (model_cost(rows, second * 3, row => row.in_second), "Second"),
+  ]
+
+  chosen = estimate_for(Plan { wishes: counts_of(rows, row => row.wanted) }, home).chosen
+  expect options.min() == ((chosen.total(), chosen.gaps().size), chosen.package?.name else "")
+}

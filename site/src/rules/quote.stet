@@ -1,0 +1,46 @@
+// One way to buy a family's wishes at one home: all separately, or as a package plus extras.
+import ./home { Home, Package }
+import ./items { Count, Item }
+import ./plan { Plan }
+import ./price { Price }
+
+// Of the `count` that are needed, `included` come with the package. `price` is for one.
+pub data Line { key item: Item, count: Count, included: Int, price: Price }
+  where 0 <= included <= count
+
+// How many have to be bought on top of the package.
+pub fn Line.extra(self) -> Int { @count - @included }
+
+pub fn Line.charge(self) -> Int { @extra() * @price.least() }
+
+// A gap is something that has to be bought, and has no firm price.
+pub fn Line.is_gap(self) -> Bool { @extra() > 0 and @price is not :exactly(_) }
+
+pub data Quote { package: Package?, lines: List<Line> }
+
+pub fn Quote.package_price(self) -> Int { @package?.price else 0 }
+
+// If there are gaps, this is only the least that the bill could be.
+pub fn Quote.total(self) -> Int { @package_price() + @lines.sum(line => line.charge()) }
+
+pub fn Quote.gaps(self) -> List<Line> { @lines.filter(line => line.is_gap()) }
+
+pub fn Quote.is_complete(self) -> Bool {
+  claim result == @gaps().is_empty()
+
+  not @lines.any(line => line.is_gap())
+}
+
+pub fn Quote.line(self, item: Item) -> read Line? { @lines.first_where(line => line.item == item) }
+
+pub fn quote_for(plan: Plan, home: Home, package: Package?) -> Quote {
+  needs = plan.needs(home)
+  lines = items.in_order(needs.keys()).map(item => Line {
+    item,
+    count: needs[item],
+    included: min(needs[item], package?.contents.get(item) else 0),
+    price: plan.price_at(home, item),
+  })
+
+  Quote { package, lines }
+}
