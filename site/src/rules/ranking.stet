@@ -1,0 +1,23 @@
+// How one home's estimate stands among all of them.
+import ./estimate { Estimate }
+
+pub type Standing =
+  | incomplete
+  | alone     // There's no other home to compare it with.
+  | cheapest  // No home can cost less, whatever the missing prices are.
+  | leading   // No complete estimate is lower, but an incomplete one might be.
+  | dearer(by: Int)
+
+pub fn standing(estimate: Estimate, all: [Estimate]) -> Standing {
+  if not estimate.is_complete() { return :incomplete }
+  if all.size < 2 { return :alone }
+  if lowest_complete(all) is some(lowest) and lowest < estimate.total() {
+    return :dearer(estimate.total() - lowest)
+  }
+
+  if all.any(other => other.total() < estimate.total()) { :leading } else { :cheapest }
+}
+
+pub fn lowest_complete(all: [Estimate]) -> Int? {
+  all.filter(estimate => estimate.is_complete()).map(estimate => estimate.total()).min()
+}
