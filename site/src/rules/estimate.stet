@@ -1,11 +1,27 @@
 // A home's estimate: every way to buy the wishes there, and the one that's chosen.
 import ./home { Home }
 import ./plan { Plan }
-import ./quote { Quote, quote_for }
+import ./quote { Quote, is_fair, quote_for }
 
 pub data Estimate { home: Home, separately: Quote, packages: List<Quote>, chosen: Quote }
 
 pub fn estimate_for(plan: Plan, home: Home) -> Estimate {
+  claim result.home == home and is_fair(result.chosen, plan, home)
+  claim result.separately == quote_for(plan, home, none)
+  claim result.chosen == quote_for(plan, home, result.chosen.package)
+
+  // A package is chosen only if it's the home's, is sold for these wishes, and costs no more.
+  claim if result.chosen.package is some(package) {
+    home.packages.has(package) and package.suits(plan.wishes)
+  }
+
+  claim result.total() <= result.separately.total()
+
+  // No package that would cost less is passed over.
+  claim every package in home.packages {
+    if package.suits(plan.wishes) { result.total() <= quote_for(plan, home, package).total() }
+  }
+
   separately = quote_for(plan, home, none)
   suitable = home.packages.filter(package => package.suits(plan.wishes))
   packages = suitable.map(package => quote_for(plan, home, package))
@@ -16,6 +32,10 @@ pub fn estimate_for(plan: Plan, home: Home) -> Estimate {
 // A missing price counts for nothing here, so a package has to win even if all that's unpriced
 // turns out to be free.
 fn best_of(separately: Quote, packages: [Quote]) -> Quote {
+  claim result == separately or packages.has(result)
+  claim result.total() <= separately.total()
+  claim every other in packages { result.total() <= other.total() }
+
   var best = separately
   for candidate in packages {
     if is_better(candidate, best) { best = candidate }

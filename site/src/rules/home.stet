@@ -53,6 +53,9 @@ pub fn Home.listed(self, item: Item) -> Price { @prices.get(item) else :unlisted
 pub fn Home.required(self) -> List<Item> {
   claim result.has(items.basic_fee)
   claim every name in @fees { result.has(:fee(name)) }
+  claim every item in result {
+    item == items.basic_fee or any name in @fees { item == :fee(name) }
+  }
 
   var required: List<Item> = [items.basic_fee]
   for name in @fees { required.push(:fee(name)) }

@@ -17,6 +17,12 @@ pub Plan is Json
 
 // What has to be bought at a home, and how many of each: the wishes and its required fees.
 pub fn Plan.needs(self, home: Home) -> Map<Item, Count> {
+  claim every item, count in @wishes { result.get(item) == count }
+  claim result.has(items.basic_fee) and every name in home.fees { result.has(:fee(name)) }
+  claim every item, count in result {
+    @wishes.has(item) or (count == 1 and home.required().has(item))
+  }
+
   var needs = @wishes
   for item in home.required() {
     if not needs.has(item) { needs[item] = 1 }

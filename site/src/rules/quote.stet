@@ -33,7 +33,33 @@ pub fn Quote.is_complete(self) -> Bool {
 
 pub fn Quote.line(self, item: Item) -> read Line? { @lines.first_where(line => line.item == item) }
 
-pub fn quote_for(plan: Plan, home: Home, package: Package?) -> Quote {
+// Every need has a line with its full count, and there's no other line, nor two for one item.
+pub spec fn covers(lines: [Line], needs: Map<Item, Count>) -> Bool {
+  (every item, _ in needs {
+    any line in lines { line.item == item }
+  })
+    and (every line in lines { needs.get(line.item) == line.count })
+    and (every later in 0..lines.size {
+      every earlier in 0..later { lines[earlier].item != lines[later].item }
+    })
+}
+
+// A line is charged only for the number that's needed beyond what the package has.
+pub spec fn charges_only_extras(quote: Quote) -> Bool {
+  every line in quote.lines {
+    line.extra() == max(0, line.count - (quote.package?.contents.get(line.item) else 0))
+  }
+}
+
+pub spec fn is_fair(quote: Quote, plan: Plan, home: Home) -> Bool {
+  covers(quote.lines, plan.needs(home))
+    and charges_only_extras(quote)
+    and every line in quote.lines { line.price == plan.price_at(home, line.item) }
+}
+
+pub fn quote_for(plan: Plan, home: Home, package: read Package?) -> Quote {
+  claim result.package == package and is_fair(result, plan, home)
+
   needs = plan.needs(home)
   lines = items.in_order(needs.keys()).map(item => Line {
     item,

@@ -9,6 +9,17 @@ pub type Standing =
   | dearer(by: Int)
 
 pub fn standing(estimate: Estimate, all: [Estimate]) -> Standing {
+  claim (result == :incomplete) == not estimate.is_complete()
+  claim (result == :cheapest)
+    == (estimate.is_complete()
+      and all.size >= 2
+      and every other in all { estimate.total() <= other.total() })
+  claim if result == :leading {
+    every other in all {
+      if other.is_complete() { estimate.total() <= other.total() }
+    }
+  }
+
   if not estimate.is_complete() { return :incomplete }
   if all.size < 2 { return :alone }
   if lowest_complete(all) is some(lowest) and lowest < estimate.total() {

@@ -1,0 +1,78 @@
+// The harm that the rules are there to prevent is a surprise on the bill. These proofs are about
+// that bill, whatever the missing prices turn out to be. None of this runs in the page.
+import ./estimate { Estimate, estimate_for }
+import ./home { Home }
+import ./items { Item }
+import ./money { Cents }
+import ./plan { Plan }
+import ./quote { Line, Quote }
+import ./ranking { standing }
+
+// What one of an item really costs. It keeps to the price list, which may leave it open, and
+// `answers` has what the home then adds, which could be anything.
+spec fn real_price(line: Line, answers: Map<Item, Cents>) -> Int {
+  added = answers.get(line.item) else 0
+  match line.price {
+    :exactly(cents) => cents
+    :starting_at(cents) => cents + added
+    :unlisted | :not_offered => added
+  }
+}
+
+spec fn real_charge(line: Line, answers: Map<Item, Cents>) -> Int {
+  (line.count - line.included) * real_price(line, answers)
+}
+
+spec fn bill(quote: Quote, answers: Map<Item, Cents>) -> Int {
+  (quote.package?.price else 0) + quote.lines.sum(line => real_charge(line, answers))
+}
+
+pub proof fn a_total_is_the_bill_or_below_it(quote: Quote, answers: Map<Item, Cents>) {
+  claim quote.total() <= bill(quote, answers)
+  claim if quote.is_complete() { quote.total() == bill(quote, answers) }
+}
+
+pub proof fn a_package_never_raises_the_bill(plan: Plan, home: Home, answers: Map<Item, Cents>) {
+  spec estimate = estimate_for(plan, home)
+  claim bill(estimate.chosen, answers) + estimate.saving() <= bill(estimate.separately, answers)
+  claim estimate.saving() >= 0
+
+  prove are_same_needs(estimate.chosen.lines, estimate.separately.lines)
+  fewer_extras_add_less(estimate.chosen.lines, estimate.separately.lines, answers)
+}
+
+spec fn are_same_needs(packaged: [Line], separate: [Line]) -> Bool {
+  packaged.size == separate.size and every i in 0..packaged.size {
+    packaged[i].item == separate[i].item
+      and packaged[i].count == separate[i].count
+      and packaged[i].price == separate[i].price
+      and separate[i].included == 0
+  }
+}
+
+spec fn surprise(lines: [Line], answers: Map<Item, Cents>) -> Int {
+  lines.sum(line => real_charge(line, answers)) - lines.sum(line => line.charge())
+}
+
+// Whatever is unpriced beside a package is unpriced without it too.
+proof fn fewer_extras_add_less(packaged: [Line], separate: [Line], answers: Map<Item, Cents>) {
+  require are_same_needs(packaged, separate)
+  claim surprise(packaged, answers) <= surprise(separate, answers)
+
+  if packaged.size > 0 {
+    last = packaged.size - 1
+    fewer_extras_add_less(packaged[..last], separate[..last], answers)
+  }
+}
+
+pub proof fn no_bill_is_below_the_cheapest(
+  estimate: Estimate,
+  all: [Estimate],
+  answers: Map<Item, Cents>,
+  other_answers: Map<Item, Cents>,
+) {
+  require standing(estimate, all) == :cheapest
+  claim every other in all {
+    bill(estimate.chosen, answers) <= bill(other.chosen, other_answers)
+  }
+}
