@@ -1,0 +1,13 @@
+.groups { --gap: 1rem; }
+
+.item {
+  display: flex;
+  flex-wrap: wrap;
+  align-items: center;
+  gap: 0.375rem 1rem;
+  padding-block: 0.5rem;
+  border-top: 1px solid var(--border);
+}
+
+.item > :first-child { flex: 1 1 13rem; }
+.item small { display: block; }

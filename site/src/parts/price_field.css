@@ -1,0 +1,14 @@
+.price-field { display: grid; grid-template-columns: 7.5rem 9rem; gap: 0.25rem 0.5rem; }
+.amount { min-width: 0; text-align: end; font-variant-numeric: tabular-nums; }
+small { grid-column: 1 / -1; }
+
+select {
+  border-color: transparent;
+  background-color: transparent;
+  box-shadow: none;
+  color: var(--muted-foreground);
+  font-size: 0.875rem;
+}
+
+select:hover { border-color: var(--input); }
+.kind-starting, .kind-not_offered { background-color: var(--warning-soft); color: var(--warning); }
