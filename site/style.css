@@ -10,12 +10,14 @@
 }
 
 body, .shell { background: var(--paper); }
-h1, h2, h3 { font-weight: 600; letter-spacing: 0; overflow-wrap: anywhere; }
+h1, h2, h3 { font-family: var(--font-heading); font-weight: 600; letter-spacing: 0; overflow-wrap: anywhere; }
 h1 { font-size: 2.125rem; }
 h2 { font-size: 1.375rem; }
 h3 { font-size: 1.1875rem; }
 .brand { font-family: var(--font-heading); font-size: 1.125rem; }
-.brand svg { color: var(--primary-text); }
+dialog.large { width: min(58rem, 100vw - 1.5rem); max-width: none; }
+dialog.large form { max-width: none; }
+dialog footer .danger { flex: 1 1 14rem; align-self: center; margin: 0; }
 
 /* A sheet of paper on the desk, which most of the page is made of. */
 .panel {

@@ -1,5 +1,5 @@
 import test_tabs { css, open_tab, role }
-import ./steps { add_home, enter }
+import ./steps { add_home, add_package, choice, enter }
 
 with test_tabs
 
@@ -75,4 +75,53 @@ test "two tabs that enter prices by turns lose none" {
   for tab in [first, second] {
     expect (tab.value("Urn"), tab.value("Hearse")) == ("90", "300")
   }
+}
+
+test "a package can be added, changed and removed" {
+  tab = open_tab("/")
+  add_home(tab, "Ash")
+  add_package(tab, "Simple", "1,995", ["Urn", "Refrigeration"])
+  expect tab.texts(css(".package p")) == ["Basic services fee · Refrigeration (1 day) · Urn"]
+
+  tab.click("Change Simple")
+  tab.type("Name", "Plain")
+  tab.type("Sold for", "A cremation")
+  tab.click(choice("Urn"))
+  tab.type("Number of days: Refrigeration", "3")
+  tab.click("Save")
+  expect tab.texts(css(".package h4 span")) == ["Plain", "$1,995"]
+  expect tab.texts(css(".package p"))
+    == ["Basic services fee · Refrigeration (3 days)", "Sold only for a cremation."]
+
+  tab.click("Remove Plain")
+  tab.click(css("dialog button", text: "Remove"))
+  expect tab.count(css(".package")) == 0
+}
+
+test "a package with no price or a repeated name isn't saved, and Cancel keeps the old one" {
+  tab = open_tab("/")
+  add_home(tab, "Ash")
+  add_package(tab, "Simple", "", [])
+  expect tab.is_visible("Please give the package one price, like 3,495.")
+  enter(tab, "Price in dollars", "900")
+  add_package(tab, "simple", "5", [])
+  expect tab.is_visible("“Simple” is already here. Please use another name.")
+  tab.click("Cancel")
+  tab.click("Change Simple")
+  tab.click(choice("Urn"))
+  tab.click("Cancel")
+  expect tab.texts(css(".package p")) == ["Basic services fee"]
+}
+
+test "a required fee can be in a package, and leaves it when it's removed" {
+  tab = open_tab("/")
+  add_home(tab, "Ash")
+  enter(tab, "Another fee that everyone has to pay here", "urn")
+  expect tab.is_visible("“Urn” is already here. Please use another name.")
+  enter(tab, "Another fee that everyone has to pay here", "Mileage")
+  add_package(tab, "Simple", "900", ["Mileage"])
+  expect tab.texts(css(".package p")) == ["Basic services fee · Mileage"]
+  tab.click("Remove Mileage")
+  tab.click(css("dialog button", text: "Remove"))
+  expect tab.texts(css(".package p")) == ["Basic services fee"]
 }

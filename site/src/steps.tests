@@ -1,5 +1,5 @@
 // Steps that many page tests take.
-import test_tabs { BrowserTab }
+import test_tabs { BrowserTab, role }
 
 pub fn add_home(tab: BrowserTab, name: Str) {
   tab.click("Add a funeral home")
@@ -10,4 +10,15 @@ pub fn add_home(tab: BrowserTab, name: Str) {
 pub fn enter(tab: BrowserTab, field: Str, text: Str) {
   tab.type(field, text)
   tab.press("enter")
+}
+
+// A tick box in the open dialog. The page behind it has fields with the same names.
+pub fn choice(label: Str) -> Text { role(:checkbox, label) }
+
+pub fn add_package(tab: BrowserTab, name: Str, price: Str, contents: [Str]) {
+  tab.click("Add a package")
+  tab.type("Name", name)
+  tab.type("Price in dollars", price)
+  for label in contents { tab.click(choice(label)) }
+  tab.click("Save")
 }

@@ -11,3 +11,4 @@
 
 .item > :first-child { flex: 1 1 13rem; }
 .item small { display: block; }
+.item .link { margin-inline-start: 0.75rem; font-size: 0.875rem; }

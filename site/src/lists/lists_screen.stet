@@ -6,6 +6,7 @@ import ../rules/home { Home }
 import ../store
 import ./home_dialog { HomeDialog }
 import ./item_prices { ItemPrices }
+import ./packages { Packages }
 
 var selected_id = 0
 
@@ -69,7 +70,7 @@ view PriceList(home: Home) {
       <Icon name={icons.trash_2}/>"Remove this home"
     </button>
   </div>
-  <div class="with-aside"><ItemPrices home={home}/></div>
+  <div class="with-aside"><ItemPrices home={home}/><Packages home={home}/></div>
   if @is_renaming {
     <HomeDialog home={home} on.close={@is_renaming = false}/>
   }

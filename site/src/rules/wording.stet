@@ -1,5 +1,18 @@
 // How the page explains each item.
-import ./items { Item, Standard }
+import ./home { Terms }
+import ./items { Count, Item, Standard }
+
+// Writes "Viewing (2 days)", or just "Urn".
+pub fn counted(item: Item, count: Int) -> Text {
+  if item.unit() is none { item.label() } else { "{item.label()} ({item.quantity(count)})" }
+}
+
+pub fn contents(counts: Map<Item, Count>) -> Text {
+  if counts.is_empty() { return "Nothing is ticked as included." }
+  items.in_order(counts.keys()).map(item => counted(item, counts[item])).join(" · ")
+}
+
+pub fn sold_for(terms: Terms) -> Text { "Sold only for {terms.label.lower_ascii()}." }
 
 // What to look for on a price list, since those have a language of their own.
 pub fn listed_as(item: Item) -> Str {
