@@ -40,3 +40,22 @@ dialog footer .danger { flex: 1 1 14rem; align-self: center; margin: 0; }
 @media (width < 56rem) {
   .with-aside { grid-template-columns: minmax(0, 1fr); }
 }
+
+main:focus { outline: none; }
+#screen { scroll-margin-top: 100vh; }
+
+.step-number {
+  display: inline-grid;
+  place-items: center;
+  width: 1.375rem;
+  height: 1.375rem;
+  border: 1px solid var(--input);
+  border-radius: 50%;
+  font-size: 0.75rem;
+}
+
+[aria-current] > .step-number {
+  border-color: var(--primary);
+  background: var(--primary);
+  color: var(--primary-foreground);
+}

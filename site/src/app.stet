@@ -3,16 +3,40 @@ import site
 import widgets/dialog
 import widgets/toasts
 import ./lists/lists_screen { ListsScreen }
+import ./parts/step { NextStep, Step }
+import ./wishes/wishes_screen { WishesScreen }
 
 const config = site.Config { base: "./" }
 
-view Page() {
+// The step is in the query string, so that the page works on any host that serves plain files.
+view Page(step: Step = :lists) at "/" {
+  <title>"{step.title} · Funeral Prices Side by Side"</title>
   <div class="shell">
     <header>
       <a class="brand" href="?"><Icon name={icons.leaf}/>"Funeral Prices Side by Side"</a>
+      <nav aria-label="Steps">
+        for other in Step.all {
+          <a href="?step={other.name}" aria-current={if other == step { "page" }}>
+            <span class="step-number" aria-hidden="true">"{Int(other) + 1}"</span>
+            {other.title}
+          </a>
+        }
+      </nav>
     </header>
-    <main class="flow"><ListsScreen/></main>
+    <Screen key={step} step={step}/>
     <dialog.ConfirmDialog/>
     <toasts.ToastList/>
   </div>
+}
+
+view Screen(step: Step) {
+  task start_at_the_top { Window.scroll_to("screen") }
+
+  <main id="screen" class="flow" tabindex="-1">
+    match step {
+      :lists => <ListsScreen/>
+      :wishes => <WishesScreen/>
+    }
+    <NextStep after={step}/>
+  </main>
 }

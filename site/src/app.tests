@@ -125,3 +125,41 @@ test "a required fee can be in a package, and leaves it when it's removed" {
   tab.click(css("dialog button", text: "Remove"))
   expect tab.texts(css(".package p")) == ["Basic services fee"]
 }
+
+test "wishes, their numbers and outside costs are kept" {
+  tab = open_tab("/")
+  tab.click("Choose what you’d like")
+  tab.click("Death certificates")
+  enter(tab, "Number of certificates: Death certificates", "6")
+  enter(tab, "Cost of Death certificates", "24")
+  tab.click("Urn")
+  tab.click("Urn")
+  tab.reload()
+  expect tab.is_checked("Death certificates") and not tab.is_checked("Urn")
+  expect tab.value("Number of certificates: Death certificates") == "6"
+  expect tab.value("Cost of Death certificates") == "24"
+}
+
+test "a number that's out of range isn't kept" {
+  tab = open_tab("/?step=wishes")
+  tab.click("Viewing")
+  for text in ["0", "100", "1.5", ""] {
+    enter(tab, "Number of days: Viewing", text)
+    tab.reload()
+    expect tab.value("Number of days: Viewing") == "1"
+  }
+}
+
+test "a wish of the family's own is ticked, and gets a place on each price list" {
+  tab = open_tab("/")
+  add_home(tab, "Ash")
+  tab.click("Wishes")
+  enter(tab, "Something else from the funeral home", "Tea room")
+  expect tab.is_checked("Tea room")
+  tab.back()
+  expect tab.value("Kind of price: Tea room") == "unlisted"
+  tab.click("Wishes")
+  tab.click("Remove Tea room")
+  tab.click(css("dialog button", text: "Remove"))
+  expect not tab.is_visible("Tea room")
+}

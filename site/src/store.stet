@@ -25,3 +25,7 @@ pub fn add_home(name: Str, phone: Str) -> Int { @saved.change(plan => plan.add_h
 pub fn set_price(home_id: Int, item: Item, price: Price) {
   change_home(home_id, home => home.prices[item] = price)
 }
+
+pub fn set_outside_cost(item: Item, price: Price) {
+  change(plan => plan.outside_costs[item] = price)
+}

@@ -3,7 +3,13 @@ import ../rules/price { Price, read_price }
 
 // A field for one price. Beside it, a select shows how the entry was understood, and can change
 // that. `blank` is what it calls a price that hasn't been entered.
-pub view PriceField(label: Str, price: Price, blank: Str, on.change: Price) {
+pub view PriceField(
+  label: Str,
+  price: Price,
+  blank: Str,
+  can_be_refused: Bool = true,
+  on.change: Price,
+) {
   var unread: Text? = none
   live shown = if price.amount() is some(cents) { money.plain(cents) } else { "" }
 
@@ -48,7 +54,9 @@ pub view PriceField(label: Str, price: Price, blank: Str, on.change: Price) {
     >
       if price.amount() is none {
         <option value="unlisted">{blank}</option>
-        <option value="not_offered">"Not offered"</option>
+        if can_be_refused or price == :not_offered {
+          <option value="not_offered">"Not offered"</option>
+        }
       } else {
         <option value="firm">"Firm price"</option>
         <option value="starting">"Starting price"</option>

@@ -48,6 +48,12 @@ pub fn Plan.items_at(self, home: Home) -> List<Item> {
   items.in_order(items.standard_items() + fees + @own_items)
 }
 
+// The names that a new wish can't have.
+pub fn Plan.item_names(self) -> List<Text> {
+  (items.standard_items() + @own_items).map(item => item.label())
+    + @homes.flat_map(home => home.fees)
+}
+
 pub fn Plan.home(self, id: Int) -> read Home? { @homes.first_where(home => home.id == id) }
 
 // Returns the new home's id.

@@ -42,3 +42,38 @@ table trade_name(standard: Standard) -> Str {
   :grave_opening  => "Interment fee"
   else            => ""
 }
+
+pub fn meaning(item: Item) -> Str {
+  :standard(standard) = item else return ""
+  explanation(standard)
+}
+
+table explanation(standard: Standard) -> Str {
+  :basic_services => "The home’s charge for planning, paperwork and overheads. You can’t decline it."
+  :washing        => "Bathing, dressing, hair and makeup, without embalming."
+  :embalming      => "Preserving the body for a few days. The law seldom requires it."
+  :refrigeration  => "Keeping the body cool until the funeral. It’s the usual alternative to embalming."
+  :viewing        => "Time at the funeral home for people to see the person and say goodbye."
+  :ceremony       => "A service with the body present, at the home or a place of worship."
+  :memorial       => "A service without the body, which can be weeks later."
+  :graveside      => "A short service at the cemetery, with the home’s staff and chairs."
+  :transfer       => "Bringing the person from where they died. Nearly every family needs this."
+  :hearse         => "The car that carries the casket to the service or the cemetery."
+  :limousine      => "A car and driver for the family. You can use your own cars instead."
+  :cremation      => "The cremation itself. The ashes come back in a plain box."
+  :container      => "A simple cardboard or wooden box to be cremated in. You don’t need a casket."
+  :urn            => "A lasting vessel for the ashes. You can bring your own, at no charge."
+  :casket         => "The coffin. A home has to accept one that you buy elsewhere, at no charge."
+  :rental_casket  => "A casket that’s borrowed for a viewing or a ceremony before a cremation."
+  :vault          => "A box around the casket that stops the ground from sinking. Many cemeteries require one."
+  :stationery     => "A book for guests to sign, programs and thank-you cards."
+  :livestream     => "A video link for people who can’t come."
+  :certificates   => "Official copies for banks, insurers and pensions. Families often need five or more."
+  :permit         => "The local government’s permission for the burial or cremation."
+  :obituary       => "A printed notice. Newspapers usually charge by length."
+  :officiant      => "A fee or a gift for the person who leads the service."
+  :flowers        => "Arrangements from a florist."
+  :plot           => "The grave itself, which is bought from the cemetery."
+  :grave_opening  => "The cemetery’s charge for digging the grave and filling it in."
+  :headstone      => "The stone or plaque. It can wait for months."
+}

@@ -1,0 +1,16 @@
+import icons { Icon }
+
+pub table Step | title: Str    | invitation: Str {
+  lists        | "Price lists" | "Enter the price lists"
+  wishes       | "Wishes"      | "Choose what you’d like"
+}
+
+pub view NextStep(after: Step) {
+  next = Step.all.get(Int(after) + 1) else return
+
+  <div class="row screen-only">
+    <a class="button primary end" href="?step={next.name}">
+      {next.invitation}<Icon name={icons.arrow_right}/>
+    </a>
+  </div>
+}
