@@ -5,6 +5,10 @@ import ./quote { Quote, is_fair, quote_for }
 
 pub data Estimate { home: Home, separately: Quote, packages: List<Quote>, chosen: Quote }
 
+pub fn estimates_for(plan: Plan) -> List<Estimate> {
+  plan.homes.map(home => estimate_for(plan, home))
+}
+
 pub fn estimate_for(plan: Plan, home: Home) -> Estimate {
   claim result.home == home and is_fair(result.chosen, plan, home)
   claim result.separately == quote_for(plan, home, none)

@@ -2,6 +2,12 @@
 import ./home { Terms }
 import ./items { Count, Item, Standard }
 
+// Writes "Ash, Elm and Oak".
+pub fn listing(names: [Text]) -> Text {
+  if names.size < 2 { return names.join("") }
+  "{names[..names.size - 1].join(", ")} and {names[names.size - 1]}"
+}
+
 // Writes "Viewing (2 days)", or just "Urn".
 pub fn counted(item: Item, count: Int) -> Text {
   if item.unit() is none { item.label() } else { "{item.label()} ({item.quantity(count)})" }
