@@ -2,15 +2,18 @@ import icons { Icon }
 import site
 import widgets/dialog
 import widgets/toasts
+import ./compare/compare_screen { CompareScreen }
 import ./lists/lists_screen { ListsScreen }
 import ./parts/step { NextStep, Step }
+import ./store
+import ./welcome { ExampleBanner, Welcome }
 import ./wishes/wishes_screen { WishesScreen }
 
 const config = site.Config { base: "./" }
 
 // The step is in the query string, so that the page works on any host that serves plain files.
-view Page(step: Step = :lists) at "/" {
-  <title>"{step.title} · Funeral Prices Side by Side"</title>
+view Page(step: Step? = none) at "/" {
+  <title>"{step?.title else "Welcome"} · Funeral Prices Side by Side"</title>
   <div class="shell">
     <header>
       <a class="brand" href="?"><Icon name={icons.leaf}/>"Funeral Prices Side by Side"</a>
@@ -29,14 +32,20 @@ view Page(step: Step = :lists) at "/" {
   </div>
 }
 
-view Screen(step: Step) {
+view Screen(step: Step?) {
   task start_at_the_top { Window.scroll_to("screen") }
 
   <main id="screen" class="flow" tabindex="-1">
-    match step {
-      :lists => <ListsScreen/>
-      :wishes => <WishesScreen/>
+    if step is some(shown) {
+      if store.is_example { <ExampleBanner/> }
+      match shown {
+        :lists => <ListsScreen/>
+        :wishes => <WishesScreen/>
+        :compare => <CompareScreen/>
+      }
+      <NextStep after={shown}/>
+    } else {
+      <Welcome/>
     }
-    <NextStep after={step}/>
   </main>
 }

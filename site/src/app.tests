@@ -1,10 +1,10 @@
 import test_tabs { css, open_tab, role }
-import ./steps { add_home, add_package, choice, enter }
+import ./steps { add_home, add_package, choice, enter, open_example }
 
 with test_tabs
 
 test "each home keeps its own prices, through a reload" {
-  tab = open_tab("/")
+  tab = open_tab("/?step=lists")
   add_home(tab, "Ash")
   enter(tab, "Urn", "$1250.5")
   add_home(tab, "Birch")
@@ -18,7 +18,7 @@ test "each home keeps its own prices, through a reload" {
 }
 
 test "a range stays a starting price until someone says that it's firm" {
-  tab = open_tab("/")
+  tab = open_tab("/?step=lists")
   add_home(tab, "Ash")
   enter(tab, "Casket", "995-4,500")
   expect (tab.value("Casket"), tab.value("Kind of price: Casket")) == ("995", "starting")
@@ -31,7 +31,7 @@ test "a range stays a starting price until someone says that it's firm" {
 }
 
 test "a price that can't be read stays in its field, and the page says what's saved" {
-  tab = open_tab("/")
+  tab = open_tab("/?step=lists")
   add_home(tab, "Ash")
   enter(tab, "Urn", "90")
   enter(tab, "Urn", "12,50")
@@ -42,7 +42,7 @@ test "a price that can't be read stays in its field, and the page says what's sa
 }
 
 test "a home needs a name of its own, and can be renamed" {
-  tab = open_tab("/")
+  tab = open_tab("/?step=lists")
   add_home(tab, " ")
   expect tab.is_visible("Please give it a name.")
   enter(tab, "Name", "Ash")
@@ -55,7 +55,7 @@ test "a home needs a name of its own, and can be renamed" {
 }
 
 test "a home is removed only after a yes" {
-  tab = open_tab("/")
+  tab = open_tab("/?step=lists")
   add_home(tab, "Ash")
   tab.click("Remove this home")
   tab.click("Cancel")
@@ -66,9 +66,9 @@ test "a home is removed only after a yes" {
 }
 
 test "two tabs that enter prices by turns lose none" {
-  first = open_tab("/")
+  first = open_tab("/?step=lists")
   add_home(first, "Ash")
-  second = open_tab("/")
+  second = open_tab("/?step=lists")
   first.type("Urn", "90")
   enter(second, "Hearse", "300")
   first.press("enter")
@@ -78,7 +78,7 @@ test "two tabs that enter prices by turns lose none" {
 }
 
 test "a package can be added, changed and removed" {
-  tab = open_tab("/")
+  tab = open_tab("/?step=lists")
   add_home(tab, "Ash")
   add_package(tab, "Simple", "1,995", ["Urn", "Refrigeration"])
   expect tab.texts(css(".package p")) == ["Basic services fee · Refrigeration (1 day) · Urn"]
@@ -99,7 +99,7 @@ test "a package can be added, changed and removed" {
 }
 
 test "a package with no price or a repeated name isn't saved, and Cancel keeps the old one" {
-  tab = open_tab("/")
+  tab = open_tab("/?step=lists")
   add_home(tab, "Ash")
   add_package(tab, "Simple", "", [])
   expect tab.is_visible("Please give the package one price, like 3,495.")
@@ -114,7 +114,7 @@ test "a package with no price or a repeated name isn't saved, and Cancel keeps t
 }
 
 test "a required fee can be in a package, and leaves it when it's removed" {
-  tab = open_tab("/")
+  tab = open_tab("/?step=lists")
   add_home(tab, "Ash")
   enter(tab, "Another fee that everyone has to pay here", "urn")
   expect tab.is_visible("“Urn” is already here. Please use another name.")
@@ -127,7 +127,7 @@ test "a required fee can be in a package, and leaves it when it's removed" {
 }
 
 test "wishes, their numbers and outside costs are kept" {
-  tab = open_tab("/")
+  tab = open_tab("/?step=lists")
   tab.click("Choose what you’d like")
   tab.click("Death certificates")
   enter(tab, "Number of certificates: Death certificates", "6")
@@ -151,7 +151,7 @@ test "a number that's out of range isn't kept" {
 }
 
 test "a wish of the family's own is ticked, and gets a place on each price list" {
-  tab = open_tab("/")
+  tab = open_tab("/?step=lists")
   add_home(tab, "Ash")
   tab.click("Wishes")
   enter(tab, "Something else from the funeral home", "Tea room")
@@ -162,4 +162,63 @@ test "a wish of the family's own is ticked, and gets a place on each price list"
   tab.click("Remove Tea room")
   tab.click(css("dialog button", text: "Remove"))
   expect not tab.is_visible("Tea room")
+}
+
+test "the example's cards show totals that were worked out by hand" {
+  tab = open_example()
+  expect tab.texts(css("h1")) == ["Brookside Chapel has the lowest complete estimate, at $5,860."]
+  expect tab.texts(css(".verdict p")) == [
+    "Cedar Hill has 3 items with no firm price. It could cost less only if those add under $945 to its total.",
+  ]
+  expect tab.texts(css(".home-card .total")) == ["$5,980", "$5,860", "at least $4,915"]
+  expect tab.texts(css(".home-card .badge"))
+    == ["$120 more", "Lowest complete estimate", "Incomplete"]
+  expect tab.texts(css(".home-card.best h3")) == ["Brookside Chapel"]
+  expect tab.texts(css(".home-card dd"))
+    == ["$4,695", "$860", "$425", "$1,990", "$3,400", "$470", "$3,495", "$995 + ?", "$425"]
+  expect tab.texts(css(".home-card .notes p")) == [
+    "With the “Farewell and Cremation” package, which saves $565.",
+    "Bought separately, as no package would save money.",
+    "With the “Simple Remembrance” package, which saves $235.",
+    "No firm price for: Refrigeration, Urn, Rental casket.",
+  ]
+}
+
+test "the bars are drawn to one scale" {
+  tab = open_example()
+  widths = tab.bounding_boxes(css(".bar [class*=share]")).map(box => box.width)
+  amounts = [4695.0, 860.0, 425.0, 1990.0, 3400.0, 470.0, 3495.0, 995.0, 425.0]
+  expect widths.size == amounts.size
+  for i, width in widths {
+    expect (width - widths[0] * amounts[i] / amounts[0]).abs() < 0.5
+  }
+
+  expect tab.count(css(".bar .unknown")) == 1
+}
+
+test "trying the example leaves the family's own lists alone" {
+  tab = open_tab("/?step=lists")
+  add_home(tab, "Ash")
+  tab.click("Funeral Prices Side by Side")
+  tab.click("Look through the example")
+  tab.click("Price lists")
+  enter(tab, "Urn", "1")
+  add_home(tab, "Elm")
+  tab.reload()
+  expect tab.count(role(:tab)) == 4
+  tab.click("Leave the example")
+  expect tab.texts(role(:tab)) == ["Ash"]
+  expect tab.value("Urn") == ""
+}
+
+test "with no homes or no wishes, the comparison says what's needed" {
+  tab = open_tab("/?step=compare")
+  tab.click("Enter a price list")
+  add_home(tab, "Ash")
+  tab.click("Compare")
+  tab.click("Choose your wishes")
+  tab.click("Urn")
+  tab.click("Compare")
+  expect tab.texts(css("h1")) == ["No estimate is complete yet."]
+  expect tab.texts(css(".home-card dd")) == ["?", "?"]
 }

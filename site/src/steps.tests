@@ -1,5 +1,5 @@
 // Steps that many page tests take.
-import test_tabs { BrowserTab, role }
+import test_tabs { BrowserTab, open_tab, role }
 
 pub fn add_home(tab: BrowserTab, name: Str) {
   tab.click("Add a funeral home")
@@ -21,4 +21,10 @@ pub fn add_package(tab: BrowserTab, name: Str, price: Str, contents: [Str]) {
   tab.type("Price in dollars", price)
   for label in contents { tab.click(choice(label)) }
   tab.click("Save")
+}
+
+pub fn open_example() -> BrowserTab {
+  tab = open_tab("/")
+  tab.click("Look through the example")
+  tab
 }

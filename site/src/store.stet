@@ -1,15 +1,37 @@
-// The plan that the page shows, which is kept in this browser.
+// The plan that the page shows. That's the family's own, which is kept in this browser, unless this
+// tab has the example open. The example is kept apart, so trying it can't harm their work.
+import json { Json }
 import storage
+import ./rules/estimate { estimates_for }
+import ./rules/example { example_plan }
 import ./rules/home { Home }
 import ./rules/items { Item }
 import ./rules/plan { Plan }
 import ./rules/price { Price }
 
+data Trial { plan: Plan? = none }
+Trial is Json
+
 live saved = storage.slot("funeral-plan", Plan {})
+live trial = storage.slot("funeral-example", Trial {}, area: :session)
 
-pub live current = @saved.value
+pub live is_example = @trial.value.plan is not none
+pub live current = @trial.value.plan else @saved.value
+pub live estimates = estimates_for(@current)
 
-pub fn change(make_change: pure fn(edit Plan)) { @saved.change(plan => make_change(edit plan)) }
+pub fn open_example() { @trial.set(Trial { plan: example_plan() }) }
+
+pub fn close_example() { @trial.set(Trial {}) }
+
+pub fn change(make_change: pure fn(edit Plan)) {
+  if @is_example {
+    @trial.change(it => {
+      if edit it.plan is some(plan) { make_change(edit plan) }
+    })
+  } else {
+    @saved.change(plan => make_change(edit plan))
+  }
+}
 
 // Does nothing if another tab has removed the home.
 pub fn change_home(id: Int, make_change: pure fn(edit Home)) {
@@ -20,7 +42,11 @@ pub fn change_home(id: Int, make_change: pure fn(edit Home)) {
   })
 }
 
-pub fn add_home(name: Str, phone: Str) -> Int { @saved.change(plan => plan.add_home(name, phone)) }
+// Returns the new home's id.
+pub fn add_home(name: Str, phone: Str) -> Int {
+  change(plan => _ = plan.add_home(name, phone))
+  @current.homes.last()?.id else 0
+}
 
 pub fn set_price(home_id: Int, item: Item, price: Price) {
   change_home(home_id, home => home.prices[item] = price)

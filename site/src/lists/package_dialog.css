@@ -1,6 +1,8 @@
 .facts { display: flex; flex-wrap: wrap; gap: 0.75rem; }
 .facts label { flex: 2 1 14rem; min-width: 0; }
 .facts label:nth-child(2) { flex: 1 1 8rem; }
+.facts label:nth-child(3) { flex-basis: 20rem; }
 .contents { columns: 15rem; column-gap: 1.5rem; }
 fieldset { break-inside: avoid; gap: 0.25rem; margin-bottom: 1rem; }
+legend { font-weight: 600; }
 .choice { display: flex; flex-wrap: wrap; align-items: center; gap: 0.125rem 0.75rem; }

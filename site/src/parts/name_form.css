@@ -8,4 +8,5 @@ form {
   border-top: 1px solid var(--border);
 }
 
+button { align-self: end; }
 small { grid-column: 1 / -1; }

@@ -3,6 +3,7 @@ import icons { Icon }
 pub table Step | title: Str    | invitation: Str {
   lists        | "Price lists" | "Enter the price lists"
   wishes       | "Wishes"      | "Choose what you’d like"
+  compare      | "Compare"     | "Compare the homes"
 }
 
 pub view NextStep(after: Step) {

@@ -1,7 +1,6 @@
 // Short ways to write plans for the tests. Amounts here are in whole dollars.
 import ./home { Home, Package, Terms }
 import ./items { Count, Item, Standard }
-import ./money { Cents }
 import ./plan { Plan }
 import ./price { Price }
 

@@ -10,8 +10,8 @@ pub table Terms    | label: Str {
   any_funeral      | "Any funeral"
   cremation        | "A cremation"
   burial           | "A burial"
-  direct_cremation | "A cremation with no viewing or funeral ceremony"
-  immediate_burial | "A burial with no viewing or funeral ceremony"
+  direct_cremation | "A cremation with no viewing or ceremony"
+  immediate_burial | "A burial with no viewing or ceremony"
 }
 
 pub data Package {

@@ -1,0 +1,80 @@
+import ../rules/estimate { Estimate }
+import ../rules/money { dollars }
+import ../rules/quote { Quote }
+import ../rules/ranking { Standing, standing }
+import ../rules/shares { Share }
+import ../rules/verdict
+
+// A card for each home, with its total and what that's made of. All the bars have one scale.
+pub view Cards(estimates: [Estimate]) {
+  live highest = max(1, estimates.map(estimate => estimate.total()).max() else 0)
+
+  <div class="cards">
+    for estimate in estimates key estimate.home.id {
+      <Card estimate={estimate} rank={standing(estimate, estimates)} highest={@highest}/>
+    }
+  </div>
+}
+
+view Card(estimate: Estimate, rank: Standing, highest: Int) {
+  live gaps = estimate.chosen.gaps().map(line => line.item.label())
+
+  <article class="panel home-card" class.best={rank is :cheapest | :leading}>
+    <div class="title"><h3>{estimate.home.name}</h3><Badge rank={rank}/></div>
+    <p class="total">
+      if not estimate.is_complete() { <small>"at least "</small> }
+      {dollars(estimate.total())}
+    </p>
+    <Bar quote={estimate.chosen} highest={highest}/>
+    <Shares quote={estimate.chosen}/>
+    <div class="notes">
+      <p class="method">{verdict.method(estimate)}</p>
+      if not @gaps.is_empty() { <p class="gaps">"No firm price for: {@gaps.join(", ")}."</p> }
+    </div>
+  </article>
+}
+
+pub view Badge(rank: Standing) {
+  <span
+    class="badge"
+    class.success={rank is :cheapest | :leading}
+    class.warning={rank == :incomplete}
+  >
+    {verdict.badge(rank)}
+  </span>
+}
+
+// The longest bar leaves room for the hatching that stands for missing prices.
+const longest_percent = 85.0
+
+view Bar(quote: Quote, highest: Int) {
+  <div class="bar" aria-hidden="true">
+    for share in Share.all if shares.amount(quote, share) > 0 {
+      percent = longest_percent * F64(shares.amount(quote, share)) / F64(highest)
+      <span class="share-{share.name}" style.width="{percent}%"></span>
+    }
+    if not quote.is_complete() { <span class="unknown"></span> }
+  </div>
+}
+
+view Shares(quote: Quote) {
+  <dl>
+    for share in Share.all {
+      amount = shares.amount(quote, share)
+      has_gap = shares.has_gap(quote, share)
+      if amount == 0 and not has_gap { continue }
+      <div>
+        <dt><span class="swatch share-{share.name}"></span>{share.label}</dt>
+        <dd>
+          if not has_gap {
+            {dollars(amount)}
+          } else if amount == 0 {
+            "?"
+          } else {
+            "{dollars(amount)} + ?"
+          }
+        </dd>
+      </div>
+    }
+  </dl>
+}

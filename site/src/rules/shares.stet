@@ -1,0 +1,35 @@
+// Where the money in a quote goes.
+import ./items { Item }
+import ./quote { Quote }
+
+pub table Share | label: Str {
+  package       | "Package"
+  required      | "Required fees"
+  separate      | "Items bought separately"
+  outside       | "Outside costs"
+}
+
+pub fn amount(quote: Quote, share: Share) -> Int {
+  if share == :package { return quote.package_price() }
+  quote.lines.sum(line => if share_of(line.item) == share { line.charge() } else { 0 })
+}
+
+pub fn has_gap(quote: Quote, share: Share) -> Bool {
+  quote.lines.any(line => share_of(line.item) == share and line.is_gap())
+}
+
+fn share_of(item: Item) -> Share {
+  match item.group() {
+    :required => :required
+    :outside => :outside
+    else => :separate
+  }
+}
+
+pub proof fn the_shares_add_up(quote: Quote) {
+  claim amount(quote, :package)
+      + amount(quote, :required)
+      + amount(quote, :separate)
+      + amount(quote, :outside)
+    == quote.total()
+}
