@@ -21,6 +21,7 @@ dialog footer .danger { flex: 1 1 14rem; align-self: center; margin: 0; }
 
 /* A sheet of paper on the desk, which most of the page is made of. */
 .panel {
+  --background: var(--card);
   padding: 1rem 1.25rem;
   border: 1px solid var(--border);
   border-radius: calc(var(--radius) + 2px);
@@ -58,4 +59,14 @@ main:focus { outline: none; }
   border-color: var(--primary);
   background: var(--primary);
   color: var(--primary-foreground);
+}
+
+/* These restyle extra/data_table, whose elements a view's own style sheet can't reach. */
+.itemized td:first-child .entry { flex-direction: row; }
+.itemized th { color: var(--foreground); font: 600 1.0625rem var(--font-heading); white-space: normal; }
+.itemized tbody tr:last-child td { border-top: 2px solid var(--foreground); border-bottom: 0; font-size: 1.0625rem; font-weight: 700; }
+
+@media screen and (width < 40rem) {
+  h1 { font-size: 1.75rem; }
+  .itemized tbody tr:last-child td:not(:first-child) { border-top: 0; }
 }

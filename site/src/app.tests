@@ -1,4 +1,5 @@
-import test_tabs { css, open_tab, role }
+import test_tabs { BrowserTab, css, open_tab, role }
+import ./rules/items
 import ./steps { add_home, add_package, choice, enter, open_example }
 
 with test_tabs
@@ -221,4 +222,51 @@ test "with no homes or no wishes, the comparison says what's needed" {
   tab.click("Compare")
   expect tab.texts(css("h1")) == ["No estimate is complete yet."]
   expect tab.texts(css(".home-card dd")) == ["?", "?"]
+}
+
+fn column(tab: BrowserTab, number: Int) -> List<Text> {
+  tab.texts(css(".itemized tbody td:nth-child({number})"))
+}
+
+test "the example's table has the same rows for every home" {
+  tab = open_example()
+  expect tab.texts(css(".itemized th"))
+    == ["Item", "Alder & Finch", "Brookside Chapel", "Cedar Hill"]
+  included = "In the package"
+  expected: List<List<Text>> = [
+    ["Package", "$4,695 Farewell and Cremation", "None used", "$3,495 Simple Remembrance"],
+    ["Basic services fee required", included, "$1,895", included],
+    ["Records fee required", "No such fee", "$95", "No such fee"],
+    ["Washing and dressing", included, "$250", "$295"],
+    ["Refrigeration 4 days", "$85 3 in the package, 1 more × $85", "$280 4 × $70", "No price"],
+    ["Viewing 1 day", included, "$425", "$550"],
+    ["Memorial service", "$550", "$475", included],
+    ["Transport to the funeral home", included, "$395", included],
+    ["Cremation", included, "$450", included],
+    ["Cremation container", included, "$95", included],
+    ["Urn", "$225", "$180", "from $150"],
+    ["Rental casket", included, "$850", "No price"],
+    [
+      "Death certificates 5 certificates, outside cost",
+      "$110 5 × $22",
+      "$110 5 × $22",
+      "$110 5 × $22",
+    ],
+    ["Burial or cremation permit outside cost", "$35", "$35", "$35"],
+    ["Newspaper obituary outside cost", "$280", "$325", "$280"],
+    ["Total", "$5,980", "$5,860", "at least $4,915 incomplete"],
+  ]
+
+  for i in 0..4 { expect column(tab, i + 1) == expected.map(row => row[i]) }
+}
+
+test "with every wish ticked, the table still has them all" {
+  tab = open_example()
+  tab.click("Wishes")
+  for item in items.standard_items()[1..] {
+    if not tab.is_checked(choice(item.label())) { tab.click(choice(item.label())) }
+  }
+
+  tab.click("Compare")
+  expect column(tab, 1).size == 30
 }

@@ -3,6 +3,7 @@ import ../parts/when_ready { WhenReady }
 import ../rules/verdict { verdict }
 import ../store
 import ./cards { Cards }
+import ./itemized_table { ItemizedTable }
 
 pub view CompareScreen() {
   live summary = verdict(store.estimates)
@@ -15,5 +16,9 @@ pub view CompareScreen() {
       </hgroup>
     </header>
     <Cards estimates={store.estimates}/>
+    <section>
+      <h2>"Item by item"</h2>
+      <div class="panel"><ItemizedTable shown={store.estimates} label="Item by item"/></div>
+    </section>
   </WhenReady>
 }

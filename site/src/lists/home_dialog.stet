@@ -4,7 +4,7 @@ import ../rules/names
 import ../store
 
 // Adds a home, or changes the name and phone number of `home`.
-pub view HomeDialog(home: Home?, on.close, on.added: Int) {
+pub view HomeDialog(home: read Home?, on.close, on.added: Int) {
   var name: Text = home?.name else ""
   var phone: Text = home?.phone else ""
   var problem: Text? = none

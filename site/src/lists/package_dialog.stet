@@ -8,7 +8,7 @@ import ../store
 
 // Adds a package to a home, or changes `package`. A stray click outside doesn't close it, since it
 // takes a while to fill in.
-pub view PackageDialog(home: Home, package: Package?, on.close) {
+pub view PackageDialog(home: Home, package: read Package?, on.close) {
   var name: Text = package?.name else ""
   var price: Text = if package is some(known) { money.plain(known.price) } else { "" }
   var terms: Terms = package?.terms else :any_funeral
