@@ -31,6 +31,12 @@ dialog footer .danger { flex: 1 1 14rem; align-self: center; margin: 0; }
 
 .panel > h2, .panel > h3, .panel > p { margin-block: 0 0.625rem; }
 
+.per-home {
+  display: grid;
+  grid-template-columns: repeat(auto-fit, minmax(min(17rem, 100%), 1fr));
+  gap: 1rem;
+}
+
 .with-aside {
   display: grid;
   grid-template-columns: minmax(0, 1fr) 21rem;

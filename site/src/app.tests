@@ -270,3 +270,28 @@ test "with every wish ticked, the table still has them all" {
   tab.click("Compare")
   expect column(tab, 1).size == 30
 }
+
+test "every way of buying is shown, with the one that's used" {
+  tab = open_example()
+  expect tab.texts(css(".options .sum")) == [
+    "$6,545", "$5,980", "not available", "not available", "$5,860", "$6,770", "at least $5,150",
+    "at least $4,915",
+  ]
+  expect tab.texts(css(".options .chosen .name"))
+    == ["Farewell and Cremation", "Everything separately", "Simple Remembrance"]
+  expect tab.texts(css(".options small"))[..4] == [
+    "$4,695, plus $1,285 for what it leaves out. You didn’t ask for: Guest book and cards.",
+    "Sold only for a cremation with no viewing or ceremony.",
+    "Sold only for a burial.",
+    "$5,450, plus $1,320 for what it leaves out. You didn’t ask for: Embalming, Funeral ceremony, Hearse, Guest book and cards.",
+  ]
+}
+
+test "dropping the viewing brings in the direct cremation package" {
+  tab = open_example()
+  tab.click("Wishes")
+  for label in ["Viewing", "Rental casket", "Washing and dressing"] { tab.click(choice(label)) }
+  tab.click("Compare")
+  expect tab.texts(css(".home-card .total")) == ["$3,280", "$4,335", "at least $4,070"]
+  expect tab.texts(css("h1")) == ["Alder & Finch is the cheapest, at $3,280."]
+}

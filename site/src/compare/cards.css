@@ -1,4 +1,3 @@
-.cards { display: grid; grid-template-columns: repeat(auto-fit, minmax(min(17rem, 100%), 1fr)); gap: 1rem; }
 .home-card { display: grid; grid-row: span 5; grid-template-rows: subgrid; gap: 0.75rem; padding: 1.25rem; }
 .home-card.best { border-color: var(--primary); box-shadow: 0 0 0 1px var(--primary); }
 .home-card p, h3, dl { margin: 0; }

@@ -1,5 +1,6 @@
 import ../rules/estimate { Estimate }
 import ../rules/money { dollars }
+import ../rules/options
 import ../rules/quote { Quote }
 import ../rules/ranking { Standing, standing }
 import ../rules/shares { Share }
@@ -9,7 +10,7 @@ import ../rules/verdict
 pub view Cards(estimates: [Estimate]) {
   live highest = max(1, estimates.map(estimate => estimate.total()).max() else 0)
 
-  <div class="cards">
+  <div class="per-home">
     for estimate in estimates key estimate.home.id {
       <Card estimate={estimate} rank={standing(estimate, estimates)} highest={@highest}/>
     }
@@ -17,8 +18,6 @@ pub view Cards(estimates: [Estimate]) {
 }
 
 view Card(estimate: Estimate, rank: Standing, highest: Int) {
-  live gaps = estimate.chosen.gaps().map(line => line.item.label())
-
   <article class="panel home-card" class.best={rank is :cheapest | :leading}>
     <div class="title"><h3>{estimate.home.name}</h3><Badge rank={rank}/></div>
     <p class="total">
@@ -29,7 +28,8 @@ view Card(estimate: Estimate, rank: Standing, highest: Int) {
     <Shares quote={estimate.chosen}/>
     <div class="notes">
       <p class="method">{verdict.method(estimate)}</p>
-      if not @gaps.is_empty() { <p class="gaps">"No firm price for: {@gaps.join(", ")}."</p> }
+      if options.gaps_text(estimate.chosen) is some(text) { <p class="gaps">{text}</p> }
+      if options.ceiling_text(estimate) is some(text) { <p>{text}</p> }
     </div>
   </article>
 }

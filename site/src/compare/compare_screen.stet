@@ -4,6 +4,7 @@ import ../rules/verdict { verdict }
 import ../store
 import ./cards { Cards }
 import ./itemized_table { ItemizedTable }
+import ./options_list { OptionsList }
 
 pub view CompareScreen() {
   live summary = verdict(store.estimates)
@@ -19,6 +20,17 @@ pub view CompareScreen() {
     <section>
       <h2>"Item by item"</h2>
       <div class="panel"><ItemizedTable shown={store.estimates} label="Item by item"/></div>
+    </section>
+    <section>
+      <h2>"Would a package help?"</h2>
+      <p class="muted">
+        "Each total is for all your wishes, with required fees and outside costs."
+      </p>
+      <div class="per-home">
+        for estimate in store.estimates key estimate.home.id {
+          <div class="panel"><h3>{estimate.home.name}</h3><OptionsList estimate={estimate}/></div>
+        }
+      </div>
     </section>
   </WhenReady>
 }

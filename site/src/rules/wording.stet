@@ -8,6 +8,8 @@ pub fn listing(names: [Text]) -> Text {
   "{names[..names.size - 1].join(", ")} and {names[names.size - 1]}"
 }
 
+pub fn labels(named: [Item]) -> Text { items.in_order(named).map(item => item.label()).join(", ") }
+
 // Writes "Viewing (2 days)", or just "Urn".
 pub fn counted(item: Item, count: Int) -> Text {
   if item.unit() is none { item.label() } else { "{item.label()} ({item.quantity(count)})" }

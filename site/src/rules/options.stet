@@ -1,0 +1,57 @@
+// Describes each way of buying that an estimate weighed, so that the family can check its choice.
+import ./estimate { Estimate }
+import ./money { dollars }
+import ./quote { Quote }
+import ./verdict
+import ./wording
+
+pub data Option { name: Text, total: Text, notes: List<Text>, is_chosen: Bool = false }
+
+pub fn options(estimate: Estimate) -> List<Option> {
+  var all = ([estimate.separately] + estimate.packages).map(quote => describe(quote, estimate))
+  for package in estimate.home.packages {
+    if estimate.packages.any(quote => quote.package == package) { continue }
+    all.push(Option {
+      name: package.name,
+      total: "not available",
+      notes: [wording.sold_for(package.terms)],
+    })
+  }
+
+  all
+}
+
+fn describe(quote: Quote, estimate: Estimate) -> Option {
+  var notes = List<Text>()
+  if quote.package is some(package) {
+    rest = quote.total() - package.price
+    if rest > 0 {
+      notes.push("{dollars(package.price)}, plus {dollars(rest)} for what it leaves out.")
+    }
+
+    unwanted = package.contents.filter((item, _) => quote.line(item) is none)
+    if not unwanted.is_empty() {
+      notes.push("You didn’t ask for: {wording.labels(unwanted.keys())}.")
+    }
+  }
+
+  if gaps_text(quote) is some(text) { notes.push(text) }
+  Option {
+    name: quote.package?.name else "Everything separately",
+    total: verdict.total_text(quote),
+    notes,
+    is_chosen: quote == estimate.chosen,
+  }
+}
+
+// Names all that a quote can't price.
+pub fn gaps_text(quote: Quote) -> Text? {
+  if quote.is_complete() { return none }
+  "No firm price for: {wording.labels(quote.gaps().map(line => line.item))}."
+}
+
+pub fn ceiling_text(estimate: Estimate) -> Text? {
+  sure = try estimate.sure_alternative()
+  package = try sure.package
+  "With the “{package.name}” package everything has a price, so you needn’t pay over {dollars(sure.total())}."
+}
