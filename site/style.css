@@ -49,6 +49,7 @@ dialog footer .danger { flex: 1 1 14rem; align-self: center; margin: 0; }
 }
 
 main:focus { outline: none; }
+#questions { scroll-margin-top: 4.5rem; }
 #screen { scroll-margin-top: 100vh; }
 
 .step-number {

@@ -295,3 +295,65 @@ test "dropping the viewing brings in the direct cremation package" {
   expect tab.texts(css(".home-card .total")) == ["$3,280", "$4,335", "at least $4,070"]
   expect tab.texts(css("h1")) == ["Alder & Finch is the cheapest, at $3,280."]
 }
+
+fn totals(tab: BrowserTab) -> List<Text> { tab.texts(css(".home-card .total")) }
+
+test "answering the questions completes an estimate, which can then be the cheapest" {
+  tab = open_example()
+  enter(tab, "Price of Refrigeration at Cedar Hill", "50")
+  enter(tab, "Price of Urn at Cedar Hill", "200")
+  expect totals(tab) == ["$5,980", "$5,860", "at least $5,165"]
+  expect tab.texts(css(".questions form p")) == ["Rental casket: What do you charge for this?"]
+  enter(tab, "Price of Rental casket at Cedar Hill", "600")
+  expect tab.texts(css("h1")) == ["Cedar Hill is the cheapest, at $5,765."]
+  expect tab.texts(css(".home-card .badge")) == ["$215 more", "$95 more", "Cheapest"]
+}
+
+test "a blank answer isn't saved, and a wrong one can be undone" {
+  tab = open_example()
+  tab.click("Save Urn at Cedar Hill")
+  expect tab.is_visible("Write the price like 395, or 0 if it’s free.")
+  enter(tab, "Price of Urn at Cedar Hill", "2000")
+  expect totals(tab)[2] == "at least $6,765"
+  tab.click("Undo")
+  expect totals(tab)[2] == "at least $4,915"
+}
+
+test "Undo doesn't wipe out a newer price" {
+  tab = open_example()
+  enter(tab, "Price of Urn at Cedar Hill", "2000")
+  tab.click("Price lists")
+  tab.click(role(:tab, "Cedar Hill"))
+  enter(tab, "Urn", "200")
+  tab.click("Undo")
+  expect tab.value("Urn") == "200"
+}
+
+test "an unknown outside cost leaves every estimate incomplete, until one answer fills them all" {
+  tab = open_example()
+  tab.click("Wishes")
+  tab.click(choice("Flowers"))
+  tab.click("Compare")
+  expect tab.texts(css(".home-card .badge")) == ["Incomplete", "Incomplete", "Incomplete"]
+  enter(tab, "Price of Flowers at Alder & Finch", "100")
+  expect totals(tab) == ["$6,080", "$5,960", "at least $5,015"]
+}
+
+test "the questions can be copied for an email" {
+  tab = open_example()
+  tab.click("Copy for an email to Cedar Hill")
+  expect tab.copied() == """
+    Hello,
+
+    We have a few questions about your price list.
+
+    1. Refrigeration: What do you charge per day for this? We’d need 4 days.
+    2. Urn: Prices start at $150. What is the firm price for us?
+    3. Rental casket: What do you charge for this?
+    4. Can we add our other items to the “Simple Remembrance” package at your listed prices?
+    5. Do you add a fee for arranging any of the outside costs?
+    6. Is there anything else we’d have to pay, such as mileage, weekend charges or sales tax?
+
+    Thank you.
+    """
+}

@@ -5,6 +5,7 @@ import ../store
 import ./cards { Cards }
 import ./itemized_table { ItemizedTable }
 import ./options_list { OptionsList }
+import ./questions_panel { QuestionsPanel }
 
 pub view CompareScreen() {
   live summary = verdict(store.estimates)
@@ -15,6 +16,7 @@ pub view CompareScreen() {
         <h1>{@summary.headline}</h1>
         for i, detail in @summary.details key i { <p>{detail}</p> }
       </hgroup>
+      <button on.click={Window.scroll_to("questions")}>"See what to ask"</button>
     </header>
     <Cards estimates={store.estimates}/>
     <section>
@@ -29,6 +31,15 @@ pub view CompareScreen() {
       <div class="per-home">
         for estimate in store.estimates key estimate.home.id {
           <div class="panel"><h3>{estimate.home.name}</h3><OptionsList estimate={estimate}/></div>
+        }
+      </div>
+    </section>
+    <section id="questions">
+      <h2>"Questions to ask"</h2>
+      <p class="muted">"Enter each price as you hear it, and the estimates will follow."</p>
+      <div class="stack">
+        for estimate in store.estimates key estimate.home.id {
+          <QuestionsPanel estimate={estimate}/>
         }
       </div>
     </section>

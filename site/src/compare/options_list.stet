@@ -7,8 +7,12 @@ pub view OptionsList(estimate: Estimate) {
     for i, option in options(estimate) key i {
       <li class.chosen={option.is_chosen}>
         <div class="line">
-          <span class="name">{option.name}</span>
-          if option.is_chosen { <span class="mark"><Icon name={icons.check}/>"Used"</span> }
+          <span>
+            <span class="name">{option.name}</span>
+            if option.is_chosen {
+              " " <span class="mark"><Icon name={icons.check}/>"Used"</span>
+            }
+          </span>
           <span class="sum">{option.total}</span>
         </div>
         if not option.notes.is_empty() { <small>{option.notes.join(" ")}</small> }

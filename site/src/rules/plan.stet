@@ -40,6 +40,15 @@ pub fn Plan.price_at(self, home: Home, item: Item) -> Price {
   if uses_outside_cost(home, item) { @outside_cost(item) } else { home.listed(item) }
 }
 
+// Changes the price in whichever place `price_at` reads it from.
+pub fn Plan.set_price_at(edit self, home: Home, item: Item, price: Price) {
+  if uses_outside_cost(home, item) {
+    @outside_costs[item] = price
+  } else if @homes.find_where(other => other.id == home.id) is some(position) {
+    @homes[position].prices[item] = price
+  }
+}
+
 pub fn Plan.outside_cost(self, item: Item) -> Price { @outside_costs.get(item) else :unlisted }
 
 // Every item that a home's price list could have.

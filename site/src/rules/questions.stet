@@ -1,0 +1,59 @@
+// What to ask a home before relying on its estimate.
+import ./estimate { Estimate }
+import ./items { Item }
+import ./money { dollars }
+import ./quote { Line }
+
+pub data Question { key item: Item, text: Text }
+
+pub fn about_prices(estimate: Estimate) -> List<Question> {
+  // There's one question for each gap.
+  claim result.map(question => question.item) == estimate.chosen.gaps().map(line => line.item)
+
+  estimate.chosen.gaps().map(line => Question { item: line.item, text: ask(line) })
+}
+
+fn ask(line: Line) -> Text {
+  per = if line.item.unit() is some(unit) { " per {unit}" } else { "" }
+  question: Text = match line.price {
+    :starting_at(cents) => "Prices start at {dollars(cents)}. What is the firm price{per} for us?"
+    _ if line.item.is_outside() => "What should we expect to pay{per} for this?"
+    :not_offered => "You don’t offer this by itself. Can it be arranged, and at what price{per}?"
+    else => "What do you charge{per} for this?"
+  }
+
+  if line.item.unit() is none { return question }
+  beyond = if line.included > 0 { " beyond the package" } else { "" }
+  "{question} We’d need {line.item.quantity(line.extra())}{beyond}."
+}
+
+// What a price list can't tell you, even if it has every price.
+pub fn to_confirm(estimate: Estimate) -> List<Text> {
+  var questions = List<Text>()
+  if estimate.chosen.package is some(package) and estimate.chosen.lines.any(is_added_by_home) {
+    questions.push(
+      "Can we add our other items to the “{package.name}” package at your listed prices?"
+    )
+  }
+
+  if estimate.chosen.lines.any(line => line.extra() > 0 and line.item.is_outside()) {
+    questions.push("Do you add a fee for arranging any of the outside costs?")
+  }
+
+  questions.push(
+    "Is there anything else we’d have to pay, such as mileage, weekend charges or sales tax?"
+  )
+  questions
+}
+
+fn is_added_by_home(line: Line) -> Bool {
+  line.extra() > 0 and line.item.group() is not :required | :outside
+}
+
+// The same questions, ready to paste into an email.
+pub fn as_message(estimate: Estimate) -> Text {
+  asked = about_prices(estimate).map(question => "{question.item.label()}: {question.text}")
+  var message = "Hello,\n\nWe have a few questions about your price list.\n\n"
+  for i, question in asked + to_confirm(estimate) { message.add("{i + 1}. {question}\n") }
+  message + "\nThank you."
+}
