@@ -21,7 +21,6 @@ dialog footer .danger { flex: 1 1 14rem; align-self: center; margin: 0; }
 
 /* A sheet of paper on the desk, which most of the page is made of. */
 .panel {
-  --background: var(--card);
   padding: 1rem 1.25rem;
   border: 1px solid var(--border);
   border-radius: calc(var(--radius) + 2px);
@@ -69,6 +68,7 @@ main:focus { outline: none; }
 }
 
 /* These restyle extra/data_table, whose elements a view's own style sheet can't reach. */
+.itemized, .itemized :is(table, tr, th, td) { background: none; }
 .itemized td:first-child .entry { flex-direction: row; }
 .itemized th { color: var(--foreground); font: 600 1.0625rem var(--font-heading); white-space: normal; }
 .itemized tbody tr:last-child td { border-top: 2px solid var(--foreground); border-bottom: 0; font-size: 1.0625rem; font-weight: 700; }
@@ -76,4 +76,15 @@ main:focus { outline: none; }
 @media screen and (width < 40rem) {
   h1 { font-size: 1.75rem; }
   .itemized tbody tr:last-child td:not(:first-child) { border-top: 0; }
+}
+
+.paper .itemized { font-size: 0.8125rem; }
+.paper .itemized td { height: auto; padding-block: 0.25rem; }
+.paper .itemized small { font-size: 0.6875rem; }
+
+@page { margin: 0.6in; }
+
+@media print {
+  .screen-only, .shell > header { display: none !important; }
+  html, body, .shell { background: none; }
 }

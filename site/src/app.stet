@@ -5,6 +5,7 @@ import widgets/toasts
 import ./compare/compare_screen { CompareScreen }
 import ./lists/lists_screen { ListsScreen }
 import ./parts/step { NextStep, Step }
+import ./print/print_screen { PrintScreen }
 import ./store
 import ./welcome { ExampleBanner, Welcome }
 import ./wishes/wishes_screen { WishesScreen }
@@ -42,6 +43,7 @@ view Screen(step: Step?) {
         :lists => <ListsScreen/>
         :wishes => <WishesScreen/>
         :compare => <CompareScreen/>
+        :print => <PrintScreen/>
       }
       <NextStep after={shown}/>
     } else {

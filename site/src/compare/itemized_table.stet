@@ -10,11 +10,11 @@ Row is fields.Fields
 
 // The itemized estimates of the homes that are `shown`, a column for each. The rows are those of
 // all the homes, so that separate tables match.
-pub view ItemizedTable(shown: [Estimate], label: Str) {
+pub view ItemizedTable(shown: [Estimate], label: Str, amount_heading: Str? = none) {
   live subjects = itemized.subjects(store.estimates)
   live rows = List.filled_by(@subjects.size, position => Row { position })
   live columns = [data_table.column("item", "Item", cell_class: "wrap", has_data: false)]
-    + shown.map(home_column)
+    + shown.map(estimate => home_column(estimate, amount_heading else estimate.home.name))
   live one_page = Query { page_size: @subjects.size }
   live table = data_table.table(@rows, row => "{row.position}", @columns, @one_page)
 
@@ -32,14 +32,8 @@ pub view ItemizedTable(shown: [Estimate], label: Str) {
 
 fn field_of(estimate: Estimate) -> Text { "home-{estimate.home.id}" }
 
-fn home_column(estimate: Estimate) -> data_table.Column {
-  data_table.column(
-    field_of(estimate),
-    estimate.home.name,
-    numeric: true,
-    cell_class: "wrap",
-    has_data: false,
-  )
+fn home_column(estimate: Estimate, heading: Str) -> data_table.Column {
+  data_table.column(field_of(estimate), heading, numeric: true, cell_class: "wrap", has_data: false)
 }
 
 view Entry(cell: Cell) {

@@ -4,6 +4,7 @@ pub table Step | title: Str    | invitation: Str {
   lists        | "Price lists" | "Enter the price lists"
   wishes       | "Wishes"      | "Choose what you’d like"
   compare      | "Compare"     | "Compare the homes"
+  print        | "Print"       | "Get the sheets to print"
 }
 
 pub view NextStep(after: Step) {

@@ -1,0 +1,7 @@
+.person { width: min(100%, 51rem); margin-inline: auto; }
+.person input { max-width: 22rem; }
+.sheets { background: none; }
+
+@media screen {
+  .sheets { display: grid; grid-template-columns: minmax(0, 51rem); justify-content: center; gap: 2rem; margin-top: 2rem; }
+}

@@ -1,0 +1,74 @@
+import locale
+import ../compare/itemized_table { ItemizedTable }
+import ../compare/options_list { OptionsList }
+import ../rules/estimate { Estimate }
+import ../rules/options
+import ../rules/questions
+import ../rules/verdict { verdict }
+import ../store
+
+// More columns than this would run off the paper.
+const homes_per_table = 4
+
+pub view SummarySheet() {
+  live summary = verdict(store.estimates)
+
+  <Sheet title="Funeral prices side by side" subtitle="">
+    <p class="headline">{@summary.headline}</p>
+    for i, detail in @summary.details key i { <p>{detail}</p> }
+    for i, group in store.estimates.chunks(homes_per_table) key i {
+      <ItemizedTable shown={group} label="All the estimates"/>
+    }
+  </Sheet>
+}
+
+pub view HomeSheet(estimate: Estimate) {
+  <Sheet title={estimate.home.name} subtitle={estimate.home.phone}>
+    <div class="two-parts">
+      <ItemizedTable
+        shown={[estimate]}
+        label="Estimate for {estimate.home.name}"
+        amount_heading="Amount"
+      />
+      <div>
+        <h3>"How this was priced"</h3>
+        <p>{verdict.method(estimate)}</p>
+        if options.ceiling_text(estimate) is some(text) { <p>{text}</p> }
+        <OptionsList estimate={estimate}/>
+      </div>
+    </div>
+    <h3>"Questions to ask"</h3>
+    <ol>
+      for question in questions.about_prices(estimate) {
+        <li>
+          <div class="answerable">
+            <span><strong>"{question.item.label()}: "</strong>{question.text}</span>
+            <span class="blank" aria-hidden="true">"$"</span>
+          </div>
+        </li>
+      }
+      for text in questions.to_confirm(estimate) { <li>{text}</li> }
+    </ol>
+  </Sheet>
+}
+
+view Sheet(title: Str, subtitle: Str, children: view()) {
+  var today = locale.local_date(Clock.now())
+  live person = store.current.person.trim()
+
+  <article class="paper">
+    <div class="masthead">
+      <h2>{title} " " <small>{subtitle}</small></h2>
+      <p class="prepared">
+        if store.is_example { "Made-up example · " }
+        if not @person.is_empty() { "For {@person} · " }
+        if @today is some(today) { {locale.date(today, :long)} }
+      </p>
+    </div>
+    children()
+    <small class="small-print">
+      "Worked out by the family from price lists, and not a quote. Ask for the home’s own written "
+      "statement before you pay."
+    </small>
+  </article>
+}
