@@ -396,3 +396,36 @@ test "a fifth home goes in a second table of the summary" {
   expect tab.texts(sheet(1, "th"))
     == ["Item", "Alder & Finch", "Brookside Chapel", "Cedar Hill", "Dale", "Item", "Elm"]
 }
+
+test "the running totals follow the wishes" {
+  tab = open_example()
+  tab.click("Wishes")
+  enter(tab, "Number of days: Refrigeration", "1")
+  expect tab.texts(css(".running strong")) == ["$5,895", "$5,650", "at least $4,915"]
+  tab.click(choice("Livestream"))
+  expect tab.texts(css(".running strong")) == ["$6,045", "at least $5,650", "at least $4,915"]
+  expect tab.texts(css(".running .badge"))
+    == ["Lowest complete estimate", "Incomplete", "Incomplete"]
+}
+
+test "a starting point asks before it replaces the family's own choices" {
+  tab = open_tab("/?step=wishes")
+  tab.click("Simple burial")
+  tab.click("Simple cremation")
+  expect tab.is_checked(choice("Cremation")) and not tab.is_checked(choice("Casket"))
+  tab.click(choice("Urn"))
+  tab.click("Simple burial")
+  tab.click("Cancel")
+  expect tab.is_checked(choice("Urn"))
+  tab.click("Simple burial")
+  tab.click("Replace")
+  expect tab.is_checked(choice("Casket")) and not tab.is_checked(choice("Urn"))
+}
+
+test "a reminder adds its item, and then goes" {
+  tab = open_tab("/?step=wishes")
+  tab.click(choice("Cremation"))
+  expect tab.count(css(".reminder")) == 2
+  tab.click("Add cremation container")
+  expect tab.is_checked(choice("Cremation container")) and tab.count(css(".reminder")) == 1
+}

@@ -5,7 +5,7 @@ import storage
 import ./rules/estimate { estimates_for }
 import ./rules/example { example_plan }
 import ./rules/home { Home }
-import ./rules/items { Item }
+import ./rules/items { Count, Item }
 import ./rules/plan { Plan }
 import ./rules/price { Price }
 
@@ -54,4 +54,10 @@ pub fn set_price(home_id: Int, item: Item, price: Price) {
 
 pub fn set_outside_cost(item: Item, price: Price) {
   change(plan => plan.outside_costs[item] = price)
+}
+
+pub fn set_wish(item: Item, count: Count?) {
+  change(plan => {
+    if count is some(wanted) { plan.wishes[item] = wanted } else { plan.wishes.swap_remove(item) }
+  })
 }

@@ -9,9 +9,7 @@ pub view PrintScreen() {
     <header class="screen-only">
       <hgroup>
         <h1>"Estimates to take with you"</h1>
-        <p>
-          "A summary for the family, and a matching sheet to show each home."
-        </p>
+        <p>"A summary for the family, and a matching sheet to show each home."</p>
       </hgroup>
       <button class="primary" on.click={Window.print()}>
         <Icon name={icons.printer}/>"Print or save as PDF"

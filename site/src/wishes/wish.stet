@@ -15,7 +15,7 @@ pub view Wish(item: Item) {
         type="checkbox"
         aria-label={item.label()}
         checked={@count is not none}
-        on.change={set_wish(item, if checked { 1 } else { none })}
+        on.change={store.set_wish(item, if checked { 1 } else { none })}
       />
       <span>
         <strong>{item.label()}</strong>
@@ -33,7 +33,7 @@ pub view Wish(item: Item) {
 
 view Details(item: Item, count: Count) {
   <div class="details">
-    <CountField item={item} count={count} on.change={set_wish(item, value)}/>
+    <CountField item={item} count={count} on.change={store.set_wish(item, value)}/>
     if item.is_outside() {
       if item.unit() is not none { <span class="muted">"each at"</span> }
       <PriceField
@@ -45,12 +45,6 @@ view Details(item: Item, count: Count) {
       />
     }
   </div>
-}
-
-fn set_wish(item: Item, count: Count?) {
-  store.change(plan => {
-    if count is some(wanted) { plan.wishes[item] = wanted } else { plan.wishes.swap_remove(item) }
-  })
 }
 
 action remove(item: Item) {

@@ -2,6 +2,7 @@
 import ../parts/name_form { NameForm }
 import ../rules/items { Group, Item }
 import ../store
+import ./guidance { Reminders, RunningTotals, StartingPoints }
 import ./wish { Wish }
 
 pub view WishesScreen() {
@@ -10,9 +11,10 @@ pub view WishesScreen() {
   <header>
     <hgroup>
       <h1>"What would you like?"</h1>
-      <p>"Tick only what you want. Each home’s required fees are added for you."</p>
+      <p>"Start from a usual list, or tick your own. Required fees are added for you."</p>
     </hgroup>
   </header>
+  <StartingPoints/>
   <div class="with-aside">
     <div class="stack">
       for group in Group.all if group != :required {
@@ -29,6 +31,7 @@ pub view WishesScreen() {
         </section>
       }
     </div>
+    <aside class="stack"><RunningTotals/><Reminders/></aside>
   </div>
 }
 

@@ -1,0 +1,1 @@
+aside { position: sticky; top: 4.5rem; }
