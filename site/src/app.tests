@@ -429,3 +429,34 @@ test "a reminder adds its item, and then goes" {
   tab.click("Add cremation container")
   expect tab.is_checked(choice("Cremation container")) and tab.count(css(".reminder")) == 1
 }
+
+fn paste_list(tab: BrowserTab, text: Str) {
+  tab.click("Paste its price list")
+  tab.type("Text from its PDF, email or web page", text)
+  tab.click("Find the prices")
+}
+
+test "pasted prices are saved as the family has checked them" {
+  tab = open_example()
+  tab.click("Price lists")
+  paste_list(tab, "Urns $95 to $400\nMotor coach $310\nHearse washing $20")
+  expect tab.texts(css(".found small")) == ["was $225", "was $375"]
+  tab.type("Item for: Motor coach $310", "Hearse")
+  tab.click("Save 3 prices")
+  expect tab.is_visible("Two lines are set to “Hearse”. Please leave one out.")
+  tab.type("Item for: Hearse washing $20", "Leave this out")
+  tab.click("Save 2 prices")
+  expect (tab.value("Urn"), tab.value("Kind of price: Urn")) == ("95", "starting")
+  expect (tab.value("Hearse"), tab.value("Embalming")) == ("310", "825")
+}
+
+test "a paste that's canceled, or has no prices, changes nothing" {
+  tab = open_example()
+  tab.click("Price lists")
+  paste_list(tab, "Urn 95")
+  expect tab.is_visible("No prices were found. Each needs a $ sign.")
+  tab.click("Cancel")
+  paste_list(tab, "Urn $95")
+  tab.click("Cancel")
+  expect tab.value("Urn") == "225"
+}

@@ -3,10 +3,10 @@ import widgets/toasts
 import ../rules/estimate { Estimate }
 import ../rules/home { Home }
 import ../rules/items { Item }
-import ../rules/money { dollars }
 import ../rules/plan { uses_outside_cost }
 import ../rules/price { Price, read_price }
 import ../rules/questions { Question }
+import ../rules/wording
 import ../store
 
 // The questions for one home, with a place for each answer.
@@ -75,7 +75,7 @@ action record_answer(home: Home, item: Item, price: Price) {
   was_example = copy store.is_example
   earlier = store.current.price_at(home, item)
   store.change(plan => plan.set_price_at(home, item, price))
-  answer: Text = if price.amount() is some(cents) { dollars(cents) } else { "not offered" }
+  answer = wording.price_text(price)
   if not await toasts.show_with_button("{item.label()}: {answer}", "Undo") { return }
 
   // By now the family may have left the example, or entered a newer price.

@@ -7,6 +7,7 @@ import ../store
 import ./home_dialog { HomeDialog }
 import ./item_prices { ItemPrices }
 import ./packages { Packages }
+import ./paste_dialog { PasteDialog }
 
 var selected_id = 0
 
@@ -59,11 +60,15 @@ pub view ListsScreen() {
 
 view PriceList(home: Home) {
   var is_renaming = false
+  var is_pasting = false
 
   <div class="row heading">
     <h2>{home.name}</h2>
     <span class="muted">{home.phone}</span>
-    <button class="ghost end" on.click={@is_renaming = true}>
+    <button class="end" on.click={@is_pasting = true}>
+      <Icon name={icons.clipboard_paste}/>"Paste its price list"
+    </button>
+    <button class="ghost" on.click={@is_renaming = true}>
       <Icon name={icons.pencil}/>"Name and phone"
     </button>
     <button class="ghost" on.click={remove_home(home.id, home.name)}>
@@ -71,6 +76,9 @@ view PriceList(home: Home) {
     </button>
   </div>
   <div class="with-aside"><ItemPrices home={home}/><Packages home={home}/></div>
+  if @is_pasting {
+    <PasteDialog home={home} on.close={@is_pasting = false}/>
+  }
   if @is_renaming {
     <HomeDialog home={home} on.close={@is_renaming = false}/>
   }

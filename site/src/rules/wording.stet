@@ -1,11 +1,22 @@
 // How the page explains each item.
 import ./home { Terms }
 import ./items { Count, Item, Standard }
+import ./money { dollars }
+import ./price { Price }
 
 // Writes "Ash, Elm and Oak".
 pub fn listing(names: [Text]) -> Text {
   if names.size < 2 { return names.join("") }
   "{names[..names.size - 1].join(", ")} and {names[names.size - 1]}"
+}
+
+pub fn price_text(listed: Price) -> Text {
+  match listed {
+    :exactly(cents) => dollars(cents)
+    :starting_at(cents) => "from {dollars(cents)}"
+    :unlisted => "not listed"
+    :not_offered => "not offered"
+  }
 }
 
 pub fn labels(named: [Item]) -> Text { items.in_order(named).map(item => item.label()).join(", ") }

@@ -1,0 +1,94 @@
+import widgets/dialog
+import widgets/toasts
+import ../rules/home { Home }
+import ../rules/items { Standard }
+import ../rules/pasted { Finding }
+import ../rules/wording
+import ../store
+
+// Takes the text of a price list, and then has the family check what was found in it.
+pub view PasteDialog(home: Home, on.close) {
+  var text = ""
+  var findings: List<Finding> = []
+  var problem: Text? = none
+  live placed = @findings.count(finding => finding.item is not none)
+
+  fn find_prices() {
+    @findings = pasted.read_list(@text)
+    @problem = if @findings.is_empty() {
+      "No prices were found. Each needs a $ sign."
+    } else {
+      none
+    }
+  }
+
+  fn save() {
+    if pasted.repeated_item(@findings) is some(repeated) {
+      @problem = "Two lines are set to “{repeated.label}”. Please leave one out."
+      return
+    }
+
+    checked = copy @findings
+    store.change_home(home.id, it => {
+      for finding in checked {
+        if finding.item is some(item) { it.prices[:standard(item)] = finding.price }
+      }
+    })
+
+    toasts.show("Saved {@placed.with_noun("price", "prices")} for {home.name}.", kind: :success)
+    on.close()
+  }
+
+  <dialog.AlertDialog class="large" aria-label="Paste a price list" on.close={on.close()}>
+    <form on.submit={if @findings.is_empty() { find_prices() } else { save() }}>
+      <h2>"Paste the price list from {home.name}"</h2>
+      if @findings.is_empty() {
+        <label>
+          "Text from its PDF, email or web page"
+          <textarea autofocus placeholder={sample} value={edit @text}></textarea>
+        </label>
+      } else {
+        <p class="muted">
+          "These are guesses, so please check each line. Packages and extra required fees have to "
+          "be added by hand."
+        </p>
+        <ul>
+          for i, _ in @findings key i { <FoundLine home={home} finding={edit @findings[i]}/> }
+        </ul>
+      }
+      <footer>
+        if @problem is some(problem) { <p class="danger" role="alert">{problem}</p> }
+        <button type="button" on.click={on.close()}>"Cancel"</button>
+        <button class="primary" disabled={not @findings.is_empty() and @placed == 0}>
+          if @findings.is_empty() {
+            "Find the prices"
+          } else {
+            "Save {@placed.with_noun("price", "prices")}"
+          }
+        </button>
+      </footer>
+    </form>
+  </dialog.AlertDialog>
+}
+
+const sample = "Basic services of funeral director and staff ..... $2,195\nEmbalming ..... $750"
+
+view FoundLine(home: Home, edit finding: Finding) {
+  <li class.left-out={@finding.item is none}>
+    <span class="source">{@finding.line}</span>
+    <select aria-label="Item for: {@finding.line}" value={edit @finding.item}>
+      <option value="">"Leave this out"</option>
+      for item in Standard.all { <option value={item.name}>{item.label}</option> }
+    </select>
+    <span class="found">
+      <strong>{wording.price_text(@finding.price)}</strong>
+      if @finding.item is some(item) {
+        earlier = home.listed(:standard(item))
+        if item.unit is some(unit) { <small>"per {unit}"</small> }
+        if earlier != :unlisted and earlier != @finding.price {
+          <small class="warning">"was {wording.price_text(earlier)}"</small>
+        }
+      }
+    </span>
+  </li>
+}
