@@ -1,4 +1,4 @@
-import test_tabs { BrowserTab, css, open_tab, role }
+import test_tabs { BrowserTab, browser_only, css, open_tab, role }
 import ./rules/items
 import ./steps { add_home, add_package, choice, enter, open_example }
 
@@ -459,4 +459,25 @@ test "a paste that's canceled, or has no prices, changes nothing" {
   paste_list(tab, "Urn $95")
   tab.click("Cancel")
   expect tab.value("Urn") == "225"
+}
+
+test "a price list marks what its estimate still needs, and so do the running totals" {
+  tab = open_example()
+  tab.click("Price lists")
+  tab.click(role(:tab, "Cedar Hill"))
+  expect tab.texts(css(".gap .label")) == ["Refrigeration", "Urn", "Rental casket"]
+  enter(tab, "Refrigeration", "free")
+  expect tab.texts(css(".gap .label")) == ["Urn", "Rental casket"]
+  tab.click("Wishes")
+  expect tab.texts(css(".running small")) == ["No firm price for: Urn, Rental casket."]
+}
+
+test "Enter saves a price and goes on to the next" {
+  browser_only()
+  tab = open_tab("/?step=lists")
+  add_home(tab, "Ash")
+  enter(tab, "Basic services fee", "1900")
+  expect tab.is_focused("Washing and dressing")
+  tab.reload()
+  expect tab.value("Basic services fee") == "1,900"
 }

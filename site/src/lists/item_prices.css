@@ -1,5 +1,3 @@
-.groups { --gap: 1rem; }
-
 .item {
   display: flex;
   flex-wrap: wrap;
@@ -12,3 +10,5 @@
 .item > :first-child { flex: 1 1 13rem; }
 .item small { display: block; }
 .item .link { margin-inline-start: 0.75rem; font-size: 0.875rem; }
+.badge { margin-inline-start: 0.5rem; font-size: 0.8125rem; }
+.gap .label { font-weight: 600; }

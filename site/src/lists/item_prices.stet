@@ -1,6 +1,7 @@
 import widgets/dialog
 import ../parts/name_form { NameForm }
 import ../parts/price_field { PriceField }
+import ../rules/estimate { estimate_for }
 import ../rules/home { Home }
 import ../rules/items { Group, Item }
 import ../rules/price { Price }
@@ -10,8 +11,9 @@ import ../store
 // What a home charges for each item by itself.
 pub view ItemPrices(home: Home) {
   live listable = store.current.items_at(home)
+  live gaps = estimate_for(store.current, home).chosen.gaps().map(line => line.item)
 
-  <div class="stack groups">
+  <div class="stack">
     for group in Group.all {
       <section class="panel">
         <h3>{group.title}</h3>
@@ -21,8 +23,14 @@ pub view ItemPrices(home: Home) {
             "once, with your wishes."
           </p>
         }
-        for item in @listable if item.group() == group key item {
-          <ItemPrice home_id={home.id} item={item} price={home.listed(item)}/>
+        for position, item in @listable if item.group() == group key item {
+          <ItemPrice
+            home_id={home.id}
+            item={item}
+            price={home.listed(item)}
+            position={position}
+            is_gap={@gaps.has(item)}
+          />
         }
         if group == :required {
           <NameForm
@@ -38,11 +46,13 @@ pub view ItemPrices(home: Home) {
   </div>
 }
 
-view ItemPrice(home_id: Int, item: Item, price: Price) {
-  <div class="item">
+// Enter goes on to the next price, so that a list can be copied in without the mouse.
+view ItemPrice(home_id: Int, item: Item, price: Price, position: Int, is_gap: Bool) {
+  <div class="item" class.gap={is_gap}>
     <div>
-      {item.label()}
+      <span class="label">{item.label()}</span>
       if item.unit() is some(unit) { <span class="muted">", per {unit}"</span> }
+      if is_gap { <span class="badge warning">"Price needed"</span> }
       if item is :fee(name) {
         <button class="link" aria-label="Remove {name}" on.click={remove_fee(home_id, name)}>
           "Remove"
@@ -54,6 +64,8 @@ view ItemPrice(home_id: Int, item: Item, price: Price) {
       label={item.label()}
       price={price}
       blank="Not listed"
+      id="price-{position}"
+      on.keydown.enter={Window.focus("price-{position + 1}")}
       on.change={store.set_price(home_id, item, value)}
     />
   </div>

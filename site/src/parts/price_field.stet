@@ -9,6 +9,7 @@ pub view PriceField(
   blank: Str,
   can_be_refused: Bool = true,
   on.change: Price,
+  ...input,
 ) {
   var unread: Text? = none
   live shown = if price.amount() is some(cents) { money.plain(cents) } else { "" }
@@ -44,6 +45,7 @@ pub view PriceField(
         aria-invalid={@unread is not none}
         value={@unread else @shown}
         on.change={enter(value)}
+        ...
       />
     </span>
     <select

@@ -1,6 +1,7 @@
 // What stands around the list of wishes: places to start from, reminders and running totals.
 import widgets/dialog
 import ../compare/cards { Badge }
+import ../rules/options
 import ../rules/ranking { standing }
 import ../rules/suggestions { StartingPoint, reminders }
 import ../rules/verdict
@@ -51,7 +52,12 @@ pub view RunningTotals() {
         <div class="running">
           <span>{estimate.home.name}</span>
           <strong>{verdict.total_text(estimate.chosen)}</strong>
-          <div><Badge rank={standing(estimate, store.estimates)}/></div>
+          <div>
+            <Badge rank={standing(estimate, store.estimates)}/>
+            if options.gaps_text(estimate.chosen) is some(text) {
+              " " <small class="warning">{text}</small>
+            }
+          </div>
         </div>
       }
     }
