@@ -3,6 +3,7 @@ import site
 import widgets/dialog
 import widgets/toasts
 import ./compare/compare_screen { CompareScreen }
+import ./keeping { Keeping }
 import ./lists/lists_screen { ListsScreen }
 import ./parts/step { NextStep, Step }
 import ./print/print_screen { PrintScreen }
@@ -37,6 +38,11 @@ view Screen(step: Step?) {
   task start_at_the_top { Window.scroll_to("screen") }
 
   <main id="screen" class="flow" tabindex="-1">
+    if store.is_unreadable {
+      <p class="alert warning screen-only" role="alert">
+        "What was saved in this browser couldn’t be read, so the page has started afresh."
+      </p>
+    }
     if step is some(shown) {
       if store.is_example { <ExampleBanner/> }
       match shown {
@@ -49,5 +55,6 @@ view Screen(step: Step?) {
     } else {
       <Welcome/>
     }
+    <Keeping/>
   </main>
 }

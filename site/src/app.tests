@@ -1,4 +1,4 @@
-import test_tabs { BrowserTab, browser_only, css, open_tab, role }
+import test_tabs { BrowserTab, css, open_tab, role }
 import ./rules/items
 import ./steps { add_home, add_package, choice, enter, open_example }
 
@@ -473,11 +473,62 @@ test "a price list marks what its estimate still needs, and so do the running to
 }
 
 test "Enter saves a price and goes on to the next" {
-  browser_only()
   tab = open_tab("/?step=lists")
   add_home(tab, "Ash")
   enter(tab, "Basic services fee", "1900")
   expect tab.is_focused("Washing and dressing")
   tab.reload()
   expect tab.value("Basic services fee") == "1,900"
+}
+
+fn open_file(tab: BrowserTab, contents: [u8]) {
+  tab.add_file("plan.json", "application/json", contents)
+  tab.type(css("input[type=file]"), "plan.json")
+}
+
+test "a saved file opens in a relative's browser, once they agree to lose what's there" {
+  tab = open_tab("/?step=lists")
+  add_home(tab, "Ash")
+  enter(tab, "Basic services fee", "1900")
+  enter(tab, "Urn", "95")
+  tab.click("Wishes")
+  tab.click(choice("Urn"))
+  tab.click("Save to a file")
+
+  relative = open_tab("/?step=lists", browser: "relative")
+  add_home(relative, "Elm")
+  open_file(relative, tab.downloads()[0].body)
+  relative.click("Cancel")
+  expect relative.texts(role(:tab)) == ["Elm"]
+  open_file(relative, tab.downloads()[0].body)
+  relative.click("Replace")
+  expect relative.texts(css("h1")) == ["Your wishes come to $1,995 at Ash."]
+}
+
+test "the wrong file changes nothing, and erasing takes a yes" {
+  tab = open_tab("/?step=lists")
+  add_home(tab, "Ash")
+  open_file(tab, "\{\}".bytes)
+  expect tab.is_visible("That isn’t a file that was saved from this page.")
+  tab.click("Erase everything")
+  tab.click("Cancel")
+  expect tab.texts(role(:tab)) == ["Ash"]
+  tab.click("Erase everything")
+  tab.click("Erase")
+  expect tab.is_visible("Start with your price lists")
+  expect not tab.stored_keys(:local).any(key => (tab.stored(:local, key) else "").contains("Ash"))
+}
+
+test "damaged storage is reported, and is erased with the rest" {
+  tab = open_tab("/")
+  tab.store(:local, "funeral-plan", "oops")
+  tab.reload()
+  expect tab.is_visible(
+    "What was saved in this browser couldn’t be read, so the page has started afresh."
+  )
+  tab.click("Price lists")
+  add_home(tab, "Ash")
+  tab.click("Erase everything")
+  tab.click("Erase")
+  expect tab.stored_keys(:local) == ["funeral-plan"]
 }

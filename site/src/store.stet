@@ -17,11 +17,25 @@ live trial = storage.slot("funeral-example", Trial {}, area: :session)
 
 pub live is_example = @trial.value.plan is not none
 pub live current = @trial.value.plan else @saved.value
+pub live has_own_work = @saved.value != Plan {}
+pub live is_unreadable = @saved.is_unreadable
 pub live estimates = estimates_for(@current)
 
 pub fn open_example() { @trial.set(Trial { plan: example_plan() }) }
 
 pub fn close_example() { @trial.set(Trial {}) }
+
+pub fn replace_own(plan: Plan) {
+  @saved.set(plan)
+  close_example()
+}
+
+pub fn erase_own() {
+  replace_own(Plan {})
+
+  // A slot sets aside any text that it couldn't read in full.
+  for key in ["funeral-plan.unread", "funeral-plan.replaced"] { _ = Storage.set(:local, key, none) }
+}
 
 pub fn change(make_change: pure fn(edit Plan)) {
   if @is_example {

@@ -6,8 +6,6 @@ import ./rules/example { example_plan }
 import ./store
 
 pub view Welcome() {
-  live has_started = not store.is_example and not store.current.homes.is_empty()
-
   fn begin() {
     store.close_example()
     router.push("?step=lists")
@@ -26,7 +24,11 @@ pub view Welcome() {
     </p>
     <div class="row">
       <button class="primary" on.click={begin()}>
-        if @has_started { "Continue with your price lists" } else { "Start with your price lists" }
+        if store.has_own_work {
+          "Continue with your price lists"
+        } else {
+          "Start with your price lists"
+        }
       </button>
       <button on.click={try_example()}>"Look through the example"</button>
     </div>
