@@ -1,0 +1,178 @@
+import test_tabs { BrowserTab, css, open_tab, role }
+import ../steps { add_home, add_package, choice, enter, open_example }
+
+with test_tabs
+
+test "each home keeps its own prices, through a reload" {
+  tab = open_tab("/?step=lists")
+  add_home(tab, "Ash")
+  enter(tab, "Urn", "$1250.5")
+  add_home(tab, "Birch")
+  expect tab.value("Urn") == ""
+  enter(tab, "Urn", "90")
+  tab.reload()
+  expect tab.texts(role(:tab)) == ["Ash", "Birch"]
+  expect tab.value("Urn") == "1,250.50"
+  tab.click(role(:tab, "Birch"))
+  expect tab.value("Urn") == "90"
+}
+
+test "a range stays a starting price until someone says that it's firm" {
+  tab = open_tab("/?step=lists")
+  add_home(tab, "Ash")
+  enter(tab, "Casket", "995-4,500")
+  expect (tab.value("Casket"), tab.value("Kind of price: Casket")) == ("995", "starting")
+  enter(tab, "Casket", "1200")
+  expect tab.value("Kind of price: Casket") == "starting"
+  tab.type("Kind of price: Casket", "Firm price")
+  expect (tab.value("Casket"), tab.value("Kind of price: Casket")) == ("1,200", "firm")
+  enter(tab, "Casket", "")
+  expect tab.value("Kind of price: Casket") == "unlisted"
+}
+
+test "a price that can't be read stays in its field, and the page says what's saved" {
+  tab = open_tab("/?step=lists")
+  add_home(tab, "Ash")
+  enter(tab, "Urn", "90")
+  enter(tab, "Urn", "12,50")
+  expect tab.value("Urn") == "12,50"
+  expect tab.texts(css(".price-field small")) == ["Write it like 395 or 995-4,500. It’s still $90."]
+  enter(tab, "Urn", "12.50")
+  expect tab.count(css(".price-field small")) == 0
+}
+
+test "a home needs a name of its own, and can be renamed" {
+  tab = open_tab("/?step=lists")
+  add_home(tab, " ")
+  expect tab.is_visible("Please give it a name.")
+  enter(tab, "Name", "Ash")
+  add_home(tab, "ash")
+  expect tab.is_visible("“Ash” is already here. Please use another name.")
+  tab.click("Cancel")
+  tab.click("Name and phone")
+  enter(tab, "Name", "ASH")
+  expect tab.texts(role(:tab)) == ["ASH"]
+}
+
+test "a home is removed only after a yes" {
+  tab = open_tab("/?step=lists")
+  add_home(tab, "Ash")
+  tab.click("Remove this home")
+  tab.click("Cancel")
+  expect tab.texts(role(:tab)) == ["Ash"]
+  tab.click("Remove this home")
+  tab.click("Remove")
+  expect tab.is_visible("No price lists yet")
+}
+
+test "two tabs that enter prices by turns lose none" {
+  first = open_tab("/?step=lists")
+  add_home(first, "Ash")
+  second = open_tab("/?step=lists")
+  first.type("Urn", "90")
+  enter(second, "Hearse", "300")
+  first.press("enter")
+  for tab in [first, second] {
+    expect (tab.value("Urn"), tab.value("Hearse")) == ("90", "300")
+  }
+}
+
+test "a package can be added, changed and removed" {
+  tab = open_tab("/?step=lists")
+  add_home(tab, "Ash")
+  add_package(tab, "Simple", "1,995", ["Urn", "Refrigeration"])
+  expect tab.texts(css(".package p")) == ["Basic services fee · Refrigeration (1 day) · Urn"]
+
+  tab.click("Change Simple")
+  tab.type("Name", "Plain")
+  tab.type("Sold for", "A cremation")
+  tab.click(choice("Urn"))
+  tab.type("Number of days: Refrigeration", "3")
+  tab.click("Save")
+  expect tab.texts(css(".package h4 span")) == ["Plain", "$1,995"]
+  expect tab.texts(css(".package p"))
+    == ["Basic services fee · Refrigeration (3 days)", "Sold only for a cremation."]
+
+  tab.click("Remove Plain")
+  tab.click(css("dialog button", text: "Remove"))
+  expect tab.count(css(".package")) == 0
+}
+
+test "a package with no price or a repeated name isn't saved, and Cancel keeps the old one" {
+  tab = open_tab("/?step=lists")
+  add_home(tab, "Ash")
+  add_package(tab, "Simple", "", [])
+  expect tab.is_visible("Please give the package one price, like 3,495.")
+  enter(tab, "Price in dollars", "900")
+  add_package(tab, "simple", "5", [])
+  expect tab.is_visible("“Simple” is already here. Please use another name.")
+  tab.click("Cancel")
+  tab.click("Change Simple")
+  tab.click(choice("Urn"))
+  tab.click("Cancel")
+  expect tab.texts(css(".package p")) == ["Basic services fee"]
+}
+
+test "a required fee can be in a package, and leaves it when it's removed" {
+  tab = open_tab("/?step=lists")
+  add_home(tab, "Ash")
+  enter(tab, "Another fee that everyone has to pay here", "urn")
+  expect tab.is_visible("“Urn” is already here. Please use another name.")
+  enter(tab, "Another fee that everyone has to pay here", "Mileage")
+  add_package(tab, "Simple", "900", ["Mileage"])
+  expect tab.texts(css(".package p")) == ["Basic services fee · Mileage"]
+  tab.click("Remove Mileage")
+  tab.click(css("dialog button", text: "Remove"))
+  expect tab.texts(css(".package p")) == ["Basic services fee"]
+}
+
+fn paste_list(tab: BrowserTab, text: Str) {
+  tab.click("Paste its price list")
+  tab.type("Text from its PDF, email or web page", text)
+  tab.click("Find the prices")
+}
+
+test "pasted prices are saved as the family has checked them" {
+  tab = open_example()
+  tab.click("Price lists")
+  paste_list(tab, "Urns $95 to $400\nMotor coach $310\nHearse washing $20")
+  expect tab.texts(css(".found small")) == ["was $225", "was $375"]
+  tab.type("Item for: Motor coach $310", "Hearse")
+  tab.click("Save 3 prices")
+  expect tab.is_visible("Two lines are set to “Hearse”. Please leave one out.")
+  tab.type("Item for: Hearse washing $20", "Leave this out")
+  tab.click("Save 2 prices")
+  expect (tab.value("Urn"), tab.value("Kind of price: Urn")) == ("95", "starting")
+  expect (tab.value("Hearse"), tab.value("Embalming")) == ("310", "825")
+}
+
+test "a paste that's canceled, or has no prices, changes nothing" {
+  tab = open_example()
+  tab.click("Price lists")
+  paste_list(tab, "Urn 95")
+  expect tab.is_visible("No prices were found. Each needs a $ sign.")
+  tab.click("Cancel")
+  paste_list(tab, "Urn $95")
+  tab.click("Cancel")
+  expect tab.value("Urn") == "225"
+}
+
+test "a price list marks what its estimate still needs, and so do the running totals" {
+  tab = open_example()
+  tab.click("Price lists")
+  tab.click(role(:tab, "Cedar Hill"))
+  expect tab.texts(css(".gap .label")) == ["Refrigeration", "Urn", "Rental casket"]
+  enter(tab, "Refrigeration", "free")
+  expect tab.texts(css(".gap .label")) == ["Urn", "Rental casket"]
+  tab.click("Wishes")
+  expect tab.texts(css(".running small")) == ["No firm price for: Urn, Rental casket."]
+}
+
+test "Enter saves a price and goes on to the next" {
+  tab = open_tab("/?step=lists")
+  add_home(tab, "Ash")
+  enter(tab, "Basic services fee", "1900")
+  expect tab.is_focused("Washing and dressing")
+  tab.reload()
+  expect tab.value("Basic services fee") == "1,900"
+}

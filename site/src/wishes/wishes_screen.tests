@@ -1,0 +1,75 @@
+import test_tabs { css, open_tab }
+import ../steps { add_home, choice, enter, open_example }
+
+with test_tabs
+
+test "wishes, their numbers and outside costs are kept" {
+  tab = open_tab("/?step=lists")
+  tab.click("Choose what you’d like")
+  tab.click("Death certificates")
+  enter(tab, "Number of certificates: Death certificates", "6")
+  enter(tab, "Cost of Death certificates", "24")
+  tab.click("Urn")
+  tab.click("Urn")
+  tab.reload()
+  expect tab.is_checked("Death certificates") and not tab.is_checked("Urn")
+  expect tab.value("Number of certificates: Death certificates") == "6"
+  expect tab.value("Cost of Death certificates") == "24"
+}
+
+test "a number that's out of range isn't kept" {
+  tab = open_tab("/?step=wishes")
+  tab.click("Viewing")
+  for text in ["0", "100", "1.5", ""] {
+    enter(tab, "Number of days: Viewing", text)
+    tab.reload()
+    expect tab.value("Number of days: Viewing") == "1"
+  }
+}
+
+test "a wish of the family's own is ticked, and gets a place on each price list" {
+  tab = open_tab("/?step=lists")
+  add_home(tab, "Ash")
+  tab.click("Wishes")
+  enter(tab, "Something else from the funeral home", "Tea room")
+  expect tab.is_checked("Tea room")
+  tab.back()
+  expect tab.value("Kind of price: Tea room") == "unlisted"
+  tab.click("Wishes")
+  tab.click("Remove Tea room")
+  tab.click(css("dialog button", text: "Remove"))
+  expect not tab.is_visible("Tea room")
+}
+
+test "the running totals follow the wishes" {
+  tab = open_example()
+  tab.click("Wishes")
+  enter(tab, "Number of days: Refrigeration", "1")
+  expect tab.texts(css(".running strong")) == ["$5,895", "$5,650", "at least $4,915"]
+  tab.click(choice("Livestream"))
+  expect tab.texts(css(".running strong")) == ["$6,045", "at least $5,650", "at least $4,915"]
+  expect tab.texts(css(".running .badge"))
+    == ["Lowest complete estimate", "Incomplete", "Incomplete"]
+}
+
+test "a starting point asks before it replaces the family's own choices" {
+  tab = open_tab("/?step=wishes")
+  tab.click("Simple burial")
+  tab.click("Simple cremation")
+  expect tab.is_checked(choice("Cremation")) and not tab.is_checked(choice("Casket"))
+  tab.click(choice("Urn"))
+  tab.click("Simple burial")
+  tab.click("Cancel")
+  expect tab.is_checked(choice("Urn"))
+  tab.click("Simple burial")
+  tab.click("Replace")
+  expect tab.is_checked(choice("Casket")) and not tab.is_checked(choice("Urn"))
+}
+
+test "a reminder adds its item, and then goes" {
+  tab = open_tab("/?step=wishes")
+  tab.click(choice("Cremation"))
+  expect tab.count(css(".reminder")) == 2
+  tab.click("Add cremation container")
+  expect tab.is_checked(choice("Cremation container")) and tab.count(css(".reminder")) == 1
+}
