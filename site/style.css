@@ -6,7 +6,7 @@
   --font-size: 16px;
   --font-heading: "Iowan Old Style", "Palatino Linotype", Palatino, Georgia, "Liberation Serif", serif;
   --radius: 10px;
-  --paper: light-dark(#f8f5ee, #171714);
+  --paper: light-dark(#f8f5ee, #0f0e0c);
 }
 
 body, .shell { background: var(--paper); }
@@ -69,6 +69,8 @@ main:focus { outline: none; }
 
 /* These restyle extra/data_table, whose elements a view's own style sheet can't reach. */
 .itemized, .itemized :is(table, tr, th, td) { background: none; }
+.itemized th:not(:first-child) { width: 23%; }
+.paper .itemized th:nth-child(2):last-child { width: 45%; }
 .itemized td:first-child .entry { flex-direction: row; }
 .itemized th { color: var(--foreground); font: 600 1.0625rem var(--font-heading); white-space: normal; }
 .itemized tbody tr:last-child td { border-top: 2px solid var(--foreground); border-bottom: 0; font-size: 1.0625rem; font-weight: 700; }

@@ -1,5 +1,5 @@
-import test_tabs { BrowserTab, css, open_tab, role }
-import ./steps { add_home, choice, enter }
+import test_tabs { BrowserTab, css, open_tab, role, wait }
+import ./steps { add_home, choice, enter, open_example }
 
 with test_tabs
 
@@ -68,4 +68,50 @@ test "damaged storage is reported, and is erased with the rest" {
   tab.click("Erase everything")
   tab.click("Erase")
   expect tab.stored_keys(:local) == ["funeral-plan"]
+}
+
+const step_names: List<Text> = ["Price lists", "Wishes", "Compare", "Print"]
+
+test "every step fits a small phone, even with a long name" {
+  set_time_limit(120s)
+  tab = open_example()
+  tab.resize(340, 700)
+  tab.click("Price lists")
+  add_home(tab, "Featherstonehaugh-Cholmondeley Funeral and Cremation Care")
+  for step in step_names + ["Funeral Prices Side by Side"] {
+    tab.click(step)
+    expect not tab.overflows_horizontally(css("html"))
+  }
+}
+
+test "a step opens at its top" {
+  set_time_limit(120s)
+  tab = open_example()
+  tab.click("Wishes")
+  tab.click("Compare the homes")
+  expect 0.0 < tab.bounding_box(css("h1")).y < 300.0
+  tab.click("See what to ask")
+  wait(1s)
+  expect 0.0 < tab.bounding_box(css("#questions h2")).y < 400.0
+}
+
+test "whatever is pressed, an incomplete estimate is never marked as the best" {
+  set_time_limit(120s)
+  for step in step_names {
+    tab = open_example()
+    tab.click(step)
+    for _ in 0..4 {
+      tab.run_random_steps(15)
+      tab.visit("/?step=compare")
+      expect tab.count(css(".home-card.best .gaps")) == 0
+      tab.click(step)
+    }
+
+    tab.close()
+  }
+}
+
+test "an address with an unknown step shows the first screen" {
+  tab = open_tab("/?step=nowhere")
+  expect tab.is_visible("Start with your price lists")
 }

@@ -1,4 +1,5 @@
 import icons { Icon }
+import ../store
 
 pub table Step | title: Str    | invitation: Str {
   lists        | "Price lists" | "Enter the price lists"
@@ -11,7 +12,11 @@ pub view NextStep(after: Step) {
   next = Step.all.get(Int(after) + 1) else return
 
   <div class="row screen-only">
-    <a class="button primary end" href="?step={next.name}">
+    <a
+      class="button end"
+      class.primary={not store.current.homes.is_empty()}
+      href="?step={next.name}"
+    >
       {next.invitation}<Icon name={icons.arrow_right}/>
     </a>
   </div>

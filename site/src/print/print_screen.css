@@ -1,5 +1,4 @@
-.person { width: min(100%, 51rem); margin-inline: auto; }
-.person input { max-width: 22rem; }
+.person { max-width: 22rem; }
 .sheets { background: none; }
 
 @media screen {

@@ -26,7 +26,7 @@ pub view HomeSheet(estimate: Estimate) {
   <Sheet title={estimate.home.name} subtitle={estimate.home.phone}>
     <div class="two-parts">
       <ItemizedTable
-        shown={[estimate]}
+        shown={[copy estimate]}
         label="Estimate for {estimate.home.name}"
         amount_heading="Amount"
       />

@@ -1,5 +1,5 @@
 .starting-points { display: grid; grid-template-columns: repeat(auto-fit, minmax(9.5rem, 1fr)); gap: 0.75rem; margin-bottom: 1.5rem; }
-.starting-points button { display: grid; align-content: start; gap: 0.125rem; padding: 0.75rem 1rem; border: 1px solid var(--border); border-radius: var(--radius); background: var(--card); text-align: start; white-space: normal; }
+.starting-points button { display: grid; place-content: start; gap: 0.125rem; padding: 0.75rem 1rem; border: 1px solid var(--border); border-radius: var(--radius); background: var(--card); text-align: start; white-space: normal; }
 .starting-points button:hover { border-color: var(--primary); }
 .starting-points [aria-pressed="true"] { border-color: var(--primary); box-shadow: 0 0 0 1px var(--primary); }
 .starting-points strong { font: 600 1.125rem var(--font-heading); }

@@ -35,7 +35,7 @@ view Details(item: Item, count: Count) {
   <div class="details">
     <CountField item={item} count={count} on.change={store.set_wish(item, value)}/>
     if item.is_outside() {
-      if item.unit() is not none { <span class="muted">"each at"</span> }
+      if item.unit() is not none { <span class="muted">"at"</span> }
       <PriceField
         label="Cost of {item.label()}"
         price={store.current.outside_cost(item)}
