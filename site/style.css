@@ -10,7 +10,14 @@
 }
 
 body, .shell { background: var(--paper); }
-h1, h2, h3 { font-family: var(--font-heading); font-weight: 600; letter-spacing: 0; overflow-wrap: anywhere; }
+
+h1, h2, h3 {
+  font-family: var(--font-heading);
+  font-weight: 600;
+  letter-spacing: 0;
+  overflow-wrap: anywhere;
+}
+
 h1 { font-size: 2.125rem; }
 h2 { font-size: 1.375rem; }
 h3 { font-size: 1.1875rem; }
@@ -72,8 +79,19 @@ main:focus { outline: none; }
 .itemized th:not(:first-child) { width: 23%; }
 .paper .itemized th:nth-child(2):last-child { width: 45%; }
 .itemized td:first-child .entry { flex-direction: row; }
-.itemized th { color: var(--foreground); font: 600 1.0625rem var(--font-heading); white-space: normal; }
-.itemized tbody tr:last-child td { border-top: 2px solid var(--foreground); border-bottom: 0; font-size: 1.0625rem; font-weight: 700; }
+
+.itemized th {
+  color: var(--foreground);
+  font: 600 1.0625rem var(--font-heading);
+  white-space: normal;
+}
+
+.itemized tbody tr:last-child td {
+  border-top: 2px solid var(--foreground);
+  border-bottom: 0;
+  font-size: 1.0625rem;
+  font-weight: 700;
+}
 
 @media screen and (width < 40rem) {
   h1 { font-size: 1.75rem; }

@@ -1,4 +1,11 @@
-.home-card { display: grid; grid-row: span 5; grid-template-rows: subgrid; gap: 0.75rem; padding: 1.25rem; }
+.home-card {
+  display: grid;
+  grid-row: span 5;
+  grid-template-rows: subgrid;
+  gap: 0.75rem;
+  padding: 1.25rem;
+}
+
 .home-card.best { border-color: var(--primary); box-shadow: 0 0 0 1px var(--primary); }
 .home-card p, h3, dl { margin: 0; }
 .title { display: grid; justify-items: start; align-content: start; gap: 0.375rem; }
@@ -26,7 +33,22 @@ dl { display: grid; align-content: start; gap: 0.25rem; font-size: 0.9375rem; }
 dl div { display: flex; justify-content: space-between; gap: 1rem; }
 dt { color: var(--muted-foreground); font-weight: 400; }
 dd { margin: 0; font-variant-numeric: tabular-nums; white-space: nowrap; }
-.swatch { display: inline-block; width: 0.625rem; height: 0.625rem; margin-inline-end: 0.5rem; border-radius: 2px; }
 
-.notes { display: grid; align-content: start; gap: 0.5rem; padding-top: 0.75rem; border-top: 1px solid var(--border); font-size: 0.9375rem; }
+.swatch {
+  display: inline-block;
+  width: 0.625rem;
+  height: 0.625rem;
+  margin-inline-end: 0.5rem;
+  border-radius: 2px;
+}
+
+.notes {
+  display: grid;
+  align-content: start;
+  gap: 0.5rem;
+  padding-top: 0.75rem;
+  border-top: 1px solid var(--border);
+  font-size: 0.9375rem;
+}
+
 .gaps { color: var(--warning); }

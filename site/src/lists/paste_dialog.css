@@ -1,6 +1,16 @@
 textarea { min-height: 14rem; max-height: 50vh; }
 ul { display: grid; gap: 0; margin: 0; padding: 0; list-style: none; }
-li { display: flex; flex-wrap: wrap; align-items: center; gap: 0.25rem 1rem; margin: 0; padding-block: 0.375rem; border-top: 1px solid var(--border); }
+
+li {
+  display: flex;
+  flex-wrap: wrap;
+  align-items: center;
+  gap: 0.25rem 1rem;
+  margin: 0;
+  padding-block: 0.375rem;
+  border-top: 1px solid var(--border);
+}
+
 select { flex: 0 1 16rem; width: auto; min-width: 0; }
 .source { flex: 1 1 16rem; font-size: 0.9375rem; overflow-wrap: anywhere; }
 .found { display: grid; min-width: 7rem; text-align: end; }

@@ -1,4 +1,9 @@
-.price-field { display: grid; grid-template-columns: minmax(0, 7.5rem) minmax(0, 9rem); gap: 0.25rem 0.5rem; }
+.price-field {
+  display: grid;
+  grid-template-columns: minmax(0, 7.5rem) minmax(0, 9rem);
+  gap: 0.25rem 0.5rem;
+}
+
 .amount { min-width: 0; text-align: end; font-variant-numeric: tabular-nums; }
 small { grid-column: 1 / -1; }
 

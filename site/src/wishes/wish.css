@@ -7,7 +7,15 @@
 
 .wish:hover { background: var(--muted); }
 .wish.wanted { background: light-dark(#edf3ec, #232d27); }
-.wish > label { display: flex; align-items: start; gap: 0.75rem; padding: 0.625rem; cursor: pointer; }
+
+.wish > label {
+  display: flex;
+  align-items: start;
+  gap: 0.75rem;
+  padding: 0.625rem;
+  cursor: pointer;
+}
+
 .wish > label input { flex: none; width: 1.25rem; height: 1.25rem; margin-top: 0.125rem; }
 .wish > .link { margin-inline: 0.625rem; font-size: 0.875rem; }
 strong { font-weight: 600; }
