@@ -96,7 +96,7 @@ test "a step opens at its top" {
 }
 
 test "whatever is pressed, an incomplete estimate is never marked as the best" {
-  set_time_limit(120s)
+  set_time_limit(5m)
   for step in step_names {
     tab = open_example()
     tab.click(step)

@@ -21,6 +21,10 @@ pub fn estimate_for(plan: Plan, home: Home) -> Estimate {
 
   claim result.total() <= result.separately.total()
 
+  claim if result.chosen.package is not none and result.total() == result.separately.total() {
+    result.chosen.gaps().size < result.separately.gaps().size
+  }
+
   // No package that would cost less is passed over.
   claim every package in home.packages {
     if package.suits(plan.wishes) { result.total() <= quote_for(plan, home, package).total() }
@@ -38,6 +42,7 @@ pub fn estimate_for(plan: Plan, home: Home) -> Estimate {
 fn best_of(separately: Quote, packages: [Quote]) -> Quote {
   claim result == separately or packages.has(result)
   claim result.total() <= separately.total()
+  claim result == separately or is_better(result, separately)
   claim every other in packages { result.total() <= other.total() }
 
   var best = separately

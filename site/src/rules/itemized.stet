@@ -10,20 +10,23 @@ pub type Tone = charged | included | missing | absent
 pub data Cell { text: Text, note: Text = "", tone: Tone = :charged }
 
 pub fn subjects(all: [Estimate]) -> List<Subject> {
+  claim every estimate in all {
+    every line in estimate.chosen.lines { result.has(:item(line.item)) }
+  }
+
   var rows = List<Subject>()
   if all.any(estimate => estimate.chosen.package is not none) { rows.push(:package) }
-  for item in items.in_order(every_item(all)) { rows.push(:item(item)) }
+  rows.append(items.in_order(every_item(all)).map(item => Subject.item(item)))
   rows.push(:total)
   rows
 }
 
 fn every_item(all: [Estimate]) -> List<Item> {
-  var found = Set<Item>()
-  for estimate in all {
-    for line in estimate.chosen.lines { found.add(line.item) }
+  claim every estimate in all {
+    every line in estimate.chosen.lines { result.has(line.item) }
   }
 
-  found.keys()
+  Set.of(all.flat_map(estimate => estimate.chosen.lines).map(line => line.item)).keys()
 }
 
 // The cell that names a row.

@@ -37,6 +37,14 @@ pub fn uses_outside_cost(home: Home, item: Item) -> Bool {
 }
 
 pub fn Plan.price_at(self, home: Home, item: Item) -> Price {
+  // A price is never made up, and a home's own figure always comes first.
+  claim result == :unlisted
+    or result == home.prices.get(item)
+    or (item.is_outside() and result == @outside_costs.get(item))
+  claim if home.prices.get(item) is some(own) and own is :exactly(_) | :starting_at(_) {
+    result == own
+  }
+
   if uses_outside_cost(home, item) { @outside_cost(item) } else { home.listed(item) }
 }
 

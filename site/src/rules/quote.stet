@@ -23,10 +23,16 @@ pub fn Quote.package_price(self) -> Int { @package?.price else 0 }
 // If there are gaps, this is only the least that the bill could be.
 pub fn Quote.total(self) -> Int { @package_price() + @lines.sum(line => line.charge()) }
 
-pub fn Quote.gaps(self) -> List<Line> { @lines.filter(line => line.is_gap()) }
+pub fn Quote.gaps(self) -> List<Line> {
+  claim result
+    == @lines.filter(line => line.included < line.count and line.price is not :exactly(_))
+
+  @lines.filter(line => line.is_gap())
+}
 
 pub fn Quote.is_complete(self) -> Bool {
   claim result == @gaps().is_empty()
+  claim result == every line in @lines { line.included == line.count or line.price is :exactly(_) }
 
   not @lines.any(line => line.is_gap())
 }
