@@ -76,8 +76,9 @@ main:focus { outline: none; }
 
 /* These restyle extra/data_table, whose elements a view's own style sheet can't reach. */
 .itemized, .itemized :is(table, tr, th, td) { background: none; }
-.itemized th:not(:first-child) { width: 23%; }
-.paper .itemized th:nth-child(2):last-child { width: 45%; }
+.itemized table { table-layout: fixed; }
+.itemized th:first-child { width: 31%; }
+.itemized th:first-child:nth-last-child(2) { width: 55%; }
 .itemized td:first-child .entry { flex-direction: row; }
 
 .itemized th {

@@ -1,4 +1,5 @@
 import icons { Icon }
+import router
 import site
 import widgets/dialog
 import widgets/toasts
@@ -13,22 +14,24 @@ import ./wishes/wishes_screen { WishesScreen }
 
 const config = site.Config { base: "./" }
 
-// The step is in the query string, so that the page works on any host that serves plain files.
-view Page(step: Step? = none) at "/" {
-  <title>"{step?.title else "Welcome"} · Funeral Prices Side by Side"</title>
+// The step is in the query string, so that the page works in any folder of any host.
+view Page() {
+  live step = Step.from_name(router.query("step") else "")
+
+  <title>"{@step?.title else "Welcome"} · Funeral Prices Side by Side"</title>
   <div class="shell">
     <header>
       <a class="brand" href="?"><Icon name={icons.leaf}/>"Funeral Prices Side by Side"</a>
       <nav aria-label="Steps">
         for other in Step.all {
-          <a href="?step={other.name}" aria-current={if other == step { "page" }}>
+          <a href="?step={other.name}" aria-current={if other == @step { "page" }}>
             <span class="step-number" aria-hidden="true">"{Int(other) + 1}"</span>
             {other.title}
           </a>
         }
       </nav>
     </header>
-    <Screen key={step} step={step}/>
+    <Screen key={@step} step={@step}/>
     <dialog.ConfirmDialog/>
     <toasts.ToastList/>
   </div>
