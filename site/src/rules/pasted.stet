@@ -40,12 +40,15 @@ fn price_in(line: Str) -> Price? {
   first = try amounts.first()
   words = spaced_words(line)
   if amounts.size == 2 and is_range(line) { return Price.starting_at(min(first, amounts[1])) }
-  is_open = line.has('+') or is_range(line) or signs_of_more.any(sign => words.contains(sign))
+  is_open = line.has('+')
+    or line.lower_ascii().contains("from $")
+    or is_range(line)
+    or signs_of_more.any(sign => words.contains(sign))
   if is_open or amounts.size > 1 { Price.starting_at(first) } else { Price.exactly(first) }
 }
 
 const signs_of_more: List<Text> = [
-  " from ", " start", " and up ", " plus ", " minimum ", " hour", " per mile ", " additional ",
+  " start", " and up ", " plus ", " minimum ", " hour ", " hourly ", " per mile ", " additional ",
 ]
 
 const amount_bytes = ascii_set("0123456789,.")
@@ -58,7 +61,10 @@ fn amounts_in(line: Str) -> List<Cents> {
 fn is_range(line: Str) -> Bool {
   rest = line.cut('$').1 else return false
   after = leading_number(rest).1.trim()
-  ["-", "–", "—", "to "].any(sign => after.starts_with(sign))
+  ["-", "–", "—", "to "].any(sign => {
+    top = after.strip_prefix(sign) else return false
+    top.trim().get(0) is some('$' | '0'..='9')
+  })
 }
 
 // Splits text into the number that it starts with, and what follows.
@@ -70,7 +76,14 @@ fn leading_number(text: Str) -> (Str, Str) {
 
 // A package's price would be badly wrong as the price of an item that it mentions.
 const signs_of_a_package: List<Text> = [
-  " package", " direct cremation", " immediate burial", " forwarding", " receiving",
+  " package",
+  " direct cremation",
+  " immediate burial",
+  " forwarding",
+  " receiving",
+  " with alternative container",
+  " with container",
+  " with casket",
 ]
 
 // The phrase that comes first wins, and of two that start together, the longer.

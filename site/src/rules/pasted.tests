@@ -50,3 +50,13 @@ test "any text can be read, and no item is guessed twice" (lines: List<(Text, St
   text = lines.map(((before, item, after)) => "{before} {item.label} $5{after}").join("\n")
   expect repeated_item(read_list(text)) is none
 }
+
+test "ordinary wording doesn't make a firm price an open one" {
+  expect guesses("Transfer from the place of death $395") == [(:transfer, :exactly(39_500))]
+  expect guesses("Viewing, up to 4 hours $450") == [(:viewing, :exactly(45_000))]
+  expect guesses("Embalming $750 - not required by law") == [(:embalming, :exactly(75_000))]
+}
+
+test "a variant of a direct cremation isn't taken for the price of its container" {
+  expect read_list("B. With alternative container $1,595").map(finding => finding.item) == [none]
+}
