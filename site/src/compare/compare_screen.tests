@@ -8,7 +8,7 @@ test "the example's cards show totals that were worked out by hand" {
   tab = open_example()
   expect tab.texts(css("h1")) == ["Brookside Chapel has the lowest complete estimate, at $5,860."]
   expect tab.texts(css(".verdict p")) == [
-    "Cedar Hill has 3 items with no firm price. It could cost less only if those add under $945 to its total.",
+    "Cedar Hill has 3 items with no firm price. It would cost less if those add under $945 to its total.",
   ]
   expect tab.texts(css(".home-card .total")) == ["$5,980", "$5,860", "at least $4,915"]
   expect tab.texts(css(".home-card .badge"))
@@ -180,4 +180,26 @@ test "the questions can be copied for an email" {
 
     Thank you.
     """
+}
+
+test "a package that fills the gaps isn't chosen unless it's sure to help, but is pointed out" {
+  tab = open_example()
+  tab.click("Price lists")
+  tab.click(role(:tab, "Cedar Hill"))
+  tab.click("Change Simple Remembrance")
+  tab.type("Price in dollars", "4400")
+  for label in ["Refrigeration", "Urn", "Rental casket"] { tab.click(choice(label)) }
+  tab.type("Number of days: Refrigeration", "4")
+  tab.click("Save")
+  tab.click("Compare")
+  expect totals(tab)[2] == "at least $5,150"
+  expect tab.texts(css(".verdict p")) == [
+    "Cedar Hill has 3 items with no firm price. But one of its packages fills the gaps, and comes to only $5,670.",
+  ]
+
+  ceiling =
+    "With the “Simple Remembrance” package everything has a price, so you needn’t pay over $5,670."
+  expect tab.is_visible(ceiling)
+  tab.click("Print")
+  expect tab.is_visible(ceiling)
 }

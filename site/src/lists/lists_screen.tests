@@ -176,3 +176,16 @@ test "Enter saves a price and goes on to the next" {
   tab.reload()
   expect tab.value("Basic services fee") == "1,900"
 }
+
+test "a half-filled package doesn't go to another home when a second tab removes its own" {
+  first = open_tab("/?step=lists")
+  for name in ["Ash", "Birch"] { add_home(first, name) }
+  first.click("Add a package")
+  first.type("Name", "Simple")
+  second = open_tab("/?step=lists")
+  second.click(role(:tab, "Birch"))
+  second.click("Remove this home")
+  second.click("Remove")
+  expect first.texts(role(:tab)) == ["Ash"]
+  expect first.count(css("dialog")) == 0 and first.count(css(".package")) == 0
+}

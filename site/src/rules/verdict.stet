@@ -33,8 +33,12 @@ fn prospects(unfinished: Estimate, to_beat: Int) -> Text {
   opening = "{unfinished.home.name} has {gaps.with_noun("item", "items")} with no firm price"
   room = to_beat - unfinished.total()
   if room <= 0 { return "{opening}, but can’t come in any lower." }
+  if unfinished.sure_alternative() is some(sure) and sure.total() < to_beat {
+    return "{opening}. But one of its packages fills the gaps, and comes to only {dollars(sure.total())}."
+  }
+
   those = if gaps == 1 { "that adds" } else { "those add" }
-  "{opening}. It could cost less only if {those} under {dollars(room)} to its total."
+  "{opening}. It would cost less if {those} under {dollars(room)} to its total."
 }
 
 pub fn badge(rank: Standing) -> Text {

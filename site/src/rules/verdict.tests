@@ -24,7 +24,7 @@ test "an incomplete estimate that's lower is said to be in the running" {
   expect verdict([without_urn("Ash", 940), complete("Elm", 900)]) == Verdict {
     headline: "Elm has the only complete estimate, at $1,000.",
     details: [
-      "Ash has 1 item with no firm price. It could cost less only if that adds under $60 to its total.",
+      "Ash has 1 item with no firm price. It would cost less if that adds under $60 to its total.",
     ],
   }
 }
