@@ -189,3 +189,11 @@ test "a half-filled package doesn't go to another home when a second tab removes
   expect first.texts(role(:tab)) == ["Ash"]
   expect first.count(css("dialog")) == 0 and first.count(css(".package")) == 0
 }
+
+test "an item can be marked as not offered" {
+  tab = open_tab("/?step=lists")
+  add_home(tab, "Ash")
+  tab.type("Kind of price: Livestream", "Not offered")
+  tab.reload()
+  expect tab.value("Kind of price: Livestream") == "not_offered"
+}

@@ -41,3 +41,15 @@ test "a fifth home goes in a second table of the summary" {
   expect tab.texts(sheet(1, "th"))
     == ["Item", "Alder & Finch", "Brookside Chapel", "Cedar Hill", "Dale", "Item", "Elm"]
 }
+
+test "each sheet says how its own home was priced" {
+  tab = open_example()
+  tab.click("Print")
+  expect tab.texts(css(".two-parts p")) == [
+    "With the “Farewell and Cremation” package, which saves $565.",
+    "Bought separately, as no package would save money.",
+    "With the “Simple Remembrance” package, which saves $235.",
+  ]
+
+  expect tab.texts(sheet(3, ".options .sum")) == ["$5,860", "$6,770"]
+}

@@ -73,3 +73,11 @@ test "a reminder adds its item, and then goes" {
   tab.click("Add cremation container")
   expect tab.is_checked(choice("Cremation container")) and tab.count(css(".reminder")) == 1
 }
+
+test "an outside cost of the family's own is added at every home" {
+  tab = open_example()
+  tab.click("Wishes")
+  enter(tab, "Another outside cost", "Organist")
+  enter(tab, "Cost of Organist", "120.50")
+  expect tab.texts(css(".running strong")) == ["$6,100.50", "$5,980.50", "at least $5,035.50"]
+}
