@@ -59,20 +59,24 @@ type Few = Int where 0 <= it <= 3
 type Listing = firm(Few) | from(Few) | blank | refused
 data Row { wanted: Few, listing: Listing, in_first: Few, in_second: Few }
 
-const model_items: [Standard] = [:basic_services, :viewing, :limousine, :urn]
+const model_items: [Standard] = [:basic_services, :viewing, :limousine, :urn, :certificates]
 
-// The model buys one unit at a time, and returns the cost and the number of unpriced items.
-fn model_cost(rows: [Row], package_price: Int, allowance: fn(Row) -> Int) -> (Int, Int) {
-  var cost = package_price, unpriced = Set<Int>()
+// The model buys one unit at a time. It returns the number of items that the home won't sell, the
+// cost, and the number of unpriced items. Death certificates come from someone else.
+fn model_cost(rows: [Row], package_price: Int, allowance: fn(Row) -> Int) -> (Int, Int, Int) {
+  var refused = Set<Int>(), cost = package_price, unpriced = Set<Int>()
   for position, row in rows {
     wanted = if position == 0 and row.wanted == 0 { 1 } else { row.wanted }
     for _ in allowance(row)..wanted {
       if row.listing is :firm(amount) | :from(amount) { cost += amount }
       if row.listing is not :firm(_) { unpriced.add(position) }
+      if row.listing == :refused and model_items[position] != :certificates {
+        refused.add(position)
+      }
     }
   }
 
-  (cost, unpriced.size)
+  (refused.size, cost, unpriced.size)
 }
 
 fn counts_of(rows: [Row], count: fn(Row) -> Int) -> Map<Item, Count> {
@@ -84,7 +88,7 @@ fn counts_of(rows: [Row], count: fn(Row) -> Int) -> Map<Item, Count> {
   counts
 }
 
-test "an estimate agrees with buying one unit at a time" (rows: [Row; 4], first: Few, second: Few) {
+test "an estimate agrees with buying one unit at a time" (rows: [Row; 5], first: Few, second: Few) {
   var home = Home { id: 1, name: "Ash" }
   for position, row in rows {
     home.prices[:standard(model_items[position])] = match row.listing {
@@ -106,6 +110,12 @@ test "an estimate agrees with buying one unit at a time" (rows: [Row; 4], first:
     (model_cost(rows, second * 3, row => row.in_second), "Second"),
   ]
 
-  chosen = estimate_for(Plan { wishes: counts_of(rows, row => row.wanted) }, home).chosen
-  expect options.min() == ((chosen.total(), chosen.gaps().size), chosen.package?.name else "")
+  // The family has heard the same about the certificates as the home's list says.
+  var plan = Plan { wishes: counts_of(rows, row => row.wanted) }
+  plan.outside_costs[:standard(:certificates)] = home.listed(:standard(:certificates))
+
+  ((_, cost, unpriced), name) = options.min() else panic("there are three options")
+  chosen = estimate_for(plan, home).chosen
+  expect (chosen.package?.name else "", chosen.total(), chosen.gaps().size)
+    == (name, cost, unpriced)
 }
