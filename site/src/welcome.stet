@@ -53,7 +53,10 @@ pub view Welcome() {
     </div>
     <div>
       <h2>"Packages have to help"</h2>
-      <p>"A package is used only when it costs no more than buying your wishes separately."</p>
+      <p>
+        "A package is used only when it costs no more than buying separately, or has something you "
+        "need that isn’t sold by itself."
+      </p>
     </div>
   </div>
 }

@@ -32,16 +32,18 @@ pub proof fn a_total_is_the_bill_or_below_it(quote: Quote, answers: Map<Item, Ce
   claim if quote.is_complete() { quote.total() == bill(quote, answers) }
 }
 
-pub proof fn a_package_never_raises_the_bill(plan: Plan, home: Home, answers: Map<Item, Cents>) {
+// on_sale.stet says when there's no saving to work out.
+pub proof fn a_saving_shows_on_the_bill(plan: Plan, home: Home, answers: Map<Item, Cents>) {
   spec estimate = estimate_for(plan, home)
-  claim bill(estimate.chosen, answers) + estimate.saving() <= bill(estimate.separately, answers)
-  claim estimate.saving() >= 0
+  claim if estimate.saving() is some(saving) {
+    saving >= 0 and bill(estimate.chosen, answers) + saving <= bill(estimate.separately, answers)
+  }
 
   prove are_same_needs(estimate.chosen.lines, estimate.separately.lines)
   fewer_extras_add_less(estimate.chosen.lines, estimate.separately.lines, answers)
 }
 
-spec fn are_same_needs(packaged: [Line], separate: [Line]) -> Bool {
+pub spec fn are_same_needs(packaged: [Line], separate: [Line]) -> Bool {
   packaged.size == separate.size and every i in 0..packaged.size {
     packaged[i].item == separate[i].item
       and packaged[i].count == separate[i].count

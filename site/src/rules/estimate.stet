@@ -1,5 +1,6 @@
 // A home's estimate: every way to buy the wishes there, and the one that's chosen.
 import ./home { Home }
+import ./items { Item }
 import ./plan { Plan }
 import ./quote { Quote, is_fair, quote_for }
 
@@ -14,20 +15,22 @@ pub fn estimate_for(plan: Plan, home: Home) -> Estimate {
   claim result.separately == quote_for(plan, home, none)
   claim result.chosen == quote_for(plan, home, result.chosen.package)
 
-  // A package is chosen only if it's the home's, is sold for these wishes, and costs no more.
+  // A package is chosen only if it's the home's and is sold for these wishes.
   claim if result.chosen.package is some(package) {
     home.packages.has(package) and package.suits(plan.wishes)
   }
 
-  claim result.total() <= result.separately.total()
-
-  claim if result.chosen.package is not none and result.total() == result.separately.total() {
+  // Unless it has fewer refusals than buying separately, it also has to cost no more.
+  claim is_as_good(result.chosen, result.separately)
+  claim if result.chosen.package is not none
+      and result.chosen.refusals() == result.separately.refusals()
+      and result.total() == result.separately.total() {
     result.chosen.gaps().size < result.separately.gaps().size
   }
 
-  // No package that would cost less is passed over.
+  // No package is passed over that has fewer refusals, or as few and would cost less.
   claim every package in home.packages {
-    if package.suits(plan.wishes) { result.total() <= quote_for(plan, home, package).total() }
+    if package.suits(plan.wishes) { is_as_good(result.chosen, quote_for(plan, home, package)) }
   }
 
   separately = quote_for(plan, home, none)
@@ -37,13 +40,16 @@ pub fn estimate_for(plan: Plan, home: Home) -> Estimate {
   Estimate { home, separately, packages, chosen }
 }
 
-// A missing price counts for nothing here, so a package has to win even if all that's unpriced
-// turns out to be free.
+spec fn is_as_good(chosen: Quote, other: Quote) -> Bool {
+  chosen.refusals() < other.refusals()
+    or (chosen.refusals() == other.refusals() and chosen.total() <= other.total())
+}
+
 fn best_of(separately: Quote, packages: [Quote]) -> Quote {
   claim result == separately or packages.has(result)
-  claim result.total() <= separately.total()
+  claim is_as_good(result, separately)
   claim result == separately or is_better(result, separately)
-  claim every other in packages { result.total() <= other.total() }
+  claim every other in packages { is_as_good(result, other) }
 
   var best = separately
   for candidate in packages {
@@ -53,17 +59,29 @@ fn best_of(separately: Quote, packages: [Quote]) -> Quote {
   best
 }
 
-// At the same total, a package only helps if it leaves less unpriced.
+// Refusals come first, since a low total is no use if the home won't sell it. A missing price
+// counts for nothing in a total, so a package has to win even if all that's unpriced turns out to
+// be free. At the same total, it only helps if it leaves less unpriced.
 fn is_better(candidate: Quote, best: Quote) -> Bool {
-  (candidate.total(), candidate.gaps().size) < (best.total(), best.gaps().size)
+  (candidate.refusals(), candidate.total(), candidate.gaps().size)
+    < (best.refusals(), best.total(), best.gaps().size)
 }
 
 pub fn Estimate.total(self) -> Int { @chosen.total() }
 
 pub fn Estimate.is_complete(self) -> Bool { @chosen.is_complete() }
 
-// What the chosen package saves, at the least, over buying separately.
-pub fn Estimate.saving(self) -> Int { @separately.total() - @total() }
+// The needs that the chosen package meets in full, and that the home won't sell by themselves.
+pub fn Estimate.only_in_package(self) -> List<Item> {
+  @chosen.lines.filter(line => line.extra() == 0 and line.is_withheld()).map(line => line.item)
+}
+
+// What the chosen package saves, at the least, over buying separately. If it supplies something
+// that can't be bought separately, there's no price to compare it with.
+pub fn Estimate.saving(self) -> Int? {
+  if @chosen.refusals() < @separately.refusals() { return none }
+  @separately.total() - @total()
+}
 
 // If the estimate has gaps but a dearer package has none, the family needn't pay more than that.
 pub fn Estimate.sure_alternative(self) -> Quote? {

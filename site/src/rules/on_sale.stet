@@ -1,10 +1,12 @@
 // An estimate is no use if the home won't sell it, and a dearer package is no use if the family can
 // do without it. These proofs go by the price list itself, and not by a quote's lines. None of this
 // runs in the page.
+import ./bills { are_same_needs }
 import ./estimate { estimate_for }
 import ./home { Home, Package }
 import ./items { Item }
 import ./plan { Plan }
+import ./quote { Line, Quote, is_fair, quote_for }
 
 // Someone else sells an outside cost, so it doesn't matter whether the home does.
 spec fn is_withheld(home: Home, item: Item) -> Bool {
@@ -20,17 +22,75 @@ spec fn is_on_sale(plan: Plan, home: Home, package: read Package?) -> Bool {
   }
 }
 
-pub proof fn an_estimate_is_on_sale_if_any_way_is(plan: Plan, home: Home, way: Package?) {
-  require if way is some(package) { home.packages.has(package) and package.suits(plan.wishes) }
-  require is_on_sale(plan, home, way)
-  claim is_on_sale(plan, home, estimate_for(plan, home).chosen.package)
+pub proof fn refusals_are_the_withheld_needs(plan: Plan, home: Home, way: Package?) {
+  spec needs = plan.needs(home)
+  claim quote_for(plan, home, way).refusals()
+    == needs.keys().count(item => is_withheld(home, item) and supplied(way, item) < needs[item])
+
+  spec ordered = items.in_order(needs.keys())
+  prove quote_for(plan, home, way).refusals()
+    == ordered.count(item => is_withheld(home, item) and supplied(way, item) < needs[item])
 }
 
-pub proof fn a_dearer_package_supplies_something_withheld(plan: Plan, home: Home) {
+pub proof fn an_estimate_is_on_sale_if_any_way_is(plan: Plan, home: Home, way: Package?) {
+  require if way is some(package) {
+    package.suits(plan.wishes) and any listed in home.packages { identical(listed, package) }
+  }
+
+  require quote_for(plan, home, way) returns _ and is_on_sale(plan, home, way)
+
+  spec chosen = estimate_for(plan, home).chosen
+  claim is_on_sale(plan, home, chosen.package)
+
+  spec other = quote_for(plan, home, way)
+  prove is_on_sale(plan, home, other.package)
+  on_sale_means_no_refusals(other, plan, home)
+  prove chosen.refusals() <= other.refusals()
+  on_sale_means_no_refusals(chosen, plan, home)
+}
+
+proof fn on_sale_means_no_refusals(quote: Quote, plan: Plan, home: Home) {
+  require is_fair(quote, plan, home)
+  claim is_on_sale(plan, home, quote.package) == (quote.refusals() == 0)
+
+  prove every line in quote.lines { line.is_withheld() == is_withheld(home, line.item) }
+}
+
+// The page gives these items as its reason for a package, in place of a saving.
+pub proof fn the_reason_is_what_only_the_package_supplies(plan: Plan, home: Home, item: Item) {
   spec estimate = estimate_for(plan, home)
+  claim estimate.only_in_package().has(item)
+    == (plan.needs(home).get(item) is some(count)
+      and is_withheld(home, item)
+      and supplied(estimate.chosen.package, item) >= count)
+}
+
+pub proof fn a_dearer_package_has_a_reason(plan: Plan, home: Home) {
+  spec estimate = estimate_for(plan, home)
+  claim (estimate.saving() is none) == not estimate.only_in_package().is_empty()
   claim if estimate.total() > estimate.separately.total() {
     any item, count in plan.needs(home) {
       is_withheld(home, item) and supplied(estimate.chosen.package, item) >= count
     }
+  }
+
+  prove are_same_needs(estimate.chosen.lines, estimate.separately.lines)
+  each_item_supplied_is_one_refusal_less(estimate.chosen.lines, estimate.separately.lines)
+  prove estimate.separately.refusals() - estimate.chosen.refusals()
+    == estimate.only_in_package().size
+  if estimate.only_in_package().first() is some(item) {
+    the_reason_is_what_only_the_package_supplies(plan, home, item)
+  }
+}
+
+proof fn each_item_supplied_is_one_refusal_less(packaged: [Line], separate: [Line]) {
+  require are_same_needs(packaged, separate)
+  claim separate.count(line => line.extra() > 0 and line.is_withheld())
+    == packaged.count(line => line.extra() > 0 and line.is_withheld())
+      + packaged.count(line => line.extra() == 0 and line.is_withheld())
+
+  if packaged.size > 0 {
+    last = packaged.size - 1
+    each_item_supplied_is_one_refusal_less(packaged[..last], separate[..last])
   }
 }

@@ -16,6 +16,9 @@ pub fn Line.charge(self) -> Int { @extra() * @price.least() }
 // A gap is something that has to be bought, and has no firm price.
 pub fn Line.is_gap(self) -> Bool { @extra() > 0 and @price is not :exactly(_) }
 
+// Whether the home won't sell the item by itself. Someone else sells an outside cost.
+pub fn Line.is_withheld(self) -> Bool { @price == :not_offered and not @item.is_outside() }
+
 pub data Quote { package: Package?, lines: List<Line> }
 
 pub fn Quote.package_price(self) -> Int { @package?.price else 0 }
@@ -28,6 +31,11 @@ pub fn Quote.gaps(self) -> List<Line> {
     == @lines.filter(line => line.included < line.count and line.price is not :exactly(_))
 
   @lines.filter(line => line.is_gap())
+}
+
+// How many items would have to be bought separately, wholly or in part, though they can't be.
+pub fn Quote.refusals(self) -> Int {
+  @lines.count(line => line.extra() > 0 and line.is_withheld())
 }
 
 pub fn Quote.is_complete(self) -> Bool {

@@ -67,11 +67,16 @@ pub fn method(estimate: Estimate) -> Text {
     return "Bought separately, as no package is sure to save money."
   }
 
-  if estimate.saving() == 0 {
+  saving = estimate.saving() else {
+    supplied = wording.labels(estimate.only_in_package())
+    return "With the “{package.name}” package, which has what the home won’t sell by itself: {supplied}."
+  }
+
+  if saving == 0 {
     return "With the “{package.name}” package, which leaves less unpriced."
   }
 
   is_exact = estimate.chosen.gaps() == estimate.separately.gaps()
-  amount = "{if is_exact { "" } else { "at least " }}{dollars(estimate.saving())}"
+  amount = "{if is_exact { "" } else { "at least " }}{dollars(saving)}"
   "With the “{package.name}” package, which saves {amount}."
 }
