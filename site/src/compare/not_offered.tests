@@ -58,3 +58,142 @@ test "a home that sells only a package is priced at that package" {
   tab.click("Compare")
   expect_society_is_cheapest(tab)
 }
+
+fn package_reason(name: Str, supplied: Str) -> Text {
+  "With the “{name}” package, which has what the home won’t sell by itself: {supplied}."
+}
+
+fn card(tab: BrowserTab) -> List<Text> {
+  tab.texts(css(".home-card :is(.badge, .total, .notes p)"))
+}
+
+fn price_questions(tab: BrowserTab) -> List<Text> { tab.texts(css(".questions form strong")) }
+
+test "blank prices don't justify the package, until one is answered with n/a" {
+  tab = elm_and_society()
+  tab.click("Compare")
+  expect tab.texts(css(".home-card .total")) == ["$1,895", "at least $0"]
+  expect tab.texts(css(".home-card .badge")) == ["Lowest complete estimate", "Incomplete"]
+  expect tab.is_visible(
+    "With the “Direct” package everything has a price, so you needn’t pay over $995."
+  )
+
+  enter(tab, "Price of Cremation at Society", "n/a")
+  expect tab.texts(css(".method"))[1] == package_reason("Direct", "Cremation")
+  expect_society_is_cheapest(tab)
+}
+
+// Ash has a livestream only in its two dearer packages, which are sold for `terms`.
+fn ash_with_livestream(terms: Str) -> BrowserTab {
+  tab = wishing(["Urn", "Livestream"])
+  add_home(tab, "Ash")
+  enter(tab, basic_fee, "1000")
+  enter(tab, "Urn", "200")
+  mark_not_offered(tab, "Livestream")
+  add_package(tab, "Plain", "1100", ["Urn"])
+  for (name, price) in [("Grand", "2600"), ("Full", "2000")] {
+    add_package(tab, name, price, ["Urn", "Livestream"])
+    tab.click("Change {name}")
+    tab.type("Sold for", terms)
+    tab.click("Save")
+  }
+
+  tab
+}
+
+fn toggle_wish(tab: BrowserTab, label: Str) {
+  tab.click("Wishes")
+  tab.click(choice(label))
+  tab.click("Compare")
+}
+
+test "a dearer package is used for what only it has, and claims no saving" {
+  tab = ash_with_livestream("Any funeral")
+  tab.click("Compare")
+  expect card(tab) == ["Complete", "$2,000", package_reason("Full", "Livestream")]
+  ways: List<Text> = ["at least $1,200", "at least $1,100", "$2,600", "$2,000"]
+  expect tab.texts(css(".options .sum")) == ways
+  tab.click("Print")
+  expect tab.texts(css(".two-parts p")) == [package_reason("Full", "Livestream")]
+  expect tab.texts(css(".options .sum")) == ways
+
+  toggle_wish(tab, "Livestream")
+  expect card(tab) == ["Complete", "$1,100", "With the “Plain” package, which saves $100."]
+}
+
+test "what no way of buying has is named and asked about" {
+  tab = ash_with_livestream("Any funeral")
+  mark_not_offered(tab, "Limousine")
+  toggle_wish(tab, "Limousine")
+  expect card(tab) == [
+    "Incomplete",
+    "at least $2,000",
+    package_reason("Full", "Livestream"),
+    "No firm price for: Limousine.",
+  ]
+  expect price_questions(tab) == ["Limousine:"]
+  tab.click("Print")
+  expect tab.texts(css(".answerable strong")) == ["Limousine:"]
+}
+
+test "a package that isn't sold for these wishes supplies nothing" {
+  tab = ash_with_livestream("A cremation")
+  tab.click("Compare")
+  expect card(tab) == [
+    "Incomplete",
+    "at least $1,100",
+    "With the “Plain” package, which saves $100.",
+    "No firm price for: Livestream.",
+  ]
+}
+
+test "a package has to supply every day that's wanted" {
+  days = "Number of days: Refrigeration"
+  tab = wishing(["Refrigeration"])
+  add_home(tab, "Ash")
+  enter(tab, basic_fee, "1000")
+  mark_not_offered(tab, "Refrigeration")
+  add_package(tab, "Care", "1300", ["Refrigeration"])
+  tab.click("Change Care")
+  tab.type(days, "3")
+  tab.click("Save")
+
+  tab.click("Wishes")
+  enter(tab, days, "3")
+  tab.click("Compare")
+  expect card(tab) == ["Complete", "$1,300", package_reason("Care", "Refrigeration")]
+
+  tab.click("Wishes")
+  enter(tab, days, "5")
+  tab.click("Compare")
+  expect card(tab) == [
+    "Incomplete",
+    "at least $1,000",
+    "Bought separately, as no package is sure to save money.",
+    "No firm price for: Refrigeration.",
+  ]
+}
+
+test "an outside cost never justifies a package, since someone else sells it" {
+  tab = wishing(["Flowers"])
+  add_home(tab, "Ash")
+  enter(tab, basic_fee, "1000")
+  mark_not_offered(tab, "Flowers")
+  add_package(tab, "Bloom", "1200", ["Flowers"])
+  tab.click("Compare")
+  unpriced: List<Text> = [
+    "Incomplete",
+    "at least $1,000",
+    "Bought separately, as no package is sure to save money.",
+    "No firm price for: Flowers.",
+    "With the “Bloom” package everything has a price, so you needn’t pay over $1,200.",
+  ]
+  expect card(tab) == unpriced
+  enter(tab, "Price of Flowers at Ash", "n/a")
+  expect tab.is_visible("Flowers: not offered") and card(tab) == unpriced
+
+  tab.click("Wishes")
+  enter(tab, "Cost of Flowers", "80")
+  tab.click("Compare")
+  expect card(tab) == ["Complete", "$1,080", "Bought separately, as no package would save money."]
+}
