@@ -44,6 +44,16 @@ table allows(terms: Terms, is_cremation: Bool, has_gathering: Bool) -> Bool {
 
 // Whether the home would sell this package to a family with these wishes.
 pub fn Package.suits(self, wishes: Map<Item, Count>) -> Bool {
+  spec is_cremation = wishes.has(:standard(:cremation))
+  spec is_direct = not wishes.has(:standard(:viewing)) and not wishes.has(:standard(:ceremony))
+  claim result == match @terms {
+    :any_funeral => true
+    :cremation => is_cremation
+    :burial => not is_cremation
+    :direct_cremation => is_cremation and is_direct
+    :immediate_burial => not is_cremation and is_direct
+  }
+
   has_gathering = wishes.has(:standard(:viewing)) or wishes.has(:standard(:ceremony))
   allows(@terms, wishes.has(:standard(:cremation)), has_gathering)
 }

@@ -76,7 +76,16 @@ pub fn Item.unit(self) -> Str? {
 }
 
 // An outside cost is paid to someone other than the funeral home.
-pub fn Item.is_outside(self) -> Bool { @group() == :outside }
+pub fn Item.is_outside(self) -> Bool {
+  claim result == match self {
+    :own_outside(_) => true
+    :standard(:certificates | :permit | :obituary | :officiant | :flowers) => true
+    :standard(:plot | :grave_opening | :headstone) => true
+    else => false
+  }
+
+  @group() == :outside
+}
 
 // Writes "3 days" or "1 car".
 pub fn Item.quantity(self, count: Int) -> Text {

@@ -33,6 +33,9 @@ pub fn Plan.needs(self, home: Home) -> Map<Item, Count> {
 
 // Whether the family's own figure for an outside cost stands in for a home that has none.
 pub fn uses_outside_cost(home: Home, item: Item) -> Bool {
+  claim result
+    == (item.is_outside() and home.prices.get(item) is not some(:exactly(_) | :starting_at(_)))
+
   item.is_outside() and home.listed(item).amount() is none
 }
 
@@ -44,6 +47,10 @@ pub fn Plan.price_at(self, home: Home, item: Item) -> Price {
   claim if home.prices.get(item) is some(own) and own is :exactly(_) | :starting_at(_) {
     result == own
   }
+
+  // Nor is one lost. Only an outside cost ever departs from the home's list, even a "Not offered".
+  claim if not item.is_outside() { result == (home.prices.get(item) else :unlisted) }
+  claim if uses_outside_cost(home, item) { result == (@outside_costs.get(item) else :unlisted) }
 
   if uses_outside_cost(home, item) { @outside_cost(item) } else { home.listed(item) }
 }
