@@ -153,6 +153,21 @@ test "Undo doesn't wipe out a newer price" {
   expect tab.value("Urn") == "200"
 }
 
+test "Undo brings back a home's own price for an outside cost, after an answer of n/a" {
+  tab = open_example()
+  tab.click("Price lists")
+  tab.click(role(:tab, "Brookside Chapel"))
+  enter(tab, "Newspaper obituary", "from 400")
+  tab.click("Compare")
+  expect totals(tab) == ["$5,980", "at least $5,935", "at least $4,915"]
+
+  // The family's own figure of $280 now stands in.
+  enter(tab, "Price of Newspaper obituary at Brookside Chapel", "n/a")
+  expect totals(tab) == ["$5,980", "$5,815", "at least $4,915"]
+  tab.click("Undo")
+  expect totals(tab) == ["$5,980", "at least $5,935", "at least $4,915"]
+}
+
 test "an unknown outside cost leaves every estimate incomplete, until one answer fills them all" {
   tab = open_example()
   tab.click("Wishes")

@@ -78,10 +78,9 @@ action record_answer(home: Home, item: Item, price: Price) {
   answer = wording.price_text(price)
   if not await toasts.show_with_button("{item.label()}: {answer}", "Undo") { return }
 
-  // By now the family may have left the example, or entered a newer price.
-  now = store.current.home(home.id) else return
-  if store.is_example == was_example and store.current.price_at(now, item) == price {
-    store.change(plan => plan.set_price_at(home, item, earlier))
+  // By now the family may have left the example.
+  if store.is_example == was_example {
+    store.change(plan => plan.take_back_answer(home, item, price, earlier))
   }
 }
 

@@ -57,11 +57,30 @@ pub fn Plan.price_at(self, home: Home, item: Item) -> Price {
 
 // Changes the price in whichever place `price_at` reads it from.
 pub fn Plan.set_price_at(edit self, home: Home, item: Item, price: Price) {
+  // Nothing but prices can change, and answers.stet says which.
+  claim identical(self, Plan { ..old self, homes: @homes, outside_costs: @outside_costs })
+  claim @homes.size == old @homes.size
+  claim every i, now in @homes {
+    identical(now, Home { ..(old @homes)[i], prices: now.prices })
+  }
+
   if uses_outside_cost(home, item) {
     @outside_costs[item] = price
   } else if @homes.find_where(other => other.id == home.id) is some(position) {
     @homes[position].prices[item] = price
   }
+}
+
+// Undoes `set_price_at`, unless a newer price has been entered in the same place. `asked` is the
+// home as it was before the answer, since an answer can change where `price_at` looks.
+pub fn Plan.take_back_answer(edit self, asked: Home, item: Item, answer: Price, earlier: Price) {
+  if @entry_for(asked, item) == answer { @set_price_at(asked, item, earlier) }
+}
+
+// What's now in the place that `set_price_at` writes to. It's none if the home has been removed.
+fn Plan.entry_for(self, asked: Home, item: Item) -> Price? {
+  if uses_outside_cost(asked, item) { return @outside_cost(item) }
+  (try @home(asked.id)).listed(item)
 }
 
 pub fn Plan.outside_cost(self, item: Item) -> Price { @outside_costs.get(item) else :unlisted }
@@ -82,6 +101,9 @@ pub fn Plan.home(self, id: Int) -> read Home? { @homes.first_where(home => home.
 
 // Returns the new home's id.
 pub fn Plan.add_home(edit self, name: Str, phone: Str) -> Int {
+  claim every home in old @homes { home.id != result }
+  claim @homes == old @homes + [Home { id: result, name, phone }]
+
   id = (@homes.map(home => home.id).max() else 0) + 1
   @homes.push(Home { id, name, phone })
   id

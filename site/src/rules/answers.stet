@@ -1,0 +1,97 @@
+// What happens to the prices when the family enters a home's answer to a question, or takes it
+// back. None of this runs in the page.
+import ./home { Home }
+import ./items { Item }
+import ./plan { Plan, uses_outside_cost }
+import ./price { Price }
+
+// The page gives each home an id of its own, and refuses a file that doesn't.
+fn has_own_id(plan: Plan, position: Int) -> Bool {
+  0 <= position < plan.homes.size
+    and plan.homes.find_where(home => home.id == plan.homes[position].id) == position
+}
+
+fn answered(plan: Plan, asked: Home, item: Item, answer: Price) -> Plan {
+  var changed = plan
+  changed.set_price_at(asked, item, answer)
+  changed
+}
+
+fn taken_back(plan: Plan, asked: Home, item: Item, answer: Price, earlier: Price) -> Plan {
+  var changed = plan
+  changed.take_back_answer(asked, item, answer, earlier)
+  changed
+}
+
+spec fn price_in(plan: Plan, position: Int, item: Item) -> Price? {
+  plan.price_at(try plan.homes.get(position), item)
+}
+
+pub proof fn an_answer_becomes_the_price(plan: Plan, position: Int, item: Item, answer: Price) {
+  require has_own_id(plan, position)
+
+  spec asked = plan.homes[position]
+  spec after = answered(plan, asked, item, answer)
+
+  // If a home withdraws its own price for an outside cost, the family's figure stands in again.
+  spec is_withdrawn =
+    item.is_outside() and asked.listed(item).amount() is not none and answer.amount() is none
+  claim price_in(after, position, item)
+    == if is_withdrawn { plan.outside_cost(item) } else { answer }
+}
+
+pub proof fn an_answer_changes_no_other_price(
+  plan: Plan,
+  position: Int,
+  item: Item,
+  answer: Price,
+  other_position: Int,
+  other_item: Item,
+) {
+  require has_own_id(plan, position) and 0 <= other_position < plan.homes.size
+
+  spec (asked, other) = (plan.homes[position], plan.homes[other_position])
+  spec after = answered(plan, asked, item, answer)
+  claim if other_item != item {
+    price_in(after, other_position, other_item) == plan.price_at(other, other_item)
+  }
+
+  // Another home gets the answer just when both rely on the family's figure for an outside cost.
+  claim if other_position != position {
+    price_in(after, other_position, item)
+      == if uses_outside_cost(asked, item) and uses_outside_cost(other, item) {
+        answer
+      } else {
+        plan.price_at(other, item)
+      }
+  }
+}
+
+pub proof fn undo_restores_every_price(
+  plan: Plan,
+  position: Int,
+  item: Item,
+  answer: Price,
+  other_position: Int,
+  other_item: Item,
+) {
+  require has_own_id(plan, position)
+
+  spec asked = plan.homes[position]
+  spec after = answered(plan, asked, item, answer)
+  spec undone = taken_back(after, asked, item, answer, plan.price_at(asked, item))
+  claim price_in(undone, other_position, other_item) == price_in(plan, other_position, other_item)
+}
+
+pub proof fn undo_keeps_a_newer_price(
+  plan: Plan,
+  asked: Home,
+  item: Item,
+  answer: Price,
+  newer: Price,
+) {
+  require newer != answer
+
+  spec later = answered(answered(plan, asked, item, answer), asked, item, newer)
+  claim identical(taken_back(later, asked, item, answer, plan.price_at(asked, item)), later)
+}
