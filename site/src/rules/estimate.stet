@@ -7,6 +7,13 @@ import ./quote { Quote, is_fair, quote_for }
 pub data Estimate { home: Home, separately: Quote, packages: List<Quote>, chosen: Quote }
 
 pub fn estimates_for(plan: Plan) -> List<Estimate> {
+  // Each home gets its own estimate, once, in the family's order.
+  claim result.size == plan.homes.size
+  claim every i, estimate in result {
+    identical(estimate.home, plan.homes[i])
+      and identical(estimate, estimate_for(plan, plan.homes[i]))
+  }
+
   plan.homes.map(home => estimate_for(plan, home))
 }
 
@@ -14,6 +21,12 @@ pub fn estimate_for(plan: Plan, home: Home) -> Estimate {
   claim result.home == home and is_fair(result.chosen, plan, home)
   claim result.separately == quote_for(plan, home, none)
   claim result.chosen == quote_for(plan, home, result.chosen.package)
+
+  // Each package that's sold for these wishes is priced, once, and no other is.
+  spec on_offer = home.packages.filter(package => package.suits(plan.wishes))
+  claim result.packages.size == on_offer.size
+  claim every i, way in result.packages { identical(way, quote_for(plan, home, on_offer[i])) }
+  claim result.chosen == result.separately or result.packages.has(result.chosen)
 
   // A package is chosen only if it's the home's and is sold for these wishes.
   claim if result.chosen.package is some(package) {
@@ -28,7 +41,8 @@ pub fn estimate_for(plan: Plan, home: Home) -> Estimate {
     result.chosen.gaps().size < result.separately.gaps().size
   }
 
-  // No package is passed over that has fewer refusals, or as few and would cost less.
+  // No package is passed over that has fewer refusals, or as few and would cost less, or ties on
+  // both and leaves fewer gaps.
   claim every package in home.packages {
     if package.suits(plan.wishes) { is_as_good(result.chosen, quote_for(plan, home, package)) }
   }
@@ -41,8 +55,9 @@ pub fn estimate_for(plan: Plan, home: Home) -> Estimate {
 }
 
 spec fn is_as_good(chosen: Quote, other: Quote) -> Bool {
-  chosen.refusals() < other.refusals()
-    or (chosen.refusals() == other.refusals() and chosen.total() <= other.total())
+  if chosen.refusals() != other.refusals() { return chosen.refusals() < other.refusals() }
+  if chosen.total() != other.total() { return chosen.total() < other.total() }
+  chosen.gaps().size <= other.gaps().size
 }
 
 fn best_of(separately: Quote, packages: [Quote]) -> Quote {
@@ -85,6 +100,13 @@ pub fn Estimate.saving(self) -> Int? {
 
 // If the estimate has gaps but a dearer package has none, the family needn't pay more than that.
 pub fn Estimate.sure_alternative(self) -> Quote? {
+  claim (result is none) == (@is_complete() or every way in @packages { not way.is_complete() })
+  claim if result is some(sure) {
+    @packages.has(sure) and sure.is_complete() and every way in @packages {
+      if way.is_complete() { sure.total() <= way.total() }
+    }
+  }
+
   if @is_complete() { return none }
   @packages.filter(option => option.is_complete()).min_by(option => option.total())
 }
