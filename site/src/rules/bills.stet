@@ -1,18 +1,19 @@
 // The harm that the rules are there to prevent is a surprise on the bill. These proofs are about
 // that bill, whatever the missing prices turn out to be. None of this runs in the page.
 import ./estimate { Estimate, estimate_for }
-import ./home { Home }
-import ./items { Item }
+import ./home { Home, Package }
+import ./items { Count, Item }
 import ./money { Cents }
 import ./plan { Plan }
-import ./quote { Line, Quote }
+import ./price { Price }
+import ./quote { Line, Quote, quote_for }
 import ./ranking { standing }
 
 // What one of an item really costs. It keeps to the price list, which may leave it open, and
 // `answers` has what the home then adds, which could be anything.
-spec fn real_price(line: Line, answers: Map<Item, Cents>) -> Int {
-  added = answers.get(line.item) else 0
-  match line.price {
+spec fn real_price(item: Item, price: Price, answers: Map<Item, Cents>) -> Int {
+  added = answers.get(item) else 0
+  match price {
     :exactly(cents) => cents
     :starting_at(cents) => cents + added
     :unlisted | :not_offered => added
@@ -20,16 +21,50 @@ spec fn real_price(line: Line, answers: Map<Item, Cents>) -> Int {
 }
 
 spec fn real_charge(line: Line, answers: Map<Item, Cents>) -> Int {
-  (line.count - line.included) * real_price(line, answers)
+  (line.count - line.included) * real_price(line.item, line.price, answers)
 }
 
-spec fn bill(quote: Quote, answers: Map<Item, Cents>) -> Int {
+pub spec fn bill(quote: Quote, answers: Map<Item, Cents>) -> Int {
   (quote.package?.price else 0) + quote.lines.sum(line => real_charge(line, answers))
+}
+
+// A quote's lines could be wrong, so this works the bill out again from the wishes and the list.
+pub proof fn a_bill_is_the_package_and_what_it_leaves_out(
+  plan: Plan,
+  home: Home,
+  way: Package?,
+  answers: Map<Item, Cents>,
+) {
+  spec needs = plan.needs(home)
+  claim bill(quote_for(plan, home, way), answers)
+    == (way?.price else 0) + needs.keys().sum(
+      item => left_out(needs, way, item) * real_price(item, plan.price_at(home, item), answers)
+    )
+
+  spec ordered = items.in_order(needs.keys())
+  spec lines = quote_for(plan, home, way).lines
+  prove every line in lines {
+    line.count - line.included == left_out(needs, way, line.item)
+  }
+
+  prove lines.map(line => real_charge(line, answers)) == ordered.map(
+    item => left_out(needs, way, item) * real_price(item, plan.price_at(home, item), answers)
+  )
+  prove lines.sum(line => real_charge(line, answers)) == ordered.sum(
+    item => left_out(needs, way, item) * real_price(item, plan.price_at(home, item), answers)
+  )
+}
+
+spec fn left_out(needs: Map<Item, Count>, way: Package?, item: Item) -> Int {
+  max(0, (needs.get(item) else 0) - (way?.contents.get(item) else 0))
 }
 
 pub proof fn a_total_is_the_bill_or_below_it(quote: Quote, answers: Map<Item, Cents>) {
   claim quote.total() <= bill(quote, answers)
   claim if quote.is_complete() { quote.total() == bill(quote, answers) }
+
+  // It's no lower than it has to be: it's the bill if the home adds nothing.
+  claim if answers.is_empty() { quote.total() == bill(quote, answers) }
 }
 
 // on_sale.stet says when there's no saving to work out.
@@ -39,8 +74,18 @@ pub proof fn a_saving_shows_on_the_bill(plan: Plan, home: Home, answers: Map<Ite
     saving >= 0 and bill(estimate.chosen, answers) + saving <= bill(estimate.separately, answers)
   }
 
+  // It's the whole saving if the home adds nothing, or if the package helps with none of the gaps.
+  claim if estimate.saving() is some(saving)
+      and (answers.is_empty() or estimate.chosen.gaps() == estimate.separately.gaps()) {
+    bill(estimate.chosen, answers) + saving == bill(estimate.separately, answers)
+  }
+
   prove are_same_needs(estimate.chosen.lines, estimate.separately.lines)
   fewer_extras_add_less(estimate.chosen.lines, estimate.separately.lines, answers)
+  a_total_is_the_bill_or_below_it(estimate.chosen, answers)
+  a_total_is_the_bill_or_below_it(estimate.separately, answers)
+  only_gaps_add(estimate.chosen.lines, answers)
+  only_gaps_add(estimate.separately.lines, answers)
 }
 
 pub spec fn are_same_needs(packaged: [Line], separate: [Line]) -> Bool {
@@ -54,6 +99,12 @@ pub spec fn are_same_needs(packaged: [Line], separate: [Line]) -> Bool {
 
 spec fn surprise(lines: [Line], answers: Map<Item, Cents>) -> Int {
   lines.sum(line => real_charge(line, answers)) - lines.sum(line => line.charge())
+}
+
+proof fn only_gaps_add(lines: [Line], answers: Map<Item, Cents>) {
+  claim surprise(lines, answers) == surprise(lines.filter(line => line.is_gap()), answers)
+
+  if lines.size > 0 { only_gaps_add(lines[..lines.size - 1], answers) }
 }
 
 // Whatever is unpriced beside a package is unpriced without it too.
