@@ -102,9 +102,11 @@ pub fn Estimate.saving(self) -> Int? {
 pub fn Estimate.sure_alternative(self) -> Quote? {
   claim (result is none) == (@is_complete() or every way in @packages { not way.is_complete() })
   claim if result is some(sure) {
-    @packages.has(sure) and sure.is_complete() and every way in @packages {
-      if way.is_complete() { sure.total() <= way.total() }
-    }
+    (any way in @packages { identical(way, sure) })
+      and sure.is_complete()
+      and every way in @packages {
+        if way.is_complete() { sure.total() <= way.total() }
+      }
   }
 
   if @is_complete() { return none }

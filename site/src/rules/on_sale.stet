@@ -1,10 +1,11 @@
 // An estimate is no use if the home won't sell it, and a dearer package is no use if the family can
 // do without it. These proofs go by the price list itself, and not by a quote's lines. None of this
 // runs in the page.
-import ./bills { are_same_needs }
+import ./bills { are_same_needs, bill }
 import ./estimate { estimate_for }
 import ./home { Home, Package }
 import ./items { Item }
+import ./money { Cents }
 import ./plan { Plan }
 import ./quote { Line, Quote, is_fair, quote_for }
 
@@ -22,6 +23,15 @@ spec fn is_on_sale(plan: Plan, home: Home, package: read Package?) -> Bool {
   }
 }
 
+// The way is one of the home's, is sold for these wishes, and needs nothing that's withheld.
+pub spec fn can_buy(plan: Plan, home: Home, way: Package?) -> Bool {
+  (if way is some(package) {
+    package.suits(plan.wishes) and any listed in home.packages { identical(listed, package) }
+  })
+    and quote_for(plan, home, way) returns _
+    and is_on_sale(plan, home, way)
+}
+
 pub proof fn refusals_are_the_withheld_needs(plan: Plan, home: Home, way: Package?) {
   spec needs = plan.needs(home)
   claim quote_for(plan, home, way).refusals()
@@ -33,11 +43,7 @@ pub proof fn refusals_are_the_withheld_needs(plan: Plan, home: Home, way: Packag
 }
 
 pub proof fn an_estimate_is_on_sale_if_any_way_is(plan: Plan, home: Home, way: Package?) {
-  require if way is some(package) {
-    package.suits(plan.wishes) and any listed in home.packages { identical(listed, package) }
-  }
-
-  require quote_for(plan, home, way) returns _ and is_on_sale(plan, home, way)
+  require can_buy(plan, home, way)
 
   spec chosen = estimate_for(plan, home).chosen
   claim is_on_sale(plan, home, chosen.package)
@@ -48,6 +54,42 @@ pub proof fn an_estimate_is_on_sale_if_any_way_is(plan: Plan, home: Home, way: P
 
   // The chosen way has no more refusals than that one, so it has none either.
   on_sale_means_no_refusals(chosen, plan, home)
+}
+
+// However else the family might buy its wishes at a home, that can't come to less than the
+// estimate.
+pub proof fn nothing_on_sale_is_below_the_estimate(
+  plan: Plan,
+  home: Home,
+  way: Package?,
+  answers: Map<Item, Cents>,
+) {
+  require can_buy(plan, home, way)
+  claim estimate_for(plan, home).total() <= bill(quote_for(plan, home, way), answers)
+
+  on_sale_means_no_refusals(quote_for(plan, home, way), plan, home)
+  bills.a_total_is_the_bill_or_below_it(quote_for(plan, home, way), answers)
+}
+
+// The family could really have what the page gives as the most that it need pay.
+pub proof fn the_sure_alternative_can_be_bought(plan: Plan, home: Home, answers: Map<Item, Cents>) {
+  claim if estimate_for(plan, home).sure_alternative() is some(sure) {
+    sure.package is not none
+      and can_buy(plan, home, sure.package)
+      and is_fair(sure, plan, home)
+      and bill(sure, answers) == sure.total()
+  }
+
+  if estimate_for(plan, home).sure_alternative() is some(sure) {
+    prove every way in estimate_for(plan, home).packages { is_fair(way, plan, home) }
+    prove is_fair(sure, plan, home)
+    prove sure.package is some(package)
+      and package.suits(plan.wishes)
+      and any listed in home.packages { identical(listed, package) }
+    prove sure.refusals() == 0
+    on_sale_means_no_refusals(sure, plan, home)
+    bills.a_total_is_the_bill_or_below_it(sure, answers)
+  }
 }
 
 proof fn on_sale_means_no_refusals(quote: Quote, plan: Plan, home: Home) {
