@@ -6,7 +6,16 @@ pub type Cents = Int where 0 <= it <= 100_000_000
 type Usd = Decimal(2)
 
 // Writes "$1,250", or "$1,250.50" if there are cents.
-pub fn dollars(cents: Int) -> Text { "${plain(cents)}" }
+pub fn dollars(cents: Int) -> Text {
+  claim result.starts_with("$") and result[result.size - 1].is_digit()
+  claim if cents % 100 == 0 {
+    result == "$" + decimal_with_commas(cents / 100)
+  } else {
+    result == "$" + decimal_with_commas(cents / 100) + ".{cents % 100 / 10}{cents % 10}"
+  }
+
+  "${plain(cents)}"
+}
 
 // The same with no sign, for a field that has its own.
 pub fn plain(cents: Int) -> Text {

@@ -2,33 +2,98 @@
 import ./estimate { Estimate }
 import ./money { dollars }
 import ./quote { Quote }
-import ./ranking { Standing, standing }
+import ./ranking { Standing, is_lowest_complete, standing }
 import ./wording
 
 pub data Verdict { headline: Text, details: List<Text> }
 
 pub fn verdict(all: [Estimate]) -> Verdict {
-  leaders = all.filter(estimate => standing(estimate, all) is :alone | :cheapest | :leading)
+  spec lowest = all.filter(estimate => is_lowest_complete(estimate, all))
+  spec incomplete = all.filter(estimate => not estimate.is_complete())
+  claim if lowest.is_empty() {
+    result.headline == "No estimate is complete yet."
+      and every estimate in all { not estimate.is_complete() }
+  }
+
+  // Otherwise the headline names all the homes with the lowest complete estimate, and gives its
+  // amount. Each incomplete estimate then gets a sentence, which compares it with that amount.
+  claim if lowest.first() is some(first) {
+    is_true_headline(
+      result.headline,
+      lowest.map(estimate => estimate.home.name),
+      first.total(),
+      all,
+    )
+  }
+
+  claim if lowest.first() is some(first) {
+    result.details == incomplete.map(estimate => prospects(estimate, first.total()))
+  }
+
+  leaders = leaders_of(all)
   leader = leaders.first() else return Verdict {
     headline: "No estimate is complete yet.",
     details: ["It’s too soon to compare them. The questions to ask will fill the gaps."],
   }
 
-  who = wording.listing(leaders.map(estimate => estimate.home.name))
-  (are, have) = if leaders.size == 1 { ("is", "has") } else { ("are", "have") }
+  unfinished = all.filter(estimate => not estimate.is_complete())
+  Verdict {
+    headline: headline(leaders.map(estimate => estimate.home.name), leader, all),
+    details: unfinished.map(estimate => prospects(estimate, leader.total())),
+  }
+}
+
+spec fn is_true_headline(text: Str, names: [Text], total: Int, all: [Estimate]) -> Bool {
+  (who, amount) = (wording.listing(names), dollars(total))
+  if all.size < 2 { return text == "Your wishes come to {amount} at {who}." }
+  if every other in all { total <= other.total() } {
+    return text == "{who} is the cheapest, at {amount}."
+      or text == "{who} are the cheapest, at {amount}."
+  }
+
+  text.starts_with("{who} ")
+    and if all.count(estimate => estimate.is_complete()) == 1 {
+      text.ends_with(" the only complete estimate, at {amount}.")
+    } else {
+      text.ends_with(" the lowest complete estimate, at {amount}.")
+    }
+}
+
+fn leaders_of(all: [Estimate]) -> List<Estimate> {
+  claim identical(result, all.filter(estimate => is_lowest_complete(estimate, all)))
+  claim result.is_empty() == every estimate in all { not estimate.is_complete() }
+
+  all.filter(estimate => standing(estimate, all) is :alone | :cheapest | :leading)
+}
+
+fn headline(names: [Text], leader: Estimate, all: [Estimate]) -> Text {
+  proved require is_lowest_complete(leader, all)
+  claim is_true_headline(result, names, leader.total(), all)
+
+  who = wording.listing(names)
+  (are, have) = if names.size == 1 { ("is", "has") } else { ("are", "have") }
   amount = dollars(leader.total())
   rank = if all.count(estimate => estimate.is_complete()) == 1 { "only" } else { "lowest" }
-  headline = match standing(leader, all) {
+  match standing(leader, all) {
     :cheapest => "{who} {are} the cheapest, at {amount}."
     :leading => "{who} {have} the {rank} complete estimate, at {amount}."
     else => "Your wishes come to {amount} at {who}."
   }
-
-  unfinished = all.filter(estimate => not estimate.is_complete())
-  Verdict { headline, details: unfinished.map(estimate => prospects(estimate, leader.total())) }
 }
 
 fn prospects(unfinished: Estimate, to_beat: Int) -> Text {
+  claim result.starts_with(
+    "{unfinished.home.name} has {unfinished.chosen.gaps().size.with_commas()} item"
+  )
+  claim result.ends_with("can’t come in any lower.") == (unfinished.total() >= to_beat)
+  claim if unfinished.total() < to_beat {
+    if unfinished.sure_alternative() is some(sure) and sure.total() < to_beat {
+      result.ends_with("comes to only {dollars(sure.total())}.")
+    } else {
+      result.ends_with(" under {dollars(to_beat - unfinished.total())} to its total.")
+    }
+  }
+
   gaps = unfinished.chosen.gaps().size
   opening = "{unfinished.home.name} has {gaps.with_noun("item", "items")} with no firm price"
   room = to_beat - unfinished.total()
@@ -42,6 +107,10 @@ fn prospects(unfinished: Estimate, to_beat: Int) -> Text {
 }
 
 pub fn badge(rank: Standing) -> Text {
+  claim (result == "Cheapest") == (rank == :cheapest)
+  claim (result == "Incomplete") == (rank == :incomplete)
+  claim if rank is :dearer(by) { result == "{dollars(by)} more" }
+
   match rank {
     :incomplete => "Incomplete"
     :alone => "Complete"
@@ -53,11 +122,39 @@ pub fn badge(rank: Standing) -> Text {
 
 // A total that has gaps is never written as a bare figure.
 pub fn total_text(quote: Quote) -> Text {
+  claim result.ends_with(dollars(quote.total()))
+  claim if quote.is_complete() {
+    result == dollars(quote.total())
+  } else {
+    result.starts_with("at least ")
+  }
+
   if quote.is_complete() { dollars(quote.total()) } else { "at least {dollars(quote.total())}" }
 }
 
 // Says how the wishes are bought, and why.
 pub fn method(estimate: Estimate) -> Text {
+  claim result.starts_with("Bought separately") == (estimate.chosen.package is none)
+  claim if estimate.chosen.package is some(package) {
+    result.starts_with("With the “{package.name}” package")
+  }
+
+  claim if estimate.chosen.package is none {
+    result.ends_with("no package would save money.")
+      == (estimate.is_complete() and not estimate.packages.is_empty())
+  }
+
+  // A saving is given as exact just when no missing price could change it.
+  claim if estimate.chosen.package is not none
+      and estimate.saving() is some(saving)
+      and saving > 0 {
+    if estimate.chosen.gaps() == estimate.separately.gaps() {
+      result.ends_with("saves {dollars(saving)}.")
+    } else {
+      result.ends_with("saves at least {dollars(saving)}.")
+    }
+  }
+
   package = estimate.chosen.package else {
     if estimate.packages.is_empty() {
       return "Bought separately, as no package is listed for these wishes."
