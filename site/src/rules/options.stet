@@ -8,6 +8,14 @@ import ./wording
 pub data Option { name: Text, total: Text, notes: List<Text>, is_chosen: Bool = false }
 
 pub fn options(estimate: Estimate) -> List<Option> {
+  // Each way comes with its own name and figure, and any other row has no figure.
+  spec ways = [estimate.separately] + estimate.packages
+  claim result.size >= ways.size
+  claim every i, way in ways { describes(result[i], way, estimate) }
+  claim every i in ways.size..result.size {
+    result[i].total == "not available" and not result[i].is_chosen
+  }
+
   var all = ([estimate.separately] + estimate.packages).map(quote => describe(quote, estimate))
   for package in estimate.home.packages {
     if estimate.packages.any(quote => quote.package == package) { continue }
@@ -21,7 +29,15 @@ pub fn options(estimate: Estimate) -> List<Option> {
   all
 }
 
+spec fn describes(option: Option, way: Quote, estimate: Estimate) -> Bool {
+  option.total == verdict.total_text(way)
+    and option.is_chosen == (way == estimate.chosen)
+    and if way.package is some(package) { option.name == package.name }
+}
+
 fn describe(quote: Quote, estimate: Estimate) -> Option {
+  claim describes(result, quote, estimate)
+
   var notes = List<Text>()
   if quote.package is some(package) {
     rest = quote.total() - package.price
@@ -46,11 +62,24 @@ fn describe(quote: Quote, estimate: Estimate) -> Option {
 
 // Names all that a quote can't price.
 pub fn gaps_text(quote: Quote) -> Text? {
+  claim (result is none) == quote.is_complete()
+  claim if result is some(text) {
+    every line in quote.gaps() { text.contains(line.item.label()) }
+  }
+
   if quote.is_complete() { return none }
   "No firm price for: {wording.labels(quote.gaps().map(line => line.item))}."
 }
 
 pub fn ceiling_text(estimate: Estimate) -> Text? {
+  claim if estimate.sure_alternative() is some(sure) and sure.package is some(package) {
+    result is some(text)
+      and text.starts_with("With the “{package.name}” package")
+      and text.ends_with("you needn’t pay over {dollars(sure.total())}.")
+  } else {
+    result is none
+  }
+
   sure = try estimate.sure_alternative()
   package = try sure.package
   "With the “{package.name}” package everything has a price, so you needn’t pay over {dollars(sure.total())}."

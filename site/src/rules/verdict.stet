@@ -81,7 +81,7 @@ fn headline(names: [Text], leader: Estimate, all: [Estimate]) -> Text {
   }
 }
 
-fn prospects(unfinished: Estimate, to_beat: Int) -> Text {
+pub fn prospects(unfinished: Estimate, to_beat: Int) -> Text {
   claim result.starts_with(
     "{unfinished.home.name} has {unfinished.chosen.gaps().size.with_commas()} item"
   )

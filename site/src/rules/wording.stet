@@ -19,7 +19,24 @@ pub fn price_text(listed: Price) -> Text {
   }
 }
 
-pub fn labels(named: [Item]) -> Text { items.in_order(named).map(item => item.label()).join(", ") }
+pub fn labels(named: [Item]) -> Text {
+  claim every item in named { result.contains(item.label()) }
+
+  names = items.in_order(named).map(item => item.label())
+  proof joining_keeps_each_name(names)
+  prove every item in named { names.has(item.label()) }
+  names.join(", ")
+}
+
+proof fn joining_keeps_each_name(names: [Text]) {
+  claim every name in names { names.join(", ").contains(name) }
+
+  if names.size > 1 {
+    last = names.size - 1
+    joining_keeps_each_name(names[..last])
+    prove names.join(", ") == names[..last].join(", ") + ", " + names[last]
+  }
+}
 
 // Writes "Viewing (2 days)", or just "Urn".
 pub fn counted(item: Item, count: Int) -> Text {

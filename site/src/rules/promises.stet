@@ -1,0 +1,51 @@
+// A family acts on the words that it reads. These proofs go from those words, as they're worked out
+// from a plan, to the bills that it could really get. None of this runs in the page.
+import ./bills { bill }
+import ./estimate { Estimate, estimate_for, estimates_for }
+import ./home { Home, Package }
+import ./items { Item }
+import ./money { Cents }
+import ./on_sale { can_buy }
+import ./plan { Plan }
+import ./quote { quote_for }
+import ./ranking { standing }
+import ./verdict { badge, prospects }
+
+// No way of buying at any home can be billed for less, whatever the missing prices are.
+pub proof fn cheapest_is_true(
+  plan: Plan,
+  all: List<Estimate>,
+  position: Int,
+  rival: Int,
+  way: Package?,
+  answers: Map<Item, Cents>,
+  rival_answers: Map<Item, Cents>,
+) {
+  require identical(all, estimates_for(plan))
+  require 0 <= position < all.size and 0 <= rival < plan.homes.size
+  require can_buy(plan, plan.homes[rival], way)
+  claim if badge(standing(all[position], all)) == "Cheapest" {
+    bill(all[position].chosen, answers)
+      <= bill(quote_for(plan, plan.homes[rival], way), rival_answers)
+  }
+
+  bills.a_total_is_the_bill_or_below_it(all[position].chosen, answers)
+  prove identical(all[rival], estimate_for(plan, plan.homes[rival]))
+  on_sale.nothing_on_sale_is_below_the_estimate(plan, plan.homes[rival], way, rival_answers)
+}
+
+// `verdict` claims that `to_beat` is the amount in its headline.
+pub proof fn cannot_come_in_lower_is_true(
+  plan: Plan,
+  home: Home,
+  to_beat: Int,
+  way: Package?,
+  answers: Map<Item, Cents>,
+) {
+  require can_buy(plan, home, way)
+  claim if prospects(estimate_for(plan, home), to_beat).ends_with("can’t come in any lower.") {
+    to_beat <= bill(quote_for(plan, home, way), answers)
+  }
+
+  on_sale.nothing_on_sale_is_below_the_estimate(plan, home, way, answers)
+}
