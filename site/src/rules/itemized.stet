@@ -14,17 +14,35 @@ pub fn subjects(all: [Estimate]) -> List<Subject> {
     every line in estimate.chosen.lines { result.has(:item(line.item)) }
   }
 
+  claim if any estimate in all { estimate.chosen.package is not none } { result.has(:package) }
+  claim result.last() == :total
+  claim every subject in result { result.count_of(subject) == 1 }
+
   var rows = List<Subject>()
   if all.any(estimate => estimate.chosen.package is not none) { rows.push(:package) }
-  rows.append(items.in_order(every_item(all)).map(item => Subject.item(item)))
+  ordered = items.in_order(every_item(all))
+  proof an_item_has_one_row(ordered)
+  prove every item in ordered { ordered.count_of(item) == 1 }
+  rows.append(ordered.map(item => Subject.item(item)))
   rows.push(:total)
   rows
+}
+
+proof fn an_item_has_one_row(ordered: [Item]) {
+  claim every subject: Subject {
+    ordered.map(item => Subject.item(item)).count_of(subject)
+      == if subject is :item(item) { ordered.count_of(item) } else { 0 }
+  }
+
+  if ordered.size > 0 { an_item_has_one_row(ordered[..ordered.size - 1]) }
 }
 
 fn every_item(all: [Estimate]) -> List<Item> {
   claim every estimate in all {
     every line in estimate.chosen.lines { result.has(line.item) }
   }
+
+  claim every item in result { result.count_of(item) == 1 }
 
   Set.of(all.flat_map(estimate => estimate.chosen.lines).map(line => line.item)).keys()
 }
@@ -44,7 +62,36 @@ pub fn heading(subject: Subject, wishes: Map<Item, items.Count>) -> Cell {
   }
 }
 
+// The amount that belongs in a cell. columns.stet proves that these add up.
+pub spec fn amount(quote: Quote, subject: Subject) -> Int {
+  match subject {
+    :package => quote.package?.price else 0
+    :item(item) => quote.line(item)?.charge() else 0
+    :total => quote.total()
+  }
+}
+
+// Whether a cell's amount might turn out to be more.
+spec fn is_open(quote: Quote, subject: Subject) -> Bool {
+  match subject {
+    :package => false
+    :item(item) => quote.line(item) is some(line) and line.is_gap()
+    :total => not quote.is_complete()
+  }
+}
+
+// A cell has words in place of a figure only if it adds nothing, and a bare figure only if it's
+// firm.
+spec fn shows(text: Str, cents: Int, is_open: Bool) -> Bool {
+  if not text.has('$') { return cents == 0 }
+  if not is_open { return text == dollars(cents) }
+  text == "from {dollars(cents)}" or text == "at least {dollars(cents)}"
+}
+
 pub fn cell(quote: Quote, subject: Subject) -> Cell {
+  claim shows(result.text, amount(quote, subject), is_open(quote, subject))
+  claim (result.tone == :missing) == is_open(quote, subject)
+
   match subject {
     :package => {
       package = quote.package else return Cell { text: "None used", tone: :absent }
@@ -61,6 +108,11 @@ pub fn cell(quote: Quote, subject: Subject) -> Cell {
 }
 
 fn line_cell(line: Line) -> Cell {
+  claim shows(result.text, line.charge(), line.is_gap())
+  claim (result.tone == :missing) == line.is_gap()
+  claim (result.text == "In the package") == (line.included == line.count)
+  claim (result.text == "No charge") == (line.included < line.count and line.price == :exactly(0))
+
   if line.extra() == 0 { return Cell { text: "In the package", tone: :included } }
   text: Text = match line.price {
     :exactly(0) => "No charge"

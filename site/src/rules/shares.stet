@@ -33,3 +33,8 @@ pub proof fn the_shares_add_up(quote: Quote) {
       + amount(quote, :outside)
     == quote.total()
 }
+
+pub proof fn some_share_shows_each_gap(quote: Quote) {
+  claim quote.is_complete()
+    == not (has_gap(quote, :required) or has_gap(quote, :separate) or has_gap(quote, :outside))
+}
