@@ -1,5 +1,5 @@
 import test_tabs { BrowserTab, css, open_tab, role, wait }
-import ./steps { add_home, choice, enter, open_example }
+import ./steps { add_home, choice, enter, open_example, open_file }
 
 with test_tabs
 
@@ -16,11 +16,6 @@ test "trying the example leaves the family's own lists alone" {
   tab.click("Leave the example")
   expect tab.texts(role(:tab)) == ["Ash"]
   expect tab.value("Urn") == ""
-}
-
-fn open_file(tab: BrowserTab, contents: [u8]) {
-  tab.add_file("plan.json", "application/json", contents)
-  tab.type(css("input[type=file]"), "plan.json")
 }
 
 test "a saved file opens in a relative's browser, once they agree to lose what's there" {

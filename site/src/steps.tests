@@ -1,5 +1,5 @@
 // Steps that many page tests take.
-import test_tabs { BrowserTab, open_tab, role }
+import test_tabs { BrowserTab, css, open_tab, role }
 
 pub fn add_home(tab: BrowserTab, name: Str) {
   tab.click("Add a funeral home")
@@ -27,4 +27,9 @@ pub fn open_example() -> BrowserTab {
   tab = open_tab("/")
   tab.click("Look through the example")
   tab
+}
+
+pub fn open_file(tab: BrowserTab, contents: [u8]) {
+  tab.add_file("plan.json", "application/json", contents)
+  tab.type(css("input[type=file]"), "plan.json")
 }

@@ -1,0 +1,159 @@
+// No claim says what a view draws. So these open random plans, read the screens back, and compare
+// them with the model.
+import test_tabs { BrowserTab, css, open_tab }
+import ./model { Way, best_at, random_plan, ways_at }
+import ./rules/money { dollars }
+import ./rules/plan { Plan }
+import ./rules/plan_file
+import ./steps { open_file }
+
+with test_tabs
+
+const plan_count = 60
+
+fn open_plan(seed: Int) -> (BrowserTab, Plan) {
+  plan = random_plan(seed)
+  tab = open_tab("/", browser: "family {seed}")
+  open_file(tab, plan_file.write(plan).bytes)
+  (tab, plan)
+}
+
+fn estimates_of(plan: Plan) -> List<Way> { plan.homes.map(home => best_at(plan, home)) }
+
+fn figure(way: Way) -> Text {
+  if way.gaps.is_empty() { dollars(way.total) } else { "at least {dollars(way.total)}" }
+}
+
+fn lowest_complete(all: [Way]) -> Int? {
+  all.filter(way => way.gaps.is_empty()).map(way => way.total).min()
+}
+
+fn badge(way: Way, all: [Way]) -> Text {
+  if not way.gaps.is_empty() { return "Incomplete" }
+  if all.size == 1 { return "Complete" }
+  lowest = lowest_complete(all) else panic("this one is complete")
+  if way.total > lowest { return "{dollars(way.total - lowest)} more" }
+  if all.any(other => other.total < lowest) { "Lowest complete estimate" } else { "Cheapest" }
+}
+
+// The amount in a text such as "from $1,250.50", or 0 if it has none.
+fn cents_in(text: Str) -> Int {
+  rest = text.cut('$').1 else return 0
+  money.read_amount(rest.cut(' ').0) else panic("there's no amount in {text}")
+}
+
+test "the cards and the running totals show what the model works out" {
+  set_time_limit(5m)
+  var seen = Set<Text>()
+  for seed in 0..plan_count {
+    (tab, plan) = open_plan(seed)
+    all = estimates_of(plan)
+    badges = all.map(way => badge(way, all))
+    expect tab.texts(css(".home-card h3")) == plan.homes.map(home => home.name)
+    expect tab.texts(css(".home-card .total")) == all.map(figure)
+    expect tab.texts(css(".home-card .badge")) == badges
+    for i, way in all { expect_card(tab, i + 1, way, badges[i]) }
+    expect tab.texts(css(".options .chosen .name")) == all.map(way => way.name)
+    expect tab.texts(css(".options .sum")).filter(text => text != "not available")
+      == plan.homes.flat_map(home => ways_at(plan, home).map(figure))
+    expect tab.texts(css(".questions form strong"))
+      == all.flat_map(way => way.gaps.map(label => "{label}:"))
+
+    tab.click("Wishes")
+    expect tab.texts(css(".running strong")) == all.map(figure)
+    expect tab.texts(css(".running .badge")) == badges
+    for text in badges {
+      seen.add(if text.ends_with(" more") { "Dearer" } else { text })
+    }
+
+    tab.close()
+  }
+
+  expect seen.keys().sorted()
+    == ["Cheapest", "Complete", "Dearer", "Incomplete", "Lowest complete estimate"]
+}
+
+fn expect_card(tab: BrowserTab, number: Int, way: Way, rank: Str) {
+  card = ".home-card:nth-child({number})"
+  expect (tab.count(css("{card}.best")) == 1) == (rank is "Cheapest" | "Lowest complete estimate")
+  expect tab.texts(css("{card} .gaps"))
+    == if way.gaps.is_empty() { [] } else { ["No firm price for: {way.gaps.join(", ")}."] }
+  shares = tab.texts(css("{card} dd"))
+  expect shares.sum(text => cents_in(text)) == way.total
+  expect shares.any(text => text.ends_with("?")) == not way.gaps.is_empty()
+}
+
+test "each printed column adds up to its own home's total, and marks its gaps" {
+  set_time_limit(5m)
+  for seed in 0..plan_count {
+    (tab, plan) = open_plan(seed)
+    all = estimates_of(plan)
+    for i, way in all { expect_column(tab, ".itemized", i + 2, way) }
+
+    tab.click("Print")
+    for i, way in all {
+      sheet = ".paper:nth-child({i + 2})"
+      expect tab.texts(css("{sheet} h2")) == [plan.homes[i].name]
+      expect_column(tab, sheet, 2, way)
+      expect tab.texts(css("{sheet} .answerable strong")) == way.gaps.map(label => "{label}:")
+    }
+
+    // The summary has a table for every four homes.
+    expect tab.texts(css(".paper:first-child tbody tr:last-child td:not(:first-child) .figure"))
+      == all.map(figure)
+    tab.close()
+  }
+}
+
+fn expect_column(tab: BrowserTab, within: Str, number: Int, way: Way) {
+  cells = tab.texts(css("{within} td:nth-child({number}) .figure"))
+  expect cells.last() == figure(way)
+  expect cells[..cells.size - 1].sum(text => cents_in(text)) == way.total
+  marked = "{within} tr:has(td:nth-child({number}) .tone-missing) td:first-child .figure"
+  expect tab.texts(css(marked)) == if way.gaps.is_empty() { [] } else { way.gaps + ["Total"] }
+}
+
+test "the verdict is true of every way of buying, on the screen and on paper" {
+  set_time_limit(5m)
+  var seen = Set<Text>()
+  for seed in 0..plan_count {
+    (tab, plan) = open_plan(seed)
+    (headline, details) = (tab.texts(css("h1"))[0], tab.texts(css(".verdict p")))
+    expect_true_verdict(plan, headline, details)
+    for phrase in phrases {
+      if ([headline] + details).any(text => text.contains(phrase)) { seen.add(phrase) }
+    }
+
+    tab.click("Print")
+    expect tab.texts(css(".paper:first-child > p")) == [headline] + details
+    tab.close()
+  }
+
+  expect seen == Set.of(phrases)
+}
+
+const phrases: List<Text> = [
+  "No estimate is complete", "Your wishes come to", "is the cheapest", "are the cheapest",
+  "the only complete", "the lowest complete", "can’t come in any lower", "comes to only",
+  "would cost less",
+]
+
+fn expect_true_verdict(plan: Plan, headline: Str, details: [Text]) {
+  all = estimates_of(plan)
+  lowest = lowest_complete(all) else {
+    expect headline == "No estimate is complete yet."
+    return
+  }
+
+  expect headline.contains(" {dollars(lowest)}")
+  expect headline.contains("cheapest") == (all.size > 1 and all.all(way => way.total >= lowest))
+  expect details.size == all.count(way => not way.gaps.is_empty())
+  for i, home in plan.homes {
+    expect headline.contains(home.name) == (all[i].gaps.is_empty() and all[i].total == lowest)
+    sentence = details.first_where(text => text.starts_with(home.name)) else ""
+    expect sentence.is_empty() == all[i].gaps.is_empty()
+    if headline.contains("cheapest") or sentence.contains("can’t come in any lower") {
+      expect ways_at(plan, home).all(way => way.refusals > 0 or way.total >= lowest)
+    }
+  }
+}
