@@ -14,6 +14,9 @@ import ./wishes/wishes_screen { WishesScreen }
 
 const config = site.Config { base: "./" }
 
+// Whichever button starts it, the family's work isn't erased until they've said yes.
+claim before store.erase_own() { dialog.confirm returned true }
+
 // The step is in the query string, so that the page works in any folder of any host.
 view Page() {
   live step = Step.from_name(router.query("step") else "")
