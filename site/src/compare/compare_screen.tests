@@ -168,6 +168,33 @@ test "Undo brings back a home's own price for an outside cost, after an answer o
   expect totals(tab) == ["$5,980", "at least $5,935", "at least $4,915"]
 }
 
+test "an Undo from the example doesn't reach the family's own prices" {
+  tab = open_tab("/?step=lists")
+  for name in ["Ash", "Birch", "Elm"] { add_home(tab, name) }
+  enter(tab, "Urn", "2000")
+  tab.click("Funeral Prices Side by Side")
+  tab.click("Look through the example")
+
+  // Cedar Hill and Elm are both the third home, and now have the same price.
+  enter(tab, "Price of Urn at Cedar Hill", "2000")
+  tab.click("Leave the example")
+  tab.click("Undo")
+  tab.click("Price lists")
+  tab.click(role(:tab, "Elm"))
+  expect tab.value("Urn") == "2,000"
+}
+
+test "an answer that can't be read isn't saved, and a range leaves the question open" {
+  tab = open_example()
+  enter(tab, "Price of Rental casket at Cedar Hill", "about 600")
+  expect tab.is_visible("Write the price like 395, or 0 if it’s free.")
+  expect totals(tab)[2] == "at least $4,915"
+  enter(tab, "Price of Rental casket at Cedar Hill", "600-900")
+  expect totals(tab)[2] == "at least $5,515"
+  expect tab.texts(css(".questions form p")).last()
+    == "Rental casket: Prices start at $600. What is the firm price for us?"
+}
+
 test "an unknown outside cost leaves every estimate incomplete, until one answer fills them all" {
   tab = open_example()
   tab.click("Wishes")

@@ -60,3 +60,11 @@ test "ordinary wording doesn't make a firm price an open one" {
 test "a variant of a direct cremation isn't taken for the price of its container" {
   expect read_list("B. With alternative container $1,595").map(finding => finding.item) == [none]
 }
+
+test "an amount is found to the cent, and a range is never firm" (first: Cents, second: Cents) {
+  expect guesses("Urn ..... {money.dollars(first)}.") == [(:urn, :exactly(first))]
+  for sign in ["-", " – ", " to "] {
+    range = "{money.dollars(first)}{sign}{money.dollars(second)}"
+    expect guesses("Urns {range}") == [(:urn, :starting_at(min(first, second)))]
+  }
+}

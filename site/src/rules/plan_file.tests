@@ -1,4 +1,8 @@
 import ./example { example_plan }
+import ./home { Package }
+import ./items { Count, Item }
+import ./money { Cents }
+import ./price { Price }
 
 expect read(write(example_plan())) == example_plan()
 
@@ -13,4 +17,60 @@ test "a file that isn't a sound plan is refused" {
   ]
 
   for text in damaged { expect read(text) is none }
+}
+
+test "a file is refused if the page couldn't tell its parts apart, or show its wishes" {
+  piper = Item.own("Piper")
+  ash = Home { id: 1, name: "Ash" }
+  unsound = [
+    Plan { homes: [Home { ..ash, id: 0 }] },
+    Plan { homes: [Home { ..ash, fees: ["Mileage", "Mileage"] }] },
+    Plan { own_items: [piper, piper] },
+    Plan { own_items: [Item.fee("Mileage")] },
+    Plan { wishes: Map.of_pairs([(piper, Count(1))]) },
+    Plan { wishes: Map.of_pairs([(items.basic_fee, Count(2))]) },
+  ]
+
+  for plan in unsound { expect read(write(plan)) is none }
+}
+
+// With only two names, edits often meet.
+type Name = first | second
+
+type Edit =
+  | add_home
+  | remove_home
+  | add_fee(Name)
+  | remove_fee(Name)
+  | add_wish(Name)
+  | remove_wish(Name)
+  | add_package(Name, Cents)
+  | answer(Name, Price)
+
+fn apply(edit plan: Plan, step: Edit) {
+  if plan.homes.is_empty() { _ = plan.add_home("Ash", "") }
+  home = copy plan.homes[0]
+  match step {
+    :add_home => _ = plan.add_home("Elm", "555-0100")
+    :remove_home => plan.homes.remove(0)
+    :add_fee(name) => plan.homes[0].add_fee(name.name)
+    :remove_fee(name) => plan.homes[0].forget(:fee(name.name))
+    :add_wish(name) => plan.add_own_item(own_wish(name))
+    :remove_wish(name) => plan.remove_own_item(own_wish(name))
+    :add_package(name, price) => {
+      package = Package { name: name.name, price, contents: plan.needs(home) }
+      plan.homes[0].save_package(package, "")
+    }
+    :answer(name, price) => plan.set_price_at(home, own_wish(name), price)
+  }
+}
+
+fn own_wish(name: Name) -> Item {
+  if name == :first { :own("Piper") } else { :own_outside("Organist") }
+}
+
+test "whatever a family enters, its file opens again unchanged" (steps: List<Edit>, person: Text) {
+  var plan = Plan { person }
+  for step in steps { apply(edit plan, step) }
+  expect read(write(plan)) == plan
 }

@@ -13,3 +13,11 @@ test "a range is known only by its lowest price" {
 test "anything else is turned down" {
   for text in ["-5", "995-", "call us", "from", "1-2-3"] { expect read_price(text) is none }
 }
+
+test "one amount is firm, and two never are" (first: Cents, second: Cents) {
+  expect read_price(money.dollars(first)) == Price.exactly(first)
+  for sign in ["-", " – ", "—", " to "] {
+    range = "{money.plain(first)}{sign}{money.dollars(second)}"
+    expect read_price(range) == Price.starting_at(min(first, second))
+  }
+}
