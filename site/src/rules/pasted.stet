@@ -38,10 +38,10 @@ fn squeeze(line: Str) -> Text {
 fn price_in(line: Str) -> Price? {
   amounts = amounts_in(line)
   first = try amounts.first()
-  words = spaced_words(line)
+  words = spaced_words(line.replace("&", " and "))
   if amounts.size == 2 and is_range(line) { return Price.starting_at(min(first, amounts[1])) }
   is_open = line.has('+')
-    or line.lower_ascii().contains("from $")
+    or ["from $", "from: $"].any(sign => line.lower_ascii().contains(sign))
     or is_range(line)
     or signs_of_more.any(sign => words.contains(sign))
   if is_open or amounts.size > 1 { Price.starting_at(first) } else { Price.exactly(first) }
@@ -49,6 +49,7 @@ fn price_in(line: Str) -> Price? {
 
 const signs_of_more: List<Text> = [
   " start", " and up ", " plus ", " minimum ", " hour ", " hourly ", " per mile ", " additional ",
+  " or more ", " as low as ", " hr ",
 ]
 
 const amount_bytes = ascii_set("0123456789,.")

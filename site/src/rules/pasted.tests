@@ -34,6 +34,11 @@ test "a price that could go higher is only a starting price" {
     "$95-900",
     "from $95",
     "$95+",
+    "$95 & up",
+    "$95 or more",
+    "as low as $95",
+    "from: $95",
+    "$95/hr",
     "$95 per hour",
     "$95, then $3 a mile",
   ] {
@@ -55,6 +60,7 @@ test "ordinary wording doesn't make a firm price an open one" {
   expect guesses("Transfer from the place of death $395") == [(:transfer, :exactly(39_500))]
   expect guesses("Viewing, up to 4 hours $450") == [(:viewing, :exactly(45_000))]
   expect guesses("Embalming $750 - not required by law") == [(:embalming, :exactly(75_000))]
+  expect guesses("Headstone & upkeep $900") == [(:headstone, :exactly(90_000))]
 }
 
 test "a variant of a direct cremation isn't taken for the price of its container" {
