@@ -38,8 +38,22 @@ pub proof fn refusals_are_the_withheld_needs(plan: Plan, home: Home, way: Packag
     == needs.keys().count(item => is_withheld(home, item) and supplied(way, item) < needs[item])
 
   spec ordered = items.in_order(needs.keys())
-  prove quote_for(plan, home, way).refusals()
+  spec quote = quote_for(plan, home, way)
+  lines_follow_the_list(quote, plan, home)
+  prove quote.lines.map(line => line.item) == ordered
+  prove quote.refusals() == quote.lines.count(
+    line => is_withheld(home, line.item) and supplied(way, line.item) < needs[line.item]
+  )
+  prove quote.refusals()
     == ordered.count(item => is_withheld(home, item) and supplied(way, item) < needs[item])
+}
+
+proof fn lines_follow_the_list(quote: Quote, plan: Plan, home: Home) {
+  require is_fair(quote, plan, home)
+  claim every line in quote.lines { line.is_withheld() == is_withheld(home, line.item) }
+  claim every line in quote.lines {
+    (line.extra() > 0) == (supplied(quote.package, line.item) < line.count)
+  }
 }
 
 pub proof fn an_estimate_is_on_sale_if_any_way_is(plan: Plan, home: Home, way: Package?) {
@@ -96,7 +110,7 @@ proof fn on_sale_means_no_refusals(quote: Quote, plan: Plan, home: Home) {
   require is_fair(quote, plan, home)
   claim is_on_sale(plan, home, quote.package) == (quote.refusals() == 0)
 
-  prove every line in quote.lines { line.is_withheld() == is_withheld(home, line.item) }
+  lines_follow_the_list(quote, plan, home)
 }
 
 // The page gives these items as its reason for a package, in place of a saving.
@@ -106,6 +120,11 @@ pub proof fn the_reason_is_what_only_the_package_supplies(plan: Plan, home: Home
     == (plan.needs(home).get(item) is some(count)
       and is_withheld(home, item)
       and supplied(estimate.chosen.package, item) >= count)
+
+  lines_follow_the_list(estimate.chosen, plan, home)
+  prove estimate.only_in_package().has(item) == any line in estimate.chosen.lines {
+    line.item == item and line.extra() == 0 and line.is_withheld()
+  }
 }
 
 pub proof fn a_dearer_package_has_a_reason(plan: Plan, home: Home) {
