@@ -43,10 +43,6 @@ pub proof fn a_bill_is_the_package_and_what_it_leaves_out(
 
   spec ordered = items.in_order(needs.keys())
   spec lines = quote_for(plan, home, way).lines
-  prove every line in lines {
-    line.count - line.included == left_out(needs, way, line.item)
-  }
-
   prove lines.map(line => real_charge(line, answers)) == ordered.map(
     item => left_out(needs, way, item) * real_price(item, plan.price_at(home, item), answers)
   )

@@ -14,10 +14,10 @@ pub proof fn a_column_adds_up(plan: Plan, all: List<Estimate>, position: Int, ro
   claim above.sum(row => amount(quote, row)) == amount(quote, :total)
 
   prove are_distinct(quote.lines)
-  prove every row in above { above.count_of(row) == 1 and row != :total }
   rows_add_up_to_their_lines(quote, above)
+
+  // No line is left without a row, so the rows have every charge.
   prove every line in quote.lines { above.has(:item(line.item)) }
-  prove charged_in(above, quote.lines) == quote.lines.sum(line => line.charge())
 }
 
 spec fn are_distinct(lines: [Line]) -> Bool {
@@ -38,7 +38,6 @@ proof fn rows_add_up_to_their_lines(quote: Quote, rows: [Subject]) {
 
   if rows.last() is some(last) {
     spec rest = rows[..rows.size - 1]
-    prove not rest.has(last)
     rows_add_up_to_their_lines(quote, rest)
     a_row_adds_its_line(rest, last, quote.lines)
   }

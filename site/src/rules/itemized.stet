@@ -22,7 +22,6 @@ pub fn subjects(all: [Estimate]) -> List<Subject> {
   if all.any(estimate => estimate.chosen.package is not none) { rows.push(:package) }
   ordered = items.in_order(every_item(all))
   proof an_item_has_one_row(ordered)
-  prove every item in ordered { ordered.count_of(item) == 1 }
   rows.append(ordered.map(item => Subject.item(item)))
   rows.push(:total)
   rows

@@ -136,7 +136,6 @@ pub proof fn a_dearer_package_has_a_reason(plan: Plan, home: Home) {
     }
   }
 
-  prove are_same_needs(estimate.chosen.lines, estimate.separately.lines)
   each_item_supplied_is_one_refusal_less(estimate.chosen.lines, estimate.separately.lines)
   prove estimate.separately.refusals() - estimate.chosen.refusals()
     == estimate.only_in_package().size

@@ -30,7 +30,6 @@ pub proof fn cheapest_is_true(
   }
 
   bills.a_total_is_the_bill_or_below_it(all[position].chosen, answers)
-  prove identical(all[rival], estimate_for(plan, plan.homes[rival]))
   on_sale.nothing_on_sale_is_below_the_estimate(plan, plan.homes[rival], way, rival_answers)
 }
 

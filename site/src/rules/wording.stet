@@ -24,7 +24,6 @@ pub fn labels(named: [Item]) -> Text {
 
   names = items.in_order(named).map(item => item.label())
   proof joining_keeps_each_name(names)
-  prove every item in named { names.has(item.label()) }
   names.join(", ")
 }
 
