@@ -144,6 +144,11 @@ pub fn method(estimate: Estimate) -> Text {
       == (estimate.is_complete() and not estimate.packages.is_empty())
   }
 
+  // If there's no saving to work out, it names what only the package has.
+  claim if estimate.chosen.package is not none and estimate.saving() is none {
+    result.ends_with("won’t sell by itself: {wording.labels(estimate.only_in_package())}.")
+  }
+
   // A saving is given as exact just when no missing price could change it.
   claim if estimate.chosen.package is not none
       and estimate.saving() is some(saving)
