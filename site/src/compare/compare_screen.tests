@@ -168,6 +168,21 @@ test "Undo brings back a home's own price for an outside cost, after an answer o
   expect totals(tab) == ["$5,980", "at least $5,935", "at least $4,915"]
 }
 
+test "one home's n/a about an outside cost leaves the family's figure, and the other homes" {
+  tab = open_example()
+  tab.click("Wishes")
+  enter(tab, "Cost of Newspaper obituary", "from 280")
+  tab.click("Compare")
+  enter(tab, "Price of Newspaper obituary at Cedar Hill", "n/a")
+  expect totals(tab) == ["at least $5,980", "$5,860", "at least $4,915"]
+  tab.click("Price lists")
+  expect tab.value("Kind of price: Newspaper obituary") == "unlisted"
+  tab.click(role(:tab, "Cedar Hill"))
+  expect tab.value("Kind of price: Newspaper obituary") == "not_offered"
+  tab.click("Undo")
+  expect tab.value("Kind of price: Newspaper obituary") == "unlisted"
+}
+
 test "an Undo from the example doesn't reach the family's own prices" {
   tab = open_tab("/?step=lists")
   for name in ["Ash", "Birch", "Elm"] { add_home(tab, name) }

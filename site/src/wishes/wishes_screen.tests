@@ -81,3 +81,11 @@ test "an outside cost of the family's own is added at every home" {
   enter(tab, "Cost of Organist", "120.50")
   expect tab.texts(css(".running strong")) == ["$6,100.50", "$5,980.50", "at least $5,035.50"]
 }
+
+test "n/a isn't taken as the family's figure for an outside cost" {
+  tab = open_example()
+  tab.click("Wishes")
+  enter(tab, "Cost of Death certificates", "n/a")
+  expect tab.texts(css(".running strong")) == ["$5,980", "$5,860", "at least $4,915"]
+  expect tab.texts(css(".price-field small")) == ["Write it like 395 or 995-4,500. It’s still $22."]
+}
