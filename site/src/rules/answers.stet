@@ -67,6 +67,21 @@ pub proof fn an_answer_changes_no_other_price(
   }
 }
 
+// A home that won't supply something has said nothing about what anyone else charges.
+pub proof fn a_refusal_stays_with_its_home(
+  plan: Plan,
+  position: Int,
+  item: Item,
+  other_position: Int,
+) {
+  require has_own_id(plan, position) and other_position != position
+
+  spec after = answered(plan, plan.homes[position], item, :not_offered)
+  claim after.homes[position].listed(item) == :not_offered
+  claim after.outside_costs == plan.outside_costs
+  claim price_in(after, other_position, item) == price_in(plan, other_position, item)
+}
+
 pub proof fn undo_restores_every_price(
   plan: Plan,
   position: Int,

@@ -48,7 +48,11 @@ pub fn Plan.price_at(self, home: Home, item: Item) -> Price {
     result == own
   }
 
-  // Nor is one lost. Only an outside cost ever departs from the home's list, even a "Not offered".
+  // A home is never said to refuse something unless its own list says so.
+  claim if result == :not_offered { home.prices.get(item) == :not_offered }
+
+  // Nor is a price lost. Only an outside cost ever departs from the home's list, even a "Not
+  // offered".
   claim if not item.is_outside() { result == (home.prices.get(item) else :unlisted) }
   claim if uses_outside_cost(home, item) { result == (@outside_costs.get(item) else :unlisted) }
 
