@@ -62,7 +62,7 @@ view PriceQuestion(home: Home, question: Question) {
     }
     if uses_outside_cost(home, question.item) {
       <small class="muted">
-        "This is an outside cost, so the answer counts at the other homes too."
+        "This is an outside cost, so an amount counts at the other homes too."
       </small>
     }
   </form>
@@ -73,14 +73,14 @@ action record_answer(home: Home, item: Item, price: Price) {
   overlap if running
 
   was_example = copy store.is_example
-  earlier = store.current.price_at(home, item)
+  figure = store.current.outside_cost(item)
   store.change(plan => plan.set_price_at(home, item, price))
   answer = wording.price_text(price)
   if not await toasts.show_with_button("{item.label()}: {answer}", "Undo") { return }
 
   // By now the family may have left the example.
   if store.is_example == was_example {
-    store.change(plan => plan.take_back_answer(home, item, price, earlier))
+    store.change(plan => plan.take_back_answer(home, item, price, figure))
   }
 }
 

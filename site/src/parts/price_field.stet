@@ -15,7 +15,9 @@ pub view PriceField(
   live shown = if price.amount() is some(cents) { money.plain(cents) } else { "" }
 
   fn enter(typed: Str) {
-    entered = read_price(typed) else {
+    understood = read_price(typed)
+    is_allowed = can_be_refused or understood != :not_offered
+    entered = (if is_allowed { understood } else { none }) else {
       @unread = typed
       return
     }
@@ -56,7 +58,7 @@ pub view PriceField(
     >
       if price.amount() is none {
         <option value="unlisted">{blank}</option>
-        if can_be_refused or price == :not_offered {
+        if can_be_refused {
           <option value="not_offered">"Not offered"</option>
         }
       } else {

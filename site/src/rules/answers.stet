@@ -17,9 +17,9 @@ fn answered(plan: Plan, asked: Home, item: Item, answer: Price) -> Plan {
   changed
 }
 
-fn taken_back(plan: Plan, asked: Home, item: Item, answer: Price, earlier: Price) -> Plan {
+fn taken_back(plan: Plan, asked: Home, item: Item, answer: Price, figure: Price) -> Plan {
   var changed = plan
-  changed.take_back_answer(asked, item, answer, earlier)
+  changed.take_back_answer(asked, item, answer, figure)
   changed
 }
 
@@ -33,11 +33,10 @@ pub proof fn an_answer_becomes_the_price(plan: Plan, position: Int, item: Item, 
   spec asked = plan.homes[position]
   spec after = answered(plan, asked, item, answer)
 
-  // If a home withdraws its own price for an outside cost, the family's figure stands in again.
-  spec is_withdrawn =
-    item.is_outside() and asked.listed(item).amount() is not none and answer.amount() is none
+  // If a home gives no amount for an outside cost, the family's figure stands in.
+  spec is_left_to_family = item.is_outside() and answer.amount() is none
   claim price_in(after, position, item)
-    == if is_withdrawn { plan.outside_cost(item) } else { answer }
+    == if is_left_to_family { plan.outside_cost(item) } else { answer }
 }
 
 pub proof fn an_answer_changes_no_other_price(
@@ -56,10 +55,12 @@ pub proof fn an_answer_changes_no_other_price(
     price_in(after, other_position, other_item) == plan.price_at(other, other_item)
   }
 
-  // Another home gets the answer just when both rely on the family's figure for an outside cost.
+  // Another home gets the answer just when it's an amount, and both rely on the family's figure for
+  // an outside cost.
+  spec do_both_rely = uses_outside_cost(asked, item) and uses_outside_cost(other, item)
   claim if other_position != position {
     price_in(after, other_position, item)
-      == if uses_outside_cost(asked, item) and uses_outside_cost(other, item) {
+      == if do_both_rely and answer.amount() is not none {
         answer
       } else {
         plan.price_at(other, item)
@@ -94,8 +95,18 @@ pub proof fn undo_restores_every_price(
 
   spec asked = plan.homes[position]
   spec after = answered(plan, asked, item, answer)
-  spec undone = taken_back(after, asked, item, answer, plan.price_at(asked, item))
+  spec undone = taken_back(after, asked, item, answer, plan.outside_cost(item))
   claim price_in(undone, other_position, other_item) == price_in(plan, other_position, other_item)
+
+  // That goes too for the entries that no estimate is using.
+  claim undone.outside_cost(other_item) == plan.outside_cost(other_item)
+  claim undone.homes.get(other_position)?.listed(other_item)
+    == plan.homes.get(other_position)?.listed(other_item)
+
+  // A price comes from those two entries alone.
+  prove undone.outside_cost(other_item) == plan.outside_cost(other_item)
+  prove undone.homes.get(other_position)?.listed(other_item)
+    == plan.homes.get(other_position)?.listed(other_item)
 }
 
 pub proof fn undo_keeps_a_newer_price(
@@ -108,5 +119,16 @@ pub proof fn undo_keeps_a_newer_price(
   require newer != answer
 
   spec later = answered(answered(plan, asked, item, answer), asked, item, newer)
-  claim identical(taken_back(later, asked, item, answer, plan.price_at(asked, item)), later)
+  spec undone = taken_back(later, asked, item, answer, plan.outside_cost(item))
+
+  // About the family's figure, an amount and a refusal go to different places. Undoing one then
+  // leaves the other.
+  claim if not uses_outside_cost(asked, item)
+      or (answer.amount() is none) == (newer.amount() is none) {
+    identical(undone, later)
+  } else if newer.amount() is none {
+    identical(undone.homes, later.homes)
+  } else {
+    undone.outside_cost(item) == newer
+  }
 }

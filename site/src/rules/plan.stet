@@ -54,12 +54,20 @@ pub fn Plan.price_at(self, home: Home, item: Item) -> Price {
   // Nor is a price lost. Only an outside cost ever departs from the home's list, even a "Not
   // offered".
   claim if not item.is_outside() { result == (home.prices.get(item) else :unlisted) }
-  claim if uses_outside_cost(home, item) { result == (@outside_costs.get(item) else :unlisted) }
+  claim if uses_outside_cost(home, item) {
+    result.amount() == @outside_costs.get(item)?.amount() and result != :not_offered
+  }
 
   if uses_outside_cost(home, item) { @outside_cost(item) } else { home.listed(item) }
 }
 
-// Changes the price in whichever place `price_at` reads it from.
+// An amount goes where `price_at` reads it from. A refusal is only ever about the home that gave
+// it.
+fn is_shared(asked: Home, item: Item, answer: Price) -> Bool {
+  uses_outside_cost(asked, item) and answer.amount() is not none
+}
+
+// Enters a home's answer to a question.
 pub fn Plan.set_price_at(edit self, home: Home, item: Item, price: Price) {
   // Nothing but prices can change, and answers.stet says which.
   claim identical(self, Plan { ..old self, homes: @homes, outside_costs: @outside_costs })
@@ -68,26 +76,34 @@ pub fn Plan.set_price_at(edit self, home: Home, item: Item, price: Price) {
     identical(now, Home { ..(old @homes)[i], prices: now.prices })
   }
 
-  if uses_outside_cost(home, item) {
+  if is_shared(home, item, price) {
     @outside_costs[item] = price
-  } else if @homes.find_where(other => other.id == home.id) is some(position) {
+  } else {
+    @set_listed(home.id, item, price)
+  }
+}
+
+// Undoes `set_price_at`, unless a newer price has been entered in the same place. `asked` and
+// `figure` are the home and the family's figure for the item as they were before the answer.
+pub fn Plan.take_back_answer(edit self, asked: Home, item: Item, answer: Price, figure: Price) {
+  if is_shared(asked, item, answer) {
+    if @outside_cost(item) == answer { @outside_costs[item] = figure }
+  } else if @home(asked.id)?.listed(item) == answer {
+    @set_listed(asked.id, item, asked.listed(item))
+  }
+}
+
+fn Plan.set_listed(edit self, home_id: Int, item: Item, price: Price) {
+  if @homes.find_where(home => home.id == home_id) is some(position) {
     @homes[position].prices[item] = price
   }
 }
 
-// Undoes `set_price_at`, unless a newer price has been entered in the same place. `asked` is the
-// home as it was before the answer, since an answer can change where `price_at` looks.
-pub fn Plan.take_back_answer(edit self, asked: Home, item: Item, answer: Price, earlier: Price) {
-  if @entry_for(asked, item) == answer { @set_price_at(asked, item, earlier) }
+// The family's figure. Saved plans can have "Not offered" here, which is no figure.
+pub fn Plan.outside_cost(self, item: Item) -> Price {
+  figure = @outside_costs.get(item) else :unlisted
+  if figure == :not_offered { :unlisted } else { figure }
 }
-
-// What's now in the place that `set_price_at` writes to. It's none if the home has been removed.
-fn Plan.entry_for(self, asked: Home, item: Item) -> Price? {
-  if uses_outside_cost(asked, item) { return @outside_cost(item) }
-  (try @home(asked.id)).listed(item)
-}
-
-pub fn Plan.outside_cost(self, item: Item) -> Price { @outside_costs.get(item) else :unlisted }
 
 // Every item that a home's price list could have.
 pub fn Plan.items_at(self, home: Home) -> List<Item> {
