@@ -74,3 +74,16 @@ test "an amount is found to the cent, and a range is never firm" (first: Cents, 
     expect guesses("Urns {range}") == [(:urn, :starting_at(min(first, second)))]
   }
 }
+
+test "a rate, or a price whose wording wraps, isn't taken for a firm price" {
+  expect guesses("Obituary $12 per line") == [(:obituary, :starting_at(1_200))]
+  expect guesses("Transfer $3/mile") == [(:transfer, :starting_at(300))]
+  for text in [
+    "Urns starting at\n$95",
+    "Urns $95 to\n$900",
+    "Urns $95\nand up",
+    "Urns $95 and higher",
+  ] {
+    expect guesses(text) == [(:urn, :starting_at(9_500))]
+  }
+}
