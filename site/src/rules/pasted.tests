@@ -87,3 +87,53 @@ test "a rate, or a price whose wording wraps, isn't taken for a firm price" {
     expect guesses(text) == [(:urn, :starting_at(9_500))]
   }
 }
+
+// `#` stands for the amount, and `|` for a place where a PDF might wrap the line.
+const open_wordings: List<Text> = [
+  "from|#", "(from)|#", "starting at|#", "beginning at|#", "as low as|#", "at least|#", "over|#",
+  "about|#", "approx.|#", "estimated|#", "(per line)|#", "#|and up", "#|and above", "#|or|higher",
+  "# upwards", "# min.", "# (minimum)", "#|plus tax", "#|per|mile", "#/mile", "# a mile",
+  "#|per half day", "#|to|$1,000,000", "# thru 1,000,000", "# ~ 1,000,000", "# (varies)",
+]
+
+const firm_wordings: List<Text> = [
+  "|#", "|#.", "# each", "#|per|day", "#/day", "# a day", "(per day)|#", "# per copy", "#*",
+  "# (not required by law)", "# - see the note", "# Optional",
+]
+
+// Puts the wording between two other lines of a list, and returns what's read for it.
+fn read_between(wording: Str, cents: Cents, wraps: [Bool], is_capitals: Bool) -> Price {
+  var text = "Urns"
+  for i, piece in wording.replace("#", money.dollars(cents)).split('|').list() {
+    text += (if wraps[i] { "\n" } else { " " }) + piece
+  }
+
+  found = guesses("Hearse $350\n{if is_capitals { text.upper_ascii() } else { text }}\nVault $900")
+  expect found.map(guess => guess.0) == [:hearse, :urn, :vault]
+  expect (found[0].1, found[2].1) == (:exactly(35_000), :exactly(90_000))
+  found[1].1
+}
+
+test "a price is firm just when its wording is, wherever the line wraps" (
+  cents: Cents,
+  wraps: [Bool; 2],
+) {
+  breaks = [false, wraps[0], wraps[1]]
+  for wording in open_wordings {
+    expect read_between(wording, cents, breaks, false) == :starting_at(cents)
+    expect read_between(wording, cents, [false; 3], true) == :starting_at(cents)
+  }
+
+  for wording in firm_wordings {
+    expect read_between(wording, cents, breaks, false) == :exactly(cents)
+  }
+}
+
+type Letter = u8 where 'a' <= it <= 'z'
+
+test "wording that nobody thought of never leaves a price firm" (cents: Cents, word: [Letter; 6]) {
+  unknown = "{word.map(letter => "{Char(letter)}").join("")}zz"
+  for wording in ["#{unknown}", "# {unknown}", "#/{unknown}", "per {unknown} #"] {
+    expect read_between(wording, cents, [false], false) == :starting_at(cents)
+  }
+}
