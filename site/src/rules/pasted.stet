@@ -8,25 +8,40 @@ import ./price { Price }
 pub data Finding { line: Text, price: Price, item: Standard? }
 
 pub fn read_list(text: Str) -> List<Finding> {
-  var findings = List<Finding>(), line_above = ""
-  for raw in text.lines() {
-    line = squeeze(raw)
-    if line.is_empty() { continue }
-    price = price_in(line) else {
-      line_above = line
-      continue
-    }
-
-    // Text from a PDF often has the price on a line of its own.
-    described = if line.starts_with("$") { squeeze("{line_above} {line}") } else { line }
-    guess = item_in(described)
+  var findings = List<Finding>()
+  for line in unwrapped_lines(text) {
+    price = price_in(line) else continue
+    guess = item_in(line)
     is_repeat = findings.any(earlier => earlier.item == guess)
-    findings.push(Finding { line: described, price, item: if is_repeat { none } else { guess } })
-    line_above = ""
+    findings.push(Finding { line, price, item: if is_repeat { none } else { guess } })
   }
 
   findings
 }
+
+fn unwrapped_lines(text: Str) -> List<Text> {
+  var lines = List<Text>()
+  for raw in text.lines() {
+    line = squeeze(raw)
+    if line.is_empty() { continue }
+    if lines.last() is some(above) and runs_on(above, line) {
+      lines[lines.size - 1].add(" {line}")
+    } else {
+      lines.push(line)
+    }
+  }
+
+  lines
+}
+
+// Text from a PDF often has the price on a line of its own, or breaks in the middle of a phrase.
+fn runs_on(above: Str, line: Str) -> Bool {
+  (line.starts_with("$") and not above.has('$'))
+    or joining_words.any(word => above.ends_with(" {word}") or "{line} ".starts_with("{word} "))
+    or (above.has('$') and line.starts_with("plus "))
+}
+
+const joining_words: List<Text> = ["and", "&", "or", "per", "to", "from", "at", "as"]
 
 // Drops the dots that lead to a price, and extra spaces.
 fn squeeze(line: Str) -> Text {
@@ -38,19 +53,52 @@ fn squeeze(line: Str) -> Text {
 fn price_in(line: Str) -> Price? {
   amounts = amounts_in(line)
   first = try amounts.first()
-  words = spaced_words(line.replace("&", " and "))
   if amounts.size == 2 and is_range(line) { return Price.starting_at(min(first, amounts[1])) }
-  is_open = line.has('+')
-    or ["from $", "from: $"].any(sign => line.lower_ascii().contains(sign))
-    or is_range(line)
-    or signs_of_more.any(sign => words.contains(sign))
-  if is_open or amounts.size > 1 { Price.starting_at(first) } else { Price.exactly(first) }
+  if amounts.size == 1 and is_firm(line) { Price.exactly(first) } else { Price.starting_at(first) }
 }
 
+// A wrong "from" only costs a question, and a wrong firm price can make a home seem the cheapest.
+// So wording that's attached to the amount has to be known to be harmless.
+fn is_firm(line: Str) -> Bool {
+  (before, rest) = line.cut('$')
+  words = spaced_words(line.replace("&", " and "))
+  ends_the_price(leading_number(rest else "").1)
+    and not line.has('+')
+    and not signs_of_more.any(sign => words.contains(sign))
+    and not hedges.any(hedge => spaced_words(before).ends_with(hedge))
+    and words.split_text(" per ").list()[1..].all(rate => units.has(rate.cut(' ').0))
+}
+
+// After a firm amount comes nothing, its unit, or a separate remark such as "(not required)".
+fn ends_the_price(after: Str) -> Bool {
+  rest = after.trim().trim_end_chars(ascii_set(".,;:* "))
+  lower = rest.lower_ascii()
+  lower is "" | "each"
+    or units.any(unit => lower == "/{unit}" or lower == "per {unit}" or lower == "a {unit}")
+    or is_remark(rest)
+}
+
+fn is_remark(text: Str) -> Bool {
+  first_word = spaced_words(text).trim().cut(' ').0
+  if first_word is "up" | "and" | "or" | "to" | "thru" | "through" { return false }
+  text.bytes is ['(', ..] | ['A'..='Z', 'a'..='z', ..] or dashes.any(dash => {
+    text.strip_prefix("{dash} ")?.get(0) is some('a'..='z' | 'A'..='Z')
+  })
+}
+
+const dashes: List<Text> = ["-", "–", "—"]
+
+// The page multiplies by these itself.
+const units: List<Text> = ["day", "car", "vehicle", "copy", "certificate"]
+
+// These count wherever they are in the line, and `hedges` only just before the amount.
 const signs_of_more: List<Text> = [
-  " start", " and up ", " plus ", " minimum ", " hour ", " hourly ", " per mile ", " additional ",
-  " or more ", " as low as ", " hr ",
+  " start", " begin", " and up ", " upward", " higher ", " or more ", " as low as ", " at least ",
+  " plus ", " additional ", " minimum ", " min ", " approx", " estimat", " varies ", " hour ",
+  " hourly ", " hr ", " a mile ", " depend",
 ]
+
+const hedges: List<Text> = [" from ", " over ", " about ", " around ", " to "]
 
 const amount_bytes = ascii_set("0123456789,.")
 
@@ -62,7 +110,7 @@ fn amounts_in(line: Str) -> List<Cents> {
 fn is_range(line: Str) -> Bool {
   rest = line.cut('$').1 else return false
   after = leading_number(rest).1.trim()
-  ["-", "–", "—", "to "].any(sign => {
+  (dashes + ["to "]).any(sign => {
     top = after.strip_prefix(sign) else return false
     top.trim().get(0) is some('$' | '0'..='9')
   })

@@ -90,10 +90,37 @@ test "a rate, or a price whose wording wraps, isn't taken for a firm price" {
 
 // `#` stands for the amount, and `|` for a place where a PDF might wrap the line.
 const open_wordings: List<Text> = [
-  "from|#", "(from)|#", "starting at|#", "beginning at|#", "as low as|#", "at least|#", "over|#",
-  "about|#", "approx.|#", "estimated|#", "(per line)|#", "#|and up", "#|and above", "#|or|higher",
-  "# upwards", "# min.", "# (minimum)", "#|plus tax", "#|per|mile", "#/mile", "# a mile",
-  "#|per half day", "#|to|$1,000,000", "# thru 1,000,000", "# ~ 1,000,000", "# (varies)",
+  "from|#",
+  "(from)|#",
+  "starting at|#",
+  "beginning at|#",
+  "as low as|#",
+  "at least|#",
+  "over|#",
+  "about|#",
+  "approx.|#",
+  "estimated|#",
+  "(per line)|#",
+  "#|and up",
+  "#|and above",
+  "#|or|higher",
+  "# upwards",
+  "# min.",
+  "# (minimum)",
+  "#|plus tax",
+  "#|per|mile",
+  "#/mile",
+  "# a mile",
+  "#|per half day",
+  "#|to|$1,000,000",
+  "# thru 1,000,000",
+  "# ~ 1,000,000",
+  "# (varies)",
+  "#-up",
+  "# - up",
+  "# To 1,000,000",
+  "# - 1,000,000 per day",
+  "#, depending on size",
 ]
 
 const firm_wordings: List<Text> = [
