@@ -164,3 +164,13 @@ test "wording that nobody thought of never leaves a price firm" (cents: Cents, w
     expect read_between(wording, cents, [false], false) == :starting_at(cents)
   }
 }
+
+test "a starting price isn't above what its line allows" {
+  expect guesses("Death certificates $25 first copy, $5 each additional")
+    == [(:certificates, :starting_at(500))]
+  for text in ["Urns: bronze $900, wood $95", "Urns $900-95", "Urns 95 - $900"] {
+    expect guesses(text) == [(:urn, :starting_at(9_500))]
+  }
+
+  expect guesses("Urns up to $900") == [(:urn, :starting_at(0))]
+}
