@@ -174,3 +174,35 @@ test "a starting price isn't above what its line allows" {
 
   expect guesses("Urns up to $900") == [(:urn, :starting_at(0))]
 }
+
+test "of a line's choices, in any order, the lowest is where it starts" (
+  first: Cents,
+  second: Cents,
+  others: List<Cents>,
+) {
+  choices = [first, second] + others
+  line = choices.map(cents => "style {money.dollars(cents)}").join(", ")
+  expect guesses("Urns: {line}").map(guess => some(guess.1.least())) == [choices.min()]
+}
+
+test "a range starts at its lower end, whichever has the $ sign" (signed: Cents, bare: Cents) {
+  (one, other) = (money.dollars(signed), money.plain(bare))
+  for sign in ["-", " – ", "—", " to ", " To ", " thru "] {
+    for range in ["{one}{sign}{other}", "{other}{sign}{one}", "{one}{sign}{other} each"] {
+      expect guesses("Urns {range}") == [(:urn, :starting_at(min(signed, bare)))]
+    }
+  }
+}
+
+test "a ceiling says nothing of how low a price goes" (cents: Cents) {
+  for words in ["up to", "under", "less than", "no more than", "maximum:"] {
+    expect guesses("Urns {words} {money.dollars(cents)}") == [(:urn, :starting_at(0))]
+  }
+}
+
+test "a surcharge or a distance isn't a lower price" (cents: Cents, added: Cents) {
+  extra = money.dollars(added)
+  for rest in ["plus {extra} for fuel", "+ {extra}", "then {extra} per mile", "- 25 miles"] {
+    expect guesses("Hearse {money.dollars(cents)} {rest}") == [(:hearse, :starting_at(cents))]
+  }
+}
