@@ -1,7 +1,7 @@
 // Guesses at the prices in text that was copied from a price list. They're only guesses, so the
 // page has the family look them over before any is saved.
 import ./items { Standard }
-import ./money { Cents }
+import ./pasted_price { price_in, spaced_words }
 import ./price { Price }
 
 // A line that has a price. `item` is none if there's no telling what it's for.
@@ -50,79 +50,6 @@ fn squeeze(line: Str) -> Text {
   text.replace("..", " ").words().list().filter(word => word != ".").join(" ")
 }
 
-fn price_in(line: Str) -> Price? {
-  amounts = amounts_in(line)
-  first = try amounts.first()
-  if amounts.size == 2 and is_range(line) { return Price.starting_at(min(first, amounts[1])) }
-  if amounts.size == 1 and is_firm(line) { Price.exactly(first) } else { Price.starting_at(first) }
-}
-
-// A wrong "from" only costs a question, and a wrong firm price can make a home seem the cheapest.
-// So wording that's attached to the amount has to be known to be harmless.
-fn is_firm(line: Str) -> Bool {
-  (before, rest) = line.cut('$')
-  words = spaced_words(line.replace("&", " and "))
-  ends_the_price(leading_number(rest else "").1)
-    and not line.has('+')
-    and not signs_of_more.any(sign => words.contains(sign))
-    and not hedges.any(hedge => spaced_words(before).ends_with(hedge))
-    and words.split_text(" per ").list()[1..].all(rate => units.has(rate.cut(' ').0))
-}
-
-// After a firm amount comes nothing, its unit, or a separate remark such as "(not required)".
-fn ends_the_price(after: Str) -> Bool {
-  rest = after.trim().trim_end_chars(ascii_set(".,;:* "))
-  lower = rest.lower_ascii()
-  lower is "" | "each"
-    or units.any(unit => lower == "/{unit}" or lower == "per {unit}" or lower == "a {unit}")
-    or is_remark(rest)
-}
-
-fn is_remark(text: Str) -> Bool {
-  first_word = spaced_words(text).trim().cut(' ').0
-  if first_word is "up" | "and" | "or" | "to" | "thru" | "through" { return false }
-  text.bytes is ['(', ..] | ['A'..='Z', 'a'..='z', ..] or dashes.any(dash => {
-    text.strip_prefix("{dash} ")?.get(0) is some('a'..='z' | 'A'..='Z')
-  })
-}
-
-const dashes: List<Text> = ["-", "–", "—"]
-
-// The page multiplies by these itself.
-const units: List<Text> = ["day", "car", "vehicle", "copy", "certificate"]
-
-// These count wherever they are in the line, and `hedges` only just before the amount.
-const signs_of_more: List<Text> = [
-  " start", " begin", " and up ", " upward", " higher ", " or more ", " as low as ", " at least ",
-  " plus ", " additional ", " minimum ", " min ", " approx", " estimat", " varies ", " hour ",
-  " hourly ", " hr ", " a mile ", " depend",
-]
-
-const hedges: List<Text> = [" from ", " over ", " about ", " around ", " to "]
-
-const amount_bytes = ascii_set("0123456789,.")
-
-// Only a number after a dollar sign counts, since lists are full of miles, days and phone numbers.
-fn amounts_in(line: Str) -> List<Cents> {
-  line.split('$').list()[1..].filter_map(rest => money.read_amount(leading_number(rest).0))
-}
-
-fn is_range(line: Str) -> Bool {
-  rest = line.cut('$').1 else return false
-  after = leading_number(rest).1.trim()
-  (dashes + ["to "]).any(sign => {
-    top = after.strip_prefix(sign) else return false
-    top.trim().get(0) is some('$' | '0'..='9')
-  })
-}
-
-// Splits text into the number that it starts with, and what follows.
-fn leading_number(text: Str) -> (Str, Str) {
-  trimmed = text.trim()
-  end = trimmed.bytes.skip(0, amount_bytes)
-  (trimmed[..end].trim_end_chars(ascii_set(",.")), trimmed[end..])
-}
-
 // A package's price would be badly wrong as the price of an item that it mentions.
 const signs_of_a_package: List<Text> = [
   " package",
@@ -150,14 +77,6 @@ fn item_in(line: Str) -> Standard? {
 
   matches.min_by(found => (found.0, found.1))?.2
 }
-
-// Lower-case words with a space on each side, so that "urn" isn't found in "return".
-fn spaced_words(line: Str) -> Text {
-  words = line.lower_ascii().split_in(non_letters).filter(word => not word.is_empty())
-  " {words.join(" ")} "
-}
-
-const non_letters = ascii_set_where(c => c is not 'a'..='z')
 
 table phrases(standard: Standard) -> Str {
   :basic_services => "basic service, professional service, services of funeral director"

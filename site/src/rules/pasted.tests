@@ -1,3 +1,5 @@
+import ./money { Cents }
+
 fn guesses(text: Str) -> List<(Standard?, Price)> {
   read_list(text).map(finding => (finding.item, finding.price))
 }

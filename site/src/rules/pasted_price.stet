@@ -1,0 +1,128 @@
+// Reads the price in one line of a pasted list. Estimates rely on a firm price being all that's
+// charged, and on a starting price being the least, so any doubt makes a price open, and low.
+import ./money { Cents }
+import ./price { Price }
+
+// An amount, and the text between it and its neighbors.
+data Amount { before: Str, cents: Cents, after: Str }
+
+pub fn price_in(line: Str) -> Price? {
+  amounts = amounts_in(line)
+  first = try amounts.first()
+  if ends_in_any(first.before, ceilings) { return Price.starting_at(0) }
+  if amounts.size == 1 and is_firm(first, line) { return Price.exactly(first.cents) }
+
+  var lowest = first.lowest()
+  for other in amounts[1..] {
+    if not other.is_surcharge() { lowest = min(lowest, other.lowest()) }
+  }
+
+  Price.starting_at(lowest)
+}
+
+const ceilings: List<Text> = [
+  " up to ", " under ", " less than ", " no more than ", " maximum ", " max ",
+]
+
+// Only a number after a dollar sign counts, since lists are full of miles, days and phone numbers.
+fn amounts_in(line: Str) -> List<Amount> {
+  pieces = line.split('$').list()
+  var amounts = List<Amount>()
+  for i in 1..pieces.size {
+    (number, after) = leading_number(pieces[i])
+    cents = money.read_amount(number) else continue
+    amounts.push(Amount { before: pieces[i - 1], cents, after })
+  }
+
+  amounts
+}
+
+fn Amount.is_surcharge(self) -> Bool {
+  ends_in_any(@before.replace("+", " plus "), [" plus ", " mileage "])
+    or [" mile ", " a mile ", " per mile "].any(rate => spaced_words(@after).starts_with(rate))
+}
+
+// One end of a range may have no dollar sign, as in "$95-900" or "95 to $900".
+fn Amount.lowest(self) -> Cents {
+  min(@cents, min(@range_start() else @cents, @range_end() else @cents))
+}
+
+fn Amount.range_start(self) -> Cents? {
+  lower = @before.lower_ascii()
+  rest = try range_signs.filter_map(sign => lower.trim().strip_suffix(sign)).first()
+  money.read_amount(try rest.words().list().last())
+}
+
+fn Amount.range_end(self) -> Cents? {
+  lower = @after.lower_ascii()
+  rest = try range_signs.filter_map(sign => lower.trim().strip_prefix(sign)).first()
+  (number, beyond) = leading_number(rest)
+  if measures.any(measure => spaced_words(beyond).starts_with(measure)) { return none }
+  money.read_amount(number)
+}
+
+const dashes: List<Text> = ["-", "–", "—"]
+const range_signs: List<Text> = dashes + ["to", "thru", "through"]
+const measures: List<Text> = [" mile", " minute", " hour", " day", " gauge", " inch"]
+
+// Wording that's attached to the amount has to be known to be harmless.
+fn is_firm(amount: Amount, line: Str) -> Bool {
+  words = spaced_words(line.replace("&", " and "))
+  ends_the_price(amount.after)
+    and amount.range_start() is none
+    and not line.has('+')
+    and not signs_of_more.any(sign => words.contains(sign))
+    and not ends_in_any(amount.before, hedges)
+    and words.split_text(" per ").list()[1..].all(rate => units.has(rate.cut(' ').0))
+}
+
+// After a firm amount comes nothing, its unit, or a separate remark such as "(not required)".
+fn ends_the_price(after: Str) -> Bool {
+  rest = after.trim().trim_end_chars(ascii_set(".,;:* "))
+  lower = rest.lower_ascii()
+  lower is "" | "each"
+    or units.any(unit => lower == "/{unit}" or lower == "per {unit}" or lower == "a {unit}")
+    or is_remark(rest)
+}
+
+fn is_remark(text: Str) -> Bool {
+  first_word = spaced_words(text).trim().cut(' ').0
+  if first_word is "up" | "and" | "or" | "to" | "thru" | "through" { return false }
+  text.bytes is ['(', ..] | ['A'..='Z', 'a'..='z', ..] or dashes.any(dash => {
+    text.strip_prefix("{dash} ")?.get(0) is some('a'..='z' | 'A'..='Z')
+  })
+}
+
+// The page multiplies by these itself.
+const units: List<Text> = ["day", "car", "vehicle", "copy", "certificate"]
+
+// These count wherever they are in the line, and `hedges` only just before the amount.
+const signs_of_more: List<Text> = [
+  " start", " begin", " and up ", " upward", " higher ", " or more ", " as low as ", " at least ",
+  " plus ", " additional ", " minimum ", " min ", " approx", " estimat", " varies ", " hour ",
+  " hourly ", " hr ", " a mile ", " depend",
+]
+
+const hedges: List<Text> = [" from ", " over ", " about ", " around ", " to "]
+
+fn ends_in_any(text: Str, phrases: [Text]) -> Bool {
+  words = spaced_words(text)
+  phrases.any(phrase => words.ends_with(phrase))
+}
+
+const amount_bytes = ascii_set("0123456789,.")
+
+// Splits text into the number that it starts with, and what follows.
+fn leading_number(text: Str) -> (Str, Str) {
+  trimmed = text.trim()
+  end = trimmed.bytes.skip(0, amount_bytes)
+  (trimmed[..end].trim_end_chars(ascii_set(",.")), trimmed[end..])
+}
+
+// Lower-case words with a space on each side, so that "urn" isn't found in "return".
+pub fn spaced_words(line: Str) -> Text {
+  words = line.lower_ascii().split_in(non_letters).filter(word => not word.is_empty())
+  " {words.join(" ")} "
+}
+
+const non_letters = ascii_set_where(c => c is not 'a'..='z')
