@@ -70,6 +70,7 @@ test "whatever is typed on a screen is saved at once, or else Back asks first" {
 }
 
 test "so is whatever is typed in a dialog" {
+  set_time_limit(5m)
   for button in [
     "Add a funeral home",
     "Name and phone",

@@ -1,5 +1,6 @@
 import icons { Icon }
 import widgets/toasts
+import ../parts/keep_typing { KeepTyping }
 import ../rules/estimate { Estimate }
 import ../rules/home { Home }
 import ../rules/items { Item }
@@ -46,6 +47,7 @@ view PriceQuestion(home: Home, question: Question) {
   }
 
   <form on.submit={save()}>
+    <KeepTyping is_unsaved={not @typed.is_blank()}/>
     <p><strong>"{question.item.label()}: "</strong>{question.text}</p>
     <span class="input">
       <span class="muted">"$"</span>

@@ -1,4 +1,5 @@
 import widgets/dialog
+import ../parts/keep_typing { KeepTyping }
 import ../rules/home { Home }
 import ../rules/names
 import ../store
@@ -26,6 +27,7 @@ pub view HomeDialog(home: read Home?, on.close, on.added: Int) {
   }
 
   <dialog.Dialog aria-label={@title} on.close={on.close()}>
+    <KeepTyping is_unsaved={true}/>
     <form on.submit={save()}>
       <h2>{@title}</h2>
       <label>"Name" <input autofocus maxlength="60" value={edit @name}/></label>

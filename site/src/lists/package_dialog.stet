@@ -1,5 +1,6 @@
 import widgets/dialog
 import ../parts/count_field { CountField }
+import ../parts/keep_typing { KeepTyping }
 import ../rules/home { Home, Package, Terms }
 import ../rules/items { Count, Group, Item }
 import ../rules/money
@@ -35,6 +36,7 @@ pub view PackageDialog(home: Home, package: read Package?, on.close) {
   }
 
   <dialog.AlertDialog class="large" aria-label={@title} on.close={on.close()}>
+    <KeepTyping is_unsaved={true}/>
     <form on.submit={save()}>
       <h2>{@title}</h2>
       <div class="facts">

@@ -1,5 +1,6 @@
 import widgets/dialog
 import widgets/toasts
+import ../parts/keep_typing { KeepTyping }
 import ../rules/home { Home }
 import ../rules/items { Standard }
 import ../rules/pasted { Finding }
@@ -40,6 +41,7 @@ pub view PasteDialog(home: Home, on.close) {
   }
 
   <dialog.AlertDialog class="large" aria-label="Paste a price list" on.close={on.close()}>
+    <KeepTyping is_unsaved={true}/>
     <form on.submit={if @findings.is_empty() { find_prices() } else { save() }}>
       <h2>"Paste the price list from {home.name}"</h2>
       if @findings.is_empty() {

@@ -1,4 +1,5 @@
 import ../rules/names
+import ./keep_typing { KeepTyping }
 
 // A field and a button that add something by its name, which mustn't be one that's `taken`.
 pub view NameForm(label: Str, example: Str, button: Str, taken: [Text], on.add: Text) {
@@ -13,6 +14,7 @@ pub view NameForm(label: Str, example: Str, button: Str, taken: [Text], on.add: 
   }
 
   <form on.submit={add()}>
+    <KeepTyping is_unsaved={not @name.is_blank()}/>
     <label>
       {label}
       <input maxlength="60" placeholder={example} value={edit @name} on.input={@problem = none}/>

@@ -1,5 +1,6 @@
 import ../rules/money
 import ../rules/price { Price, read_price }
+import ./keep_typing { KeepTyping }
 
 // A field for one price. Beside it, a select shows how the entry was understood, and can change
 // that. `blank` is what it calls a price that hasn't been entered.
@@ -12,6 +13,7 @@ pub view PriceField(
   ...input,
 ) {
   var unread: Text? = none
+  var is_typing = false
   live shown = if price.amount() is some(cents) { money.plain(cents) } else { "" }
 
   fn enter(typed: Str) {
@@ -37,7 +39,13 @@ pub view PriceField(
   }
 
   <div class="price-field">
-    <span class="input">
+    <KeepTyping is_unsaved={@is_typing or @unread is not none}/>
+    <span
+      class="input"
+      on.input={@is_typing = true}
+      on.change={@is_typing = false}
+      on.focusout={@is_typing = false}
+    >
       <span class="muted">"$"</span>
       <input
         class="amount"
