@@ -18,6 +18,16 @@ test "trying the example leaves the family's own lists alone" {
   expect tab.value("Urn") == ""
 }
 
+test "a home that's entered in the example is still there after a look at the first screen" {
+  tab = open_example()
+  tab.click("Price lists")
+  add_home(tab, "Elm")
+  tab.click("Funeral Prices Side by Side")
+  tab.click("Look through the example")
+  tab.click("Price lists")
+  expect tab.texts(role(:tab)).last() == "Elm"
+}
+
 test "a saved file opens in a relative's browser, once they agree to lose what's there" {
   tab = open_tab("/?step=lists")
   add_home(tab, "Ash")
