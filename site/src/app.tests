@@ -28,6 +28,40 @@ test "a home that's entered in the example is still there after a look at the fi
   expect tab.texts(role(:tab)).last() == "Elm"
 }
 
+type Move = to_example | to_own | leave_example | reload | enter_price(u8)
+
+test "the example and the family's own plan each keep what was last entered in them" (
+  moves: [Move; 6],
+) {
+  set_time_limit(5m)
+  tab = open_tab("/?step=lists")
+  add_home(tab, "Ash")
+  var own = "", example = "225", is_example = false
+  for move in moves {
+    match move {
+      :to_example | :to_own => {
+        is_example = move == :to_example
+        tab.click("Funeral Prices Side by Side")
+        tab.click(
+          if is_example { "Look through the example" } else { "Continue with your price lists" }
+        )
+        tab.click("Price lists")
+      }
+      :leave_example => {
+        if is_example { tab.click("Leave the example") }
+        is_example = false
+      }
+      :reload => tab.reload()
+      :enter_price(amount) => {
+        enter(tab, "Urn", "{amount}")
+        if is_example { example = "{amount}" } else { own = "{amount}" }
+      }
+    }
+
+    expect tab.value("Urn") == if is_example { example } else { own }
+  }
+}
+
 test "a saved file opens in a relative's browser, once they agree to lose what's there" {
   tab = open_tab("/?step=lists")
   add_home(tab, "Ash")
