@@ -1,3 +1,4 @@
+import random
 import test_tabs { BrowserTab, css, open_tab, role, wait }
 import ./steps { add_home, choice, enter, open_example, open_file }
 
@@ -28,16 +29,16 @@ test "a home that's entered in the example is still there after a look at the fi
   expect tab.texts(role(:tab)).last() == "Elm"
 }
 
-type Move = to_example | to_own | leave_example | reload | enter_price(u8)
+type Move = to_example | to_own | leave_example | reload | enter_price
 
-test "the example and the family's own plan each keep what was last entered in them" (
-  moves: [Move; 6],
-) {
+test "the example and the family's own plan each keep what was last entered in them" {
   set_time_limit(5m)
   tab = open_tab("/?step=lists")
   add_home(tab, "Ash")
   var own = "", example = "225", is_example = false
-  for move in moves {
+  var rng = random.new(1)
+  for amount in 0..150 {
+    move = Move.all[rng.below(Move.all.size)]
     match move {
       :to_example | :to_own => {
         is_example = move == :to_example
@@ -52,7 +53,7 @@ test "the example and the family's own plan each keep what was last entered in t
         is_example = false
       }
       :reload => tab.reload()
-      :enter_price(amount) => {
+      :enter_price => {
         enter(tab, "Urn", "{amount}")
         if is_example { example = "{amount}" } else { own = "{amount}" }
       }
@@ -93,6 +94,18 @@ test "the wrong file changes nothing, and erasing takes a yes" {
   tab.click("Erase")
   expect tab.is_visible("Start with your price lists")
   expect not tab.stored_keys(:local).any(key => (tab.stored(:local, key) else "").contains("Ash"))
+}
+
+test "erasing everything takes what was typed in the example too" {
+  tab = open_example()
+  tab.click("Price lists")
+  add_home(tab, "Elm")
+  tab.click("Leave the example")
+  add_home(tab, "Ash")
+  tab.click("Erase everything")
+  tab.click("Erase")
+  tab.click("Look through the example")
+  expect tab.texts(css(".home-card h3")) == ["Alder & Finch", "Brookside Chapel", "Cedar Hill"]
 }
 
 test "damaged storage is reported, and is erased with the rest" {

@@ -11,7 +11,12 @@ import ./store
 pub view Keeping() {
   <footer class="screen-only">
     <p class="muted">
-      "Your work is kept in this browser only. The explanations follow practice in the United States."
+      if store.is_example {
+        "The example lasts only as long as this tab. "
+      } else {
+        "Your work is kept in this browser only. "
+      }
+      "The explanations follow practice in the United States."
     </p>
     if not store.is_example {
       <button class="ghost small" disabled={not store.has_own_work} on.click={download()}>

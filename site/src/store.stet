@@ -9,21 +9,26 @@ import ./rules/items { Count, Item }
 import ./rules/plan { Plan }
 import ./rules/price { Price }
 
-data Trial { plan: Plan? = none }
+// The example keeps its changes while it's closed, in case they were real prices.
+data Trial { plan: Plan? = none, is_closed: Bool = false }
 Trial is Json
 
 live saved = storage.slot("funeral-plan", Plan {})
 live trial = storage.slot("funeral-example", Trial {}, area: :session)
 
-pub live is_example = @trial.value.plan is not none
-pub live current = @trial.value.plan else @saved.value
+live open_trial = if @trial.value.is_closed { none } else { @trial.value.plan }
+
+pub live is_example = @open_trial is not none
+pub live current = @open_trial else @saved.value
 pub live has_own_work = @saved.value != Plan {}
 pub live is_unreadable = @saved.is_unreadable
 pub live estimates = estimates_for(@current)
 
-pub fn open_example() { @trial.set(Trial { plan: example_plan() }) }
+pub fn open_example() {
+  @trial.set(Trial { plan: @trial.value.plan else example_plan(), is_closed: false })
+}
 
-pub fn close_example() { @trial.set(Trial {}) }
+pub fn close_example() { @trial.change(it => it.is_closed = true) }
 
 pub fn replace_own(plan: Plan) {
   @saved.set(plan)
@@ -31,7 +36,8 @@ pub fn replace_own(plan: Plan) {
 }
 
 pub fn erase_own() {
-  replace_own(Plan {})
+  @saved.set(Plan {})
+  @trial.set(Trial {})
 
   // A slot sets aside any text that it couldn't read in full.
   for key in ["funeral-plan.unread", "funeral-plan.replaced"] { _ = Storage.set(:local, key, none) }

@@ -68,7 +68,9 @@ pub view ExampleBanner() {
   }
 
   <div class="banner screen-only">
-    <span>"This is an example with made-up prices. Change anything you like."</span>
+    <span>
+      "This is an example with made-up prices. Change anything you like, but it’s gone when this tab is closed."
+    </span>
     <button class="small" on.click={leave()}>"Leave the example"</button>
   </div>
 }
