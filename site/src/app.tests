@@ -29,6 +29,18 @@ test "a home that's entered in the example is still there after a look at the fi
   expect tab.texts(role(:tab)).last() == "Elm"
 }
 
+test "text that's left in the example doesn't cover the family's own price" {
+  tab = open_tab("/?step=lists")
+  add_home(tab, "Ash")
+  enter(tab, "Urn", "90")
+  tab.click("Funeral Prices Side by Side")
+  tab.click("Look through the example")
+  tab.click("Price lists")
+  enter(tab, "Urn", "12,50")
+  tab.click("Leave the example")
+  expect tab.value("Urn") == "90"
+}
+
 type Move = to_example | to_own | leave_example | reload | enter_price
 
 test "the example and the family's own plan each keep what was last entered in them" {

@@ -197,3 +197,15 @@ test "an item can be marked as not offered" {
   tab.reload()
   expect tab.value("Kind of price: Livestream") == "not_offered"
 }
+
+test "a yes to removing a home doesn't remove one that another tab has added since" {
+  first = open_tab("/?step=lists")
+  add_home(first, "Ash")
+  first.click("Remove this home")
+  second = open_tab("/?step=lists")
+  second.click("Remove this home")
+  second.click("Remove")
+  add_home(second, "Birch")
+  first.click("Remove")
+  expect second.texts(role(:tab)) == ["Birch"]
+}
