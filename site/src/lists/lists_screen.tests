@@ -1,5 +1,5 @@
 import test_tabs { BrowserTab, css, open_tab, role }
-import ../steps { add_home, add_package, choice, enter, open_example }
+import ../steps { add_home, add_package, choice, enter, open_example, open_file }
 
 with test_tabs
 
@@ -208,4 +208,65 @@ test "a yes to removing a home doesn't remove one that another tab has added sin
   add_home(second, "Birch")
   first.click("Remove")
   expect second.texts(role(:tab)) == ["Birch"]
+}
+
+type Unfinished = removal | fee_removal | renaming | package | paste | unread_price
+type Replacement = removed | erased | file_opened
+
+// Starts something at the open home, and returns the button that would finish it.
+fn begin(tab: BrowserTab, unfinished: Unfinished) -> Text? {
+  match unfinished {
+    :removal => tab.click("Remove this home")
+    :fee_removal => tab.click("Remove Mileage")
+    :renaming => tab.click("Name and phone")
+    :package => add_package(tab, "Simple", "", [])
+    :paste => paste_list(tab, "Urn $95")
+    :unread_price => {
+      enter(tab, "Urn", "12,50")
+      return none
+    }
+  }
+
+  if unfinished == :package { tab.type("Price in dollars", "900") }
+  css("dialog button", text: match unfinished {
+    :removal | :fee_removal => "Remove"
+    :paste => "Save 1 price"
+    else => "Save"
+  })
+}
+
+fn add_home_with_fee(tab: BrowserTab, name: Str) {
+  add_home(tab, name)
+  enter(tab, "Another fee that everyone has to pay here", "Mileage")
+}
+
+fn replace_with_birch(tab: BrowserTab, how: Replacement) {
+  if how == :file_opened {
+    relative = open_tab("/?step=lists", browser: "relative")
+    add_home_with_fee(relative, "Birch")
+    relative.click("Save to a file")
+    open_file(tab, relative.downloads()[0].body)
+    tab.click("Replace")
+    return
+  }
+
+  tab.click(if how == :erased { "Erase everything" } else { "Remove this home" })
+  tab.click(if how == :erased { "Erase" } else { "Remove" })
+  tab.click("Price lists")
+  add_home_with_fee(tab, "Birch")
+}
+
+test "nothing that's begun at one home reaches a home that takes its place" (
+  unfinished: Unfinished,
+  how: Replacement,
+) {
+  first = open_tab("/?step=lists")
+  add_home_with_fee(first, "Ash")
+  finish = begin(first, unfinished)
+  second = open_tab("/?step=lists")
+  replace_with_birch(second, how)
+  saved = second.stored(:local, "funeral-plan")
+  if finish is some(button) and first.count(button) > 0 { first.click(button) }
+  expect second.stored(:local, "funeral-plan") == saved
+  expect first.texts(role(:tab)) == ["Birch"] and first.value("Urn") == ""
 }
