@@ -34,7 +34,7 @@ view Page() {
         }
       </nav>
     </header>
-    <Screen key={@step} step={@step}/>
+    <Screen key={(@step, store.is_example)} step={@step}/>
     <dialog.ConfirmDialog/>
     <toasts.ToastList/>
   </div>

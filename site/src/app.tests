@@ -1,6 +1,9 @@
 import random
 import test_tabs { BrowserTab, css, open_tab, role, wait }
 import ./steps { add_home, choice, enter, open_example, open_file }
+import ./rules/home { Home }
+import ./rules/plan { Plan }
+import ./rules/plan_file
 
 with test_tabs
 
@@ -92,6 +95,15 @@ test "a saved file opens in a relative's browser, once they agree to lose what's
   open_file(relative, tab.downloads()[0].body)
   relative.click("Replace")
   expect relative.texts(css("h1")) == ["Your wishes come to $1,995 at Ash."]
+}
+
+test "a file with the highest id still opens after a home is added" {
+  tab = open_tab("/")
+  open_file(tab, plan_file.write(Plan { homes: [Home { id: 999_999, name: "Ash" }] }).bytes)
+  tab.click("Price lists")
+  add_home(tab, "Elm")
+  tab.click("Save to a file")
+  expect plan_file.read(tab.downloads()[0].text())?.homes.size == 2
 }
 
 test "the wrong file changes nothing, and erasing takes a yes" {

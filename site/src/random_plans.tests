@@ -1,11 +1,10 @@
 // No claim says what a view draws. So these open random plans, read the screens back, and compare
 // them with the model.
-import test_tabs { BrowserTab, css, open_tab }
+import json
+import test_tabs { BrowserTab, css, open_blank_tab }
 import ./model { Way, best_at, random_plan, ways_at }
 import ./rules/money { dollars }
 import ./rules/plan { Plan }
-import ./rules/plan_file
-import ./steps { open_file }
 
 with test_tabs
 
@@ -13,8 +12,11 @@ const plan_count = 60
 
 fn open_plan(seed: Int) -> (BrowserTab, Plan) {
   plan = random_plan(seed)
-  tab = open_tab("/", browser: "family {seed}")
-  open_file(tab, plan_file.write(plan).bytes)
+
+  // Opening it from a file would put its ids in order.
+  tab = open_blank_tab(browser: "family {seed}")
+  tab.store(:local, "funeral-plan", json.encode(plan))
+  tab.visit("/?step=compare")
   (tab, plan)
 }
 

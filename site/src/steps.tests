@@ -31,5 +31,6 @@ pub fn open_example() -> BrowserTab {
 
 pub fn open_file(tab: BrowserTab, contents: [u8]) {
   tab.add_file("plan.json", "application/json", contents)
+  tab.click("Open a file")
   tab.type(css("input[type=file]"), "plan.json")
 }

@@ -20,7 +20,7 @@ live open_trial = if @trial.value.is_closed { none } else { @trial.value.plan }
 
 pub live is_example = @open_trial is not none
 pub live current = @open_trial else @saved.value
-pub live has_own_work = @saved.value != Plan {}
+pub live has_own_work = not @saved.value.is_empty()
 pub live is_unreadable = @saved.is_unreadable
 pub live estimates = estimates_for(@current)
 
@@ -31,12 +31,12 @@ pub fn open_example() {
 pub fn close_example() { @trial.change(it => it.is_closed = true) }
 
 pub fn replace_own(plan: Plan) {
-  @saved.set(plan)
+  @saved.change(own => own.replace_with(plan))
   close_example()
 }
 
 pub fn erase_own() {
-  @saved.set(Plan {})
+  replace_own(Plan {})
   @trial.set(Trial {})
 
   // A slot sets aside any text that it couldn't read in full.
@@ -65,7 +65,7 @@ pub fn change_home(id: Int, make_change: pure fn(edit Home)) {
 // Returns the new home's id.
 pub fn add_home(name: Str, phone: Str) -> Int {
   change(plan => _ = plan.add_home(name, phone))
-  @current.homes.last()?.id else 0
+  @current.last_id
 }
 
 pub fn set_price(home_id: Int, item: Item, price: Price) {

@@ -94,6 +94,6 @@ action remove_home(id: Int, name: Text) {
     accept: "Remove",
     is_destructive: true,
   ) {
-    store.change(plan => plan.homes.retain(home => home.id != id))
+    store.change(plan => plan.remove_home(id))
   }
 }

@@ -256,10 +256,9 @@ fn replace_with_birch(tab: BrowserTab, how: Replacement) {
   add_home_with_fee(tab, "Birch")
 }
 
-test "nothing that's begun at one home reaches a home that takes its place" (
-  unfinished: Unfinished,
-  how: Replacement,
-) {
+test "nothing that's begun at one home reaches a home that takes its place" {
+  set_time_limit(5m)
+  (unfinished, how) = (each(Unfinished.all), each(Replacement.all))
   first = open_tab("/?step=lists")
   add_home_with_fee(first, "Ash")
   finish = begin(first, unfinished)

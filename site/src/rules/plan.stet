@@ -11,6 +11,9 @@ pub data Plan {
   own_items: List<Item> = [],
   // What the cemetery, the newspaper and others charge, whichever home is used.
   outside_costs: Map<Item, Price> = Map(),
+  // No id up to this is given out again. So a dialog or an Undo that's left over from one home
+  // can't find another.
+  last_id: Int = 0,
 }
 
 pub Plan is Json
@@ -119,15 +122,46 @@ pub fn Plan.item_names(self) -> List<Text> {
 
 pub fn Plan.home(self, id: Int) -> read Home? { @homes.first_where(home => home.id == id) }
 
+// A saved plan may have ids beyond its `last_id`.
+fn Plan.highest_id(self) -> Int {
+  claim result >= @last_id and every home in @homes { home.id <= result }
+
+  max(@last_id, @homes.map(home => home.id).max() else 0)
+}
+
 // Returns the new home's id.
 pub fn Plan.add_home(edit self, name: Str, phone: Str) -> Int {
+  claim result > old @highest_id() and @last_id == result
   claim every home in old @homes { home.id != result }
   claim @homes == old @homes + [Home { id: result, name, phone }]
 
-  id = (@homes.map(home => home.id).max() else 0) + 1
-  @homes.push(Home { id, name, phone })
-  id
+  @last_id = @highest_id() + 1
+  @homes.push(Home { id: @last_id, name, phone })
+  @last_id
 }
+
+pub fn Plan.remove_home(edit self, id: Int) {
+  claim @last_id >= old @highest_id()
+  claim identical(@homes, (old @homes).filter(home => home.id != id))
+
+  @last_id = @highest_id()
+  @homes.retain(home => home.id != id)
+}
+
+// Takes all that's in `other`, and gives its homes new ids.
+pub fn Plan.replace_with(edit self, other: Plan) {
+  claim identical(self, Plan { ..other, homes: @homes, last_id: @last_id })
+  claim @homes.size == other.homes.size and @last_id >= old @highest_id()
+  claim every i, home in @homes {
+    identical(home, Home { ..other.homes[i], id: old @highest_id() + 1 + i })
+  }
+
+  first_id = @highest_id() + 1
+  homes = List.filled_by(other.homes.size, i => Home { ..other.homes[i], id: first_id + i })
+  self = Plan { ..other, homes, last_id: first_id + other.homes.size - 1 }
+}
+
+pub fn Plan.is_empty(self) -> Bool { self == Plan { last_id: @last_id } }
 
 pub fn Plan.add_own_item(edit self, item: Item) {
   if not @own_items.has(item) { @own_items.push(item) }

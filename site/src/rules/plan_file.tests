@@ -52,7 +52,7 @@ fn apply(edit plan: Plan, step: Edit) {
   home = copy plan.homes[0]
   match step {
     :add_home => _ = plan.add_home("Elm", "555-0100")
-    :remove_home => plan.homes.remove(0)
+    :remove_home => plan.remove_home(home.id)
     :add_fee(name) => plan.homes[0].add_fee(name.name)
     :remove_fee(name) => plan.homes[0].forget(:fee(name.name))
     :add_wish(name) => plan.add_own_item(own_wish(name))
