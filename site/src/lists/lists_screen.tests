@@ -113,6 +113,29 @@ test "a package with no price or a repeated name isn't saved, and Cancel keeps t
   expect tab.texts(css(".package p")) == ["Basic services fee"]
 }
 
+test "a new package doesn't replace one of its name that this tab hasn't heard of" {
+  tab = open_tab("/?step=lists")
+  add_home(tab, "Ash")
+  add_package(tab, "Plain", "900", [])
+  renamed = tab.stored(:local, "funeral-plan")?.replace("Plain", "Simple")
+  tab.store(:local, "funeral-plan", renamed, is_heard: false)
+  add_package(tab, "Simple", "5", [])
+  expect tab.texts(css(".package h4 span")) == ["Simple", "$900"]
+  expect tab.is_visible("“Simple” is already here. Please use another name.")
+}
+
+test "a new package doesn't replace one that came from a file with no name" {
+  tab = open_tab("/?step=lists")
+  add_home(tab, "Ash")
+  add_package(tab, "Plain", "900", [])
+  tab.click("Save to a file")
+  open_file(tab, tab.downloads()[0].text().replace("Plain", "").bytes)
+  tab.click("Replace")
+  tab.click("Price lists")
+  add_package(tab, "Simple", "5", [])
+  expect tab.texts(css(".package .price")) == ["$900", "$5"]
+}
+
 test "a required fee can be in a package, and leaves it when it's removed" {
   tab = open_tab("/?step=lists")
   add_home(tab, "Ash")
