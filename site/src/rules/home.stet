@@ -85,6 +85,11 @@ pub fn Home.forget(edit self, item: Item) {
 
 // Puts a package in the place of the one that's called `replaced`, or else at the end.
 pub fn Home.save_package(edit self, package: Package, replaced: Str) {
+  // No package is lost but the one that's being changed.
+  claim every i, other in old @packages {
+    if other.name != replaced { identical(@packages.get(i), some(other)) }
+  }
+
   if @packages.find_where(other => other.name == replaced) is some(position) {
     @packages[position] = package
   } else {
