@@ -21,7 +21,7 @@ pub view PackageDialog(home: Home, package: read Package?, on.close) {
   live title = if package is none { "Add a package" } else { "Change this package" }
 
   fn save() {
-    replaced: Text = package?.name else ""
+    replaced: Text? = package?.name
     taken = home.packages.map(other => other.name).filter(other => other != replaced)
     @problem = names.name_problem(@name, taken)
     if @problem is not none { return }
@@ -32,7 +32,13 @@ pub view PackageDialog(home: Home, package: read Package?, on.close) {
 
     entered = Package { name: names.tidy(@name), price: cents, contents: @contents, terms: @terms }
     store.change_home(home.id, it => it.save_package(entered, replaced))
-    on.close()
+
+    // Saving reads the newest list, where another tab may have just used the name.
+    if store.current.home(home.id)?.packages.has(entered) == false {
+      @problem = names.name_problem(@name, [entered.name])
+    } else {
+      on.close()
+    }
   }
 
   <dialog.AlertDialog class="large" aria-label={@title} on.close={on.close()}>

@@ -83,17 +83,24 @@ pub fn Home.forget(edit self, item: Item) {
   for edit package in @packages { package.contents.swap_remove(item) }
 }
 
-// Puts a package in the place of the one that's called `replaced`, or else at the end.
-pub fn Home.save_package(edit self, package: Package, replaced: Str) {
+// Puts a package in the place of the one that's called `replaced`, or else at the end. It does
+// nothing if another package has its name.
+pub fn Home.save_package(edit self, package: Package, replaced: Str?) {
   // No package is lost but the one that's being changed.
   claim every i, other in old @packages {
     if other.name != replaced { identical(@packages.get(i), some(other)) }
   }
 
+  spec is_taken = any other in old @packages {
+    other.name == package.name and other.name != replaced
+  }
+
+  claim if is_taken { identical(self, old self) } else { @packages.has(package) }
+
+  if @packages.any(other => other.name == package.name and other.name != replaced) { return }
   if @packages.find_where(other => other.name == replaced) is some(position) {
     @packages[position] = package
   } else {
-    @remove_package(package.name)
     @packages.push(package)
   }
 }

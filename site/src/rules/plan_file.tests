@@ -59,7 +59,7 @@ fn apply(edit plan: Plan, step: Edit) {
     :remove_wish(name) => plan.remove_own_item(own_wish(name))
     :add_package(name, price) => {
       package = Package { name: name.name, price, contents: plan.needs(home) }
-      plan.homes[0].save_package(package, "")
+      plan.homes[0].save_package(package, name.name)
     }
     :answer(name, price) => plan.set_price_at(home, own_wish(name), price)
   }
