@@ -146,6 +146,13 @@ test "damaged storage is reported, and is erased with the rest" {
   expect tab.stored_keys(:local) == ["funeral-plan"]
 }
 
+test "saved work that can't be read can be erased straight away" {
+  tab = open_tab("/")
+  tab.store(:local, "funeral-plan", "\{\"person\":\"Ada Byrne")
+  tab.reload()
+  expect tab.is_enabled("Erase everything")
+}
+
 const step_names: List<Text> = ["Price lists", "Wishes", "Compare", "Print"]
 
 test "every step fits a small phone, even with a long name" {
