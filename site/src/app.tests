@@ -1,5 +1,5 @@
 import random
-import test_tabs { BrowserTab, css, open_tab, role, wait }
+import test_tabs { BrowserTab, TabStorageArea, css, open_tab, role, wait }
 import ./steps { add_home, choice, enter, open_example, open_file }
 import ./rules/home { Home }
 import ./rules/plan { Plan }
@@ -120,18 +120,6 @@ test "the wrong file changes nothing, and erasing takes a yes" {
   expect not tab.stored_keys(:local).any(key => (tab.stored(:local, key) else "").contains("Ash"))
 }
 
-test "erasing everything takes what was typed in the example too" {
-  tab = open_example()
-  tab.click("Price lists")
-  add_home(tab, "Elm")
-  tab.click("Leave the example")
-  add_home(tab, "Ash")
-  tab.click("Erase everything")
-  tab.click("Erase")
-  tab.click("Look through the example")
-  expect tab.texts(css(".home-card h3")) == ["Alder & Finch", "Brookside Chapel", "Cedar Hill"]
-}
-
 test "damaged storage is reported, and is erased with the rest" {
   tab = open_tab("/")
   tab.store(:local, "funeral-plan", "oops")
@@ -151,6 +139,35 @@ test "saved work that can't be read can be erased straight away" {
   tab.store(:local, "funeral-plan", "\{\"person\":\"Ada Byrne")
   tab.reload()
   expect tab.is_enabled("Erase everything")
+}
+
+type Leftover = own_plan | example | damaged | set_aside
+
+test "wherever a name has been left, erasing everything takes it" {
+  tab = open_tab("/?step=lists")
+  match each(Leftover.all) {
+    :own_plan => add_home(tab, "Byrne")
+    :example => {
+      tab.visit("/")
+      tab.click("Look through the example")
+      tab.click("Price lists")
+      add_home(tab, "Byrne")
+      tab.click("Leave the example")
+    }
+    :damaged => tab.store(:local, "funeral-plan", "Byrne")
+    :set_aside => tab.store(:local, "funeral-plan.unread", "Byrne")
+  }
+
+  expect is_stored(tab, "Byrne")
+  tab.click("Erase everything")
+  tab.click("Erase")
+  expect not is_stored(tab, "Byrne")
+}
+
+fn is_stored(tab: BrowserTab, word: Str) -> Bool {
+  [TabStorageArea.local, :session].any(area => {
+    tab.stored_keys(area).any(key => (tab.stored(area, key) else "").contains(word))
+  })
 }
 
 const step_names: List<Text> = ["Price lists", "Wishes", "Compare", "Print"]
