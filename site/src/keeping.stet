@@ -30,7 +30,7 @@ pub view Keeping() {
       >
         <Icon name={icons.folder_open}/>"Open a file"
       </uploads.FileButton>
-      <button class="ghost small" disabled={not store.has_own_work} on.click={erase()}>
+      <button class="ghost small" on.click={erase()}>
         <Icon name={icons.eraser}/>"Erase everything"
       </button>
     }

@@ -39,7 +39,9 @@ pub fn erase_own() {
   replace_own(Plan {})
   @trial.set(Trial {})
 
-  // A slot sets aside any text that it couldn't read in full.
+  // A slot takes text that it can't read for an empty plan, so it has written nothing over that. At
+  // other saves it sets such text aside.
+  if @saved.is_unreadable { _ = Storage.set(:local, "funeral-plan", none) }
   for key in ["funeral-plan.unread", "funeral-plan.replaced"] { _ = Storage.set(:local, key, none) }
 }
 
