@@ -32,3 +32,23 @@ test "a total isn't split across lines on a tablet with five homes" {
   tab.resize(820, 1100)
   expect are_totals_whole(tab)
 }
+
+test "totals stay whole for any number of homes, on any screen and on paper" {
+  set_time_limit(5m)
+  for count in [1, 4, 6, 9] {
+    tab = open_homes(count, "compare")
+    for step in ["Compare", "Print"] {
+      tab.click(step)
+      for width in [340, 700, 780, 1024, 1280] {
+        tab.resize(width, 900)
+        expect are_totals_whole(tab) and not tab.overflows_horizontally(css("html"))
+      }
+    }
+
+    // This is the width inside the margins of A4, where nothing can be scrolled to.
+    tab.set_printing(true)
+    tab.resize(678, 1000)
+    expect are_totals_whole(tab) and not tab.overflows_horizontally(css(".itemized"))
+    tab.close()
+  }
+}
