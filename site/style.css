@@ -94,6 +94,11 @@ main:focus { outline: none; }
   font-weight: 700;
 }
 
+/* With many homes the table scrolls, since a narrower column would break an amount in two. */
+@media screen and (width > 48rem) {
+  .panel > .itemized table { min-width: calc(var(--homes) * 10.5rem); }
+}
+
 @media screen and (width < 40rem) {
   h1 { font-size: 1.75rem; }
   .itemized tbody tr:last-child td:not(:first-child) { border-top: 0; }
@@ -101,6 +106,7 @@ main:focus { outline: none; }
 
 .paper .itemized { font-size: 0.8125rem; }
 .paper .itemized td { height: auto; padding-block: 0.25rem; }
+.paper .itemized tbody tr:last-child td { font-size: 0.875rem; }
 .paper .itemized small { font-size: 0.6875rem; }
 
 @page { margin: 0.6in; }

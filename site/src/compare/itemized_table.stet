@@ -18,7 +18,13 @@ pub view ItemizedTable(shown: [Estimate], label: Str, amount_heading: Str? = non
   live one_page = Query { page_size: @subjects.size }
   live table = data_table.table(@rows, row => "{row.position}", @columns, @one_page)
 
-  <data_table.Table table={@table} label={label} cards={shown.size > 1} class="itemized">
+  <data_table.Table
+    table={@table}
+    label={label}
+    cards={shown.size > 1}
+    class="itemized"
+    style.--homes="{shown.size}"
+  >
     view cell(row, field) {
       subject = @subjects.get(row.position) else return
       if shown.first_where(estimate => field_of(estimate) == field) is some(estimate) {
