@@ -8,6 +8,8 @@ import ./keeping { Keeping }
 import ./lists/lists_screen { ListsScreen }
 import ./parts/step { NextStep, Step }
 import ./print/print_screen { PrintScreen }
+import ./rules/home { Home }
+import ./rules/plan { Plan }
 import ./store
 import ./welcome { ExampleBanner, Welcome }
 import ./wishes/wishes_screen { WishesScreen }
@@ -16,6 +18,12 @@ const config = site.Config { base: "./" }
 
 // Whichever button starts it, the family's work isn't erased until they've said yes.
 claim before store.erase_own() { dialog.confirm returned true }
+
+// Nor is a home, a package, a fee or a wish of their own removed.
+claim before Plan.remove_home(_, _) { dialog.confirm returned true }
+claim before Home.remove_package(_, _) { dialog.confirm returned true }
+claim before Home.forget(_, _) { dialog.confirm returned true }
+claim before Plan.remove_own_item(_, _) { dialog.confirm returned true }
 
 // The step is in the query string, so that the page works in any folder of any host.
 view Page() {
