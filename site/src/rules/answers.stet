@@ -1,5 +1,6 @@
 // What happens to the prices when the family enters a home's answer to a question, or takes it
 // back. None of this runs in the page.
+import ./estimate { estimate_for }
 import ./home { Home }
 import ./items { Item }
 import ./plan { Plan, uses_outside_cost }
@@ -66,6 +67,24 @@ pub proof fn an_answer_changes_no_other_price(
         plan.price_at(other, item)
       }
   }
+}
+
+// What one home tells the family changes no other home's estimate.
+pub proof fn an_answer_changes_no_other_estimate(
+  plan: Plan,
+  position: Int,
+  item: Item,
+  answer: Price,
+  other_position: Int,
+) {
+  require has_own_id(plan, position)
+  require 0 <= other_position < plan.homes.size and other_position != position
+
+  spec after = answered(plan, plan.homes[position], item, answer)
+  claim identical(
+    estimate_for(after, after.homes[other_position]),
+    estimate_for(plan, plan.homes[other_position]),
+  )
 }
 
 // A home that won't supply something has said nothing about what anyone else charges.
