@@ -210,13 +210,14 @@ test "an answer that can't be read isn't saved, and a range leaves the question 
     == "Rental casket: Prices start at $600. What is the firm price for us?"
 }
 
-test "an unknown outside cost leaves every estimate incomplete, until one answer fills them all" {
+test "an unknown outside cost leaves every estimate incomplete, until it's saved for all homes" {
   tab = open_example()
   tab.click("Wishes")
   tab.click(choice("Flowers"))
   tab.click("Compare")
   expect tab.texts(css(".home-card .badge")) == ["Incomplete", "Incomplete", "Incomplete"]
-  enter(tab, "Price of Flowers at Alder & Finch", "100")
+  tab.type("Price of Flowers at Alder & Finch", "100")
+  tab.click("Save for all homes: Flowers at Alder & Finch")
   expect totals(tab) == ["$6,080", "$5,960", "at least $5,015"]
 }
 

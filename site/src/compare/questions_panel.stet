@@ -3,8 +3,7 @@ import widgets/toasts
 import ../parts/keep_typing { KeepTyping }
 import ../rules/estimate { Estimate }
 import ../rules/home { Home }
-import ../rules/items { Item }
-import ../rules/plan { uses_outside_cost }
+import ../rules/plan { Place, uses_outside_cost }
 import ../rules/price { Price, read_price }
 import ../rules/questions { Question }
 import ../rules/wording
@@ -35,18 +34,26 @@ pub view QuestionsPanel(estimate: Estimate) {
 
 view PriceQuestion(home: Home, question: Question) {
   var typed = ""
-  var is_unread = false
+  var problem: Text? = none
   live subject = "{question.item.label()} at {home.name}"
 
-  fn save() {
+  fn save(place: Place) {
     price = read_price(@typed) else Price.unlisted
-    @is_unread = price == :unlisted
-    if @is_unread { return }
+    if not place.takes(price) {
+      @problem = if price == :not_offered {
+        "“Not offered” can only be saved for this home."
+      } else {
+        "Write the price like 395, or 0 if it’s free."
+      }
+      return
+    }
+
     @typed = ""
-    record_answer(home, question.item, price)
+    @problem = none
+    record_answer(question.item.label(), place, price)
   }
 
-  <form on.submit={save()}>
+  <form on.submit={save(:list(home.id, question.item))}>
     <KeepTyping is_unsaved={not @typed.is_blank()}/>
     <p><strong>"{question.item.label()}: "</strong>{question.text}</p>
     <span class="input">
@@ -59,30 +66,38 @@ view PriceQuestion(home: Home, question: Question) {
       />
     </span>
     <button aria-label="Save {@subject}">"Save"</button>
-    if @is_unread {
-      <small class="danger" role="alert">"Write the price like 395, or 0 if it’s free."</small>
-    }
     if uses_outside_cost(home, question.item) {
+      <button
+        type="button"
+        aria-label="Save for all homes: {@subject}"
+        on.click={save(:all_homes(question.item))}
+      >
+        "Save for all homes"
+      </button>
       <small class="muted">
-        "This is an outside cost, so an amount counts at the other homes too."
+        "This is an outside cost. If you save it for all homes, it counts at each that has no "
+        "amount of its own."
       </small>
     }
+    if @problem is some(problem) { <small class="danger" role="alert">{problem}</small> }
   </form>
 }
 
 // An answered question goes away, so the notice repeats the answer and offers to take it back.
-action record_answer(home: Home, item: Item, price: Price) {
+action record_answer(label: Text, place: Place, price: Price) {
   overlap if running
 
   was_example = copy store.is_example
-  figure = store.current.outside_cost(item)
-  store.change(plan => plan.set_price_at(home, item, price))
-  answer = wording.price_text(price)
-  if not await toasts.show_with_button("{item.label()}: {answer}", "Undo") { return }
+  earlier = store.current.price_in(place) else return
+  store.change(plan => plan.enter(place, price))
+  reach = if place is :all_homes(_) { " for all homes" } else { "" }
+  if not await toasts.show_with_button("{label}: {wording.price_text(price)}{reach}", "Undo") {
+    return
+  }
 
   // By now the family may have left the example.
   if store.is_example == was_example {
-    store.change(plan => plan.take_back_answer(home, item, price, figure))
+    store.change(plan => plan.take_back(place, price, earlier))
   }
 }
 

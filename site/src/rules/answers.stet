@@ -3,7 +3,7 @@
 import ./estimate { estimate_for }
 import ./home { Home }
 import ./items { Item }
-import ./plan { Plan, uses_outside_cost }
+import ./plan { Place, Plan, uses_outside_cost }
 import ./price { Price }
 
 // The page gives each home an id of its own, and refuses a file that doesn't.
@@ -12,31 +12,32 @@ fn has_own_id(plan: Plan, position: Int) -> Bool {
     and plan.homes.find_where(home => home.id == plan.homes[position].id) == position
 }
 
-fn answered(plan: Plan, asked: Home, item: Item, answer: Price) -> Plan {
+fn answered(plan: Plan, place: Place, answer: Price) -> Plan {
   var changed = plan
-  changed.set_price_at(asked, item, answer)
+  changed.enter(place, answer)
   changed
 }
 
-fn taken_back(plan: Plan, asked: Home, item: Item, answer: Price, figure: Price) -> Plan {
+fn taken_back(plan: Plan, place: Place, answer: Price, earlier: Price) -> Plan {
   var changed = plan
-  changed.take_back_answer(asked, item, answer, figure)
+  changed.take_back(place, answer, earlier)
   changed
 }
 
-spec fn price_in(plan: Plan, position: Int, item: Item) -> Price? {
+// The price that a home's estimate uses.
+spec fn price_used(plan: Plan, position: Int, item: Item) -> Price? {
   plan.price_at(try plan.homes.get(position), item)
 }
 
 pub proof fn an_answer_becomes_the_price(plan: Plan, position: Int, item: Item, answer: Price) {
   require has_own_id(plan, position)
 
-  spec asked = plan.homes[position]
-  spec after = answered(plan, asked, item, answer)
+  spec after = answered(plan, :list(plan.homes[position].id, item), answer)
+  claim after.homes[position].listed(item) == answer
 
   // If a home gives no amount for an outside cost, the family's figure stands in.
   spec is_left_to_family = item.is_outside() and answer.amount() is none
-  claim price_in(after, position, item)
+  claim price_used(after, position, item)
     == if is_left_to_family { plan.outside_cost(item) } else { answer }
 }
 
@@ -48,24 +49,12 @@ pub proof fn an_answer_changes_no_other_price(
   other_position: Int,
   other_item: Item,
 ) {
-  require has_own_id(plan, position) and 0 <= other_position < plan.homes.size
+  require has_own_id(plan, position)
 
-  spec (asked, other) = (plan.homes[position], plan.homes[other_position])
-  spec after = answered(plan, asked, item, answer)
-  claim if other_item != item {
-    price_in(after, other_position, other_item) == plan.price_at(other, other_item)
-  }
-
-  // Another home gets the answer just when it's an amount, and both rely on the family's figure for
-  // an outside cost.
-  spec do_both_rely = uses_outside_cost(asked, item) and uses_outside_cost(other, item)
-  claim if other_position != position {
-    price_in(after, other_position, item)
-      == if do_both_rely and answer.amount() is not none {
-        answer
-      } else {
-        plan.price_at(other, item)
-      }
+  spec after = answered(plan, :list(plan.homes[position].id, item), answer)
+  claim after.outside_costs == plan.outside_costs
+  claim if other_position != position or other_item != item {
+    price_used(after, other_position, other_item) == price_used(plan, other_position, other_item)
   }
 }
 
@@ -80,74 +69,69 @@ pub proof fn an_answer_changes_no_other_estimate(
   require has_own_id(plan, position)
   require 0 <= other_position < plan.homes.size and other_position != position
 
-  spec after = answered(plan, plan.homes[position], item, answer)
+  spec after = answered(plan, :list(plan.homes[position].id, item), answer)
   claim identical(
     estimate_for(after, after.homes[other_position]),
     estimate_for(plan, plan.homes[other_position]),
   )
 }
 
-// A home that won't supply something has said nothing about what anyone else charges.
-pub proof fn a_refusal_stays_with_its_home(
+pub proof fn an_answer_for_all_reaches_the_homes_with_no_amount(
   plan: Plan,
-  position: Int,
   item: Item,
-  other_position: Int,
+  answer: Price,
+  home: Home,
+  other_item: Item,
 ) {
-  require has_own_id(plan, position) and other_position != position
+  claim Place.all_homes(item).takes(answer) == (answer is :exactly(_) | :starting_at(_))
 
-  spec after = answered(plan, plan.homes[position], item, :not_offered)
-  claim after.homes[position].listed(item) == :not_offered
-  claim after.outside_costs == plan.outside_costs
-  claim price_in(after, other_position, item) == price_in(plan, other_position, item)
+  spec after = answered(plan, :all_homes(item), answer)
+  claim identical(after.homes, plan.homes)
+  claim if Place.all_homes(item).takes(answer) {
+    after.price_at(home, other_item)
+      == if other_item == item and uses_outside_cost(home, item) {
+        answer
+      } else {
+        plan.price_at(home, other_item)
+      }
+  }
 }
 
 pub proof fn undo_restores_every_price(
   plan: Plan,
+  place: Place,
+  answer: Price,
+  earlier: Price,
   position: Int,
   item: Item,
-  answer: Price,
-  other_position: Int,
-  other_item: Item,
 ) {
-  require has_own_id(plan, position)
+  require place.takes(answer) and plan.price_in(place) == earlier
 
-  spec asked = plan.homes[position]
-  spec after = answered(plan, asked, item, answer)
-  spec undone = taken_back(after, asked, item, answer, plan.outside_cost(item))
-  claim price_in(undone, other_position, other_item) == price_in(plan, other_position, other_item)
+  spec undone = taken_back(answered(plan, place, answer), place, answer, earlier)
+  claim price_used(undone, position, item) == price_used(plan, position, item)
 
   // That goes too for the entries that no estimate is using.
-  claim undone.outside_cost(other_item) == plan.outside_cost(other_item)
-  claim undone.homes.get(other_position)?.listed(other_item)
-    == plan.homes.get(other_position)?.listed(other_item)
+  claim undone.outside_cost(item) == plan.outside_cost(item)
+  claim undone.homes.get(position)?.listed(item) == plan.homes.get(position)?.listed(item)
 
   // A price comes from those two entries alone.
-  prove undone.outside_cost(other_item) == plan.outside_cost(other_item)
-  prove undone.homes.get(other_position)?.listed(other_item)
-    == plan.homes.get(other_position)?.listed(other_item)
+  prove undone.outside_cost(item) == plan.outside_cost(item)
+  prove undone.homes.get(position)?.listed(item) == plan.homes.get(position)?.listed(item)
 }
 
+// Wherever the newer price went, it's still there.
 pub proof fn undo_keeps_a_newer_price(
   plan: Plan,
-  asked: Home,
-  item: Item,
+  place: Place,
   answer: Price,
+  earlier: Price,
+  newer_place: Place,
   newer: Price,
 ) {
-  require newer != answer
+  require newer_place.takes(newer) and (newer_place != place or newer != answer)
 
-  spec later = answered(answered(plan, asked, item, answer), asked, item, newer)
-  spec undone = taken_back(later, asked, item, answer, plan.outside_cost(item))
-
-  // About the family's figure, an amount and a refusal go to different places. Undoing one then
-  // leaves the other.
-  claim if not uses_outside_cost(asked, item)
-      or (answer.amount() is none) == (newer.amount() is none) {
-    identical(undone, later)
-  } else if newer.amount() is none {
-    identical(undone.homes, later.homes)
-  } else {
-    undone.outside_cost(item) == newer
-  }
+  spec later = answered(answered(plan, place, answer), newer_place, newer)
+  spec undone = taken_back(later, place, answer, earlier)
+  claim undone.price_in(newer_place) == later.price_in(newer_place)
+  claim if newer_place == place { identical(undone, later) }
 }

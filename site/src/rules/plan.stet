@@ -64,14 +64,24 @@ pub fn Plan.price_at(self, home: Home, item: Item) -> Price {
   if uses_outside_cost(home, item) { @outside_cost(item) } else { home.listed(item) }
 }
 
-// An amount goes where `price_at` reads it from. A refusal is only ever about the home that gave
-// it.
-fn is_shared(asked: Home, item: Item, answer: Price) -> Bool {
-  uses_outside_cost(asked, item) and answer.amount() is not none
+// Where an answer to a question goes: on one home's list, or in the family's figure for an outside
+// cost.
+pub type Place = list(home_id: Int, item: Item) | all_homes(Item)
+
+// A blank is no answer, and a refusal is only ever about the home that gave it.
+pub fn Place.takes(self, answer: Price) -> Bool {
+  answer.amount() is not none or (answer == :not_offered and self is :list(_, _))
 }
 
-// Enters a home's answer to a question.
-pub fn Plan.set_price_at(edit self, home: Home, item: Item, price: Price) {
+// This is none if the place has been removed.
+pub fn Plan.price_in(self, place: Place) -> Price? {
+  match place {
+    :list(home_id, item) => @home(home_id)?.listed(item)
+    :all_homes(item) => @outside_cost(item)
+  }
+}
+
+pub fn Plan.enter(edit self, place: Place, price: Price) {
   // Nothing but prices can change, and answers.stet says which.
   claim identical(self, Plan { ..old self, homes: @homes, outside_costs: @outside_costs })
   claim @homes.size == old @homes.size
@@ -79,27 +89,18 @@ pub fn Plan.set_price_at(edit self, home: Home, item: Item, price: Price) {
     identical(now, Home { ..(old @homes)[i], prices: now.prices })
   }
 
-  if is_shared(home, item, price) {
-    @outside_costs[item] = price
-  } else {
-    @set_listed(home.id, item, price)
+  match place {
+    :list(home_id, item) => {
+      position = @homes.find_where(home => home.id == home_id) else return
+      @homes[position].prices[item] = price
+    }
+    :all_homes(item) => @outside_costs[item] = price
   }
 }
 
-// Undoes `set_price_at`, unless a newer price has been entered in the same place. `asked` and
-// `figure` are the home and the family's figure for the item as they were before the answer.
-pub fn Plan.take_back_answer(edit self, asked: Home, item: Item, answer: Price, figure: Price) {
-  if is_shared(asked, item, answer) {
-    if @outside_cost(item) == answer { @outside_costs[item] = figure }
-  } else if @home(asked.id)?.listed(item) == answer {
-    @set_listed(asked.id, item, asked.listed(item))
-  }
-}
-
-fn Plan.set_listed(edit self, home_id: Int, item: Item, price: Price) {
-  if @homes.find_where(home => home.id == home_id) is some(position) {
-    @homes[position].prices[item] = price
-  }
+// Undoes `enter`, unless a newer price has been entered in the same place.
+pub fn Plan.take_back(edit self, place: Place, answer: Price, earlier: Price) {
+  if @price_in(place) == answer { @enter(place, earlier) }
 }
 
 // The family's figure. Saved plans can have "Not offered" here, which is no figure.

@@ -46,6 +46,7 @@ type Edit =
   | remove_wish(Name)
   | add_package(Name, Cents)
   | answer(Name, Price)
+  | answer_for_all(Name, Price)
 
 fn apply(edit plan: Plan, step: Edit) {
   if plan.homes.is_empty() { _ = plan.add_home("Ash", "") }
@@ -61,7 +62,8 @@ fn apply(edit plan: Plan, step: Edit) {
       package = Package { name: name.name, price, contents: plan.needs(home) }
       plan.homes[0].save_package(package, name.name)
     }
-    :answer(name, price) => plan.set_price_at(home, own_wish(name), price)
+    :answer(name, price) => plan.enter(:list(home.id, own_wish(name)), price)
+    :answer_for_all(name, price) => plan.enter(:all_homes(own_wish(name)), price)
   }
 }
 
