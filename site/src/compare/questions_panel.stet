@@ -45,6 +45,7 @@ view PriceQuestion(home: Home, question: Question) {
       } else {
         "Write the price like 395, or 0 if it’s free."
       }
+
       return
     }
 
@@ -96,9 +97,7 @@ action record_answer(label: Text, place: Place, price: Price) {
   }
 
   // By now the family may have left the example.
-  if store.is_example == was_example {
-    store.change(plan => plan.take_back(place, price, earlier))
-  }
+  if store.is_example == was_example { store.change(plan => plan.take_back(place, price, earlier)) }
 }
 
 action copy_message(message: Text) {

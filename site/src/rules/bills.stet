@@ -1,7 +1,7 @@
 // The harm that the rules are there to prevent is a surprise on the bill. These proofs are about
 // that bill, whatever the missing prices turn out to be. None of this runs in the page.
 import ./estimate { Estimate, estimate_for }
-import ./home { Home, Package }
+import ./home { Entry, Home, Package }
 import ./items { Count, Item }
 import ./money { Cents }
 import ./plan { Plan }
@@ -11,8 +11,8 @@ import ./ranking { standing }
 
 // What one of an item really costs. It keeps to the price list, which may leave it open, and
 // `answers` has what the home then adds, which could be anything.
-spec fn real_price(item: Item, price: Price, answers: Map<Item, Cents>) -> Int {
-  added = answers.get(item) else 0
+spec fn real_price(item: Item, price: Price, answers: Map<Entry, Cents>) -> Int {
+  added = answers.get(:item(item)) else 0
   match price {
     :exactly(cents) => cents
     :starting_at(cents) => cents + added
@@ -20,12 +20,22 @@ spec fn real_price(item: Item, price: Price, answers: Map<Item, Cents>) -> Int {
   }
 }
 
-spec fn real_charge(line: Line, answers: Map<Item, Cents>) -> Int {
+// A home can add anything to a package's starting price too.
+spec fn real_package_price(way: read Package?, answers: Map<Entry, Cents>) -> Int {
+  package = way else return 0
+  if package.is_firm {
+    package.price
+  } else {
+    package.price + (answers.get(:package(package.name)) else 0)
+  }
+}
+
+spec fn real_charge(line: Line, answers: Map<Entry, Cents>) -> Int {
   (line.count - line.included) * real_price(line.item, line.price, answers)
 }
 
-pub spec fn bill(quote: Quote, answers: Map<Item, Cents>) -> Int {
-  (quote.package?.price else 0) + quote.lines.sum(line => real_charge(line, answers))
+pub spec fn bill(quote: Quote, answers: Map<Entry, Cents>) -> Int {
+  real_package_price(quote.package, answers) + quote.lines.sum(line => real_charge(line, answers))
 }
 
 // A quote's lines could be wrong, so this works the bill out again from the wishes and the list.
@@ -33,11 +43,11 @@ pub proof fn a_bill_is_the_package_and_what_it_leaves_out(
   plan: Plan,
   home: Home,
   way: Package?,
-  answers: Map<Item, Cents>,
+  answers: Map<Entry, Cents>,
 ) {
   spec needs = plan.needs(home)
   claim bill(quote_for(plan, home, way), answers)
-    == (way?.price else 0) + needs.keys().sum(
+    == real_package_price(way, answers) + needs.keys().sum(
       item => left_out(needs, way, item) * real_price(item, plan.price_at(home, item), answers)
     )
 
@@ -55,7 +65,7 @@ spec fn left_out(needs: Map<Item, Count>, way: Package?, item: Item) -> Int {
   max(0, (needs.get(item) else 0) - (way?.contents.get(item) else 0))
 }
 
-pub proof fn a_total_is_the_bill_or_below_it(quote: Quote, answers: Map<Item, Cents>) {
+pub proof fn a_total_is_the_bill_or_below_it(quote: Quote, answers: Map<Entry, Cents>) {
   claim quote.total() <= bill(quote, answers)
   claim if quote.is_complete() { quote.total() == bill(quote, answers) }
 
@@ -64,7 +74,7 @@ pub proof fn a_total_is_the_bill_or_below_it(quote: Quote, answers: Map<Item, Ce
 }
 
 // on_sale.stet says when there's no saving to work out.
-pub proof fn a_saving_shows_on_the_bill(plan: Plan, home: Home, answers: Map<Item, Cents>) {
+pub proof fn a_saving_shows_on_the_bill(plan: Plan, home: Home, answers: Map<Entry, Cents>) {
   spec estimate = estimate_for(plan, home)
   claim if estimate.saving() is some(saving) {
     saving >= 0 and bill(estimate.chosen, answers) + saving <= bill(estimate.separately, answers)
@@ -93,18 +103,18 @@ pub spec fn are_same_needs(packaged: [Line], separate: [Line]) -> Bool {
   }
 }
 
-spec fn surprise(lines: [Line], answers: Map<Item, Cents>) -> Int {
+spec fn surprise(lines: [Line], answers: Map<Entry, Cents>) -> Int {
   lines.sum(line => real_charge(line, answers)) - lines.sum(line => line.charge())
 }
 
-proof fn only_gaps_add(lines: [Line], answers: Map<Item, Cents>) {
+proof fn only_gaps_add(lines: [Line], answers: Map<Entry, Cents>) {
   claim surprise(lines, answers) == surprise(lines.filter(line => line.is_gap()), answers)
 
   if lines.size > 0 { only_gaps_add(lines[..lines.size - 1], answers) }
 }
 
 // Whatever is unpriced beside a package is unpriced without it too.
-proof fn fewer_extras_add_less(packaged: [Line], separate: [Line], answers: Map<Item, Cents>) {
+proof fn fewer_extras_add_less(packaged: [Line], separate: [Line], answers: Map<Entry, Cents>) {
   require are_same_needs(packaged, separate)
   claim surprise(packaged, answers) <= surprise(separate, answers)
 
@@ -117,8 +127,8 @@ proof fn fewer_extras_add_less(packaged: [Line], separate: [Line], answers: Map<
 pub proof fn no_bill_is_below_the_cheapest(
   estimate: Estimate,
   all: [Estimate],
-  answers: Map<Item, Cents>,
-  other_answers: Map<Item, Cents>,
+  answers: Map<Entry, Cents>,
+  other_answers: Map<Entry, Cents>,
 ) {
   require standing(estimate, all) == :cheapest
   claim every other in all {

@@ -19,7 +19,12 @@ pub data Package {
   price: Cents,
   contents: Map<Item, Count>,
   terms: Terms = :any_funeral,
+  // Otherwise `price` is only where the package starts.
+  is_firm: Bool = true,
 }
+
+// Something that a home's list can have a price for.
+pub type Entry = package(name: Text) | item(Item)
 
 pub data Home {
   key id: Int,

@@ -3,7 +3,7 @@
 // runs in the page.
 import ./bills { are_same_needs, bill }
 import ./estimate { estimate_for }
-import ./home { Home, Package }
+import ./home { Entry, Home, Package }
 import ./items { Item }
 import ./money { Cents }
 import ./plan { Plan }
@@ -76,7 +76,7 @@ pub proof fn nothing_on_sale_is_below_the_estimate(
   plan: Plan,
   home: Home,
   way: Package?,
-  answers: Map<Item, Cents>,
+  answers: Map<Entry, Cents>,
 ) {
   require can_buy(plan, home, way)
   claim estimate_for(plan, home).total() <= bill(quote_for(plan, home, way), answers)
@@ -86,7 +86,11 @@ pub proof fn nothing_on_sale_is_below_the_estimate(
 }
 
 // The family could really have what the page gives as the most that it need pay.
-pub proof fn the_sure_alternative_can_be_bought(plan: Plan, home: Home, answers: Map<Item, Cents>) {
+pub proof fn the_sure_alternative_can_be_bought(
+  plan: Plan,
+  home: Home,
+  answers: Map<Entry, Cents>,
+) {
   claim if estimate_for(plan, home).sure_alternative() is some(sure) {
     sure.package is not none
       and can_buy(plan, home, sure.package)

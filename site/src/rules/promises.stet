@@ -2,14 +2,19 @@
 // from a plan, to the bills that it could really get. None of this runs in the page.
 import ./bills { bill }
 import ./estimate { Estimate, estimate_for, estimates_for }
-import ./home { Home, Package }
-import ./items { Item }
+import ./home { Entry, Home, Package }
 import ./money { Cents }
 import ./on_sale { can_buy }
 import ./plan { Plan }
 import ./quote { quote_for }
 import ./ranking { standing }
 import ./verdict { badge, prospects }
+
+pub proof fn a_starting_package_is_never_called_the_cheapest(estimate: Estimate, all: [Estimate]) {
+  claim if estimate.chosen.package is some(package) and not package.is_firm {
+    badge(standing(estimate, all)) == "Incomplete"
+  }
+}
 
 // No way of buying at any home can be billed for less, whatever the missing prices are.
 pub proof fn cheapest_is_true(
@@ -18,8 +23,8 @@ pub proof fn cheapest_is_true(
   position: Int,
   rival: Int,
   way: Package?,
-  answers: Map<Item, Cents>,
-  rival_answers: Map<Item, Cents>,
+  answers: Map<Entry, Cents>,
+  rival_answers: Map<Entry, Cents>,
 ) {
   require identical(all, estimates_for(plan))
   require 0 <= position < all.size and 0 <= rival < plan.homes.size
@@ -39,7 +44,7 @@ pub proof fn cannot_come_in_lower_is_true(
   home: Home,
   to_beat: Int,
   way: Package?,
-  answers: Map<Item, Cents>,
+  answers: Map<Entry, Cents>,
 ) {
   require can_buy(plan, home, way)
   claim if prospects(estimate_for(plan, home), to_beat).ends_with("can’t come in any lower.") {
