@@ -51,7 +51,8 @@ fn random_home(edit rng: random.Rng, id: Int, name: Str) -> Home {
 
     price = rng.below(8) * step_cents
     terms = if rng.below(2) == 0 { Terms.any_funeral } else { Terms.all[rng.below(Terms.all.size)] }
-    home.packages.push(Package { name: "{name} {number + 1}", price, contents, terms })
+    is_firm = rng.below(3) > 0
+    home.packages.push(Package { name: "{name} {number + 1}", price, contents, terms, is_firm })
   }
 
   home
@@ -71,7 +72,7 @@ fn random_price(edit rng: random.Rng) -> Price {
   }
 }
 
-// `gaps` has the labels of the items with no firm price.
+// `gaps` has the labels of the package and the items with no firm price.
 pub data Way { name: Text, refusals: Int, total: Int, gaps: List<Text> }
 
 // Buying separately comes first, and then each package that's sold for these wishes.
@@ -93,6 +94,7 @@ fn is_sold(terms: Terms, plan: Plan) -> Bool {
 
 fn buy(plan: Plan, home: Home, package: Package) -> Way {
   var total: Int = package.price, refused = Set<Item>(), gaps = Set<Text>()
+  if not package.is_firm { gaps.add("“{package.name}” package") }
   for item in all_items {
     is_required = item == basic_fee or (item == records_fee and not home.fees.is_empty())
     wanted: Int = if is_required { 1 } else { plan.wishes.get(item) else 0 }

@@ -54,7 +54,11 @@ test "the cards and the running totals show what the model works out" {
     expect tab.texts(css(".home-card h3")) == plan.homes.map(home => home.name)
     expect tab.texts(css(".home-card .total")) == all.map(figure)
     expect tab.texts(css(".home-card .badge")) == badges
-    for i, way in all { expect_card(tab, i + 1, way, badges[i]) }
+    for i, way in all {
+      expect_card(tab, i + 1, way, badges[i])
+      expect_true_notes(tab, i + 1, way, ways_at(plan, plan.homes[i]))
+    }
+
     expect tab.texts(css(".options .chosen .name")) == all.map(way => way.name)
     expect tab.texts(css(".options .sum")).filter(text => text != "not available")
       == plan.homes.flat_map(home => ways_at(plan, home).map(figure))
@@ -85,6 +89,16 @@ fn expect_card(tab: BrowserTab, number: Int, way: Way, rank: Str) {
   expect shares.any(text => text.ends_with("?")) == not way.gaps.is_empty()
 }
 
+fn expect_true_notes(tab: BrowserTab, number: Int, chosen: Way, ways: [Way]) {
+  notes = tab.texts(css(".home-card:nth-child({number}) .notes p"))
+  is_starting = chosen.gaps.has("“{chosen.name}” package")
+  expect notes[0].contains("isn’t firm") == is_starting
+  if is_starting { expect not notes[0].contains("save") }
+  ceiling = notes.first_where(text => text.contains("needn’t pay over"))?.cut('$').1
+  expect ceiling.map(amount => cents_in("${amount}"))
+    == if chosen.gaps.is_empty() { none } else { lowest_complete(ways) }
+}
+
 test "each printed column adds up to its own home's total, and marks its gaps" {
   set_time_limit(5m)
   for seed in 0..plan_count {
@@ -112,7 +126,9 @@ fn expect_column(tab: BrowserTab, within: Str, number: Int, way: Way) {
   expect cells.last() == figure(way)
   expect cells[..cells.size - 1].sum(text => cents_in(text)) == way.total
   marked = "{within} tr:has(td:nth-child({number}) .tone-missing) td:first-child .figure"
-  expect tab.texts(css(marked)) == if way.gaps.is_empty() { [] } else { way.gaps + ["Total"] }
+  rows: List<Text> =
+    way.gaps.map(label => if label.ends_with("” package") { "Package" } else { label })
+  expect tab.texts(css(marked)) == if rows.is_empty() { [] } else { rows + ["Total"] }
 }
 
 test "the verdict is true of every way of buying, on the screen and on paper" {

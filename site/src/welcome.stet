@@ -55,7 +55,7 @@ pub view Welcome() {
       <h2>"Packages have to help"</h2>
       <p>
         "A package is used only when it costs no more than buying separately, or has something you "
-        "need that isn’t sold by itself."
+        "need that isn’t sold by itself. If it has only a starting price, the estimate stays incomplete."
       </p>
     </div>
   </div>

@@ -35,12 +35,12 @@ pub view QuestionsPanel(estimate: Estimate) {
 view PriceQuestion(home: Home, question: Question) {
   var typed = ""
   var problem: Text? = none
-  live subject = "{question.item.label()} at {home.name}"
+  live subject = "{question.about.label()} at {home.name}"
 
   fn save(place: Place) {
     price = read_price(@typed) else Price.unlisted
     if not place.takes(price) {
-      @problem = if price == :not_offered {
+      @problem = if price == :not_offered and place is :all_homes(_) {
         "“Not offered” can only be saved for this home."
       } else {
         "Write the price like 395, or 0 if it’s free."
@@ -51,12 +51,12 @@ view PriceQuestion(home: Home, question: Question) {
 
     @typed = ""
     @problem = none
-    record_answer(question.item.label(), place, price)
+    record_answer(question.about.label(), place, price)
   }
 
-  <form on.submit={save(:list(home.id, question.item))}>
+  <form on.submit={save(:list(home.id, question.about))}>
     <KeepTyping is_unsaved={not @typed.is_blank()}/>
-    <p><strong>"{question.item.label()}: "</strong>{question.text}</p>
+    <p><strong>"{question.about.label()}: "</strong>{question.text}</p>
     <span class="input">
       <span class="muted">"$"</span>
       <input
@@ -67,11 +67,11 @@ view PriceQuestion(home: Home, question: Question) {
       />
     </span>
     <button aria-label="Save {@subject}">"Save"</button>
-    if uses_outside_cost(home, question.item) {
+    if question.about is :item(item) and uses_outside_cost(home, item) {
       <button
         type="button"
         aria-label="Save for all homes: {@subject}"
-        on.click={save(:all_homes(question.item))}
+        on.click={save(:all_homes(item))}
       >
         "Save for all homes"
       </button>

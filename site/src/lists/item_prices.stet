@@ -11,7 +11,7 @@ import ../store
 // What a home charges for each item by itself.
 pub view ItemPrices(home: Home) {
   live listable = store.current.items_at(home)
-  live gaps = estimate_for(store.current, home).chosen.gaps().map(line => line.item)
+  live gaps = estimate_for(store.current, home).chosen.gaps()
 
   <div class="stack">
     for group in Group.all {
@@ -29,7 +29,7 @@ pub view ItemPrices(home: Home) {
             item={item}
             price={home.listed(item)}
             position={position}
-            is_gap={@gaps.has(item)}
+            is_gap={@gaps.has(:item(item))}
           />
         }
         if group == :required {

@@ -42,7 +42,7 @@ pub view HomeSheet(estimate: Estimate) {
       for question in questions.about_prices(estimate) {
         <li>
           <div class="answerable">
-            <span><strong>"{question.item.label()}: "</strong>{question.text}</span>
+            <span><strong>"{question.about.label()}: "</strong>{question.text}</span>
             <span class="blank" aria-hidden="true">"$"</span>
           </div>
         </li>

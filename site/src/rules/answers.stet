@@ -1,7 +1,7 @@
 // What happens to the prices when the family enters a home's answer to a question, or takes it
 // back. None of this runs in the page.
 import ./estimate { estimate_for }
-import ./home { Home }
+import ./home { Entry, Home, Package }
 import ./items { Item }
 import ./plan { Place, Plan, uses_outside_cost }
 import ./price { Price }
@@ -32,7 +32,7 @@ spec fn price_used(plan: Plan, position: Int, item: Item) -> Price? {
 pub proof fn an_answer_becomes_the_price(plan: Plan, position: Int, item: Item, answer: Price) {
   require has_own_id(plan, position)
 
-  spec after = answered(plan, :list(plan.homes[position].id, item), answer)
+  spec after = answered(plan, :list(plan.homes[position].id, :item(item)), answer)
   claim after.homes[position].listed(item) == answer
 
   // If a home gives no amount for an outside cost, the family's figure stands in.
@@ -41,19 +41,50 @@ pub proof fn an_answer_becomes_the_price(plan: Plan, position: Int, item: Item, 
     == if is_left_to_family { plan.outside_cost(item) } else { answer }
 }
 
+pub proof fn an_answer_becomes_the_package_price(
+  plan: Plan,
+  position: Int,
+  name: Text,
+  answer: Price,
+) {
+  require has_own_id(plan, position)
+
+  spec place = Place.list(plan.homes[position].id, :package(name))
+  claim place.takes(answer) == (answer is :exactly(_) | :starting_at(_))
+
+  spec after = answered(plan, place, answer)
+  claim if plan.homes[position].packages.first_where(package => package.name == name) is some(asked)
+      and place.takes(answer) {
+    after.homes[position].packages.first_where(package => package.name == name)
+      == Package { ..asked, price: answer.least(), is_firm: answer is :exactly(_) }
+  }
+}
+
+pub proof fn an_answer_changes_no_other_package(plan: Plan, place: Place, answer: Price) {
+  spec after = answered(plan, place, answer)
+  claim every position, home in plan.homes {
+    after.homes[position].packages.size == home.packages.size
+      and every i, package in home.packages {
+        if place != :list(home.id, :package(package.name)) {
+          identical(after.homes[position].packages[i], package)
+        }
+      }
+  }
+}
+
 pub proof fn an_answer_changes_no_other_price(
   plan: Plan,
   position: Int,
-  item: Item,
+  entry: Entry,
   answer: Price,
   other_position: Int,
   other_item: Item,
 ) {
   require has_own_id(plan, position)
 
-  spec after = answered(plan, :list(plan.homes[position].id, item), answer)
+  spec after = answered(plan, :list(plan.homes[position].id, entry), answer)
   claim after.outside_costs == plan.outside_costs
-  claim if other_position != position or other_item != item {
+  claim if other_position != position or entry != :item(other_item) {
     price_used(after, other_position, other_item) == price_used(plan, other_position, other_item)
   }
 }
@@ -62,14 +93,14 @@ pub proof fn an_answer_changes_no_other_price(
 pub proof fn an_answer_changes_no_other_estimate(
   plan: Plan,
   position: Int,
-  item: Item,
+  entry: Entry,
   answer: Price,
   other_position: Int,
 ) {
   require has_own_id(plan, position)
   require 0 <= other_position < plan.homes.size and other_position != position
 
-  spec after = answered(plan, :list(plan.homes[position].id, item), answer)
+  spec after = answered(plan, :list(plan.homes[position].id, entry), answer)
   claim identical(
     estimate_for(after, after.homes[other_position]),
     estimate_for(plan, plan.homes[other_position]),
@@ -109,6 +140,7 @@ pub proof fn undo_restores_every_price(
 
   spec undone = taken_back(answered(plan, place, answer), place, answer, earlier)
   claim price_used(undone, position, item) == price_used(plan, position, item)
+  claim undone.homes.get(position)?.packages == plan.homes.get(position)?.packages
 
   // That goes too for the entries that no estimate is using.
   claim undone.outside_cost(item) == plan.outside_cost(item)

@@ -82,7 +82,7 @@ pub proof fn a_saving_shows_on_the_bill(plan: Plan, home: Home, answers: Map<Ent
 
   // It's the whole saving if the home adds nothing, or if the package helps with none of the gaps.
   claim if estimate.saving() is some(saving)
-      and (answers.is_empty() or estimate.chosen.gaps() == estimate.separately.gaps()) {
+      and (answers.is_empty() or estimate.chosen.open_lines() == estimate.separately.open_lines()) {
     bill(estimate.chosen, answers) + saving == bill(estimate.separately, answers)
   }
 

@@ -33,7 +33,7 @@ pub fn estimate_for(plan: Plan, home: Home) -> Estimate {
     home.packages.has(package) and package.suits(plan.wishes)
   }
 
-  // Unless it has fewer refusals than buying separately, it also has to cost no more.
+  // Unless it has fewer refusals than buying separately, its total also has to be no higher.
   claim is_as_good(result.chosen, result.separately)
   claim if result.chosen.package is not none
       and result.chosen.refusals() == result.separately.refusals()
@@ -82,6 +82,8 @@ fn is_better(candidate: Quote, best: Quote) -> Bool {
     < (best.refusals(), best.total(), best.gaps().size)
 }
 
+pub fn Estimate.ways(self) -> List<Quote> { [@separately] + @packages }
+
 pub fn Estimate.total(self) -> Int { @chosen.total() }
 
 pub fn Estimate.is_complete(self) -> Bool { @chosen.is_complete() }
@@ -92,23 +94,22 @@ pub fn Estimate.only_in_package(self) -> List<Item> {
 }
 
 // What the chosen package saves, at the least, over buying separately. If it supplies something
-// that can't be bought separately, there's no price to compare it with.
+// that can't be bought separately, there's no price to compare it with. If its own price isn't
+// firm, it may save nothing.
 pub fn Estimate.saving(self) -> Int? {
-  if @chosen.refusals() < @separately.refusals() { return none }
+  if @chosen.refusals() < @separately.refusals() or @chosen.has_starting_package() { return none }
   @separately.total() - @total()
 }
 
-// If the estimate has gaps but a dearer package has none, the family needn't pay more than that.
+// If the estimate has gaps but another way has none, the family needn't pay more than that.
 pub fn Estimate.sure_alternative(self) -> Quote? {
-  claim (result is none) == (@is_complete() or every way in @packages { not way.is_complete() })
+  claim (result is none) == (@is_complete() or every way in @ways() { not way.is_complete() })
   claim if result is some(sure) {
-    (any way in @packages { identical(way, sure) })
-      and sure.is_complete()
-      and every way in @packages {
-        if way.is_complete() { sure.total() <= way.total() }
-      }
+    (any way in @ways() { identical(way, sure) }) and sure.is_complete() and every way in @ways() {
+      if way.is_complete() { sure.total() <= way.total() }
+    }
   }
 
   if @is_complete() { return none }
-  @packages.filter(option => option.is_complete()).min_by(option => option.total())
+  @ways().filter(option => option.is_complete()).min_by(option => option.total())
 }

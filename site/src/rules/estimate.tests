@@ -4,7 +4,7 @@ import ./items { Count, Item, Standard }
 import ./price { Price }
 
 fn summary(estimate: Estimate) -> Text {
-  gaps = estimate.chosen.gaps().map(line => line.item.label())
+  gaps = estimate.chosen.gaps().map(gap => gap.label())
   "{estimate.chosen.package?.name else "separately"} {estimate.total() / 100} [{gaps.join(", ")}]"
 }
 
@@ -62,8 +62,13 @@ data Row { wanted: Few, listing: Listing, in_first: Few, in_second: Few }
 const model_items: [Standard] = [:basic_services, :viewing, :limousine, :urn, :certificates]
 
 // The model buys one unit at a time. It returns the number of items that the home won't sell, the
-// cost, and the number of unpriced items. Death certificates come from someone else.
-fn model_cost(rows: [Row], package_price: Int, allowance: fn(Row) -> Int) -> (Int, Int, Int) {
+// cost, and the number of gaps. Death certificates come from someone else.
+fn model_cost(
+  rows: [Row],
+  package_price: Int,
+  is_firm: Bool,
+  allowance: fn(Row) -> Int,
+) -> (Int, Int, Int) {
   var refused = Set<Int>(), cost = package_price, unpriced = Set<Int>()
   for position, row in rows {
     wanted = if position == 0 and row.wanted == 0 { 1 } else { row.wanted }
@@ -76,7 +81,7 @@ fn model_cost(rows: [Row], package_price: Int, allowance: fn(Row) -> Int) -> (In
     }
   }
 
-  (refused.size, cost, unpriced.size)
+  (refused.size, cost, unpriced.size + if is_firm { 0 } else { 1 })
 }
 
 fn counts_of(rows: [Row], count: fn(Row) -> Int) -> Map<Item, Count> {
@@ -88,7 +93,12 @@ fn counts_of(rows: [Row], count: fn(Row) -> Int) -> Map<Item, Count> {
   counts
 }
 
-test "an estimate agrees with buying one unit at a time" (rows: [Row; 5], first: Few, second: Few) {
+test "an estimate agrees with buying one unit at a time" (
+  rows: [Row; 5],
+  first: Few,
+  second: Few,
+  are_firm: [Bool; 2],
+) {
   var home = Home { id: 1, name: "Ash" }
   for position, row in rows {
     home.prices[:standard(model_items[position])] = match row.listing {
@@ -100,14 +110,24 @@ test "an estimate agrees with buying one unit at a time" (rows: [Row; 5], first:
   }
 
   home.packages = [
-    Package { name: "First", price: first * 2, contents: counts_of(rows, row => row.in_first) },
-    Package { name: "Second", price: second * 3, contents: counts_of(rows, row => row.in_second) },
+    Package {
+      name: "First",
+      price: first * 2,
+      contents: counts_of(rows, row => row.in_first),
+      is_firm: are_firm[0],
+    },
+    Package {
+      name: "Second",
+      price: second * 3,
+      contents: counts_of(rows, row => row.in_second),
+      is_firm: are_firm[1],
+    },
   ]
 
   options = [
-    (model_cost(rows, 0, _ => 0), ""),
-    (model_cost(rows, first * 2, row => row.in_first), "First"),
-    (model_cost(rows, second * 3, row => row.in_second), "Second"),
+    (model_cost(rows, 0, true, _ => 0), ""),
+    (model_cost(rows, first * 2, are_firm[0], row => row.in_first), "First"),
+    (model_cost(rows, second * 3, are_firm[1], row => row.in_second), "Second"),
   ]
 
   // The family has heard the same about the certificates as the home's list says.

@@ -23,8 +23,19 @@ pub data Package {
   is_firm: Bool = true,
 }
 
+pub fn Package.listed(self) -> Price {
+  if @is_firm { :exactly(@price) } else { :starting_at(@price) }
+}
+
 // Something that a home's list can have a price for.
 pub type Entry = package(name: Text) | item(Item)
+
+pub fn Entry.label(self) -> Text {
+  match self {
+    :package(name) => "“{name}” package"
+    :item(item) => item.label()
+  }
+}
 
 pub data Home {
   key id: Int,
@@ -64,6 +75,26 @@ pub fn Package.suits(self, wishes: Map<Item, Count>) -> Bool {
 }
 
 pub fn Home.listed(self, item: Item) -> Price { @prices.get(item) else :unlisted }
+
+// This is none for a package that has been removed.
+pub fn Home.price_of(self, entry: Entry) -> Price? {
+  match entry {
+    :package(name) => @packages.first_where(package => package.name == name)?.listed()
+    :item(item) => @listed(item)
+  }
+}
+
+// A package always has an amount, so a price with none leaves it as it is.
+pub fn Home.set_price(edit self, entry: Entry, price: Price) {
+  match entry {
+    :package(name) => {
+      position = @packages.find_where(package => package.name == name) else return
+      @packages[position].price = price.amount() else return
+      @packages[position].is_firm = price is :exactly(_)
+    }
+    :item(item) => @prices[item] = price
+  }
+}
 
 pub fn Home.required(self) -> List<Item> {
   claim result.has(items.basic_fee)

@@ -4,6 +4,7 @@ import ./items { Item }
 import ./money { dollars }
 import ./quote { Line, Quote }
 import ./verdict
+import ./wording
 
 pub type Subject = package | item(Item) | total
 pub type Tone = charged | included | missing | absent
@@ -73,7 +74,7 @@ pub spec fn amount(quote: Quote, subject: Subject) -> Int {
 // Whether a cell's amount might turn out to be more.
 spec fn is_open(quote: Quote, subject: Subject) -> Bool {
   match subject {
-    :package => false
+    :package => quote.package?.is_firm == false
     :item(item) => quote.line(item) is some(line) and line.is_gap()
     :total => not quote.is_complete()
   }
@@ -94,7 +95,11 @@ pub fn cell(quote: Quote, subject: Subject) -> Cell {
   match subject {
     :package => {
       package = quote.package else return Cell { text: "None used", tone: :absent }
-      Cell { text: dollars(package.price), note: package.name }
+      Cell {
+        text: wording.price_text(package.listed()),
+        note: package.name,
+        tone: if package.is_firm { :charged } else { :missing },
+      }
     }
     :item(item) =>
       line_cell(quote.line(item) else return Cell { text: "No such fee", tone: :absent })

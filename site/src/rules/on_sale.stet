@@ -92,18 +92,18 @@ pub proof fn the_sure_alternative_can_be_bought(
   answers: Map<Entry, Cents>,
 ) {
   claim if estimate_for(plan, home).sure_alternative() is some(sure) {
-    sure.package is not none
-      and can_buy(plan, home, sure.package)
+    can_buy(plan, home, sure.package)
       and is_fair(sure, plan, home)
       and bill(sure, answers) == sure.total()
   }
 
   if estimate_for(plan, home).sure_alternative() is some(sure) {
-    prove every way in estimate_for(plan, home).packages { is_fair(way, plan, home) }
+    prove every way in estimate_for(plan, home).ways() { is_fair(way, plan, home) }
     prove is_fair(sure, plan, home)
-    prove sure.package is some(package)
-      and package.suits(plan.wishes)
-      and any listed in home.packages { identical(listed, package) }
+    prove if sure.package is some(package) {
+      package.suits(plan.wishes) and any listed in home.packages { identical(listed, package) }
+    }
+
     prove sure.refusals() == 0
     on_sale_means_no_refusals(sure, plan, home)
     bills.a_total_is_the_bill_or_below_it(sure, answers)
@@ -133,7 +133,8 @@ pub proof fn the_reason_is_what_only_the_package_supplies(plan: Plan, home: Home
 
 pub proof fn a_dearer_package_has_a_reason(plan: Plan, home: Home) {
   spec estimate = estimate_for(plan, home)
-  claim (estimate.saving() is none) == not estimate.only_in_package().is_empty()
+  claim (estimate.saving() is none)
+    == (not estimate.only_in_package().is_empty() or estimate.chosen.has_starting_package())
   claim if estimate.total() > estimate.separately.total() {
     any item, count in plan.needs(home) {
       is_withheld(home, item) and supplied(estimate.chosen.package, item) >= count

@@ -16,7 +16,7 @@ pub fn options(estimate: Estimate) -> List<Option> {
     result[i].total == "not available" and not result[i].is_chosen
   }
 
-  var all = ([estimate.separately] + estimate.packages).map(quote => describe(quote, estimate))
+  var all = estimate.ways().map(quote => describe(quote, estimate))
   for package in estimate.home.packages {
     if estimate.packages.any(quote => quote.package == package) { continue }
     all.push(Option {
@@ -42,7 +42,8 @@ fn describe(quote: Quote, estimate: Estimate) -> Option {
   if quote.package is some(package) {
     rest = quote.total() - package.price
     if rest > 0 {
-      notes.push("{dollars(package.price)}, plus {dollars(rest)} for what it leaves out.")
+      from = if package.is_firm { "" } else { "From " }
+      notes.push("{from}{dollars(package.price)}, plus {dollars(rest)} for what it leaves out.")
     }
 
     unwanted = package.contents.filter((item, _) => quote.line(item) is none)
@@ -64,23 +65,32 @@ fn describe(quote: Quote, estimate: Estimate) -> Option {
 pub fn gaps_text(quote: Quote) -> Text? {
   claim (result is none) == quote.is_complete()
   claim if result is some(text) {
-    every line in quote.gaps() { text.contains(line.item.label()) }
+    every gap in quote.gaps() { text.contains(gap.label()) }
   }
 
   if quote.is_complete() { return none }
-  "No firm price for: {wording.labels(quote.gaps().map(line => line.item))}."
+  "No firm price for: {wording.with_commas(quote.gaps().map(gap => gap.label()))}."
 }
 
 pub fn ceiling_text(estimate: Estimate) -> Text? {
-  claim if estimate.sure_alternative() is some(sure) and sure.package is some(package) {
+  claim if estimate.sure_alternative() is some(sure) {
     result is some(text)
-      and text.starts_with("With the “{package.name}” package")
       and text.ends_with("you needn’t pay over {dollars(sure.total())}.")
+      and if sure.package is some(package) {
+        text.starts_with("With the “{package.name}” package")
+      } else {
+        text.starts_with("Bought separately")
+      }
   } else {
     result is none
   }
 
   sure = try estimate.sure_alternative()
-  package = try sure.package
-  "With the “{package.name}” package everything has a price, so you needn’t pay over {dollars(sure.total())}."
+  way: Text = if sure.package is some(package) {
+    "With the “{package.name}” package"
+  } else {
+    "Bought separately,"
+  }
+
+  "{way} everything has a price, so you needn’t pay over {dollars(sure.total())}."
 }

@@ -1,6 +1,6 @@
 // All that a family has entered.
 import json { Json }
-import ./home { Home }
+import ./home { Entry, Home }
 import ./items { Count, Item }
 import ./price { Price }
 
@@ -66,17 +66,17 @@ pub fn Plan.price_at(self, home: Home, item: Item) -> Price {
 
 // Where an answer to a question goes: on one home's list, or in the family's figure for an outside
 // cost.
-pub type Place = list(home_id: Int, item: Item) | all_homes(Item)
+pub type Place = list(home_id: Int, entry: Entry) | all_homes(Item)
 
-// A blank is no answer, and a refusal is only ever about the home that gave it.
+// A blank is no answer. A refusal is only ever about an item, at the home that gave it.
 pub fn Place.takes(self, answer: Price) -> Bool {
-  answer.amount() is not none or (answer == :not_offered and self is :list(_, _))
+  answer.amount() is not none or (answer == :not_offered and self is :list(_, :item(_)))
 }
 
 // This is none if the place has been removed.
 pub fn Plan.price_in(self, place: Place) -> Price? {
   match place {
-    :list(home_id, item) => @home(home_id)?.listed(item)
+    :list(home_id, entry) => @home(home_id)?.price_of(entry)
     :all_homes(item) => @outside_cost(item)
   }
 }
@@ -86,13 +86,13 @@ pub fn Plan.enter(edit self, place: Place, price: Price) {
   claim identical(self, Plan { ..old self, homes: @homes, outside_costs: @outside_costs })
   claim @homes.size == old @homes.size
   claim every i, now in @homes {
-    identical(now, Home { ..(old @homes)[i], prices: now.prices })
+    identical(now, Home { ..(old @homes)[i], prices: now.prices, packages: now.packages })
   }
 
   match place {
-    :list(home_id, item) => {
+    :list(home_id, entry) => {
       position = @homes.find_where(home => home.id == home_id) else return
-      @homes[position].prices[item] = price
+      @homes[position].set_price(entry, price)
     }
     :all_homes(item) => @outside_costs[item] = price
   }

@@ -47,6 +47,7 @@ type Edit =
   | add_package(Name, Cents)
   | answer(Name, Price)
   | answer_for_all(Name, Price)
+  | answer_package(Name, Price)
 
 fn apply(edit plan: Plan, step: Edit) {
   if plan.homes.is_empty() { _ = plan.add_home("Ash", "") }
@@ -62,7 +63,8 @@ fn apply(edit plan: Plan, step: Edit) {
       package = Package { name: name.name, price, contents: plan.needs(home) }
       plan.homes[0].save_package(package, name.name)
     }
-    :answer(name, price) => plan.enter(:list(home.id, own_wish(name)), price)
+    :answer(name, price) => plan.enter(:list(home.id, :item(own_wish(name))), price)
+    :answer_package(name, price) => plan.enter(:list(home.id, :package(name.name)), price)
     :answer_for_all(name, price) => plan.enter(:all_homes(own_wish(name)), price)
   }
 }

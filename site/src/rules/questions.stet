@@ -1,22 +1,32 @@
 // What to ask a home before relying on its estimate.
 import ./estimate { Estimate }
-import ./items { Item }
+import ./home { Entry }
 import ./money { dollars }
 import ./quote { Line }
 
-pub data Question { key item: Item, text: Text }
+pub data Question { key about: Entry, text: Text }
 
 pub fn about_prices(estimate: Estimate) -> List<Question> {
   // There's one question for each gap.
-  claim result.map(question => question.item) == estimate.chosen.gaps().map(line => line.item)
+  claim result.map(question => question.about) == estimate.chosen.gaps()
 
-  estimate.chosen.gaps().map(line => Question { item: line.item, text: ask(line) })
+  var asked = List<Question>()
+  if estimate.chosen.package is some(package) and not package.is_firm {
+    asked.push(Question { about: :package(package.name), text: ask_for_firm(package.price, "") })
+  }
+
+  asked + estimate.chosen.open_lines()
+    .map(line => Question { about: :item(line.item), text: ask(line) })
+}
+
+fn ask_for_firm(start: Int, per: Str) -> Text {
+  "Prices start at {dollars(start)}. What is the firm price{per} for us?"
 }
 
 fn ask(line: Line) -> Text {
   per = if line.item.unit() is some(unit) { " per {unit}" } else { "" }
   question: Text = match line.price {
-    :starting_at(cents) => "Prices start at {dollars(cents)}. What is the firm price{per} for us?"
+    :starting_at(cents) => ask_for_firm(cents, per)
     _ if line.item.is_outside() => "What should we expect to pay{per} for this?"
     :not_offered => "You don’t offer this by itself. Can it be arranged, and at what price{per}?"
     else => "What do you charge{per} for this?"
@@ -52,7 +62,7 @@ fn is_added_by_home(line: Line) -> Bool {
 
 // The same questions, ready to paste into an email.
 pub fn as_message(estimate: Estimate) -> Text {
-  asked = about_prices(estimate).map(question => "{question.item.label()}: {question.text}")
+  asked = about_prices(estimate).map(question => "{question.about.label()}: {question.text}")
   var message = "Hello,\n\nWe have a few questions about your price list.\n\n"
   for i, question in asked + to_confirm(estimate) { message.add("{i + 1}. {question}\n") }
   message + "\nThank you."

@@ -1,5 +1,5 @@
 // One way to buy a family's wishes at one home: all separately, or as a package plus extras.
-import ./home { Home, Package }
+import ./home { Entry, Home, Package }
 import ./items { Count, Item }
 import ./plan { Plan }
 import ./price { Price }
@@ -23,14 +23,37 @@ pub data Quote { package: Package?, lines: List<Line> }
 
 pub fn Quote.package_price(self) -> Int { @package?.price else 0 }
 
+pub fn Quote.has_starting_package(self) -> Bool {
+  @package is some(package) and not package.is_firm
+}
+
 // If there are gaps, this is only the least that the bill could be.
 pub fn Quote.total(self) -> Int { @package_price() + @lines.sum(line => line.charge()) }
 
-pub fn Quote.gaps(self) -> List<Line> {
+pub fn Quote.open_lines(self) -> List<Line> {
   claim result
     == @lines.filter(line => line.included < line.count and line.price is not :exactly(_))
 
   @lines.filter(line => line.is_gap())
+}
+
+// All that has no firm price. A package that has only a starting price is one gap.
+pub fn Quote.gaps(self) -> List<Entry> {
+  unpriced = @open_lines().map(line => Entry.item(line.item))
+  if @package is some(package) and not package.is_firm {
+    [Entry.package(package.name)] + unpriced
+  } else {
+    unpriced
+  }
+}
+
+pub proof fn the_gaps_are_all_that_is_open(quote: Quote) {
+  claim quote.gaps().size
+    == quote.open_lines().size + if quote.has_starting_package() { 1 } else { 0 }
+  claim every line in quote.open_lines() { quote.gaps().has(:item(line.item)) }
+  claim if quote.package is some(package) {
+    quote.gaps().has(:package(package.name)) == not package.is_firm
+  }
 }
 
 // How many items would have to be bought separately, wholly or in part, though they can't be.
@@ -40,9 +63,11 @@ pub fn Quote.refusals(self) -> Int {
 
 pub fn Quote.is_complete(self) -> Bool {
   claim result == @gaps().is_empty()
-  claim result == every line in @lines { line.included == line.count or line.price is :exactly(_) }
+  claim result
+    == (@package?.is_firm != false
+      and every line in @lines { line.included == line.count or line.price is :exactly(_) })
 
-  not @lines.any(line => line.is_gap())
+  not @has_starting_package() and not @lines.any(line => line.is_gap())
 }
 
 pub fn Quote.line(self, item: Item) -> read Line? { @lines.first_where(line => line.item == item) }

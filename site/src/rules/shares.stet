@@ -15,6 +15,7 @@ pub fn amount(quote: Quote, share: Share) -> Int {
 }
 
 pub fn has_gap(quote: Quote, share: Share) -> Bool {
+  if share == :package { return quote.has_starting_package() }
   quote.lines.any(line => share_of(line.item) == share and line.is_gap())
 }
 
@@ -36,5 +37,8 @@ pub proof fn the_shares_add_up(quote: Quote) {
 
 pub proof fn some_share_shows_each_gap(quote: Quote) {
   claim quote.is_complete()
-    == not (has_gap(quote, :required) or has_gap(quote, :separate) or has_gap(quote, :outside))
+    == not (has_gap(quote, :package)
+      or has_gap(quote, :required)
+      or has_gap(quote, :separate)
+      or has_gap(quote, :outside))
 }

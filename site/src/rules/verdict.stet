@@ -99,6 +99,10 @@ pub fn prospects(unfinished: Estimate, to_beat: Int) -> Text {
   room = to_beat - unfinished.total()
   if room <= 0 { return "{opening}, but can’t come in any lower." }
   if unfinished.sure_alternative() is some(sure) and sure.total() < to_beat {
+    if sure.package is none {
+      return "{opening}. But bought separately, it comes to only {dollars(sure.total())}."
+    }
+
     return "{opening}. But one of its packages fills the gaps, and comes to only {dollars(sure.total())}."
   }
 
@@ -144,16 +148,24 @@ pub fn method(estimate: Estimate) -> Text {
       == (estimate.is_complete() and not estimate.packages.is_empty())
   }
 
-  // If there's no saving to work out, it names what only the package has.
-  claim if estimate.chosen.package is not none and estimate.saving() is none {
-    result.ends_with("won’t sell by itself: {wording.labels(estimate.only_in_package())}.")
+  claim if estimate.chosen.package is some(package) and not package.is_firm {
+    result.starts_with("With the “{package.name}” package, whose price isn’t firm")
+  }
+
+  // If there's no saving to work out, it names what only the package has, or else says no more.
+  claim if estimate.chosen.package is some(package) and estimate.saving() is none {
+    if not package.is_firm and estimate.only_in_package().is_empty() {
+      result == "With the “{package.name}” package, whose price isn’t firm."
+    } else {
+      result.ends_with("won’t sell by itself: {wording.labels(estimate.only_in_package())}.")
+    }
   }
 
   // A saving is given as exact just when no missing price could change it.
   claim if estimate.chosen.package is not none
       and estimate.saving() is some(saving)
       and saving > 0 {
-    if estimate.chosen.gaps() == estimate.separately.gaps() {
+    if estimate.chosen.open_lines() == estimate.separately.open_lines() {
       result.ends_with("saves {dollars(saving)}.")
     } else {
       result.ends_with("saves at least {dollars(saving)}.")
@@ -170,15 +182,21 @@ pub fn method(estimate: Estimate) -> Text {
   }
 
   saving = estimate.saving() else {
-    supplied = wording.labels(estimate.only_in_package())
-    return "With the “{package.name}” package, which has what the home won’t sell by itself: {supplied}."
+    supplied = estimate.only_in_package()
+    reason = "has what the home won’t sell by itself: {wording.labels(supplied)}."
+    if package.is_firm { return "With the “{package.name}” package, which {reason}" }
+    if supplied.is_empty() {
+      return "With the “{package.name}” package, whose price isn’t firm."
+    }
+
+    return "With the “{package.name}” package, whose price isn’t firm. It {reason}"
   }
 
   if saving == 0 {
     return "With the “{package.name}” package, which leaves less unpriced."
   }
 
-  is_exact = estimate.chosen.gaps() == estimate.separately.gaps()
+  is_exact = estimate.chosen.open_lines() == estimate.separately.open_lines()
   amount = "{if is_exact { "" } else { "at least " }}{dollars(saving)}"
   "With the “{package.name}” package, which saves {amount}."
 }

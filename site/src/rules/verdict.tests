@@ -1,6 +1,6 @@
 import ./estimate { estimate_for }
 import ./helpers { home_with, package_of, wishing }
-import ./home { Home }
+import ./home { Home, Package }
 import ./items { Standard }
 
 fn for_urn(home: Home) -> Estimate { estimate_for(wishing([(:urn, 1)]), home) }
@@ -59,4 +59,18 @@ test "a package with fewer refusals claims no saving even if it's cheaper, and n
   // The casket isn't wanted, and the package has only one of the two days of viewing.
   expect method(estimate_for(wishing([(:urn, 1), (:viewing, 2)]), home))
     == "With the “Set” package, which has what the home won’t sell by itself: Records fee, Urn."
+}
+
+test "beside a starting package, the lowest way that prices everything is pointed out" {
+  contents: List<(Standard, Int)> = [(:basic_services, 1), (:urn, 1)]
+  starting = Package { ..package_of("Set", 500, contents), is_firm: false }
+  opening = "Ash has 1 item with no firm price."
+  for (firm, ending) in [
+    (800, "But bought separately, it comes to only $800."),
+    (799, "But one of its packages fills the gaps, and comes to only $799."),
+  ] {
+    packages = [starting, package_of("Firm", firm, contents)]
+    ash = for_urn(home_with("Ash", [(:basic_services, 700), (:urn, 100)], packages))
+    expect verdict([ash, complete("Elm", 900)]).details == ["{opening} {ending}"]
+  }
 }

@@ -22,7 +22,12 @@ pub fn price_text(listed: Price) -> Text {
 pub fn labels(named: [Item]) -> Text {
   claim every item in named { result.contains(item.label()) }
 
-  names = items.in_order(named).map(item => item.label())
+  with_commas(items.in_order(named).map(item => item.label()))
+}
+
+pub fn with_commas(names: [Text]) -> Text {
+  claim every name in names { result.contains(name) }
+
   proof joining_keeps_each_name(names)
   names.join(", ")
 }
