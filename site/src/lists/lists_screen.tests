@@ -102,7 +102,7 @@ test "a package with no price or a repeated name isn't saved, and Cancel keeps t
   tab = open_tab("/?step=lists")
   add_home(tab, "Ash")
   add_package(tab, "Simple", "", [])
-  expect tab.is_visible("Please give the package one price, like 3,495.")
+  expect tab.is_visible("Please give the package a price, like 3,495 or 1,495-2,100.")
   enter(tab, "Price in dollars", "900")
   add_package(tab, "simple", "5", [])
   expect tab.is_visible("“Simple” is already here. Please use another name.")
@@ -111,6 +111,48 @@ test "a package with no price or a repeated name isn't saved, and Cancel keeps t
   tab.click(choice("Urn"))
   tab.click("Cancel")
   expect tab.texts(css(".package p")) == ["Basic services fee"]
+}
+
+test "a package's price is typed as an item's is, but has to be an amount" {
+  tab = open_tab("/?step=lists")
+  add_home(tab, "Ash")
+  for typed in ["n/a", "900 and up"] {
+    add_package(tab, "Simple", typed, [])
+    expect tab.is_visible("Please give the package a price, like 3,495 or 1,495-2,100.")
+    tab.click("Cancel")
+  }
+
+  for typed in ["$900", "free", "from 900", "900+", "1,200-900"] {
+    add_package(tab, typed, typed, [])
+  }
+
+  expect tab.texts(css(".package .price")) == ["$900", "$0", "from $900", "from $900", "from $900"]
+}
+
+// Opens the one package, fills in these fields in turn, and returns the price that's saved.
+fn price_after(tab: BrowserTab, fields: [(Str, Str)]) -> Text {
+  tab.click("Change Simple")
+  for (field, text) in fields { tab.type(field, text) }
+  tab.click("Save")
+  tab.texts(css(".package .price"))[0]
+}
+
+test "a package's starting price becomes firm only when someone says that it is" {
+  (price, kind) = ("Price in dollars", "Kind of price")
+  tab = open_tab("/?step=lists")
+  add_home(tab, "Ash")
+  add_package(tab, "Simple", "900", [])
+  expect price_after(tab, [(kind, "Starting price")]) == "from $900"
+  expect price_after(tab, [(price, "950")]) == "from $950"
+  expect price_after(tab, [(price, ""), ("Name", "Simple"), (price, "975")]) == "from $975"
+  expect price_after(tab, [(kind, "Firm price")]) == "$975"
+  expect price_after(tab, [(price, "800-900"), (kind, "Firm price")]) == "$800"
+  expect price_after(tab, [(price, "700+"), ("Name", "Simple"), (price, "750")]) == "from $750"
+
+  tab.click("Change Simple")
+  tab.type(kind, "Firm price")
+  enter(tab, price, "600 to 700")
+  expect tab.texts(css(".package .price")) == ["from $600"]
 }
 
 test "a new package doesn't replace one of its name that this tab hasn't heard of" {

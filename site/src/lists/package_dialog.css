@@ -1,7 +1,7 @@
 .facts { display: flex; flex-wrap: wrap; gap: 0.75rem; }
 .facts label { flex: 2 1 14rem; min-width: 0; }
-.facts label:nth-child(2) { flex: 1 1 8rem; }
-.facts label:nth-child(3) { flex-basis: 20rem; }
+.facts label:is(:nth-child(2), :nth-child(3)) { flex: 1 1 9rem; }
+.facts label:nth-child(4) { flex-basis: 20rem; }
 .contents { columns: 15rem; column-gap: 1.5rem; }
 fieldset { break-inside: avoid; gap: 0.25rem; margin-bottom: 1rem; }
 legend { font-weight: 600; }

@@ -5,13 +5,17 @@ import ../rules/home { Home, Package, Terms }
 import ../rules/items { Count, Group, Item }
 import ../rules/money
 import ../rules/names
+import ../rules/price { read_price }
 import ../store
+
+type Kind = firm | starting
 
 // Adds a package to a home, or changes `package`. A stray click outside doesn't close it, since it
 // takes a while to fill in.
 pub view PackageDialog(home: Home, package: read Package?, on.close) {
   var name: Text = package?.name else ""
   var price: Text = if package is some(known) { money.plain(known.price) } else { "" }
+  var kind: Kind = if package?.is_firm == false { :starting } else { :firm }
   var terms: Terms = package?.terms else :any_funeral
 
   // Nearly every package has the basic fee in it, and forgetting that would charge it twice.
@@ -20,17 +24,26 @@ pub view PackageDialog(home: Home, package: read Package?, on.close) {
   var problem: Text? = none
   live title = if package is none { "Add a package" } else { "Change this package" }
 
+  // Shows how a range was understood. Only the select makes a starting price firm again.
+  fn note_range() {
+    if read_price(@price) is some(:starting_at(cents)) {
+      @price = money.plain(cents)
+      @kind = :starting
+    }
+  }
+
   fn save() {
+    note_range()
     replaced: Text? = package?.name
     taken = home.packages.map(other => other.name).filter(other => other != replaced)
     @problem = names.name_problem(@name, taken)
     if @problem is not none { return }
-    cents = money.read_amount(@price) else {
-      @problem = "Please give the package one price, like 3,495."
+    cents = read_price(@price)?.amount() else {
+      @problem = "Please give the package a price, like 3,495 or 1,495-2,100."
       return
     }
 
-    entered = Package { name: names.tidy(@name), price: cents, contents: @contents, terms: @terms }
+    entered = Package { name: names.tidy(@name), price: cents, contents: @contents, terms: @terms, is_firm: @kind == :firm }
     store.change_home(home.id, it => it.save_package(entered, replaced))
 
     // Saving reads the newest list, where another tab may have just used the name.
@@ -47,7 +60,14 @@ pub view PackageDialog(home: Home, package: read Package?, on.close) {
       <h2>{@title}</h2>
       <div class="facts">
         <label>"Name" <input autofocus maxlength="60" value={edit @name}/></label>
-        <label>"Price in dollars" <input inputmode="decimal" value={edit @price}/></label>
+        <label>"Price in dollars" <input inputmode="decimal" value={edit @price} on.change={note_range()}/></label>
+        <label>
+          "Kind of price"
+          <select value={edit @kind}>
+            <option value="firm">"Firm price"</option>
+            <option value="starting">"Starting price"</option>
+          </select>
+        </label>
         <label>
           "Sold for"
           <select value={edit @terms}>

@@ -1,3 +1,4 @@
+import ./estimate { estimates_for }
 import ./example { example_plan }
 import ./home { Package }
 import ./items { Count, Item }
@@ -5,6 +6,14 @@ import ./money { Cents }
 import ./price { Price }
 
 expect read(write(example_plan())) == example_plan()
+
+test "a file from before packages had starting prices opens with the same totals" {
+  earlier = write(example_plan()).replace(`,"is_firm":true`, "")
+  expect not earlier.contains("is_firm")
+  plan = read(earlier) else panic("the file is refused")
+  expect estimates_for(plan).map(estimate => (estimate.total(), estimate.is_complete()))
+    == [(598_000, true), (586_000, true), (491_500, false)]
+}
 
 test "a file that isn't a sound plan is refused" {
   good = write(example_plan())
