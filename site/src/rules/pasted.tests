@@ -208,3 +208,23 @@ test "a surcharge or a distance isn't a lower price" (cents: Cents, added: Cents
     expect guesses("Hearse {money.dollars(cents)} {rest}") == [(:hearse, :starting_at(cents))]
   }
 }
+
+test "a price for several days or copies isn't offered as the price of one" {
+  text = """
+    Refrigeration (3 days) $225
+    Death certificates, 10 copies $220
+    Visitation (two days) $900
+    Visitation (1 day) $500
+    Limousine (7 passengers) $300
+    Transfer of remains (within 2 days) $395
+    """
+
+  expect guesses(text) == [
+    (none, :exactly(22_500)),
+    (none, :exactly(22_000)),
+    (none, :exactly(90_000)),
+    (:viewing, :exactly(50_000)),
+    (:limousine, :exactly(30_000)),
+    (:transfer, :exactly(39_500)),
+  ]
+}
