@@ -228,3 +228,68 @@ test "a price for several days or copies isn't offered as the price of one" {
     (:transfer, :exactly(39_500)),
   ]
 }
+
+const number_names: List<Text> = [
+  "one", "two", "three", "four", "five", "six", "seven", "eight", "nine", "ten",
+]
+
+// `#` stands for a number, `*` for an item's name and `$` for an amount.
+const counted_wordings: List<Text> = [
+  "* (# days) $", "*, # cars $", "* $ for # copies", "* - # certificates: $", "#-day * $",
+  "* # day $", "* $/# days", "* (up to # days)\n$", "* (# certified copies) from $",
+  "* $ (# family cars)", "*, # certified death certificates $", "*, 1-# days $",
+  "*, copies (#) $", "*, days x # $",
+]
+
+// None of these numbers is of days, cars or copies.
+const other_wordings: List<Text> = [
+  "* (# passengers) $",
+  "*, #-passenger car $",
+  "* # hours/day $",
+  "* $ per day",
+  "* $/day",
+  "* $ day",
+  "* $ copy",
+  "* $-#/day",
+  "* (1/2 day) $",
+  "* within # miles, per car $",
+  "#. Days of * $",
+  "#) Days of * $",
+  "* (# cards) $",
+  "* on weekdays # to 5 $",
+  "*, days # hours long $",
+]
+
+fn read_filled(wording: Str, name: Str, number: Str, cents: Cents) -> Finding {
+  line = wording.replace("$", money.dollars(cents)).replace("#", number).replace("*", name)
+  read_list(line).first() else panic("there's no price in {line}")
+}
+
+type Number = Int where 1 <= it <= 120
+
+test "a line is left out just when it's for several of an item that's counted" (
+  item: Standard,
+  number: Number,
+  cents: Cents,
+  is_spelled: Bool,
+  is_capitals: Bool,
+) {
+  set_time_limit(120s)
+  name = phrases(item).cut(',').0
+  written = if is_spelled and number <= 10 { number_names[number - 1] } else { "{number}" }
+  is_several = number > 1 and item is :refrigeration | :viewing | :limousine | :certificates
+  for wording in counted_wordings {
+    (text, count) = if is_capitals {
+      (wording.upper_ascii(), written.upper_ascii())
+    } else {
+      (copy wording, copy written)
+    }
+
+    found = read_filled(text, name, count, cents)
+    expect found.item == if is_several { none } else { item }
+  }
+
+  for wording in other_wordings {
+    expect read_filled(wording, name, "{number}", cents).item == item
+  }
+}
