@@ -211,6 +211,36 @@ test "pasted prices are saved as the family has checked them" {
   expect (tab.value("Hearse"), tab.value("Embalming")) == ("310", "825")
 }
 
+test "a pasted price for several starts as left out, with a note" {
+  tab = open_tab("/?step=lists")
+  add_home(tab, "Ash")
+  several: List<Text> = [
+    "Refrigeration (3 days) $225",
+    "Death certificates, 10 copies $220",
+    "Visitation (two days) $900",
+  ]
+  others: List<Text> = [
+    "Visitation (1 day) $500",
+    "Limousine (7 passengers) $300",
+    "Transfer of remains (within 2 days) $395",
+  ]
+
+  paste_list(tab, (several + others).join("\n"))
+  expect tab.texts(css(".left-out .source")) == several
+  note = "This may be the price of several. Please enter the price of one by hand."
+  expect tab.texts(css("dialog .note")) == [note, note, note]
+    and tab.count(css(".left-out .note")) == 3
+  tab.click("Save 3 prices")
+  expect (tab.value("Refrigeration"), tab.value("Death certificates")) == ("", "")
+  for (label, price) in [
+    ("Viewing", "500"),
+    ("Limousine", "300"),
+    ("Transport to the funeral home", "395"),
+  ] {
+    expect (tab.value(label), tab.value("Kind of price: {label}")) == (price, "firm")
+  }
+}
+
 test "a paste that's canceled, or has no prices, changes nothing" {
   tab = open_example()
   tab.click("Price lists")

@@ -14,5 +14,6 @@ li {
 select { flex: 0 1 16rem; width: auto; min-width: 0; }
 .source { flex: 1 1 16rem; font-size: 0.9375rem; overflow-wrap: anywhere; }
 .found { display: grid; min-width: 7rem; text-align: end; }
+.note { flex-basis: 100%; }
 .left-out :is(.source, .found) { color: var(--muted-foreground); }
 .left-out strong { font-weight: 400; text-decoration: line-through; }

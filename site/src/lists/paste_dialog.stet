@@ -92,5 +92,10 @@ view FoundLine(home: Home, edit finding: Finding) {
         }
       }
     </span>
+    if @finding.is_for_several {
+      <small class="note warning">
+        "This may be the price of several. Please enter the price of one by hand."
+      </small>
+    }
   </li>
 }

@@ -1,11 +1,13 @@
 // Guesses at the prices in text that was copied from a price list. They're only guesses, so the
 // page has the family look them over before any is saved.
 import ./items { Standard }
+import ./pasted_count { names_several }
 import ./pasted_price { price_in, spaced_words }
 import ./price { Price }
 
-// A line that has a price. `item` is none if there's no telling what it's for.
-pub data Finding { line: Text, price: Price, item: Standard? }
+// A line that has a price. `item` is none if there's no telling what it's for, or if the
+// price seems to be for several.
+pub data Finding { line: Text, price: Price, item: Standard?, is_for_several: Bool }
 
 pub fn read_list(text: Str) -> List<Finding> {
   var findings = List<Finding>()
@@ -13,7 +15,9 @@ pub fn read_list(text: Str) -> List<Finding> {
     price = price_in(line) else continue
     guess = item_in(line)
     is_repeat = findings.any(earlier => earlier.item == guess)
-    findings.push(Finding { line, price, item: if is_repeat { none } else { guess } })
+    is_for_several = guess?.unit is not none and names_several(line)
+    item = if is_repeat or is_for_several { none } else { guess }
+    findings.push(Finding { line, price, item, is_for_several })
   }
 
   findings

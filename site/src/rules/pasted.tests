@@ -229,6 +229,11 @@ test "a price for several days or copies isn't offered as the price of one" {
   ]
 }
 
+test "a line for several doesn't keep its item from a later line" {
+  expect guesses("Refrigeration, 3 days $225\nRefrigeration, per day $85")
+    == [(none, :exactly(22_500)), (:refrigeration, :exactly(8_500))]
+}
+
 const number_names: List<Text> = [
   "one", "two", "three", "four", "five", "six", "seven", "eight", "nine", "ten",
 ]
@@ -287,6 +292,7 @@ test "a line is left out just when it's for several of an item that's counted" (
 
     found = read_filled(text, name, count, cents)
     expect found.item == if is_several { none } else { item }
+    expect found.is_for_several == is_several
   }
 
   for wording in other_wordings {

@@ -113,7 +113,7 @@ fn ends_in_any(text: Str, phrases: [Text]) -> Bool {
 const amount_bytes = ascii_set("0123456789,.")
 
 // Splits text into the number that it starts with, and what follows.
-fn leading_number(text: Str) -> (Str, Str) {
+pub fn leading_number(text: Str) -> (Str, Str) {
   trimmed = text.trim()
   end = trimmed.bytes.skip(0, amount_bytes)
   (trimmed[..end].trim_end_chars(ascii_set(",.")), trimmed[end..])
