@@ -1,6 +1,6 @@
 // What has been typed and isn't saved yet. A test's tab says no when it's asked whether to leave.
-import test_tabs { BrowserTab, css }
-import ./steps { choice, open_example }
+import test_tabs { BrowserTab, css, open_tab, role }
+import ./steps { add_home, choice, enter, open_example }
 
 with test_tabs
 
@@ -95,4 +95,43 @@ test "a price that leaving its field has saved doesn't hold up a link" {
   tab.type("Urn", "95")
   tab.click("Compare")
   expect tab.texts(css(".home-card .total"))[0] == "$5,850" and tab.browser_messages().is_empty()
+}
+
+const transport = "Transport to the funeral home"
+const leaving = "Leave without saving what you’ve typed?"
+
+// Leaves Ash's list open, with transport at $400.
+fn ash_and_elm() -> BrowserTab {
+  tab = open_tab("/?step=lists")
+  for name in ["Ash", "Elm"] { add_home(tab, name) }
+  tab.click(role(:tab, "Ash"))
+  enter(tab, transport, "400")
+  tab
+}
+
+fn open_list(tab: BrowserTab) -> Text { tab.texts(css(".heading h2"))[0] }
+
+test "choosing another home's list asks before it loses a price that can't be read" {
+  tab = ash_and_elm()
+  tab.type(transport, "475 weekends")
+  tab.click(role(:tab, "Elm"))
+  expect tab.is_visible(leaving)
+  tab.click("Stay")
+  expect (open_list(tab), tab.value(transport)) == ("Ash", "475 weekends")
+  expect tab.is_visible("Write it like 395 or 995-4,500. It’s still $400.")
+
+  tab.click(role(:tab, "Elm"))
+  tab.click("Leave")
+  expect open_list(tab) == "Elm"
+  tab.click(role(:tab, "Ash"))
+  expect (open_list(tab), tab.value(transport)) == ("Ash", "400")
+}
+
+test "a price that can be read is saved, and another list opens with no question" {
+  tab = ash_and_elm()
+  tab.type(transport, "475")
+  tab.click(role(:tab, "Elm"))
+  expect open_list(tab) == "Elm" and not tab.is_visible(leaving)
+  tab.click(role(:tab, "Ash"))
+  expect tab.value(transport) == "475"
 }
