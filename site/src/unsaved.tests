@@ -1,6 +1,8 @@
 // What has been typed and isn't saved yet. A test's tab says no when it's asked whether to leave.
 import test_tabs { BrowserTab, css, open_tab, role }
-import ./steps { add_home, choice, enter, open_example }
+import ./steps { add_home, choice, enter, open_example, open_file }
+import ./rules/example { example_plan }
+import ./rules/plan_file
 
 with test_tabs
 
@@ -134,4 +136,79 @@ test "a price that can be read is saved, and another list opens with no question
   expect open_list(tab) == "Elm" and not tab.is_visible(leaving)
   tab.click(role(:tab, "Ash"))
   expect tab.value(transport) == "475"
+}
+
+// One of each kind of field that can hold text which isn't saved.
+table Draft    | step: Str     | field: Str {
+  price        | "Price lists" | "Urn"
+  fee          | "Price lists" | "Another fee that everyone has to pay here"
+  outside_cost | "Wishes"      | "Cost of Newspaper obituary"
+  wish         | "Wishes"      | "Something else from the funeral home"
+  answer       | "Compare"     | "Price of Urn at Cedar Hill"
+}
+
+const unsaved_text = "475 weekends"
+
+fn example_with(draft: Draft) -> BrowserTab {
+  tab = open_example()
+  tab.click(draft.step)
+  tab.type(draft.field, unsaved_text)
+  tab
+}
+
+// The buttons come from the screen, so one that's added later is tried too.
+test "whichever button is pressed, typing is saved or kept, unless the family says to leave" {
+  set_time_limit(5m)
+  draft = each(Draft.all)
+  first = example_with(draft)
+  labels = first.texts(css("main button"))
+  first.close()
+  expect labels.has("Leave the example")
+  for label in labels.filter(text => labels.count(other => other == text) == 1) {
+    tab = example_with(draft)
+    tab.click(css("main button", text: label))
+    if tab.is_visible(leaving) { tab.click("Stay") }
+    if tab.count(css("dialog")) > 0 { tab.press("escape") }
+
+    is_saved = (tab.stored(:session, "funeral-example") else "").contains(unsaved_text)
+    expect is_saved or tab.value(draft.field) == unsaved_text
+    tab.close()
+  }
+}
+
+test "leaving the example asks about any typing, and goes after a yes" {
+  draft = each(Draft.all)
+  tab = example_with(draft)
+  tab.click("Leave the example")
+  tab.click("Leave")
+  expect tab.is_visible("No price lists yet") and tab.browser_messages().is_empty()
+
+  // What was typed has gone, so there's nothing more to ask about.
+  add_home(tab, "Ash")
+  expect open_list(tab) == "Ash"
+}
+
+test "an arrow key or a new home would open another list too, so they ask" {
+  tab = ash_and_elm()
+  enter(tab, transport, unsaved_text)
+  tab.press_in(role(:tab, "Ash"), "right")
+  tab.click("Stay")
+  tab.click("Add a funeral home")
+  tab.click("Stay")
+  expect (open_list(tab), tab.value(transport)) == ("Ash", unsaved_text)
+
+  tab.click(role(:tab, "Ash"))
+  expect not tab.is_visible(leaving)
+  tab.click("Add a funeral home")
+  tab.click("Leave")
+  enter(tab, "Name", "Oak")
+  expect open_list(tab) == "Oak" and not tab.is_visible(leaving)
+}
+
+test "opening a file asks about typing, even if there's no saved work to replace" {
+  tab = open_tab("/?step=wishes")
+  tab.type(Draft.wish.field, unsaved_text)
+  open_file(tab, plan_file.write(example_plan()).bytes)
+  tab.click("Stay")
+  expect tab.value(Draft.wish.field) == unsaved_text
 }
