@@ -41,6 +41,7 @@ test "text that's left in the example doesn't cover the family's own price" {
   tab.click("Price lists")
   enter(tab, "Urn", "12,50")
   tab.click("Leave the example")
+  tab.click("Leave")
   expect tab.value("Urn") == "90"
 }
 

@@ -5,6 +5,7 @@ import router
 import uploads
 import widgets/dialog
 import widgets/toasts
+import ./parts/keep_typing { may_leave }
 import ./rules/plan_file
 import ./store
 
@@ -59,6 +60,8 @@ action open_file(file: File) {
     ) {
       return
     }
+  } else if not await may_leave() {
+    return
   }
 
   store.replace_own(opened)

@@ -166,7 +166,9 @@ test "whichever button is pressed, typing is saved or kept, unless the family sa
   expect labels.has("Leave the example")
   for label in labels.filter(text => labels.count(other => other == text) == 1) {
     tab = example_with(draft)
-    tab.click(css("main button", text: label))
+
+    // A click could miss, since the message about a price moves the buttons below it.
+    tab.press_in(css("main button", text: label), "enter")
     if tab.is_visible(leaving) { tab.click("Stay") }
     if tab.count(css("dialog")) > 0 { tab.press("escape") }
 

@@ -1,6 +1,7 @@
 // The first screen, which shows what the page does on the example's prices.
 import router
 import ./compare/cards { Cards }
+import ./parts/keep_typing { may_leave }
 import ./rules/estimate { estimates_for }
 import ./rules/example { example_plan }
 import ./store
@@ -62,7 +63,10 @@ pub view Welcome() {
 }
 
 pub view ExampleBanner() {
-  fn leave() {
+  action leave() {
+    skip if running
+
+    if not await may_leave() { return }
     store.close_example()
     router.push("?step=lists")
   }

@@ -2,6 +2,7 @@
 import icons { Icon }
 import widgets/dialog
 import widgets/tabs
+import ../parts/keep_typing { may_leave }
 import ../rules/home { Home }
 import ../store
 import ./home_dialog { HomeDialog }
@@ -16,6 +17,19 @@ pub view ListsScreen() {
   live homes = store.current.homes
   live selected: Home? = store.current.home(@selected_id) else @homes.first()
 
+  action select(id: Int) {
+    skip if running
+
+    if id == @selected?.id or await may_leave() { @selected_id = id }
+  }
+
+  // A new home's list takes the place of the one that's open.
+  action add_home() {
+    skip if running
+
+    if await may_leave() { @is_adding = true }
+  }
+
   <header>
     <hgroup>
       <h1>"The price lists"</h1>
@@ -23,7 +37,7 @@ pub view ListsScreen() {
         "Copy in what each list says, and leave blank what it doesn’t. A blank is never counted as free."
       </p>
     </hgroup>
-    <button class.primary={@homes.is_empty()} on.click={@is_adding = true}>
+    <button class.primary={@homes.is_empty()} on.click={add_home()}>
       <Icon name={icons.plus}/>"Add a funeral home"
     </button>
   </header>
@@ -33,7 +47,7 @@ pub view ListsScreen() {
       aria-label="Funeral homes"
       items={@homes.map(it => it.id)}
       selected={home.id}
-      on.select={@selected_id = value}
+      on.select={select(value)}
     >
       view label(id) { {store.current.home(id)?.name else ""} }
     </tabs.Tabs>
