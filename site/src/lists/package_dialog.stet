@@ -43,7 +43,14 @@ pub view PackageDialog(home: Home, package: read Package?, on.close) {
       return
     }
 
-    entered = Package { name: names.tidy(@name), price: cents, contents: @contents, terms: @terms, is_firm: @kind == :firm }
+    entered = Package {
+      name: names.tidy(@name),
+      price: cents,
+      contents: @contents,
+      terms: @terms,
+      is_firm: @kind == :firm,
+    }
+
     store.change_home(home.id, it => it.save_package(entered, replaced))
 
     // Saving reads the newest list, where another tab may have just used the name.
@@ -60,7 +67,10 @@ pub view PackageDialog(home: Home, package: read Package?, on.close) {
       <h2>{@title}</h2>
       <div class="facts">
         <label>"Name" <input autofocus maxlength="60" value={edit @name}/></label>
-        <label>"Price in dollars" <input inputmode="decimal" value={edit @price} on.change={note_range()}/></label>
+        <label>
+          "Price in dollars"
+          <input inputmode="decimal" value={edit @price} on.change={note_range()}/>
+        </label>
         <label>
           "Kind of price"
           <select value={edit @kind}>

@@ -27,7 +27,9 @@ view PackageCard(home: Home, package: Package) {
   var is_editing = false
 
   <article class="package">
-    <h4><span>{package.name}</span> <span class="price">{wording.price_text(package.listed())}</span></h4>
+    <h4>
+      <span>{package.name}</span> <span class="price">{wording.price_text(package.listed())}</span>
+    </h4>
     <p class="muted">{wording.contents(package.contents)}</p>
     if package.terms != :any_funeral { <p class="muted">{wording.sold_for(package.terms)}</p> }
     <div class="row">

@@ -16,7 +16,9 @@ pub view KeepTyping(is_unsaved: Bool) {
   }
 }
 
-// The router doesn't hear a button. So one that takes the screen's fields away has to ask this first.
+// The router doesn't hear a button. So one that takes the screen's fields away has to ask this
+// first.
 pub fn may_leave() -> Bool {
-  @unsaved_count == 0 or await dialog.confirm(question, accept: "Leave", decline: "Stay", is_destructive: true)
+  @unsaved_count == 0
+    or await dialog.confirm(question, accept: "Leave", decline: "Stay", is_destructive: true)
 }

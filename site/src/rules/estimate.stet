@@ -103,9 +103,10 @@ pub fn Estimate.saving(self) -> Int? {
 
 // If the estimate has gaps but another way has none, the family needn't pay more than that.
 pub fn Estimate.sure_alternative(self) -> Quote? {
-  claim (result is none) == (@is_complete() or every way in @ways() { not way.is_complete() })
+  spec ways = [@separately] + @packages
+  claim (result is none) == (@is_complete() or every way in ways { not way.is_complete() })
   claim if result is some(sure) {
-    (any way in @ways() { identical(way, sure) }) and sure.is_complete() and every way in @ways() {
+    (any way in ways { identical(way, sure) }) and sure.is_complete() and every way in ways {
       if way.is_complete() { sure.total() <= way.total() }
     }
   }

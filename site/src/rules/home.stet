@@ -19,7 +19,7 @@ pub data Package {
   price: Cents,
   contents: Map<Item, Count>,
   terms: Terms = :any_funeral,
-  // Otherwise `price` is only where the package starts.
+  // If this is false, `price` is a starting price.
   is_firm: Bool = true,
 }
 

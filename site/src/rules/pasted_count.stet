@@ -3,13 +3,15 @@
 import ./pasted_price { leading_number }
 
 const singular_units: List<Text> = ["day", "car", "copy", "certificate"]
+
 const plural_units: List<Text> = [
   "days", "cars", "vehicles", "limousines", "limos", "copies", "certificates",
 ]
 
 // These may come between a number and its unit, as in "10 certified copies".
 const fillers: List<Text> = [
-  "certified", "death", "family", "full", "consecutive", "calendar", "business", "additional", "extra", "or", "more", "x",
+  "certified", "death", "family", "full", "consecutive", "calendar", "business", "additional",
+  "extra", "or", "more", "x",
 ]
 
 const several_words: List<Text> = [
@@ -18,7 +20,12 @@ const several_words: List<Text> = [
 
 pub fn names_several(line: Str) -> Bool {
   // Neither the 2 of "2) Certificates" nor the 75 of "$75 day" is a count.
-  unnumbered = if line.cut(')') is (marker, some(rest)) and marker.to_int() is not none { rest } else { line }
+  unnumbered = if line.cut(')') is (marker, some(rest)) and marker.to_int() is not none {
+    rest
+  } else {
+    line
+  }
+
   pieces = unnumbered.split('$').list()
   has_count(pieces[0]) or pieces[1..].any(piece => has_count(leading_number(piece).1))
 }
@@ -27,7 +34,9 @@ fn has_count(text: Str) -> Bool {
   words = words_and_numbers(text).filter(word => not fillers.has(word))
   for i in 1..words.size {
     (first, second) = (words[i - 1], words[i])
-    if is_several(first) and (singular_units.has(second) or plural_units.has(second)) { return true }
+    if is_several(first) and (singular_units.has(second) or plural_units.has(second)) {
+      return true
+    }
   }
 
   // The number may come last, as in "Death certificates (10)".
@@ -37,16 +46,18 @@ fn has_count(text: Str) -> Bool {
 fn is_several(word: Str) -> Bool {
   if several_words.has(word) { return true }
   digits = word.trim_start_chars(ascii_set(",/"))
-  digits.bytes.last() is some('0'..='9') and digits.replace(",", "").to_float() is some(number) and number > 1.0
+  digits.bytes.last() is some('0'..='9')
+    and digits.replace(",", "").to_float() is some(number)
+    and number > 1.0
 }
 
 type Kind = letter | numeral | gap | other
 
 table kind_of(char: Char) -> Kind {
-  'a'..='z' => :letter
+  'a'..='z'                      => :letter
   '0'..='9' or ',' or '.' or '/' => :numeral
   ' ' or '-' or '‑' or '–' or '—' or '(' or ')' or ':' or '+' or '×' => :gap
-  else => :other
+  else                           => :other
 }
 
 // Splits "3-day" and "3days" in two, and keeps "1/2" and "1.5" whole.
