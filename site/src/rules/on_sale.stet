@@ -104,6 +104,7 @@ pub proof fn the_sure_alternative_can_be_bought(
       package.suits(plan.wishes) and any listed in home.packages { identical(listed, package) }
     }
 
+    prove quote_for(plan, home, sure.package) returns _
     prove sure.refusals() == 0
     on_sale_means_no_refusals(sure, plan, home)
     bills.a_total_is_the_bill_or_below_it(sure, answers)
