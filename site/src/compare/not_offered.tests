@@ -197,3 +197,21 @@ test "an outside cost never justifies a package, since someone else sells it" {
   tab.click("Compare")
   expect card(tab) == ["Complete", "$1,080", "Bought separately, as no package would save money."]
 }
+
+test "a question's Not offered button does what typing n/a does" {
+  label = each("Basic services fee", "Urn", "Flowers")
+  tab = wishing(["Urn", "Flowers"])
+  add_home(tab, "Ash")
+  tab.click("Compare")
+  unanswered = card(tab)
+  enter(tab, "Price of {label} at Ash", "n/a")
+  (saved, shown) = (tab.stored(:local, "funeral-plan"), tab.texts(css("main")))
+  tab.click("Undo")
+  expect tab.stored(:local, "funeral-plan") != saved
+
+  tab.click("Not offered: {label} at Ash")
+  expect tab.stored(:local, "funeral-plan") == saved and tab.texts(css("main")) == shown
+  expect tab.is_visible("{label}: not offered")
+  tab.click("Undo")
+  expect tab.stored(:local, "funeral-plan") != saved and card(tab) == unanswered
+}

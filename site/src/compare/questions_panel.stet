@@ -36,9 +36,10 @@ view PriceQuestion(home: Home, question: Question) {
   var typed = ""
   var problem: Text? = none
   live subject = "{question.about.label()} at {home.name}"
+  live typed_price = read_price(@typed) else Price.unlisted
+  live this_list = Place.list(home.id, question.about)
 
-  fn save(place: Place) {
-    price = read_price(@typed) else Price.unlisted
+  fn save(place: Place, price: Price) {
     if not place.takes(price) {
       @problem = if price == :not_offered and place is :all_homes(_) {
         "“Not offered” can only be saved for this home."
@@ -54,7 +55,7 @@ view PriceQuestion(home: Home, question: Question) {
     record_answer(question.about.label(), place, price)
   }
 
-  <form on.submit={save(:list(home.id, question.about))}>
+  <form on.submit={save(@this_list, @typed_price)}>
     <KeepTyping is_unsaved={not @typed.is_blank()}/>
     <p><strong>"{question.about.label()}: "</strong>{question.text}</p>
     <span class="input">
@@ -67,11 +68,20 @@ view PriceQuestion(home: Home, question: Question) {
       />
     </span>
     <button aria-label="Save {@subject}">"Save"</button>
+    if @this_list.takes(:not_offered) {
+      <button
+        type="button"
+        aria-label="Not offered: {@subject}"
+        on.click={save(@this_list, :not_offered)}
+      >
+        "Not offered"
+      </button>
+    }
     if question.about is :item(item) and uses_outside_cost(home, item) {
       <button
         type="button"
         aria-label="Save for all homes: {@subject}"
-        on.click={save(:all_homes(item))}
+        on.click={save(:all_homes(item), @typed_price)}
       >
         "Save for all homes"
       </button>
