@@ -3,6 +3,7 @@
 import json
 import test_tabs { BrowserTab, css, open_blank_tab }
 import ./model { Way, best_at, random_plan, ways_at }
+import ./rules/home { Home }
 import ./rules/money { dollars }
 import ./rules/plan { Plan }
 
@@ -24,6 +25,14 @@ fn estimates_of(plan: Plan) -> List<Way> { plan.homes.map(home => best_at(plan, 
 
 fn figure(way: Way) -> Text {
   if way.gaps.is_empty() { dollars(way.total) } else { "at least {dollars(way.total)}" }
+}
+
+// The packages that aren't sold for these wishes come last.
+fn listed_sums(plan: Plan, home: Home) -> List<Text> {
+  (ways, fewest) = (ways_at(plan, home), best_at(plan, home).refusals)
+  no_figure: Text = "not available"
+  ways.map(way => if way.refusals > fewest { no_figure } else { figure(way) })
+    + List.filled(home.packages.size + 1 - ways.size, no_figure)
 }
 
 fn lowest_complete(all: [Way]) -> Int? {
@@ -60,8 +69,7 @@ test "the cards and the running totals show what the model works out" {
     }
 
     expect tab.texts(css(".options .chosen .name")) == all.map(way => way.name)
-    expect tab.texts(css(".options .sum")).filter(text => text != "not available")
-      == plan.homes.flat_map(home => ways_at(plan, home).map(figure))
+    expect tab.texts(css(".options .sum")) == plan.homes.flat_map(home => listed_sums(plan, home))
     expect tab.texts(css(".questions form strong"))
       == all.flat_map(way => way.gaps.map(label => "{label}:"))
 

@@ -59,6 +59,22 @@ test "a home that sells only a package is priced at that package" {
   expect_society_is_cheapest(tab)
 }
 
+test "a way that's passed over for what isn't offered has no figure, and says what that is" {
+  tab = elm_and_society()
+  for label in [basic_fee] + cremation_wishes { mark_not_offered(tab, label) }
+  refused = "{basic_fee}, {cremation_wishes.join(", ")}"
+  for step in ["Compare", "Print"] {
+    tab.click(step)
+    expect tab.texts(css(".options :is(.name, .sum, small)"))[4..] == [
+      "Everything separately",
+      "not available",
+      "The home won’t sell these by themselves: {refused}.",
+      "Direct",
+      "$995",
+    ]
+  }
+}
+
 fn package_reason(name: Str, supplied: Str) -> Text {
   "With the “{name}” package, which has what the home won’t sell by itself: {supplied}."
 }
@@ -111,8 +127,10 @@ test "a dearer package is used for what only it has, and claims no saving" {
   tab = ash_with_livestream("Any funeral")
   tab.click("Compare")
   expect card(tab) == ["Complete", "$2,000", package_reason("Full", "Livestream")]
-  ways: List<Text> = ["at least $1,200", "at least $1,100", "$2,600", "$2,000"]
+  ways: List<Text> = ["not available", "not available", "$2,600", "$2,000"]
   expect tab.texts(css(".options .sum")) == ways
+  refusal = "The home won’t sell this by itself: Livestream."
+  expect tab.texts(css(".options small")) == [refusal, refusal]
   tab.click("Print")
   expect tab.texts(css(".two-parts p")) == [package_reason("Full", "Livestream")]
   expect tab.texts(css(".options .sum")) == ways
@@ -145,6 +163,9 @@ test "a package that isn't sold for these wishes supplies nothing" {
     "With the “Plain” package, which saves $100.",
     "No firm price for: Livestream.",
   ]
+
+  // Buying separately lacks no more than "Plain" does, so it keeps its figure.
+  expect tab.texts(css(".options .sum"))[..2] == ["at least $1,200", "at least $1,100"]
 }
 
 test "a package has to supply every day that's wanted" {

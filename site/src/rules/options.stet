@@ -8,7 +8,7 @@ import ./wording
 pub data Option { name: Text, total: Text, notes: List<Text>, is_chosen: Bool = false }
 
 pub fn options(estimate: Estimate) -> List<Option> {
-  // Each way comes with its own name and figure, and any other row has no figure.
+  // Each way is described in its own row, and any other row has no figure.
   spec ways = [estimate.separately] + estimate.packages
   claim result.size >= ways.size
   claim every i, way in ways { describes(result[i], way, estimate) }
@@ -30,13 +30,24 @@ pub fn options(estimate: Estimate) -> List<Option> {
 }
 
 spec fn describes(option: Option, way: Quote, estimate: Estimate) -> Bool {
-  option.total == verdict.total_text(way)
-    and option.is_chosen == (way == estimate.chosen)
-    and if way.package is some(package) { option.name == package.name }
+  option.is_chosen == (way == estimate.chosen)
+    and (if way.package is some(package) { option.name == package.name })
+    and if way.refusals() > estimate.chosen.refusals() {
+      option.total == "not available" and option.notes == [refusal_text(way)]
+    } else {
+      option.total == verdict.total_text(way)
+    }
 }
 
 fn describe(quote: Quote, estimate: Estimate) -> Option {
   claim describes(result, quote, estimate)
+
+  name: Text = quote.package?.name else "Everything separately"
+
+  // Its total leaves out what the home won't sell, so it would look like a bargain.
+  if quote.refusals() > estimate.chosen.refusals() {
+    return Option { name, total: "not available", notes: [refusal_text(quote)] }
+  }
 
   var notes = List<Text>()
   if quote.package is some(package) {
@@ -53,12 +64,15 @@ fn describe(quote: Quote, estimate: Estimate) -> Option {
   }
 
   if gaps_text(quote) is some(text) { notes.push(text) }
-  Option {
-    name: quote.package?.name else "Everything separately",
-    total: verdict.total_text(quote),
-    notes,
-    is_chosen: quote == estimate.chosen,
-  }
+  Option { name, total: verdict.total_text(quote), notes, is_chosen: quote == estimate.chosen }
+}
+
+fn refusal_text(quote: Quote) -> Text {
+  claim result.starts_with("The home won’t sell ")
+  claim result.ends_with(": {wording.labels(quote.refused())}.")
+
+  what = if quote.refusals() == 1 { "this by itself" } else { "these by themselves" }
+  "The home won’t sell {what}: {wording.labels(quote.refused())}."
 }
 
 // Names all that a quote can't price.

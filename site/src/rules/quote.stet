@@ -61,6 +61,13 @@ pub fn Quote.refusals(self) -> Int {
   @lines.count(line => line.extra() > 0 and line.is_withheld())
 }
 
+// The items that `refusals` counts.
+pub fn Quote.refused(self) -> List<Item> {
+  claim result.size == @refusals()
+
+  @lines.filter(line => line.extra() > 0 and line.is_withheld()).map(line => line.item)
+}
+
 pub fn Quote.is_complete(self) -> Bool {
   claim result == @gaps().is_empty()
   claim result
