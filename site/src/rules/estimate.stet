@@ -101,6 +101,11 @@ pub fn Estimate.saving(self) -> Int? {
   @separately.total() - @total()
 }
 
+// Whether no missing price could add to the saving.
+pub fn Estimate.is_saving_exact(self) -> Bool {
+  not @chosen.lines.any(line => line.may_save_more())
+}
+
 // If the estimate has gaps but another way has none, the family needn't pay more than that.
 pub fn Estimate.sure_alternative(self) -> Quote? {
   spec ways = [@separately] + @packages

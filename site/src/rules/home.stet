@@ -1,6 +1,6 @@
 // One funeral home's price list.
 import json { Json }
-import ./items { Count, Item }
+import ./items { Count, Item, Product }
 import ./money { Cents }
 import ./price { Price }
 
@@ -21,10 +21,16 @@ pub data Package {
   terms: Terms = :any_funeral,
   // If this is false, `price` is a starting price.
   is_firm: Bool = true,
+  allowances: Map<Product, Cents> = Map(),
 }
 
 pub fn Package.listed(self) -> Price {
   if @is_firm { :exactly(@price) } else { :starting_at(@price) }
+}
+
+// All that it includes, or has an allowance for.
+pub fn Package.named_items(self) -> List<Item> {
+  Set.of(@contents.keys() + @allowances.keys().map(product => product.item())).keys()
 }
 
 // Something that a home's list can have a price for.

@@ -114,10 +114,18 @@ pub fn cell(quote: Quote, subject: Subject) -> Cell {
 fn line_cell(line: Line) -> Cell {
   claim shows(result.text, line.charge(), line.is_gap())
   claim (result.tone == :missing) == line.is_gap()
-  claim (result.text == "In the package") == (line.included == line.count)
-  claim (result.text == "No charge") == (line.included < line.count and line.price == :exactly(0))
 
-  if line.extra() == 0 { return Cell { text: "In the package", tone: :included } }
+  spec is_within_allowance = line.allowance is some(allowance)
+    and line.price is :exactly(cents)
+    and line.extra() * cents <= allowance
+  claim (result.text == "In the package") == (line.included == line.count or is_within_allowance)
+  claim (result.text == "No charge")
+    == (line.included < line.count and line.price == :exactly(0) and line.allowance is none)
+
+  if line.is_covered() {
+    return Cell { text: "In the package", note: working(line), tone: :included }
+  }
+
   text: Text = match line.price {
     :exactly(0) => "No charge"
     :exactly(_) => dollars(line.charge())
@@ -129,12 +137,20 @@ fn line_cell(line: Line) -> Cell {
   Cell { text, note: working(line), tone: if line.is_gap() { :missing } else { :charged } }
 }
 
-// Shows how a charge for several was worked out.
+// Shows how a charge was worked out, if it has an allowance or is for several.
 fn working(line: Line) -> Text {
+  if line.extra() == 0 { return "" }
+  if line.allowance is some(cents) { return allowance_working(line, dollars(cents)) }
   each = if line.price.amount() is some(cents) { " × {dollars(cents)}" } else { "" }
   if line.included > 0 {
     return "{line.included} in the package, {line.extra()} more{each}"
   }
 
   if line.count > 1 and not each.is_empty() { "{line.count}{each}" } else { "" }
+}
+
+fn allowance_working(line: Line, allowance: Str) -> Text {
+  if line.price.amount() is none { return "with an allowance of {allowance}" }
+  price = wording.price_text(line.price)
+  "{price} {if line.is_covered() { "within" } else { "less" }} the {allowance} allowance"
 }

@@ -50,6 +50,30 @@ pub table Standard | group: Group | label: Str                      | unit: Str?
 pub type Item = standard(Standard) | fee(Text) | own(Text) | own_outside(Text)
 pub Item is Json
 
+// The items that come in models, can have an allowance, and can be bought from another seller.
+pub table Product | noun: Str {
+  casket          | "casket"
+  vault           | "vault"
+  urn             | "urn"
+}
+
+pub table Product.item(self) -> Item {
+  :casket => :standard(:casket)
+  :vault  => :standard(:vault)
+  :urn    => :standard(:urn)
+}
+
+pub fn Item.product(self) -> Product? {
+  claim every product: Product { (result == product) == (self == product.item()) }
+
+  match self {
+    :standard(:casket) => Product.casket
+    :standard(:vault) => Product.vault
+    :standard(:urn) => Product.urn
+    else => none
+  }
+}
+
 pub const basic_fee = Item.standard(:basic_services)
 
 pub fn standard_items() -> List<Item> { Standard.all.map(standard => Item.standard(standard)) }

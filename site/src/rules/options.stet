@@ -57,9 +57,9 @@ fn describe(quote: Quote, estimate: Estimate) -> Option {
       notes.push("{from}{dollars(package.price)}, plus {dollars(rest)} for what it leaves out.")
     }
 
-    unwanted = package.contents.filter((item, _) => quote.line(item) is none)
+    unwanted = package.named_items().filter(item => quote.line(item) is none)
     if not unwanted.is_empty() {
-      notes.push("You didn’t ask for: {wording.labels(unwanted.keys())}.")
+      notes.push("You didn’t ask for: {wording.labels(unwanted)}.")
     }
   }
 

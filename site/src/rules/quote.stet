@@ -1,17 +1,36 @@
 // One way to buy a family's wishes at one home: all separately, or as a package plus extras.
+import ./coverage
 import ./home { Entry, Home, Package }
 import ./items { Count, Item }
+import ./money { Cents }
 import ./plan { Plan }
 import ./price { Price }
 
 // Of the `count` that are needed, `included` come with the package. `price` is for one.
-pub data Line { key item: Item, count: Count, included: Int, price: Price }
-  where 0 <= included <= count
+pub data Line {
+  key item: Item,
+  count: Count,
+  included: Int,
+  price: Price,
+  allowance: Cents? = none,
+} where 0 <= included <= count
 
 // How many have to be bought on top of the package.
 pub fn Line.extra(self) -> Int { @count - @included }
 
-pub fn Line.charge(self) -> Int { @extra() * @price.least() }
+fn Line.before_allowance(self) -> Int { @extra() * @price.least() }
+
+pub fn Line.charge(self) -> Int { max(0, @before_allowance() - (@allowance else 0)) }
+
+// Whether the package leaves nothing to pay for it, for certain.
+pub fn Line.is_covered(self) -> Bool {
+  @extra() == 0 or (@allowance is not none and @price is :exactly(_) and @charge() == 0)
+}
+
+// Whether the package would save more if the item's price turned out to be higher.
+pub fn Line.may_save_more(self) -> Bool {
+  @price is not :exactly(_) and (@included > 0 or (@allowance else 0) > @before_allowance())
+}
 
 // A gap is something that has to be bought, and has no firm price.
 pub fn Line.is_gap(self) -> Bool { @extra() > 0 and @price is not :exactly(_) }
@@ -90,10 +109,12 @@ pub spec fn covers(lines: [Line], needs: Map<Item, Count>) -> Bool {
     })
 }
 
-// A line is charged only for the number that's needed beyond what the package has.
+// A line is charged only for the number that's needed beyond what the package has, and has the
+// allowance for its own item.
 pub spec fn charges_only_extras(quote: Quote) -> Bool {
   every line in quote.lines {
-    line.extra() == max(0, line.count - (quote.package?.contents.get(line.item) else 0))
+    line.extra() == max(0, line.count - coverage.supplied(quote.package, line.item))
+      and line.allowance == coverage.allowance(quote.package, line.item)
   }
 }
 
@@ -110,8 +131,9 @@ pub fn quote_for(plan: Plan, home: Home, package: read Package?) -> Quote {
   lines = items.in_order(needs.keys()).map(item => Line {
     item,
     count: needs[item],
-    included: min(needs[item], package?.contents.get(item) else 0),
+    included: min(needs[item], coverage.supplied(package, item)),
     price: plan.price_at(home, item),
+    allowance: coverage.allowance(package, item),
   })
 
   Quote { package, lines }

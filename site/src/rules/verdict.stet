@@ -165,7 +165,7 @@ pub fn method(estimate: Estimate) -> Text {
   claim if estimate.chosen.package is not none
       and estimate.saving() is some(saving)
       and saving > 0 {
-    if estimate.chosen.open_lines() == estimate.separately.open_lines() {
+    if estimate.is_saving_exact() {
       result.ends_with("saves {dollars(saving)}.")
     } else {
       result.ends_with("saves at least {dollars(saving)}.")
@@ -196,7 +196,6 @@ pub fn method(estimate: Estimate) -> Text {
     return "With the “{package.name}” package, which leaves less unpriced."
   }
 
-  is_exact = estimate.chosen.open_lines() == estimate.separately.open_lines()
-  amount = "{if is_exact { "" } else { "at least " }}{dollars(saving)}"
+  amount = "{if estimate.is_saving_exact() { "" } else { "at least " }}{dollars(saving)}"
   "With the “{package.name}” package, which saves {amount}."
 }
