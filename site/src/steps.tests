@@ -23,6 +23,12 @@ pub fn add_package(tab: BrowserTab, name: Str, price: Str, contents: [Str]) {
   tab.click("Save")
 }
 
+// In a package's dialog.
+pub fn give_allowance(tab: BrowserTab, label: Str, amount: Str) {
+  tab.click(choice(label))
+  tab.type("Allowance: {label}", amount)
+}
+
 pub fn open_example() -> BrowserTab {
   tab = open_tab("/")
   tab.click("Look through the example")

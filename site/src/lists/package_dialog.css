@@ -6,3 +6,17 @@
 fieldset { break-inside: avoid; gap: 0.25rem; margin-bottom: 1rem; }
 legend { font-weight: 600; }
 .choice { display: flex; flex-wrap: wrap; align-items: center; gap: 0.125rem 0.75rem; }
+
+.allowance {
+  display: flex;
+  flex: 1 0 100%;
+  flex-wrap: wrap;
+  align-items: center;
+  gap: 0.125rem 0.5rem;
+  box-sizing: border-box;
+  padding: 0 0 0.25rem 1.5rem;
+  font-size: 0.875rem;
+}
+
+.allowance .input { width: 6rem; }
+.allowance input { min-width: 0; text-align: end; }

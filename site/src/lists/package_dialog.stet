@@ -2,10 +2,10 @@ import widgets/dialog
 import ../parts/count_field { CountField }
 import ../parts/keep_typing { KeepTyping }
 import ../rules/home { Home, Package, Terms }
-import ../rules/items { Count, Group, Item }
-import ../rules/money
+import ../rules/items { Count, Group, Item, Product }
+import ../rules/money { Cents }
 import ../rules/names
-import ../rules/price { read_price }
+import ../rules/price { read_firm, read_price }
 import ../store
 
 type Kind = firm | starting
@@ -18,9 +18,8 @@ pub view PackageDialog(home: Home, package: read Package?, on.close) {
   var kind: Kind = if package?.is_firm == false { :starting } else { :firm }
   var terms: Terms = package?.terms else :any_funeral
 
-  // Nearly every package has the basic fee in it, and forgetting that would charge it twice.
-  var contents: Map<Item, Count> =
-    package?.contents else Map.of_pairs([(items.basic_fee, Count(1))])
+  var ticked = first_ticks(package)
+  var typed_allowances = Map.of(Product.all, product => (product, allowance_text(package, product)))
   var problem: Text? = none
   live title = if package is none { "Add a package" } else { "Change this package" }
 
@@ -43,12 +42,24 @@ pub view PackageDialog(home: Home, package: read Package?, on.close) {
       return
     }
 
+    var contents = @ticked, allowances = Map<Product, Cents>()
+    for product, typed in @typed_allowances {
+      if typed.is_blank() or not contents.has(product.item()) { continue }
+      allowances[product] = read_firm(typed) else {
+        @problem = "Please give the {product.noun} allowance as one amount, like 1,500."
+        return
+      }
+
+      contents.swap_remove(product.item())
+    }
+
     entered = Package {
       name: names.tidy(@name),
       price: cents,
-      contents: @contents,
+      contents,
       terms: @terms,
       is_firm: @kind == :firm,
+      allowances,
     }
 
     store.change_home(home.id, it => it.save_package(entered, replaced))
@@ -85,8 +96,11 @@ pub view PackageDialog(home: Home, package: read Package?, on.close) {
           </select>
         </label>
       </div>
-      <p class="muted">"Tick all that the price list says is included."</p>
-      <Contents listable={store.current.items_at(home)} contents={edit @contents}/>
+      <p class="muted">
+        "Tick all that the price list says is included. If it has a casket, a vault or an urn “up "
+        "to” some amount, tick that and enter the amount as its allowance."
+      </p>
+      <Contents home={home} contents={edit @ticked} allowances={edit @typed_allowances}/>
       <footer>
         if @problem is some(problem) { <p class="danger" role="alert">{problem}</p> }
         <button type="button" on.click={on.close()}>"Cancel"</button>
@@ -96,12 +110,24 @@ pub view PackageDialog(home: Home, package: read Package?, on.close) {
   </dialog.AlertDialog>
 }
 
-view Contents(listable: [Item], edit contents: Map<Item, Count>) {
+// Nearly every package has the basic fee in it, and forgetting that would charge it twice.
+fn first_ticks(package: read Package?) -> Map<Item, Count> {
+  known = package else return Map.of_pairs([(items.basic_fee, Count(1))])
+  Map.of(known.named_items(), item => (item, known.contents.get(item) else 1))
+}
+
+fn allowance_text(package: read Package?, product: Product) -> Text {
+  money.plain(package?.allowances.get(product) else return "")
+}
+
+view Contents(home: Home, edit contents: Map<Item, Count>, edit allowances: Map<Product, Text>) {
+  live listable = store.current.items_at(home)
+
   <div class="contents">
     for group in Group.all {
       <fieldset>
         <legend>{group.title}</legend>
-        for item in listable if item.group() == group key item {
+        for item in @listable if item.group() == group key item {
           <div class="choice">
             <label>
               <input
@@ -113,10 +139,28 @@ view Contents(listable: [Item], edit contents: Map<Item, Count>) {
             </label>
             if @contents.get(item) is some(count) {
               <CountField item={item} count={count} on.change={@contents[item] = value}/>
+              if item.product() is some(product) {
+                <Allowance product={product} typed={edit @allowances[product]}/>
+              }
             }
           </div>
         }
       </fieldset>
     }
+  </div>
+}
+
+view Allowance(product: Product, edit typed: Text) {
+  <div class="allowance">
+    <span class="muted">"Allowance, if any"</span>
+    <span class="input">
+      <span class="muted">"$"</span>
+      <input
+        inputmode="decimal"
+        autocomplete="off"
+        aria-label="Allowance: {product.item().label()}"
+        value={edit @typed}
+      />
+    </span>
   </div>
 }

@@ -30,7 +30,7 @@ view PackageCard(home: Home, package: Package) {
     <h4>
       <span>{package.name}</span> <span class="price">{wording.price_text(package.listed())}</span>
     </h4>
-    <p class="muted">{wording.contents(package.contents)}</p>
+    <p class="muted">{wording.contents(package)}</p>
     if package.terms != :any_funeral { <p class="muted">{wording.sold_for(package.terms)}</p> }
     <div class="row">
       <button class="link" aria-label="Change {package.name}" on.click={@is_editing = true}>

@@ -5,7 +5,7 @@ import ./money { Cents }
 
 // With none for `way`, these are about buying everything separately.
 pub fn allowance(way: read Package?, item: Item) -> Cents? {
-  (try way).allowances.get(try item.product())
+  way?.allowance(item)
 }
 
 // An allowance supplies nothing.

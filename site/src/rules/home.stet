@@ -28,6 +28,8 @@ pub fn Package.listed(self) -> Price {
   if @is_firm { :exactly(@price) } else { :starting_at(@price) }
 }
 
+pub fn Package.allowance(self, item: Item) -> Cents? { @allowances.get(try item.product()) }
+
 // All that it includes, or has an allowance for.
 pub fn Package.named_items(self) -> List<Item> {
   Set.of(@contents.keys() + @allowances.keys().map(product => product.item())).keys()

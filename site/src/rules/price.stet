@@ -34,6 +34,12 @@ pub fn read_price(typed: Str) -> Price? {
   Price.exactly(try money.read_amount(text))
 }
 
+// Reads a price that has to be firm, so a range, a blank and "n/a" are all none.
+pub fn read_firm(typed: Str) -> Cents? {
+  :exactly(cents) = try read_price(typed) else return none
+  cents
+}
+
 fn read_start(text: Str) -> Price? { Price.starting_at(try money.read_amount(text)) }
 
 fn read_range(low: Str, high: Str) -> Price? {

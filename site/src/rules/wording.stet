@@ -1,6 +1,6 @@
 // How the page explains each item.
-import ./home { Terms }
-import ./items { Count, Item, Standard }
+import ./home { Package, Terms }
+import ./items { Item, Standard }
 import ./money { dollars }
 import ./price { Price }
 
@@ -47,9 +47,15 @@ pub fn counted(item: Item, count: Int) -> Text {
   if item.unit() is none { item.label() } else { "{item.label()} ({item.quantity(count)})" }
 }
 
-pub fn contents(counts: Map<Item, Count>) -> Text {
-  if counts.is_empty() { return "Nothing is ticked as included." }
-  items.in_order(counts.keys()).map(item => counted(item, counts[item])).join(" · ")
+pub fn contents(package: Package) -> Text {
+  named = items.in_order(package.named_items())
+  if named.is_empty() { return "Nothing is ticked as included." }
+  named.map(item => content(package, item)).join(" · ")
+}
+
+fn content(package: Package, item: Item) -> Text {
+  cents = package.allowance(item) else return counted(item, package.contents[item])
+  "{item.label()} ({dollars(cents)} allowance)"
 }
 
 pub fn sold_for(terms: Terms) -> Text { "Sold only for {terms.label.lower_ascii()}." }
