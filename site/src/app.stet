@@ -8,6 +8,7 @@ import ./keeping { Keeping }
 import ./lists/lists_screen { ListsScreen }
 import ./parts/step { NextStep, Step }
 import ./print/print_screen { PrintScreen }
+import ./rules/catalog { Catalog }
 import ./rules/home { Home }
 import ./rules/plan { Plan }
 import ./store
@@ -19,9 +20,10 @@ const config = site.Config { base: "./" }
 // Whichever button starts it, the family's work isn't erased until they've said yes.
 claim before store.erase_own() { dialog.confirm returned true }
 
-// Nor is a home, a package, a fee or a wish of their own removed.
+// Nor is a home, a package, a model, a fee or a wish of their own removed.
 claim before Plan.remove_home(_, _) { dialog.confirm returned true }
 claim before Home.remove_package(_, _) { dialog.confirm returned true }
+claim before Catalog.remove_model(_, _) { dialog.confirm returned true }
 claim before Home.forget(_, _) { dialog.confirm returned true }
 claim before Plan.remove_own_item(_, _) { dialog.confirm returned true }
 

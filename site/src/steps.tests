@@ -23,6 +23,13 @@ pub fn add_package(tab: BrowserTab, name: Str, price: Str, contents: [Str]) {
   tab.click("Save")
 }
 
+pub fn add_model(tab: BrowserTab, product: Str, name: Str, price: Str) {
+  tab.click("Add a model of {product}")
+  tab.type("Name", name)
+  tab.type("Price in dollars", price)
+  tab.click("Save")
+}
+
 // In a package's dialog.
 pub fn give_allowance(tab: BrowserTab, label: Str, amount: Str) {
   tab.click(choice(label))

@@ -2,10 +2,11 @@
 // tab has the example open. The example is kept apart, so trying it can't harm their work.
 import json { Json }
 import storage
+import ./rules/catalog { Catalog }
 import ./rules/estimate { estimates_for }
 import ./rules/example { example_plan }
 import ./rules/home { Home }
-import ./rules/items { Count, Item }
+import ./rules/items { Count, Item, Product }
 import ./rules/plan { Plan }
 import ./rules/price { Price }
 
@@ -62,6 +63,10 @@ pub fn change_home(id: Int, make_change: pure fn(edit Home)) {
       if home.id == id { make_change(edit home) }
     }
   })
+}
+
+pub fn change_catalog(home_id: Int, product: Product, make_change: pure fn(edit Catalog)) {
+  change_home(home_id, home => make_change(edit home.catalogs.get_or_insert(product, Catalog {})))
 }
 
 // Returns the new home's id.

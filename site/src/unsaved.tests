@@ -78,6 +78,7 @@ test "so is whatever is typed in a dialog" {
     "Name and phone",
     "Paste its price list",
     "Add a package",
+    "Add a model of casket",
     "Change Direct Cremation",
   ] {
     tab = open_example()

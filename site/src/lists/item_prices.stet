@@ -7,6 +7,7 @@ import ../rules/items { Group, Item }
 import ../rules/price { Price }
 import ../rules/wording
 import ../store
+import ./models { Models }
 
 // What a home charges for each item by itself.
 pub view ItemPrices(home: Home) {
@@ -31,6 +32,7 @@ pub view ItemPrices(home: Home) {
             position={position}
             is_gap={@gaps.has(:item(item))}
           />
+          if item.product() is some(product) { <Models home={home} product={product}/> }
         }
         if group == :required {
           <NameForm

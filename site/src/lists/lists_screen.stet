@@ -101,7 +101,7 @@ view PriceList(home: Home) {
 action remove_home(id: Int, name: Text) {
   skip if running
 
-  detail = "Its prices and packages will be erased."
+  detail = "Its prices, models and packages will be erased."
   if await dialog.confirm(
     "Remove {name}?",
     detail: detail,

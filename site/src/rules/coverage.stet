@@ -4,9 +4,7 @@ import ./items { Item }
 import ./money { Cents }
 
 // With none for `way`, these are about buying everything separately.
-pub fn allowance(way: read Package?, item: Item) -> Cents? {
-  way?.allowance(item)
-}
+pub fn allowance(way: read Package?, item: Item) -> Cents? { way?.allowance(item) }
 
 // An allowance supplies nothing.
 pub fn supplied(way: read Package?, item: Item) -> Int {

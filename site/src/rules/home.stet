@@ -1,5 +1,6 @@
 // One funeral home's price list.
 import json { Json }
+import ./catalog { Catalog, Model }
 import ./items { Count, Item, Product }
 import ./money { Cents }
 import ./price { Price }
@@ -53,6 +54,7 @@ pub data Home {
   // The names of the fees that everyone has to pay here, besides the basic one.
   fees: List<Text> = [],
   packages: List<Package> = [],
+  catalogs: Map<Product, Catalog> = Map(),
 }
 
 pub Home is Json
@@ -83,6 +85,10 @@ pub fn Package.suits(self, wishes: Map<Item, Count>) -> Bool {
 }
 
 pub fn Home.listed(self, item: Item) -> Price { @prices.get(item) else :unlisted }
+
+pub fn Home.catalog(self, item: Item) -> read Catalog? { @catalogs.get(try item.product()) }
+
+pub fn Home.models(self, item: Item) -> List<Model> { @catalog(item)?.models else [] }
 
 // This is none for a package that has been removed.
 pub fn Home.price_of(self, entry: Entry) -> Price? {

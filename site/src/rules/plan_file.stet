@@ -1,5 +1,6 @@
 // A plan as a file, to keep or to send to a relative.
 import json { Json }
+import ./catalog { Catalog }
 import ./home { Home }
 import ./items
 import ./plan { Plan }
@@ -25,10 +26,19 @@ fn is_sound(plan: Plan) -> Bool {
     and plan.own_items.all(item => item is :own(_) | :own_outside(_))
     and plan.wishes.all((item, _) => choices.has(item) and item.group() != :required)
     and plan.homes.all(has_distinct_names)
+    and plan.homes.all(home => home.catalogs.all((_, catalog) => has_distinct_models(catalog)))
 }
 
 fn has_distinct_names(home: Home) -> Bool {
   are_distinct(home.fees) and are_distinct(home.packages.map(package => package.name))
+}
+
+// Nor may a model that's added later get the id of one that's there.
+fn has_distinct_models(catalog: Catalog) -> Bool {
+  ids = catalog.models.map(model => model.id)
+  are_distinct(ids)
+    and ids.all(id => id <= catalog.last_id)
+    and are_distinct(catalog.models.map(model => model.name))
 }
 
 fn are_distinct<T: Key + Copy>(values: [T]) -> Bool { Set.of(values).size == values.size }

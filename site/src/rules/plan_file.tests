@@ -1,7 +1,8 @@
+import ./catalog { Catalog, Model }
 import ./estimate { estimates_for }
 import ./example { example_plan }
 import ./home { Package }
-import ./items { Count, Item }
+import ./items { Count, Item, Product }
 import ./money { Cents }
 import ./price { Price }
 
@@ -43,6 +44,18 @@ test "a file is refused if the page couldn't tell its parts apart, or show its w
   for plan in unsound { expect read(write(plan)) is none }
 }
 
+test "a file is refused if two models could be confused" {
+  pine = Model { id: 1, name: "Pine", price: 99_500 }
+  catalog = each(
+    Catalog { models: [pine, Model { ..pine, name: "Oak" }], last_id: 2 },
+    Catalog { models: [pine, Model { ..pine, id: 2 }], last_id: 2 },
+    Catalog { models: [pine], last_id: 0 },
+  )
+
+  home = Home { id: 1, name: "Ash", catalogs: Map.of_pairs([(Product.casket, catalog)]) }
+  expect read(write(Plan { homes: [home] })) is none
+}
+
 // With only two names, edits often meet.
 type Name = first | second
 
@@ -54,6 +67,10 @@ type Edit =
   | add_wish(Name)
   | remove_wish(Name)
   | add_package(Name, Cents)
+  | give_allowance(Product, Cents)
+  | add_model(Product, Name, Cents)
+  | correct_model(Product, Name, Cents)
+  | remove_model(Product)
   | answer(Name, Price)
   | answer_for_all(Name, Price)
   | answer_package(Name, Price)
@@ -71,6 +88,18 @@ fn apply(edit plan: Plan, step: Edit) {
     :add_package(name, price) => {
       package = Package { name: name.name, price, contents: plan.needs(home) }
       plan.homes[0].save_package(package, name.name)
+    }
+    :give_allowance(product, cents) => for edit package in plan.homes[0].packages {
+      package.allowances[product] = cents
+    }
+    :add_model(product, name, price) =>
+      plan.homes[0].catalogs.get_or_insert(product, Catalog {}).save_model(none, name.name, price)
+    :correct_model(product, name, price) => if edit plan.homes[0].catalogs.get(product)
+        is some(catalog) {
+      catalog.save_model(catalog.last_id, name.name, price)
+    }
+    :remove_model(product) => if edit plan.homes[0].catalogs.get(product) is some(catalog) {
+      catalog.remove_model(catalog.last_id)
     }
     :answer(name, price) => plan.enter(:list(home.id, :item(own_wish(name))), price)
     :answer_package(name, price) => plan.enter(:list(home.id, :package(name.name)), price)

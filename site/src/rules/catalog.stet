@@ -1,0 +1,40 @@
+// The models of one product that a home sells.
+import ./money { Cents }
+
+pub data Model { key id: Int, name: Text, price: Cents }
+
+pub data Catalog {
+  models: List<Model> = [],
+  // No id up to this is given out again, so what's left over from one model can't find another.
+  last_id: Int = 0,
+}
+
+// Corrects the model whose id is `corrected`, or with none adds one. It does nothing if another
+// model has the name.
+pub fn Catalog.save_model(edit self, corrected: Int?, name: Str, price: Cents) {
+  // No model is lost or changed but the one that's being corrected.
+  claim every i, other in old @models {
+    if other.id != corrected { identical(@models.get(i), some(other)) }
+  }
+
+  spec is_taken = any other in old @models { other.name == name and other.id != corrected }
+  claim if is_taken { identical(self, old self) }
+  claim if not is_taken and corrected is none {
+    @models == old @models + [Model { id: @last_id, name, price }] and @last_id > old @last_id
+  }
+
+  if @models.any(other => other.name == name and other.id != corrected) { return }
+  if corrected is some(id) {
+    position = @models.find_where(model => model.id == id) else return
+    @models[position] = Model { id, name, price }
+  } else {
+    @last_id += 1
+    @models.push(Model { id: @last_id, name, price })
+  }
+}
+
+pub fn Catalog.remove_model(edit self, id: Int) {
+  claim identical(@models, (old @models).filter(model => model.id != id))
+
+  @models.retain(model => model.id != id)
+}
