@@ -1,12 +1,23 @@
-// The models of one product that a home sells.
+// The models of one product that a home sells, and the one that the family has picked.
 import ./money { Cents }
 
 pub data Model { key id: Int, name: Text, price: Cents }
 
 pub data Catalog {
   models: List<Model> = [],
+  picked_id: Int? = none,
   // No id up to this is given out again, so what's left over from one model can't find another.
   last_id: Int = 0,
+}
+
+pub fn Catalog.picked(self) -> read Model? { @models.first_where(model => model.id == @picked_id) }
+
+// With none, or the id of a model that has been removed, this clears the pick.
+pub fn Catalog.pick(edit self, id: Int?) {
+  claim identical(self, Catalog { ..old self, picked_id: @picked_id })
+  claim @picked() == @models.first_where(model => model.id == id)
+
+  @picked_id = if @models.any(model => model.id == id) { id } else { none }
 }
 
 // Corrects the model whose id is `corrected`, or with none adds one. It does nothing if another
@@ -23,6 +34,12 @@ pub fn Catalog.save_model(edit self, corrected: Int?, name: Str, price: Cents) {
     @models == old @models + [Model { id: @last_id, name, price }] and @last_id > old @last_id
   }
 
+  // A pick follows its model's corrections.
+  claim @picked_id == old @picked_id
+  claim if not is_taken and corrected is some(id) and old @picked()?.id == id {
+    @picked() == Model { id, name, price }
+  }
+
   if @models.any(other => other.name == name and other.id != corrected) { return }
   if corrected is some(id) {
     position = @models.find_where(model => model.id == id) else return
@@ -35,6 +52,8 @@ pub fn Catalog.save_model(edit self, corrected: Int?, name: Str, price: Cents) {
 
 pub fn Catalog.remove_model(edit self, id: Int) {
   claim identical(@models, (old @models).filter(model => model.id != id))
+  claim @picked_id == if old @picked_id == id { none } else { old @picked_id }
 
   @models.retain(model => model.id != id)
+  if @picked_id == id { @picked_id = none }
 }

@@ -1,13 +1,18 @@
 // What a package does toward one item. It supplies some, or gives an allowance, or does nothing.
-import ./home { Package }
+// With none for `way`, these are about buying everything separately.
+import ./home { Home, Package }
 import ./items { Item }
 import ./money { Cents }
 
-// With none for `way`, these are about buying everything separately.
-pub fn allowance(way: read Package?, item: Item) -> Cents? { way?.allowance(item) }
+// A package that simply includes an item doesn't say which model, so it allows the lowest price.
+pub fn allowance(home: Home, way: read Package?, item: Item) -> Cents? {
+  package = try way
+  if package.allowance(item) is some(stated) { return stated }
+  if package.contents.has(item) { home.lowest_price(item) } else { none }
+}
 
 // An allowance supplies nothing.
-pub fn supplied(way: read Package?, item: Item) -> Int {
-  if allowance(way, item) is not none { return 0 }
+pub fn supplied(home: Home, way: read Package?, item: Item) -> Int {
+  if allowance(home, way, item) is not none { return 0 }
   way?.contents.get(item) else 0
 }

@@ -90,6 +90,33 @@ pub fn Home.catalog(self, item: Item) -> read Catalog? { @catalogs.get(try item.
 
 pub fn Home.models(self, item: Item) -> List<Model> { @catalog(item)?.models else [] }
 
+pub fn Home.picked(self, item: Item) -> read Model? { @catalog(item)?.picked() }
+
+// The lowest of the item's models and any amount on the list. It's none if there are no models.
+pub fn Home.lowest_price(self, item: Item) -> Cents? {
+  claim (result is none) == @models(item).is_empty()
+  claim if result is some(lowest) {
+    (every model in @models(item) { lowest <= model.price })
+      and (if @listed(item).amount() is some(cents) { lowest <= cents })
+      and (@listed(item).amount() == lowest or any model in @models(item) { model.price == lowest })
+  }
+
+  of_models = try @models(item).map(model => model.price).min()
+  min(of_models, @listed(item).amount() else of_models)
+}
+
+// What the home charges for an item. Once it has models, the list can only lower where they start.
+pub fn Home.asking_price(self, item: Item) -> Price {
+  claim if @models(item).is_empty() { result == (@prices.get(item) else :unlisted) }
+  claim if @picked(item) is some(model) { result == :exactly(model.price) }
+  claim if @picked(item) is none and @lowest_price(item) is some(lowest) {
+    result == :starting_at(lowest)
+  }
+
+  if @picked(item) is some(model) { return :exactly(model.price) }
+  if @lowest_price(item) is some(lowest) { :starting_at(lowest) } else { @listed(item) }
+}
+
 // This is none for a package that has been removed.
 pub fn Home.price_of(self, entry: Entry) -> Price? {
   match entry {

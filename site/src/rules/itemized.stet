@@ -123,7 +123,7 @@ fn line_cell(line: Line) -> Cell {
     == (line.included < line.count and line.price == :exactly(0) and line.allowance is none)
 
   if line.is_covered() {
-    return Cell { text: "In the package", note: working(line), tone: :included }
+    return Cell { text: "In the package", note: note(line), tone: :included }
   }
 
   text: Text = match line.price {
@@ -134,7 +134,15 @@ fn line_cell(line: Line) -> Cell {
     :not_offered => if line.included > 0 { "No more offered" } else { "Not offered" }
   }
 
-  Cell { text, note: working(line), tone: if line.is_gap() { :missing } else { :charged } }
+  Cell { text, note: note(line), tone: if line.is_gap() { :missing } else { :charged } }
+}
+
+fn note(line: Line) -> Text {
+  claim if line.source is :model(name) { result.starts_with(name) }
+
+  shown = working(line)
+  :model(name) = line.source else return shown
+  if shown.is_empty() { name } else { "{name}, {shown}" }
 }
 
 // Shows how a charge was worked out, if it has an allowance or is for several.

@@ -44,24 +44,28 @@ pub fn uses_outside_cost(home: Home, item: Item) -> Bool {
 
 pub fn Plan.price_at(self, home: Home, item: Item) -> Price {
   // A price is never made up, and a home's own figure always comes first.
-  claim result == :unlisted
-    or result == home.prices.get(item)
-    or (item.is_outside() and result == @outside_costs.get(item))
-  claim if home.prices.get(item) is some(own) and own is :exactly(_) | :starting_at(_) {
+  spec goes_by_list = home.models(item).is_empty()
+  claim if goes_by_list {
+    result == :unlisted
+      or result == home.prices.get(item)
+      or (item.is_outside() and result == @outside_costs.get(item))
+  }
+
+  claim if goes_by_list and home.prices.get(item) is some(own) and own.amount() is not none {
     result == own
   }
 
   // A home is never said to refuse something unless its own list says so.
-  claim if result == :not_offered { home.prices.get(item) == :not_offered }
+  claim if result == :not_offered { goes_by_list and home.prices.get(item) == :not_offered }
 
-  // Nor is a price lost. Only an outside cost ever departs from the home's list, even a "Not
+  // Nor is a price lost. Only an outside cost ever departs from what the home asks, even a "Not
   // offered".
-  claim if not item.is_outside() { result == (home.prices.get(item) else :unlisted) }
+  claim if not item.is_outside() { result == home.asking_price(item) }
   claim if uses_outside_cost(home, item) {
     result.amount() == @outside_costs.get(item)?.amount() and result != :not_offered
   }
 
-  if uses_outside_cost(home, item) { @outside_cost(item) } else { home.listed(item) }
+  if uses_outside_cost(home, item) { @outside_cost(item) } else { home.asking_price(item) }
 }
 
 // Where an answer to a question goes: on one home's list, or in the family's figure for an outside

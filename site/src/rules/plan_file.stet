@@ -33,11 +33,12 @@ fn has_distinct_names(home: Home) -> Bool {
   are_distinct(home.fees) and are_distinct(home.packages.map(package => package.name))
 }
 
-// Nor may a model that's added later get the id of one that's there.
+// Nor may a model that's added later get the id of one that's there, or turn out to be picked.
 fn has_distinct_models(catalog: Catalog) -> Bool {
   ids = catalog.models.map(model => model.id)
   are_distinct(ids)
     and ids.all(id => id <= catalog.last_id)
+    and catalog.picked()?.id == catalog.picked_id
     and are_distinct(catalog.models.map(model => model.name))
 }
 

@@ -50,6 +50,7 @@ test "a file is refused if two models could be confused" {
     Catalog { models: [pine, Model { ..pine, name: "Oak" }], last_id: 2 },
     Catalog { models: [pine, Model { ..pine, id: 2 }], last_id: 2 },
     Catalog { models: [pine], last_id: 0 },
+    Catalog { models: [pine], picked_id: 2, last_id: 1 },
   )
 
   home = Home { id: 1, name: "Ash", catalogs: Map.of_pairs([(Product.casket, catalog)]) }
@@ -71,6 +72,7 @@ type Edit =
   | add_model(Product, Name, Cents)
   | correct_model(Product, Name, Cents)
   | remove_model(Product)
+  | pick_model(Product)
   | answer(Name, Price)
   | answer_for_all(Name, Price)
   | answer_package(Name, Price)
@@ -100,6 +102,9 @@ fn apply(edit plan: Plan, step: Edit) {
     }
     :remove_model(product) => if edit plan.homes[0].catalogs.get(product) is some(catalog) {
       catalog.remove_model(catalog.last_id)
+    }
+    :pick_model(product) => if edit plan.homes[0].catalogs.get(product) is some(catalog) {
+      catalog.pick(catalog.last_id)
     }
     :answer(name, price) => plan.enter(:list(home.id, :item(own_wish(name))), price)
     :answer_package(name, price) => plan.enter(:list(home.id, :package(name.name)), price)

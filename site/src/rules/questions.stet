@@ -1,10 +1,13 @@
 // What to ask a home before relying on its estimate.
+import ./catalog { Model }
 import ./estimate { Estimate }
 import ./home { Entry }
 import ./money { dollars }
 import ./quote { Line }
+import ./wording
 
-pub data Question { key about: Entry, text: Text }
+// If there are `models`, the answer is a pick among them, and not a price.
+pub data Question { key about: Entry, text: Text, models: List<Model> = [] }
 
 pub fn about_prices(estimate: Estimate) -> List<Question> {
   // There's one question for each gap.
@@ -15,8 +18,18 @@ pub fn about_prices(estimate: Estimate) -> List<Question> {
     asked.push(Question { about: :package(package.name), text: ask_for_firm(package.price, "") })
   }
 
-  asked + estimate.chosen.open_lines()
-    .map(line => Question { about: :item(line.item), text: ask(line) })
+  asked
+    + estimate.chosen.open_lines().map(line => about_line(line, estimate.home.models(line.item)))
+}
+
+fn about_line(line: Line, models: [Model]) -> Question {
+  text = if models.is_empty() { ask(line) } else { ask_about_models(models) }
+  Question { about: :item(line.item), text, models }
+}
+
+fn ask_about_models(models: [Model]) -> Text {
+  priced = wording.listing(models.map(model => "{model.name} at {dollars(model.price)}"))
+  "We have yet to pick a model. You list {priced}. Can we see what’s available?"
 }
 
 fn ask_for_firm(start: Int, per: Str) -> Text {

@@ -6,6 +6,9 @@ import ./money { Cents }
 import ./plan { Plan }
 import ./price { Price }
 
+// Where a line's price comes from.
+pub type Source = list | model(name: Text)
+
 // Of the `count` that are needed, `included` come with the package. `price` is for one.
 pub data Line {
   key item: Item,
@@ -13,6 +16,7 @@ pub data Line {
   included: Int,
   price: Price,
   allowance: Cents? = none,
+  source: Source = :list,
 } where 0 <= included <= count
 
 // How many have to be bought on top of the package.
@@ -111,17 +115,23 @@ pub spec fn covers(lines: [Line], needs: Map<Item, Count>) -> Bool {
 
 // A line is charged only for the number that's needed beyond what the package has, and has the
 // allowance for its own item.
-pub spec fn charges_only_extras(quote: Quote) -> Bool {
+pub spec fn charges_only_extras(quote: Quote, home: Home) -> Bool {
   every line in quote.lines {
-    line.extra() == max(0, line.count - coverage.supplied(quote.package, line.item))
-      and line.allowance == coverage.allowance(quote.package, line.item)
+    line.extra() == max(0, line.count - coverage.supplied(home, quote.package, line.item))
+      and line.allowance == coverage.allowance(home, quote.package, line.item)
   }
 }
 
 pub spec fn is_fair(quote: Quote, plan: Plan, home: Home) -> Bool {
   covers(quote.lines, plan.needs(home))
-    and charges_only_extras(quote)
-    and every line in quote.lines { line.price == plan.price_at(home, line.item) }
+    and charges_only_extras(quote, home)
+    and every line in quote.lines {
+      line.price == plan.price_at(home, line.item) and line.source == source_of(home, line.item)
+    }
+}
+
+fn source_of(home: Home, item: Item) -> Source {
+  if home.picked(item) is some(model) { :model(model.name) } else { :list }
 }
 
 pub fn quote_for(plan: Plan, home: Home, package: read Package?) -> Quote {
@@ -131,9 +141,10 @@ pub fn quote_for(plan: Plan, home: Home, package: read Package?) -> Quote {
   lines = items.in_order(needs.keys()).map(item => Line {
     item,
     count: needs[item],
-    included: min(needs[item], coverage.supplied(package, item)),
+    included: min(needs[item], coverage.supplied(home, package, item)),
     price: plan.price_at(home, item),
-    allowance: coverage.allowance(package, item),
+    allowance: coverage.allowance(home, package, item),
+    source: source_of(home, item),
   })
 
   Quote { package, lines }
