@@ -5,6 +5,7 @@ import ../store
 import ./cards { Cards }
 import ./itemized_table { ItemizedTable }
 import ./options_list { OptionsList }
+import ./picks { Picks }
 import ./questions_panel { QuestionsPanel }
 
 pub view CompareScreen() {
@@ -19,6 +20,7 @@ pub view CompareScreen() {
       <button on.click={Window.scroll_to("questions")}>"See what to ask"</button>
     </header>
     <Cards estimates={store.estimates}/>
+    <Picks estimates={store.estimates}/>
     <section>
       <h2>"Item by item"</h2>
       <div class="panel"><ItemizedTable shown={store.estimates} label="Item by item"/></div>

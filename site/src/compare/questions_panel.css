@@ -17,3 +17,4 @@ strong { color: var(--warning); }
 small { flex-basis: 100%; }
 .input { width: 7.5rem; }
 input { min-width: 0; text-align: end; }
+.pick { max-width: 100%; height: auto; white-space: normal; }

@@ -3,11 +3,13 @@ import widgets/toasts
 import ../parts/keep_typing { KeepTyping }
 import ../rules/estimate { Estimate }
 import ../rules/home { Home }
+import ../rules/items { Product }
 import ../rules/plan { Place, uses_outside_cost }
 import ../rules/price { Price, read_price }
 import ../rules/questions { Question }
 import ../rules/wording
 import ../store
+import ./picks
 
 // The questions for one home, with a place for each answer.
 pub view QuestionsPanel(estimate: Estimate) {
@@ -25,11 +27,35 @@ pub view QuestionsPanel(estimate: Estimate) {
     </div>
     <ul>
       for question in questions.about_prices(estimate) {
-        <li><PriceQuestion home={estimate.home} question={question}/></li>
+        <li>
+          if question.about is :item(item)
+              and item.product() is some(product)
+              and not question.models.is_empty() {
+            <ModelQuestion home={estimate.home} product={product} question={question}/>
+          } else {
+            <PriceQuestion home={estimate.home} question={question}/>
+          }
+        </li>
       }
       for text in questions.to_confirm(estimate) { <li class="muted">{text}</li> }
     </ul>
   </div>
+}
+
+view ModelQuestion(home: Home, product: Product, question: Question) {
+  <form>
+    <p><strong>"{question.about.label()}: "</strong>{question.text}</p>
+    for model in question.models {
+      <button
+        type="button"
+        class="pick"
+        aria-label="Pick {model.name}: {question.about.label()} at {home.name}"
+        on.click={picks.record_pick(home.id, product, model.id)}
+      >
+        "Pick {model.name}"
+      </button>
+    }
+  </form>
 }
 
 view PriceQuestion(home: Home, question: Question) {

@@ -31,6 +31,7 @@ pub view ItemPrices(home: Home) {
             price={home.listed(item)}
             position={position}
             is_gap={@gaps.has(:item(item))}
+            has_models={not home.models(item).is_empty()}
           />
           if item.product() is some(product) { <Models home={home} product={product}/> }
         }
@@ -49,12 +50,16 @@ pub view ItemPrices(home: Home) {
 }
 
 // Enter goes on to the next price, so that a list can be copied in without the mouse.
-view ItemPrice(home_id: Int, item: Item, price: Price, position: Int, is_gap: Bool) {
+view ItemPrice(home_id: Int, item: Item, price: Price, position: Int, is_gap: Bool, has_models: Bool) {
   <div class="item" class.gap={is_gap}>
     <div>
       <span class="label">{item.label()}</span>
       if item.unit() is some(unit) { <span class="muted">", per {unit}"</span> }
-      if is_gap { <span class="badge warning">"Price needed"</span> }
+      if is_gap {
+        <span class="badge warning">
+          if has_models { "Pick one on Compare" } else { "Price needed" }
+        </span>
+      }
       if item is :fee(name) {
         <button class="link" aria-label="Remove {name}" on.click={remove_fee(home_id, name)}>
           "Remove"

@@ -140,7 +140,7 @@ view Contents(home: Home, edit contents: Map<Item, Count>, edit allowances: Map<
             if @contents.get(item) is some(count) {
               <CountField item={item} count={count} on.change={@contents[item] = value}/>
               if item.product() is some(product) {
-                <Allowance product={product} typed={edit @allowances[product]}/>
+                <Allowance home={home} product={product} typed={edit @allowances[product]}/>
               }
             }
           </div>
@@ -150,7 +150,7 @@ view Contents(home: Home, edit contents: Map<Item, Count>, edit allowances: Map<
   </div>
 }
 
-view Allowance(product: Product, edit typed: Text) {
+view Allowance(home: Home, product: Product, edit typed: Text) {
   <div class="allowance">
     <span class="muted">"Allowance, if any"</span>
     <span class="input">
@@ -162,5 +162,11 @@ view Allowance(product: Product, edit typed: Text) {
         value={edit @typed}
       />
     </span>
+    if @typed.is_blank() and home.lowest_price(product.item()) is some(lowest) {
+      <small class="muted">
+        "This home has models, so simply including the {product.noun} allows the lowest price, "
+        "{money.dollars(lowest)}."
+      </small>
+    }
   </div>
 }

@@ -43,7 +43,9 @@ pub view HomeSheet(estimate: Estimate) {
         <li>
           <div class="answerable">
             <span><strong>"{question.about.label()}: "</strong>{question.text}</span>
-            <span class="blank" aria-hidden="true">"$"</span>
+            <span class="blank" aria-hidden="true">
+              if question.models.is_empty() { "$" } else { "Pick:" }
+            </span>
           </div>
         </li>
       }

@@ -20,6 +20,17 @@ pub fn Catalog.pick(edit self, id: Int?) {
   @picked_id = if @models.any(model => model.id == id) { id } else { none }
 }
 
+// Undoes `pick`, unless there's been a newer one.
+pub fn Catalog.take_back(edit self, id: Int?, earlier: Int?) {
+  claim if old @picked_id == id {
+    @picked() == (old @models).first_where(model => model.id == earlier)
+  } else {
+    identical(self, old self)
+  }
+
+  if @picked_id == id { @pick(earlier) }
+}
+
 // Corrects the model whose id is `corrected`, or with none adds one. It does nothing if another
 // model has the name.
 pub fn Catalog.save_model(edit self, corrected: Int?, name: Str, price: Cents) {

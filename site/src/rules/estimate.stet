@@ -1,6 +1,6 @@
 // A home's estimate: every way to buy the wishes there, and the one that's chosen.
 import ./home { Home }
-import ./items { Item }
+import ./items { Item, Product }
 import ./plan { Plan }
 import ./quote { Quote, is_fair, quote_for }
 
@@ -87,6 +87,12 @@ pub fn Estimate.ways(self) -> List<Quote> { [@separately] + @packages }
 pub fn Estimate.total(self) -> Int { @chosen.total() }
 
 pub fn Estimate.is_complete(self) -> Bool { @chosen.is_complete() }
+
+// The wishes for which there's a model to pick at this home, whether or not one has been.
+pub fn Estimate.pickable(self) -> List<Product> {
+  with_models = @separately.lines.filter(line => not @home.models(line.item).is_empty())
+  with_models.filter_map(line => line.item.product())
+}
 
 // The needs that the chosen package meets in full, and that the home won't sell by themselves.
 pub fn Estimate.only_in_package(self) -> List<Item> {
