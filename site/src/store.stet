@@ -7,6 +7,7 @@ import ./rules/estimate { estimates_for }
 import ./rules/example { example_plan }
 import ./rules/home { Home }
 import ./rules/items { Count, Item, Product }
+import ./rules/money { Cents }
 import ./rules/plan { Plan }
 import ./rules/price { Price }
 
@@ -81,6 +82,16 @@ pub fn set_price(home_id: Int, item: Item, price: Price) {
 
 pub fn set_outside_cost(item: Item, price: Price) {
   change(plan => plan.outside_costs[item] = price)
+}
+
+pub fn set_other_seller(product: Product, price: Cents?) {
+  change(plan => {
+    if price is some(cents) {
+      plan.other_sellers[product] = cents
+    } else {
+      plan.other_sellers.swap_remove(product)
+    }
+  })
 }
 
 pub fn set_wish(item: Item, count: Count?) {

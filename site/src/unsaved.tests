@@ -144,6 +144,7 @@ table Draft    | step: Str     | field: Str {
   price        | "Price lists" | "Urn"
   fee          | "Price lists" | "Another fee that everyone has to pay here"
   outside_cost | "Wishes"      | "Cost of Newspaper obituary"
+  other_seller | "Wishes"      | "Another seller’s price: Urn"
   wish         | "Wishes"      | "Something else from the funeral home"
   answer       | "Compare"     | "Price of Urn at Cedar Hill"
 }

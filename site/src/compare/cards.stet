@@ -28,6 +28,7 @@ view Card(estimate: Estimate, rank: Standing, highest: Int) {
     <Shares quote={estimate.chosen}/>
     <div class="notes">
       <p class="method">{verdict.method(estimate)}</p>
+      for text in options.unused_texts(estimate.chosen) { <p>{text}</p> }
       if options.gaps_text(estimate.chosen) is some(text) { <p class="gaps">{text}</p> }
       if options.ceiling_text(estimate) is some(text) { <p>{text}</p> }
     </div>

@@ -30,7 +30,7 @@ pub view ItemizedTable(shown: [Estimate], label: Str, amount_heading: Str? = non
       if shown.first_where(estimate => field_of(estimate) == field) is some(estimate) {
         <Entry cell={itemized.cell(estimate.chosen, subject)}/>
       } else {
-        <Entry cell={itemized.heading(subject, store.current.wishes)}/>
+        <Entry cell={itemized.heading(subject, store.current)}/>
       }
     }
   </data_table.Table>

@@ -50,7 +50,14 @@ pub view ItemPrices(home: Home) {
 }
 
 // Enter goes on to the next price, so that a list can be copied in without the mouse.
-view ItemPrice(home_id: Int, item: Item, price: Price, position: Int, is_gap: Bool, has_models: Bool) {
+view ItemPrice(
+  home_id: Int,
+  item: Item,
+  price: Price,
+  position: Int,
+  is_gap: Bool,
+  has_models: Bool,
+) {
   <div class="item" class.gap={is_gap}>
     <div>
       <span class="label">{item.label()}</span>

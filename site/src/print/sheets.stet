@@ -33,6 +33,7 @@ pub view HomeSheet(estimate: Estimate) {
       <div>
         <h3>"How this was priced"</h3>
         <p>{verdict.method(estimate)}</p>
+        for text in options.unused_texts(estimate.chosen) { <p>{text}</p> }
         if options.ceiling_text(estimate) is some(text) { <p>{text}</p> }
         <OptionsList estimate={estimate}/>
       </div>

@@ -3,16 +3,19 @@
 import ./home { Home, Package }
 import ./items { Item }
 import ./money { Cents }
+import ./plan { Plan }
 
 // A package that simply includes an item doesn't say which model, so it allows the lowest price.
-pub fn allowance(home: Home, way: read Package?, item: Item) -> Cents? {
+pub fn allowance(plan: Plan, home: Home, way: read Package?, item: Item) -> Cents? {
   package = try way
+  if plan.other_seller_price(item) is not none { return none }
   if package.allowance(item) is some(stated) { return stated }
   if package.contents.has(item) { home.lowest_price(item) } else { none }
 }
 
 // An allowance supplies nothing.
-pub fn supplied(home: Home, way: read Package?, item: Item) -> Int {
-  if allowance(home, way, item) is not none { return 0 }
+pub fn supplied(plan: Plan, home: Home, way: read Package?, item: Item) -> Int {
+  if plan.other_seller_price(item) is not none { return 0 }
+  if allowance(plan, home, way, item) is not none { return 0 }
   way?.contents.get(item) else 0
 }

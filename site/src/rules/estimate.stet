@@ -90,8 +90,9 @@ pub fn Estimate.is_complete(self) -> Bool { @chosen.is_complete() }
 
 // The wishes for which there's a model to pick at this home, whether or not one has been.
 pub fn Estimate.pickable(self) -> List<Product> {
-  with_models = @separately.lines.filter(line => not @home.models(line.item).is_empty())
-  with_models.filter_map(line => line.item.product())
+  @separately.lines
+    .filter(line => line.source != :other_seller and not @home.models(line.item).is_empty())
+    .filter_map(line => line.item.product())
 }
 
 // The needs that the chosen package meets in full, and that the home won't sell by themselves.

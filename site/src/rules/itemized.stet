@@ -2,6 +2,7 @@
 import ./estimate { Estimate }
 import ./items { Item }
 import ./money { dollars }
+import ./plan { Plan }
 import ./quote { Line, Quote }
 import ./verdict
 import ./wording
@@ -21,11 +22,16 @@ pub fn subjects(all: [Estimate]) -> List<Subject> {
 
   var rows = List<Subject>()
   if all.any(estimate => estimate.chosen.package is not none) { rows.push(:package) }
-  ordered = items.in_order(every_item(all))
+  ordered = items.in_order(every_item(all)).sorted_by(item => is_paid_outside(all, item))
   proof an_item_has_one_row(ordered)
   rows.append(ordered.map(item => Subject.item(item)))
   rows.push(:total)
   rows
+}
+
+// What comes from another seller moves down to the outside costs.
+fn is_paid_outside(all: [Estimate], item: Item) -> Bool {
+  all.any(estimate => estimate.chosen.line(item)?.is_paid_outside() == true)
 }
 
 proof fn an_item_has_one_row(ordered: [Item]) {
@@ -48,15 +54,18 @@ fn every_item(all: [Estimate]) -> List<Item> {
 }
 
 // The cell that names a row.
-pub fn heading(subject: Subject, wishes: Map<Item, items.Count>) -> Cell {
+pub fn heading(subject: Subject, plan: Plan) -> Cell {
   match subject {
     :package => Cell { text: "Package" }
     :total => Cell { text: "Total" }
     :item(item) => {
       var notes = List<Text>()
-      if item.unit() is not none { notes.push(item.quantity(wishes.get(item) else 1)) }
+      if item.unit() is not none { notes.push(item.quantity(plan.wishes.get(item) else 1)) }
       if item.group() == :required { notes.push("required") }
-      if item.is_outside() { notes.push("outside cost") }
+      if item.is_outside() or plan.other_seller_price(item) is not none {
+        notes.push("outside cost")
+      }
+
       Cell { text: item.label(), note: notes.join(", ") }
     }
   }
@@ -139,7 +148,9 @@ fn line_cell(line: Line) -> Cell {
 
 fn note(line: Line) -> Text {
   claim if line.source is :model(name) { result.starts_with(name) }
+  claim if line.source == :other_seller { result == "from another seller" }
 
+  if line.source == :other_seller { return "from another seller" }
   shown = working(line)
   :model(name) = line.source else return shown
   if shown.is_empty() { name } else { "{name}, {shown}" }

@@ -86,6 +86,20 @@ pub fn gaps_text(quote: Quote) -> Text? {
   "No firm price for: {wording.with_commas(quote.gaps().map(gap => gap.label()))}."
 }
 
+// A sentence for each thing in a package that goes unused, since another seller's takes its place.
+pub fn unused_texts(quote: Quote) -> List<Text> {
+  package = quote.package else return []
+  var texts = List<Text>()
+  for line in quote.lines {
+    if line.source != :other_seller or not package.named_items().has(line.item) { continue }
+    noun = (line.item.product() else panic("only a product has another seller")).noun
+    unused: Text = if package.allowance(line.item) is none { noun } else { "{noun} allowance" }
+    texts.push("The package’s {unused} goes unused, as your {noun} is from another seller.")
+  }
+
+  texts
+}
+
 pub fn ceiling_text(estimate: Estimate) -> Text? {
   claim if estimate.sure_alternative() is some(sure) {
     result is some(text)

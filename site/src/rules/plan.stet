@@ -1,7 +1,8 @@
 // All that a family has entered.
 import json { Json }
 import ./home { Entry, Home }
-import ./items { Count, Item }
+import ./items { Count, Item, Product }
+import ./money { Cents }
 import ./price { Price }
 
 pub data Plan {
@@ -11,6 +12,8 @@ pub data Plan {
   own_items: List<Item> = [],
   // What the cemetery, the newspaper and others charge, whichever home is used.
   outside_costs: Map<Item, Price> = Map(),
+  // The firm prices of what the family buys from another seller, and not from any home.
+  other_sellers: Map<Product, Cents> = Map(),
   // No id up to this is given out again. So a dialog or an Undo that's left over from one home
   // can't find another.
   last_id: Int = 0,
@@ -42,9 +45,15 @@ pub fn uses_outside_cost(home: Home, item: Item) -> Bool {
   item.is_outside() and home.listed(item).amount() is none
 }
 
+pub fn Plan.other_seller_price(self, item: Item) -> Cents? {
+  @other_sellers.get(try item.product())
+}
+
 pub fn Plan.price_at(self, home: Home, item: Item) -> Price {
-  // A price is never made up, and a home's own figure always comes first.
-  spec goes_by_list = home.models(item).is_empty()
+  claim if @other_seller_price(item) is some(cents) { result == :exactly(cents) }
+
+  // Otherwise a price is never made up, and a home's own figure always comes first.
+  spec goes_by_list = @other_seller_price(item) is none and home.models(item).is_empty()
   claim if goes_by_list {
     result == :unlisted
       or result == home.prices.get(item)
@@ -60,11 +69,15 @@ pub fn Plan.price_at(self, home: Home, item: Item) -> Price {
 
   // Nor is a price lost. Only an outside cost ever departs from what the home asks, even a "Not
   // offered".
-  claim if not item.is_outside() { result == home.asking_price(item) }
+  claim if not item.is_outside() and @other_seller_price(item) is none {
+    result == home.asking_price(item)
+  }
+
   claim if uses_outside_cost(home, item) {
     result.amount() == @outside_costs.get(item)?.amount() and result != :not_offered
   }
 
+  if @other_seller_price(item) is some(cents) { return :exactly(cents) }
   if uses_outside_cost(home, item) { @outside_cost(item) } else { home.asking_price(item) }
 }
 

@@ -73,6 +73,7 @@ type Edit =
   | correct_model(Product, Name, Cents)
   | remove_model(Product)
   | pick_model(Product)
+  | buy_elsewhere(Product, Cents)
   | answer(Name, Price)
   | answer_for_all(Name, Price)
   | answer_package(Name, Price)
@@ -106,6 +107,7 @@ fn apply(edit plan: Plan, step: Edit) {
     :pick_model(product) => if edit plan.homes[0].catalogs.get(product) is some(catalog) {
       catalog.pick(catalog.last_id)
     }
+    :buy_elsewhere(product, cents) => plan.other_sellers[product] = cents
     :answer(name, price) => plan.enter(:list(home.id, :item(own_wish(name))), price)
     :answer_package(name, price) => plan.enter(:list(home.id, :package(name.name)), price)
     :answer_for_all(name, price) => plan.enter(:all_homes(own_wish(name)), price)

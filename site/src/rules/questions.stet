@@ -70,7 +70,10 @@ pub fn to_confirm(estimate: Estimate) -> List<Text> {
 }
 
 fn is_added_by_home(line: Line) -> Bool {
-  line.extra() > 0 and line.allowance is none and line.item.group() is not :required | :outside
+  line.extra() > 0
+    and line.allowance is none
+    and line.item.group() != :required
+    and not line.is_paid_outside()
 }
 
 // The same questions, ready to paste into an email.

@@ -7,7 +7,7 @@ import ./plan { Plan }
 import ./price { Price }
 
 // Where a line's price comes from.
-pub type Source = list | model(name: Text)
+pub type Source = list | model(name: Text) | other_seller
 
 // Of the `count` that are needed, `included` come with the package. `price` is for one.
 pub data Line {
@@ -38,6 +38,8 @@ pub fn Line.may_save_more(self) -> Bool {
 
 // A gap is something that has to be bought, and has no firm price.
 pub fn Line.is_gap(self) -> Bool { @extra() > 0 and @price is not :exactly(_) }
+
+pub fn Line.is_paid_outside(self) -> Bool { @item.is_outside() or @source == :other_seller }
 
 // Whether the home won't sell the item by itself. Someone else sells an outside cost.
 pub fn Line.is_withheld(self) -> Bool { @price == :not_offered and not @item.is_outside() }
@@ -115,22 +117,24 @@ pub spec fn covers(lines: [Line], needs: Map<Item, Count>) -> Bool {
 
 // A line is charged only for the number that's needed beyond what the package has, and has the
 // allowance for its own item.
-pub spec fn charges_only_extras(quote: Quote, home: Home) -> Bool {
+pub spec fn charges_only_extras(quote: Quote, plan: Plan, home: Home) -> Bool {
   every line in quote.lines {
-    line.extra() == max(0, line.count - coverage.supplied(home, quote.package, line.item))
-      and line.allowance == coverage.allowance(home, quote.package, line.item)
+    line.extra() == max(0, line.count - coverage.supplied(plan, home, quote.package, line.item))
+      and line.allowance == coverage.allowance(plan, home, quote.package, line.item)
   }
 }
 
 pub spec fn is_fair(quote: Quote, plan: Plan, home: Home) -> Bool {
   covers(quote.lines, plan.needs(home))
-    and charges_only_extras(quote, home)
+    and charges_only_extras(quote, plan, home)
     and every line in quote.lines {
-      line.price == plan.price_at(home, line.item) and line.source == source_of(home, line.item)
+      line.price == plan.price_at(home, line.item)
+        and line.source == source_of(plan, home, line.item)
     }
 }
 
-fn source_of(home: Home, item: Item) -> Source {
+fn source_of(plan: Plan, home: Home, item: Item) -> Source {
+  if plan.other_seller_price(item) is not none { return :other_seller }
   if home.picked(item) is some(model) { :model(model.name) } else { :list }
 }
 
@@ -141,10 +145,10 @@ pub fn quote_for(plan: Plan, home: Home, package: read Package?) -> Quote {
   lines = items.in_order(needs.keys()).map(item => Line {
     item,
     count: needs[item],
-    included: min(needs[item], coverage.supplied(home, package, item)),
+    included: min(needs[item], coverage.supplied(plan, home, package, item)),
     price: plan.price_at(home, item),
-    allowance: coverage.allowance(home, package, item),
-    source: source_of(home, item),
+    allowance: coverage.allowance(plan, home, package, item),
+    source: source_of(plan, home, item),
   })
 
   Quote { package, lines }

@@ -1,6 +1,5 @@
 // Where the money in a quote goes.
-import ./items { Item }
-import ./quote { Quote }
+import ./quote { Line, Quote }
 
 pub table Share | label: Str {
   package       | "Package"
@@ -11,20 +10,17 @@ pub table Share | label: Str {
 
 pub fn amount(quote: Quote, share: Share) -> Int {
   if share == :package { return quote.package_price() }
-  quote.lines.sum(line => if share_of(line.item) == share { line.charge() } else { 0 })
+  quote.lines.sum(line => if share_of(line) == share { line.charge() } else { 0 })
 }
 
 pub fn has_gap(quote: Quote, share: Share) -> Bool {
   if share == :package { return quote.has_starting_package() }
-  quote.lines.any(line => share_of(line.item) == share and line.is_gap())
+  quote.lines.any(line => share_of(line) == share and line.is_gap())
 }
 
-fn share_of(item: Item) -> Share {
-  match item.group() {
-    :required => :required
-    :outside => :outside
-    else => :separate
-  }
+fn share_of(line: Line) -> Share {
+  if line.is_paid_outside() { return :outside }
+  if line.item.group() == :required { :required } else { :separate }
 }
 
 pub proof fn the_shares_add_up(quote: Quote) {

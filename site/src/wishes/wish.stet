@@ -4,6 +4,7 @@ import ../parts/price_field { PriceField }
 import ../rules/items { Count, Item }
 import ../rules/wording
 import ../store
+import ./other_seller { OtherSeller }
 
 // One item to tick, with what it means, and then how many are wanted and what it costs outside.
 pub view Wish(item: Item) {
@@ -44,6 +45,7 @@ view Details(item: Item, count: Count) {
         on.change={store.set_outside_cost(item, value)}
       />
     }
+    if item.product() is some(product) { <OtherSeller product={product}/> }
   </div>
 }
 

@@ -1,0 +1,107 @@
+// What the page shows when the casket comes from another seller.
+import test_tabs { BrowserTab, css, open_tab }
+import ../steps { add_package, choice, enter, open_file }
+import ./ash_and_elm {
+  ash_and_elm, card, casket_row, open_list, remove_casket, services, steel_and_poplar,
+}
+
+with test_tabs
+
+const field = "Another seller’s price: Casket"
+const no_package = "Bought separately, as no package is listed for these wishes."
+
+fn set_seller(tab: BrowserTab, typed: Str) {
+  tab.click("Wishes")
+  enter(tab, field, typed)
+  tab.click("Compare")
+}
+
+fn expect_the_same_casket(tab: BrowserTab) {
+  expect card(tab, 1)
+    == ["Cheapest", "$4,100", "Bought separately, as no package would save money."]
+  expect card(tab, 2) == ["$250 more", "$4,350", no_package]
+  expect tab.texts(css(".options .sum")) == ["$4,100", "$5,000", "$4,350"]
+  expect tab.texts(css(".home-card dl div:last-child :is(dt, dd)"))
+    == ["Outside costs", "$1,100", "Outside costs", "$1,100"]
+  marked = "$1,100 from another seller"
+  expect casket_row(tab) == ["Casket outside cost", marked, marked]
+  expect tab.count(css(".picks")) == 0 and tab.count(css(".questions li")) == 2
+}
+
+test "another seller's casket counts at every home, until its field is cleared" {
+  tab = steel_and_poplar()
+  set_seller(tab, "1,100")
+  expect_the_same_casket(tab)
+  tab.reload()
+  expect_the_same_casket(tab)
+  tab.click("Save to a file")
+  relative = open_tab("/", browser: "relative")
+  open_file(relative, tab.downloads()[0].body)
+  expect_the_same_casket(relative)
+
+  set_seller(tab, "")
+  expect tab.texts(css(".home-card .total")) == ["$4,200", "$4,650"]
+  expect tab.texts(css(".picks option:checked")) == ["Steel, $1,800", "Poplar, $1,400"]
+}
+
+test "a home's Not offered doesn't count then, and nor does a pick that's still to be made" {
+  tab = ash_and_elm()
+  open_list(tab, "Elm")
+  for name in ["Poplar", "Bronze"] { remove_casket(tab, name) }
+  enter(tab, "Casket", "n/a")
+  set_seller(tab, "1,100")
+  expect_the_same_casket(tab)
+}
+
+test "anything but a firm price or a blank is turned down" {
+  tab = ash_and_elm()
+  set_seller(tab, "1,100")
+  tab.click("Wishes")
+  for typed in ["900 to 1,200", "from 900", "n/a", "cheap", "-5"] {
+    enter(tab, field, typed)
+    expect tab.is_visible("Write one firm price, like 1,100, or leave it blank. It’s still $1,100.")
+    expect tab.texts(css(".running strong")) == ["$4,100", "$4,350"]
+  }
+}
+
+test "its row is among the outside costs, and it counts only while it's wished" {
+  tab = ash_and_elm()
+  set_seller(tab, "1,100")
+  tab.click("Wishes")
+  for label in ["Livestream", "Flowers"] { tab.click(choice(label)) }
+  tab.click("Compare")
+  expect tab.texts(css(".itemized td:first-child .figure"))[3..]
+    == ["Livestream", "Casket", "Flowers", "Total"]
+  tab.click("Wishes")
+  tab.click(choice("Casket"))
+  expect tab.texts(css(".running strong")) == ["at least $3,000", "at least $3,250"]
+}
+
+// "Simple" costs $2,800 here.
+fn with_cheap_package() -> BrowserTab {
+  tab = steel_and_poplar()
+  open_list(tab, "Ash")
+  tab.click("Change Simple")
+  enter(tab, "Price in dollars", "2,800")
+  set_seller(tab, "1,100")
+  tab
+}
+
+test "the card and the sheet say what goes unused in the package" {
+  tab = with_cheap_package()
+  open_list(tab, "Elm")
+  add_package(tab, "Classic", "3,000", services + ["Casket"])
+  tab.click("Compare")
+  notes: List<Text> = [
+    "With the “Simple” package, which saves $200.",
+    "The package’s casket allowance goes unused, as your casket is from another seller.",
+    "With the “Classic” package, which saves $250.",
+    "The package’s casket goes unused, as your casket is from another seller.",
+  ]
+
+  expect tab.texts(css(".home-card .total")) == ["$3,900", "$4,100"]
+  expect tab.texts(css(".home-card .notes p")) == notes
+  expect tab.count(css(".questions li")) == 2
+  tab.click("Print")
+  expect tab.texts(css(".two-parts p")) == notes
+}
