@@ -1,10 +1,11 @@
 import icons { Icon }
 import ../rules/estimate { Estimate }
 import ../rules/options { options }
+import ../store
 
 pub view OptionsList(estimate: Estimate) {
   <ul class="options">
-    for i, option in options(estimate) key i {
+    for i, option in options(store.current, estimate) key i {
       <li class.chosen={option.is_chosen}>
         <div class="line">
           <span>

@@ -105,3 +105,28 @@ test "the card and the sheet say what goes unused in the package" {
   tab.click("Print")
   expect tab.texts(css(".two-parts p")) == notes
 }
+
+test "a package that's only with the home's casket isn't available without one" {
+  tab = with_cheap_package()
+  open_list(tab, "Ash")
+  tab.click("Change Simple")
+  tab.click(choice("Only with the home’s casket"))
+  tab.click("Save")
+  tab.reload()
+  expect tab.texts(css(".package p")).last() == "Only with the home’s casket."
+  unavailable: List<Text> = ["Simple", "not available", "Only with the home’s casket."]
+  for step in ["Print", "Compare"] {
+    tab.click(step)
+    expect tab.texts(css(".options li:nth-child(2) :is(.name, .sum, small)")) == unavailable
+  }
+
+  expect card(tab, 1) == ["Cheapest", "$4,100", no_package]
+  set_seller(tab, "")
+  expect card(tab, 1) == ["Cheapest", "$3,100", "With the “Simple” package, which saves $1,700."]
+
+  tab.click("Wishes")
+  tab.click(choice("Casket"))
+  tab.click("Compare")
+  expect card(tab, 1) == ["Cheapest", "$3,000", no_package]
+  expect tab.texts(css(".options li:nth-child(2) :is(.name, .sum, small)")) == unavailable
+}

@@ -6,6 +6,7 @@ import ../rules/items { Count, Group, Item, Product }
 import ../rules/money { Cents }
 import ../rules/names
 import ../rules/price { read_firm, read_price }
+import ../rules/wording
 import ../store
 
 type Kind = firm | starting
@@ -17,7 +18,7 @@ pub view PackageDialog(home: Home, package: read Package?, on.close) {
   var price: Text = if package is some(known) { money.plain(known.price) } else { "" }
   var kind: Kind = if package?.is_firm == false { :starting } else { :firm }
   var terms: Terms = package?.terms else :any_funeral
-
+  var needs_home_casket = package?.needs_home_casket == true
   var ticked = first_ticks(package)
   var typed_allowances = Map.of(Product.all, product => (product, allowance_text(package, product)))
   var problem: Text? = none
@@ -60,6 +61,7 @@ pub view PackageDialog(home: Home, package: read Package?, on.close) {
       terms: @terms,
       is_firm: @kind == :firm,
       allowances,
+      needs_home_casket: @needs_home_casket,
     }
 
     store.change_home(home.id, it => it.save_package(entered, replaced))
@@ -96,6 +98,10 @@ pub view PackageDialog(home: Home, package: read Package?, on.close) {
           </select>
         </label>
       </div>
+      <label>
+        <input type="checkbox" checked={edit @needs_home_casket}/>
+        {wording.home_casket_only}
+      </label>
       <p class="muted">
         "Tick all that the price list says is included. If it has a casket, a vault or an urn “up "
         "to” some amount, tick that and enter the amount as its allowance."

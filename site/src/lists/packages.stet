@@ -32,6 +32,7 @@ view PackageCard(home: Home, package: Package) {
     </h4>
     <p class="muted">{wording.contents(package)}</p>
     if package.terms != :any_funeral { <p class="muted">{wording.sold_for(package.terms)}</p> }
+    if package.needs_home_casket { <p class="muted">"{wording.home_casket_only}."</p> }
     <div class="row">
       <button class="link" aria-label="Change {package.name}" on.click={@is_editing = true}>
         "Change"

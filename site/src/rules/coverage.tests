@@ -5,6 +5,8 @@ import ./options { options }
 import ./price { Price }
 import ./verdict { method }
 
+const urn_and_hearse = wishing([(:urn, 1), (:hearse, 1)])
+
 // The package has the $1,000 fee for $1,100, and allows $200 for an urn and $900 for a casket,
 // which isn't wanted.
 fn urn_at(price: Price) -> Estimate {
@@ -12,13 +14,14 @@ fn urn_at(price: Price) -> Estimate {
   package.allowances = Map.of_pairs([(Product.urn, Cents(20_000)), (Product.casket, Cents(90_000))])
   var home = home_with("Ash", [(:basic_services, 1000), (:hearse, 300)], [package])
   home.prices[:standard(:urn)] = price
-  estimate_for(wishing([(:urn, 1), (:hearse, 1)]), home)
+  estimate_for(urn_and_hearse, home)
 }
 
 test "what's left of an allowance pays for nothing else" {
   expect urn_at(:exactly(15_000)).total() == 140_000
   expect urn_at(:exactly(25_000)).total() == 145_000
-  expect options(urn_at(:exactly(15_000)))[1].notes.last() == "You didn’t ask for: Casket."
+  expect options(urn_and_hearse, urn_at(:exactly(15_000)))[1].notes.last()
+    == "You didn’t ask for: Casket."
 }
 
 test "an allowance doesn't supply an item or settle its price" {

@@ -23,14 +23,14 @@ pub fn estimate_for(plan: Plan, home: Home) -> Estimate {
   claim result.chosen == quote_for(plan, home, result.chosen.package)
 
   // Each package that's sold for these wishes is priced, once, and no other is.
-  spec on_offer = home.packages.filter(package => package.suits(plan.wishes))
+  spec on_offer = home.packages.filter(package => plan.can_use(package))
   claim result.packages.size == on_offer.size
   claim every i, way in result.packages { identical(way, quote_for(plan, home, on_offer[i])) }
   claim result.chosen == result.separately or result.packages.has(result.chosen)
 
   // A package is chosen only if it's the home's and is sold for these wishes.
   claim if result.chosen.package is some(package) {
-    home.packages.has(package) and package.suits(plan.wishes)
+    home.packages.has(package) and plan.can_use(package)
   }
 
   // Unless it has fewer refusals than buying separately, its total also has to be no higher.
@@ -44,11 +44,11 @@ pub fn estimate_for(plan: Plan, home: Home) -> Estimate {
   // No package is passed over that has fewer refusals, or as few and would cost less, or ties on
   // both and leaves fewer gaps.
   claim every package in home.packages {
-    if package.suits(plan.wishes) { is_as_good(result.chosen, quote_for(plan, home, package)) }
+    if plan.can_use(package) { is_as_good(result.chosen, quote_for(plan, home, package)) }
   }
 
   separately = quote_for(plan, home, none)
-  suitable = home.packages.filter(package => package.suits(plan.wishes))
+  suitable = home.packages.filter(package => plan.can_use(package))
   packages = suitable.map(package => quote_for(plan, home, package))
   chosen = best_of(separately, packages)
   Estimate { home, separately, packages, chosen }

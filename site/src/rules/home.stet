@@ -23,6 +23,7 @@ pub data Package {
   // If this is false, `price` is a starting price.
   is_firm: Bool = true,
   allowances: Map<Product, Cents> = Map(),
+  needs_home_casket: Bool = false,
 }
 
 pub fn Package.listed(self) -> Price {
@@ -68,7 +69,7 @@ table allows(terms: Terms, is_cremation: Bool, has_gathering: Bool) -> Bool {
   _                 | _     | _     => false
 }
 
-// Whether the home would sell this package to a family with these wishes.
+// Whether this package is sold for the kind of funeral that these wishes make.
 pub fn Package.suits(self, wishes: Map<Item, Count>) -> Bool {
   spec is_cremation = wishes.has(:standard(:cremation))
   spec is_direct = not wishes.has(:standard(:viewing)) and not wishes.has(:standard(:ceremony))

@@ -26,7 +26,7 @@ spec fn is_on_sale(plan: Plan, home: Home, package: read Package?) -> Bool {
 // The way is one of the home's, is sold for these wishes, and needs nothing that's withheld.
 pub spec fn can_buy(plan: Plan, home: Home, way: Package?) -> Bool {
   (if way is some(package) {
-    package.suits(plan.wishes) and any listed in home.packages { identical(listed, package) }
+    plan.can_use(package) and any listed in home.packages { identical(listed, package) }
   })
     and quote_for(plan, home, way) returns _
     and is_on_sale(plan, home, way)
@@ -101,7 +101,7 @@ pub proof fn the_sure_alternative_can_be_bought(
     prove every way in estimate_for(plan, home).ways() { is_fair(way, plan, home) }
     prove is_fair(sure, plan, home)
     prove if sure.package is some(package) {
-      package.suits(plan.wishes) and any listed in home.packages { identical(listed, package) }
+      plan.can_use(package) and any listed in home.packages { identical(listed, package) }
     }
 
     prove quote_for(plan, home, sure.package) returns _

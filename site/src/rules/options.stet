@@ -1,13 +1,15 @@
 // Describes each way of buying that an estimate weighed, so that the family can check its choice.
 import ./estimate { Estimate }
+import ./home { Package }
 import ./money { dollars }
+import ./plan { Plan }
 import ./quote { Quote }
 import ./verdict
 import ./wording
 
 pub data Option { name: Text, total: Text, notes: List<Text>, is_chosen: Bool = false }
 
-pub fn options(estimate: Estimate) -> List<Option> {
+pub fn options(plan: Plan, estimate: Estimate) -> List<Option> {
   // Each way is described in its own row, and any other row has no figure.
   spec ways = [estimate.separately] + estimate.packages
   claim result.size >= ways.size
@@ -22,11 +24,23 @@ pub fn options(estimate: Estimate) -> List<Option> {
     all.push(Option {
       name: package.name,
       total: "not available",
-      notes: [wording.sold_for(package.terms)],
+      notes: unmet_terms(plan, package),
     })
   }
 
   all
+}
+
+fn unmet_terms(plan: Plan, package: Package) -> List<Text> {
+  claim result.is_empty() == plan.can_use(package)
+
+  var reasons = List<Text>()
+  if not package.suits(plan.wishes) { reasons.push(wording.sold_for(package.terms)) }
+  if package.needs_home_casket and not plan.buys_home_casket() {
+    reasons.push("{wording.home_casket_only}.")
+  }
+
+  reasons
 }
 
 spec fn describes(option: Option, way: Quote, estimate: Estimate) -> Bool {

@@ -1,6 +1,6 @@
 // All that a family has entered.
 import json { Json }
-import ./home { Entry, Home }
+import ./home { Entry, Home, Package }
 import ./items { Count, Item, Product }
 import ./money { Cents }
 import ./price { Price }
@@ -47,6 +47,20 @@ pub fn uses_outside_cost(home: Home, item: Item) -> Bool {
 
 pub fn Plan.other_seller_price(self, item: Item) -> Cents? {
   @other_sellers.get(try item.product())
+}
+
+pub fn Plan.buys_home_casket(self) -> Bool {
+  @wishes.has(:standard(:casket)) and not @other_sellers.has(:casket)
+}
+
+// Whether a home would sell this package to this family.
+pub fn Plan.can_use(self, package: Package) -> Bool {
+  spec has_no_home_casket =
+    not @wishes.has(:standard(:casket)) or @other_seller_price(:standard(:casket)) is not none
+  claim result
+    == (package.suits(@wishes) and not (package.needs_home_casket and has_no_home_casket))
+
+  package.suits(@wishes) and (@buys_home_casket() or not package.needs_home_casket)
 }
 
 pub fn Plan.price_at(self, home: Home, item: Item) -> Price {

@@ -16,6 +16,24 @@ test "a file from before packages had starting prices opens with the same totals
     == [(598_000, true), (586_000, true), (491_500, false)]
 }
 
+test "so does a file from before there were models, allowances and other sellers" {
+  var earlier = write(example_plan())
+  for field in [
+    `"allowances":[]`,
+    `"needs_home_casket":false`,
+    `"catalogs":[]`,
+    `"other_sellers":[]`,
+  ] {
+    expect earlier.contains(field)
+    earlier = earlier.replace(",{field}", "")
+    expect not earlier.contains(field)
+  }
+
+  plan = read(earlier) else panic("the file is refused")
+  expect estimates_for(plan).map(estimate => (estimate.total(), estimate.is_complete()))
+    == [(598_000, true), (586_000, true), (491_500, false)]
+}
+
 test "a file that isn't a sound plan is refused" {
   good = write(example_plan())
   damaged = [

@@ -60,6 +60,8 @@ fn content(package: Package, item: Item) -> Text {
 
 pub fn sold_for(terms: Terms) -> Text { "Sold only for {terms.label.lower_ascii()}." }
 
+pub const home_casket_only = "Only with the home’s casket"
+
 // What to look for on a price list, since those have a language of their own.
 pub fn listed_as(item: Item) -> Str {
   :standard(standard) = item else return ""
