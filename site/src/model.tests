@@ -1,8 +1,9 @@
 // Random plans, and a slow model of what they come to. The model follows README.md and buys one
 // unit at a time. It calls none of the rules, so it can't share their mistakes.
 import random
+import ./rules/catalog { Catalog, Model }
 import ./rules/home { Home, Package, Terms }
-import ./rules/items { Count, Item }
+import ./rules/items { Count, Item, Product }
 import ./rules/plan { Plan }
 import ./rules/price { Price }
 
@@ -10,10 +11,26 @@ const basic_fee = Item.standard(:basic_services)
 const records_fee = Item.fee("Records fee")
 const viewing = Item.standard(:viewing)
 const cremation = Item.standard(:cremation)
+const urn = Item.standard(:urn)
+const casket = Item.standard(:casket)
+const vault = Item.standard(:vault)
 const certificates = Item.standard(:certificates)
 
 // These are in the order that the page lists them.
-const all_items: List<Item> = [basic_fee, records_fee, viewing, cremation, certificates]
+const all_items: List<Item> = [
+  basic_fee,
+  records_fee,
+  viewing,
+  cremation,
+  urn,
+  casket,
+  vault,
+  certificates,
+]
+
+const products: Map<Item, Product> =
+  Map.of_pairs([(urn, Product.urn), (casket, Product.casket), (vault, Product.vault)])
+
 const home_names: List<Text> = ["Ash", "Birch", "Cedar", "Dale", "Elm"]
 
 // There are few amounts, so that totals often tie, and most have cents.
@@ -38,7 +55,9 @@ pub fn random_plan(seed: Int) -> Plan {
 fn random_home(edit rng: random.Rng, id: Int, name: Str) -> Home {
   var home = Home { id, name }
   if rng.below(3) == 0 { home.fees.push("Records fee") }
-  listable = all_items.filter(item => item != records_fee or not home.fees.is_empty())
+  listable = all_items.filter(
+    item => not products.has(item) and (item != records_fee or not home.fees.is_empty())
+  )
   for item in listable {
     if item != certificates or rng.below(2) == 0 { home.prices[item] = random_price(edit rng) }
   }
@@ -56,6 +75,37 @@ fn random_home(edit rng: random.Rng, id: Int, name: Str) -> Home {
   }
 
   home
+}
+
+// The same plan, with models, allowances and other sellers as well.
+pub fn random_plan_with_products(seed: Int) -> Plan {
+  var rng = random.new(-1 - seed), plan = random_plan(seed)
+  for item, product in products {
+    if rng.below(3) > 0 { plan.wishes[item] = 1 }
+    if rng.below(4) == 0 { plan.other_sellers[product] = rng.below(4) * step_cents }
+    for edit home in plan.homes {
+      home.prices[item] = random_price(edit rng)
+      if rng.below(3) > 0 { home.catalogs[product] = random_catalog(edit rng) }
+      for edit package in home.packages {
+        if rng.below(2) == 0 { package.contents[item] = 1 }
+        if rng.below(3) == 0 { package.allowances[product] = rng.below(4) * step_cents }
+        if rng.below(12) == 0 { package.needs_home_casket = true }
+      }
+    }
+  }
+
+  plan
+}
+
+fn random_catalog(edit rng: random.Rng) -> Catalog {
+  var catalog = Catalog { last_id: 9 }
+  for number in 0..rng.below(4) {
+    model = Model { id: 9 - number, name: "Model {number + 1}", price: rng.below(5) * step_cents }
+    catalog.models.push(model)
+    if rng.below(2) == 0 { catalog.picked_id = model.id }
+  }
+
+  catalog
 }
 
 fn random_count(edit rng: random.Rng, item: Item) -> Count {
@@ -78,7 +128,7 @@ pub data Way { name: Text, refusals: Int, total: Int, gaps: List<Text> }
 // Buying separately comes first, and then each package that's sold for these wishes.
 pub fn ways_at(plan: Plan, home: Home) -> List<Way> {
   separately = Package { name: "Everything separately", price: 0, contents: Map() }
-  sold = home.packages.filter(package => is_sold(package.terms, plan))
+  sold = home.packages.filter(package => is_sold(package, plan))
   ([separately] + sold).map(package => buy(plan, home, package))
 }
 
@@ -87,7 +137,13 @@ pub fn best_at(plan: Plan, home: Home) -> Way {
     else panic("buying separately is always a way")
 }
 
-fn is_sold(terms: Terms, plan: Plan) -> Bool {
+fn is_sold(package: Package, plan: Plan) -> Bool {
+  if package.needs_home_casket
+      and (not plan.wishes.has(casket) or plan.other_sellers.has(:casket)) {
+    return false
+  }
+
+  terms = package.terms
   if terms is :direct_cremation | :immediate_burial and plan.wishes.has(viewing) { return false }
   terms == :any_funeral or (terms is :cremation | :direct_cremation) == plan.wishes.has(cremation)
 }
@@ -99,12 +155,36 @@ fn buy(plan: Plan, home: Home, package: Package) -> Way {
     is_required = item == basic_fee or (item == records_fee and not home.fees.is_empty())
     wanted: Int = if is_required { 1 } else { plan.wishes.get(item) else 0 }
     var price = home.prices.get(item) else Price.unlisted
+    var included: Int = package.contents.get(item) else 0, credit = 0
     if item == certificates and price is :unlisted | :not_offered {
       price = plan.outside_costs[item]
     }
 
-    for _ in (package.contents.get(item) else 0)..wanted {
-      if price is :exactly(cents) | :starting_at(cents) { total += cents }
+    if products.get(item) is some(product) {
+      catalog = home.catalogs.get(product) else Catalog {}
+      if not catalog.models.is_empty() {
+        var amounts = catalog.models.map(model => model.price)
+        if price is :exactly(cents) | :starting_at(cents) { amounts.push(cents) }
+        lowest = amounts.sorted()[0]
+        price = :starting_at(lowest)
+        for model in catalog.models {
+          if model.id == catalog.picked_id { price = :exactly(model.price) }
+        }
+
+        if included > 0 { (included, credit) = (0, lowest) }
+      }
+
+      if package.allowances.get(product) is some(cents) { (included, credit) = (0, cents) }
+      if plan.other_sellers.get(product) is some(cents) {
+        (price, included, credit) = (:exactly(cents), 0, 0)
+      }
+    }
+
+    for _ in included..wanted {
+      if price is :exactly(cents) | :starting_at(cents) and cents > credit {
+        total += cents - credit
+      }
+
       if price is not :exactly(_) { gaps.add(item.label()) }
       if price == :not_offered and item != certificates { refused.add(item) }
     }

@@ -2,17 +2,19 @@
 // them with the model.
 import json
 import test_tabs { BrowserTab, css, open_blank_tab }
-import ./model { Way, best_at, random_plan, ways_at }
+import ./model { Way, best_at, random_plan, random_plan_with_products, ways_at }
 import ./rules/home { Home }
 import ./rules/money { dollars }
 import ./rules/plan { Plan }
 
 with test_tabs
 
-const plan_count = 60
+// The plans after the first 60 have models, allowances and other sellers.
+const plain_count = 60
+const plan_count = 90
 
 fn open_plan(seed: Int) -> (BrowserTab, Plan) {
-  plan = random_plan(seed)
+  plan = if seed < plain_count { random_plan(seed) } else { random_plan_with_products(seed) }
 
   // Opening it from a file would put its ids in order.
   tab = open_blank_tab(browser: "family {seed}")

@@ -1,0 +1,55 @@
+// The rules need no browser, so these try far more plans than random_plans.tests can.
+import ./model { Way, best_at, random_plan_with_products, ways_at }
+import ./rules/estimate { estimate_for }
+import ./rules/quote { Quote }
+
+const plan_count = 1500
+
+fn as_way(quote: Quote) -> Way {
+  Way {
+    name: quote.package?.name else "Everything separately",
+    refusals: quote.refusals(),
+    total: quote.total(),
+    gaps: quote.gaps().map(gap => gap.label()),
+  }
+}
+
+test "every way of buying comes to what the model works out" {
+  set_time_limit(5m)
+  for seed in 0..plan_count {
+    plan = random_plan_with_products(seed)
+    for home in plan.homes {
+      estimate = estimate_for(plan, home)
+      expect estimate.ways().map(as_way) == ways_at(plan, home)
+      expect as_way(estimate.chosen) == best_at(plan, home)
+    }
+  }
+}
+
+test "whichever model is then picked, the model's total and saving bear out the estimate" {
+  set_time_limit(5m)
+  var has_saved_more = false
+  for seed in 0..plan_count {
+    plan = random_plan_with_products(seed)
+    for home in plan.homes {
+      estimate = estimate_for(plan, home)
+      for product, catalog in home.catalogs {
+        if catalog.picked_id is not none { continue }
+        for model in catalog.models {
+          var picked = copy home
+          picked.catalogs[product].picked_id = model.id
+          expect best_at(plan, picked).total >= estimate.total()
+
+          promised = estimate.saving() else continue
+          ways = ways_at(plan, picked)
+          same_way = ways.first_where(way => way.name == as_way(estimate.chosen).name)
+          saved = ways[0].total - (same_way?.total else panic("a pick removes no way"))
+          expect if estimate.is_saving_exact() { saved == promised } else { saved >= promised }
+          if saved > promised { has_saved_more = true }
+        }
+      }
+    }
+  }
+
+  expect has_saved_more
+}
