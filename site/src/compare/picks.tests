@@ -1,5 +1,5 @@
 import test_tabs { BrowserTab, css, open_tab }
-import ../steps { add_package, choice, enter, open_file }
+import ../steps { add_model, add_package, choice, enter, open_file }
 import ./ash_and_elm {
   ash_and_elm, card, casket_row, open_list, pick, remove_casket, services, steel_and_poplar,
 }
@@ -135,4 +135,27 @@ test "a package that simply includes the casket allows the lowest price, while t
   expect card(tab, 2)[1..] == ["$4,100", saves("Classic", "at least $350")]
   expect casket_row(tab)[2] == "In the package"
   expect tab.texts(css(".picks h3")) == ["Ash"]
+}
+
+test "models, picks and allowances fit a small phone, even with a long name" {
+  set_time_limit(5m)
+  tab = ash_and_elm()
+  tab.resize(340, 700)
+  open_list(tab, "Ash")
+  name = "W".repeat(60)
+  add_model(tab, "casket", name, "999,999.99")
+  tab.click("Change Simple")
+  expect not tab.overflows_horizontally(css("dialog"))
+  tab.click("Cancel")
+  for option in ["{name}, $999,999.99", "Steel, $1,800"] {
+    for step in ["Price lists", "Wishes", "Print", "Compare"] {
+      tab.click(step)
+      expect not tab.overflows_horizontally(css("html"))
+    }
+
+    pick(tab, "Ash", option)
+    tab.reload()
+  }
+
+  expect card(tab, 1)[1] == "$4,200"
 }

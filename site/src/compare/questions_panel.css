@@ -18,3 +18,4 @@ small { flex-basis: 100%; }
 .input { width: 7.5rem; }
 input { min-width: 0; text-align: end; }
 .pick { max-width: 100%; height: auto; white-space: normal; }
+.models p { flex-basis: 100%; }

@@ -43,7 +43,7 @@ pub view QuestionsPanel(estimate: Estimate) {
 }
 
 view ModelQuestion(home: Home, product: Product, question: Question) {
-  <form>
+  <form class="models">
     <p><strong>"{question.about.label()}: "</strong>{question.text}</p>
     for model in question.models {
       <button

@@ -2,6 +2,7 @@
 .facts label { flex: 2 1 14rem; min-width: 0; }
 .facts label:is(:nth-child(2), :nth-child(3)) { flex: 1 1 9rem; }
 .facts label:nth-child(4) { flex-basis: 20rem; }
+.hint { max-width: none; margin-block: -0.25rem; }
 .contents { columns: 15rem; column-gap: 1.5rem; }
 fieldset { break-inside: avoid; gap: 0.25rem; margin-bottom: 1rem; }
 legend { font-weight: 600; }

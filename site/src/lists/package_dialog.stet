@@ -102,9 +102,9 @@ pub view PackageDialog(home: Home, package: read Package?, on.close) {
         <input type="checkbox" checked={edit @needs_home_casket}/>
         {wording.home_casket_only}
       </label>
-      <p class="muted">
-        "Tick all that the price list says is included. If it has a casket, a vault or an urn “up "
-        "to” some amount, tick that and enter the amount as its allowance."
+      <p class="muted hint">
+        "Tick all that the price list says is included. For “a casket up to $1,500”, tick it and "
+        "enter the allowance."
       </p>
       <Contents home={home} contents={edit @ticked} allowances={edit @typed_allowances}/>
       <footer>
