@@ -37,8 +37,12 @@ pub proof fn an_answer_becomes_the_price(plan: Plan, position: Int, item: Item, 
 
   // If a home gives no amount for an outside cost, the family's figure stands in.
   spec is_left_to_family = item.is_outside() and answer.amount() is none
-  claim price_used(after, position, item)
-    == if is_left_to_family { plan.outside_cost(item) } else { answer }
+
+  // No price is asked for if the item has models or another seller.
+  claim if plan.homes[position].models(item).is_empty() and plan.other_seller_price(item) is none {
+    price_used(after, position, item)
+      == if is_left_to_family { plan.outside_cost(item) } else { answer }
+  }
 }
 
 pub proof fn an_answer_becomes_the_package_price(

@@ -31,7 +31,8 @@ spec fn real_package_price(way: read Package?, answers: Map<Entry, Cents>) -> In
 }
 
 spec fn real_charge(line: Line, answers: Map<Entry, Cents>) -> Int {
-  (line.count - line.included) * real_price(line.item, line.price, answers)
+  full = (line.count - line.included) * real_price(line.item, line.price, answers)
+  max(0, full - (line.allowance else 0))
 }
 
 pub spec fn bill(quote: Quote, answers: Map<Entry, Cents>) -> Int {
@@ -47,22 +48,34 @@ pub proof fn a_bill_is_the_package_and_what_it_leaves_out(
 ) {
   spec needs = plan.needs(home)
   claim bill(quote_for(plan, home, way), answers)
-    == real_package_price(way, answers) + needs.keys().sum(
-      item => left_out(needs, way, item) * real_price(item, plan.price_at(home, item), answers)
-    )
+    == real_package_price(way, answers)
+      + needs.keys().sum(item => owed(plan, home, way, item, needs[item], answers))
 
   spec ordered = items.in_order(needs.keys())
   spec lines = quote_for(plan, home, way).lines
-  prove lines.map(line => real_charge(line, answers)) == ordered.map(
-    item => left_out(needs, way, item) * real_price(item, plan.price_at(home, item), answers)
-  )
-  prove lines.sum(line => real_charge(line, answers)) == ordered.sum(
-    item => left_out(needs, way, item) * real_price(item, plan.price_at(home, item), answers)
-  )
+  prove lines.map(line => real_charge(line, answers))
+    == ordered.map(item => owed(plan, home, way, item, needs[item], answers))
+  prove lines.sum(line => real_charge(line, answers))
+    == ordered.sum(item => owed(plan, home, way, item, needs[item], answers))
 }
 
-spec fn left_out(needs: Map<Item, Count>, way: Package?, item: Item) -> Int {
-  max(0, (needs.get(item) else 0) - (way?.contents.get(item) else 0))
+// What's paid for one item on top of the package. It looks at no allowance but the item's own, and
+// is never below 0, so what's left of an allowance pays for nothing else.
+spec fn owed(
+  plan: Plan,
+  home: Home,
+  way: Package?,
+  item: Item,
+  count: Count,
+  answers: Map<Entry, Cents>,
+) -> Int {
+  if plan.other_seller_price(item) is some(cents) { return count * cents }
+  each = real_price(item, plan.price_at(home, item), answers)
+  package = way else return count * each
+  if package.allowance(item) is some(allowance) { return max(0, count * each - allowance) }
+  included = package.contents.get(item) else return count * each
+  if home.lowest_price(item) is some(lowest) { return max(0, count * each - lowest) }
+  max(0, count - included) * each
 }
 
 pub proof fn a_total_is_the_bill_or_below_it(quote: Quote, answers: Map<Entry, Cents>) {
@@ -80,9 +93,9 @@ pub proof fn a_saving_shows_on_the_bill(plan: Plan, home: Home, answers: Map<Ent
     saving >= 0 and bill(estimate.chosen, answers) + saving <= bill(estimate.separately, answers)
   }
 
-  // It's the whole saving if the home adds nothing, or if the package helps with none of the gaps.
+  // It's the whole saving if the home adds nothing, or if the page gives it as exact.
   claim if estimate.saving() is some(saving)
-      and (answers.is_empty() or estimate.chosen.open_lines() == estimate.separately.open_lines()) {
+      and (answers.is_empty() or estimate.is_saving_exact()) {
     bill(estimate.chosen, answers) + saving == bill(estimate.separately, answers)
   }
 
@@ -90,8 +103,6 @@ pub proof fn a_saving_shows_on_the_bill(plan: Plan, home: Home, answers: Map<Ent
   fewer_extras_add_less(estimate.chosen.lines, estimate.separately.lines, answers)
   a_total_is_the_bill_or_below_it(estimate.chosen, answers)
   a_total_is_the_bill_or_below_it(estimate.separately, answers)
-  only_gaps_add(estimate.chosen.lines, answers)
-  only_gaps_add(estimate.separately.lines, answers)
 }
 
 pub spec fn are_same_needs(packaged: [Line], separate: [Line]) -> Bool {
@@ -100,6 +111,7 @@ pub spec fn are_same_needs(packaged: [Line], separate: [Line]) -> Bool {
       and packaged[i].count == separate[i].count
       and packaged[i].price == separate[i].price
       and separate[i].included == 0
+      and separate[i].allowance is none
   }
 }
 
@@ -107,16 +119,13 @@ spec fn surprise(lines: [Line], answers: Map<Entry, Cents>) -> Int {
   lines.sum(line => real_charge(line, answers)) - lines.sum(line => line.charge())
 }
 
-proof fn only_gaps_add(lines: [Line], answers: Map<Entry, Cents>) {
-  claim surprise(lines, answers) == surprise(lines.filter(line => line.is_gap()), answers)
-
-  if lines.size > 0 { only_gaps_add(lines[..lines.size - 1], answers) }
-}
-
 // Whatever is unpriced beside a package is unpriced without it too.
 proof fn fewer_extras_add_less(packaged: [Line], separate: [Line], answers: Map<Entry, Cents>) {
   require are_same_needs(packaged, separate)
   claim surprise(packaged, answers) <= surprise(separate, answers)
+  claim if not packaged.any(line => line.may_save_more()) {
+    surprise(packaged, answers) == surprise(separate, answers)
+  }
 
   if packaged.size > 0 {
     last = packaged.size - 1

@@ -9,17 +9,25 @@ import ./money { Cents }
 import ./plan { Plan }
 import ./quote { Line, Quote, is_fair, quote_for }
 
-// Someone else sells an outside cost, so it doesn't matter whether the home does.
-spec fn is_withheld(home: Home, item: Item) -> Bool {
-  home.prices.get(item) == :not_offered and item.group() != :outside
+// Someone else sells an outside cost, so it doesn't matter whether the home does. Nor does it if
+// the family has another seller. A home that has models of an item sells it, whatever its list
+// says.
+spec fn is_withheld(plan: Plan, home: Home, item: Item) -> Bool {
+  home.prices.get(item) == :not_offered
+    and item.group() != :outside
+    and plan.other_seller_price(item) is none
+    and home.models(item).is_empty()
 }
 
-spec fn supplied(package: read Package?, item: Item) -> Int { package?.contents.get(item) else 0 }
+// How many of a withheld item come with a package. An allowance supplies none.
+spec fn supplied(package: read Package?, item: Item) -> Int {
+  if package?.allowance(item) is none { package?.contents.get(item) else 0 } else { 0 }
+}
 
 // With none for `package`, this is about buying everything separately.
 spec fn is_on_sale(plan: Plan, home: Home, package: read Package?) -> Bool {
   every item, count in plan.needs(home) {
-    if is_withheld(home, item) { supplied(package, item) >= count }
+    if is_withheld(plan, home, item) { supplied(package, item) >= count }
   }
 }
 
@@ -34,25 +42,27 @@ pub spec fn can_buy(plan: Plan, home: Home, way: Package?) -> Bool {
 
 pub proof fn refusals_are_the_withheld_needs(plan: Plan, home: Home, way: Package?) {
   spec needs = plan.needs(home)
-  claim quote_for(plan, home, way).refusals()
-    == needs.keys().count(item => is_withheld(home, item) and supplied(way, item) < needs[item])
+  claim quote_for(plan, home, way).refusals() == needs.keys()
+    .count(item => is_withheld(plan, home, item) and supplied(way, item) < needs[item])
 
   spec ordered = items.in_order(needs.keys())
   spec quote = quote_for(plan, home, way)
   lines_follow_the_list(quote, plan, home)
   prove quote.lines.map(line => line.item) == ordered
   prove quote.refusals() == quote.lines.count(
-    line => is_withheld(home, line.item) and supplied(way, line.item) < needs[line.item]
+    line => is_withheld(plan, home, line.item) and supplied(way, line.item) < needs[line.item]
   )
   prove quote.refusals()
-    == ordered.count(item => is_withheld(home, item) and supplied(way, item) < needs[item])
+    == ordered.count(item => is_withheld(plan, home, item) and supplied(way, item) < needs[item])
 }
 
 proof fn lines_follow_the_list(quote: Quote, plan: Plan, home: Home) {
   require is_fair(quote, plan, home)
-  claim every line in quote.lines { line.is_withheld() == is_withheld(home, line.item) }
+  claim every line in quote.lines { line.is_withheld() == is_withheld(plan, home, line.item) }
   claim every line in quote.lines {
-    (line.extra() > 0) == (supplied(quote.package, line.item) < line.count)
+    if line.is_withheld() {
+      (line.extra() > 0) == (supplied(quote.package, line.item) < line.count)
+    }
   }
 }
 
@@ -123,7 +133,7 @@ pub proof fn the_reason_is_what_only_the_package_supplies(plan: Plan, home: Home
   spec estimate = estimate_for(plan, home)
   claim estimate.only_in_package().has(item)
     == (plan.needs(home).get(item) is some(count)
-      and is_withheld(home, item)
+      and is_withheld(plan, home, item)
       and supplied(estimate.chosen.package, item) >= count)
 
   lines_follow_the_list(estimate.chosen, plan, home)
@@ -138,7 +148,7 @@ pub proof fn a_dearer_package_has_a_reason(plan: Plan, home: Home) {
     == (not estimate.only_in_package().is_empty() or estimate.chosen.has_starting_package())
   claim if estimate.total() > estimate.separately.total() {
     any item, count in plan.needs(home) {
-      is_withheld(home, item) and supplied(estimate.chosen.package, item) >= count
+      is_withheld(plan, home, item) and supplied(estimate.chosen.package, item) >= count
     }
   }
 

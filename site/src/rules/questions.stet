@@ -13,6 +13,11 @@ pub fn about_prices(estimate: Estimate) -> List<Question> {
   // There's one question for each gap.
   claim result.map(question => question.about) == estimate.chosen.gaps()
 
+  // One about an item lists the home's models of it, if there are any.
+  claim every question in result {
+    if question.about is :item(item) { question.models == estimate.home.models(item) }
+  }
+
   var asked = List<Question>()
   if estimate.chosen.package is some(package) and not package.is_firm {
     asked.push(Question { about: :package(package.name), text: ask_for_firm(package.price, "") })
