@@ -2,7 +2,7 @@
 // that bill, whatever the missing prices turn out to be. None of this runs in the page.
 import ./estimate { Estimate, estimate_for }
 import ./home { Entry, Home, Package }
-import ./items { Count, Item }
+import ./items { Count, Item, Product }
 import ./money { Cents }
 import ./plan { Plan }
 import ./price { Price }
@@ -143,4 +143,44 @@ pub proof fn no_bill_is_below_the_cheapest(
   claim every other in all {
     bill(estimate.chosen, answers) <= bill(other.chosen, other_answers)
   }
+}
+
+// The line for an item, with a package, is set beside the one for buying it separately.
+pub proof fn an_allowance_comes_off_its_own_item_once(
+  plan: Plan,
+  home: Home,
+  package: Package,
+  item: Item,
+) {
+  claim if quote_for(plan, home, package).line(item) is some(line)
+      and quote_for(plan, home, none).line(item) is some(separate) {
+    0 <= line.charge() <= separate.charge()
+      and if package.allowance(item) is some(allowance) {
+        separate.charge() - line.charge() <= allowance
+      } else if not package.contents.has(item) {
+        line.charge() == separate.charge()
+      } else {
+        true
+      }
+  }
+}
+
+pub proof fn another_sellers_price_is_the_same_everywhere(
+  plan: Plan,
+  home: Home,
+  way: Package?,
+  product: Product,
+  cents: Cents,
+  answers: Map<Entry, Cents>,
+) {
+  require plan.wishes.get(product.item()) == 1 and plan.other_sellers.get(product) == cents
+
+  spec quote = quote_for(plan, home, way)
+  claim quote.line(product.item()) is some(line)
+    and line.charge() == cents
+    and real_charge(line, answers) == cents
+    and line.source == :other_seller
+
+  // Questions are only about gaps.
+  claim not quote.gaps().has(:item(product.item()))
 }

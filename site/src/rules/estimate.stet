@@ -19,7 +19,7 @@ pub fn estimates_for(plan: Plan) -> List<Estimate> {
 
 pub fn estimate_for(plan: Plan, home: Home) -> Estimate {
   claim result.home == home and is_fair(result.chosen, plan, home)
-  claim result.separately == quote_for(plan, home, none)
+  claim identical(result.separately, quote_for(plan, home, none))
   claim result.chosen == quote_for(plan, home, result.chosen.package)
 
   // Each package that's sold for these wishes is priced, once, and no other is.
@@ -47,11 +47,20 @@ pub fn estimate_for(plan: Plan, home: Home) -> Estimate {
     if plan.can_use(package) { is_as_good(result.chosen, quote_for(plan, home, package)) }
   }
 
+  claim has_chosen_the_best(result)
+
   separately = quote_for(plan, home, none)
   suitable = home.packages.filter(package => plan.can_use(package))
   packages = suitable.map(package => quote_for(plan, home, package))
   chosen = best_of(separately, packages)
   Estimate { home, separately, packages, chosen }
+}
+
+pub spec fn has_chosen_the_best(estimate: Estimate) -> Bool {
+  (identical(estimate.chosen, estimate.separately)
+      or any way in estimate.packages { identical(estimate.chosen, way) })
+    and is_as_good(estimate.chosen, estimate.separately)
+    and every way in estimate.packages { is_as_good(estimate.chosen, way) }
 }
 
 spec fn is_as_good(chosen: Quote, other: Quote) -> Bool {
@@ -61,7 +70,7 @@ spec fn is_as_good(chosen: Quote, other: Quote) -> Bool {
 }
 
 fn best_of(separately: Quote, packages: [Quote]) -> Quote {
-  claim result == separately or packages.has(result)
+  claim identical(result, separately) or any way in packages { identical(result, way) }
   claim is_as_good(result, separately)
   claim result == separately or is_better(result, separately)
   claim every other in packages { is_as_good(result, other) }

@@ -1,6 +1,7 @@
 // Describes each way of buying that an estimate weighed, so that the family can check its choice.
 import ./estimate { Estimate }
 import ./home { Package }
+import ./items { Product }
 import ./money { dollars }
 import ./plan { Plan }
 import ./quote { Quote }
@@ -103,15 +104,15 @@ pub fn gaps_text(quote: Quote) -> Text? {
 // A sentence for each thing in a package that goes unused, since another seller's takes its place.
 pub fn unused_texts(quote: Quote) -> List<Text> {
   package = quote.package else return []
-  var texts = List<Text>()
-  for line in quote.lines {
-    if line.source != :other_seller or not package.named_items().has(line.item) { continue }
-    noun = (line.item.product() else panic("only a product has another seller")).noun
-    unused: Text = if package.allowance(line.item) is none { noun } else { "{noun} allowance" }
-    texts.push("The package’s {unused} goes unused, as your {noun} is from another seller.")
-  }
+  quote.lines
+    .filter(line => line.source == :other_seller and package.named_items().has(line.item))
+    .filter_map(line => line.item.product())
+    .map(product => unused_text(package, product))
+}
 
-  texts
+fn unused_text(package: Package, product: Product) -> Text {
+  allowance = if package.allowances.has(product) { " allowance" } else { "" }
+  "The package’s {product.noun}{allowance} goes unused, as your {product.noun} is from another seller."
 }
 
 pub fn ceiling_text(estimate: Estimate) -> Text? {
