@@ -85,8 +85,6 @@ proof fn settling_lowers_nothing(after: [Line], before: [Line]) {
     last = after.size - 1
     settling_lowers_nothing(after[..last], before[..last])
     a_settled_line_costs_no_less(after[last], before[last])
-    prove charges(after) == charges(after[..last]) + after[last].charge()
-    prove charges(before) == charges(before[..last]) + before[last].charge()
   }
 }
 
@@ -122,8 +120,6 @@ pub proof fn at_least_stays_true(plan: Plan, home: Home, later: Home) {
 
   spec on_offer = home.packages.filter(package => plan.can_use(package))
   prove after.packages.size == on_offer.size and before.packages.size == on_offer.size
-  prove identical(before.separately, quote_for(plan, home, none))
-  prove identical(after.separately, quote_for(plan, later, none))
   no_way_gets_cheaper(plan, home, later, none)
   prove is_no_cheaper(after.separately, before.separately)
   prove every i in 0..on_offer.size { is_no_cheaper(after.packages[i], before.packages[i]) } by {
