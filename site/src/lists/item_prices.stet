@@ -32,7 +32,9 @@ pub view ItemPrices(home: Home) {
             position={position}
             is_gap={@gaps.has(:item(item))}
             has_models={not home.models(item).is_empty()}
-          />
+          >
+            if item == items.embalming { <RequiredForViewing home={home}/> }
+          </ItemPrice>
           if item.product() is some(product) { <Models home={home} product={product}/> }
         }
         if group == :required {
@@ -57,6 +59,7 @@ view ItemPrice(
   position: Int,
   is_gap: Bool,
   has_models: Bool,
+  children: view(),
 ) {
   <div class="item" class.gap={is_gap}>
     <div>
@@ -73,6 +76,7 @@ view ItemPrice(
         </button>
       }
       <small class="muted">{wording.listed_as(item)}</small>
+      children()
     </div>
     <PriceField
       label={item.label()}
@@ -83,6 +87,17 @@ view ItemPrice(
       on.change={store.set_price(home_id, item, value)}
     />
   </div>
+}
+
+view RequiredForViewing(home: Home) {
+  <label class="requirement">
+    <input
+      type="checkbox"
+      checked={home.viewing_needs_embalming}
+      on.change={store.change_home(home.id, it => it.viewing_needs_embalming = checked)}
+    />
+    "Required for a viewing"
+  </label>
 }
 
 action remove_fee(home_id: Int, name: Text) {

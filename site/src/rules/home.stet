@@ -56,6 +56,7 @@ pub data Home {
   fees: List<Text> = [],
   packages: List<Package> = [],
   catalogs: Map<Product, Catalog> = Map(),
+  viewing_needs_embalming: Bool = false,
 }
 
 pub Home is Json

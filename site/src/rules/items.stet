@@ -75,6 +75,7 @@ pub fn Item.product(self) -> Product? {
 }
 
 pub const basic_fee = Item.standard(:basic_services)
+pub const embalming = Item.standard(:embalming)
 
 pub fn standard_items() -> List<Item> { Standard.all.map(standard => Item.standard(standard)) }
 

@@ -21,12 +21,24 @@ pub data Plan {
 
 pub Plan is Json
 
-// What has to be bought at a home, and how many of each: the wishes and its required fees.
+// Whether a home has the family buy embalming that it didn't ask for.
+pub fn Plan.adds_embalming(self, home: Home) -> Bool {
+  home.viewing_needs_embalming
+    and @wishes.has(:standard(:viewing))
+    and not @wishes.has(items.embalming)
+}
+
+// What has to be bought at a home, and how many of each: the wishes, its required fees, and any
+// embalming that it requires for a viewing.
 pub fn Plan.needs(self, home: Home) -> Map<Item, Count> {
   claim every item, count in @wishes { result.get(item) == count }
   claim result.has(items.basic_fee) and every name in home.fees { result.has(:fee(name)) }
+
+  spec must_embalm = home.viewing_needs_embalming and @wishes.has(:standard(:viewing))
+  claim if must_embalm { result.has(items.embalming) }
   claim every item, count in result {
-    @wishes.has(item) or (count == 1 and home.required().has(item))
+    @wishes.has(item)
+      or (count == 1 and (home.required().has(item) or (must_embalm and item == items.embalming)))
   }
 
   var needs = @wishes
@@ -34,6 +46,7 @@ pub fn Plan.needs(self, home: Home) -> Map<Item, Count> {
     if not needs.has(item) { needs[item] = 1 }
   }
 
+  if @adds_embalming(home) { needs[items.embalming] = 1 }
   needs
 }
 

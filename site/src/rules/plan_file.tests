@@ -34,6 +34,15 @@ test "so does a file from before there were models, allowances and other sellers
     == [(598_000, true), (586_000, true), (491_500, false)]
 }
 
+test "so does a file from before a home could require embalming, with no box ticked" {
+  earlier = write(example_plan()).replace(`,"viewing_needs_embalming":false`, "")
+  expect not earlier.contains("viewing_needs_embalming")
+  plan = read(earlier) else panic("the file is refused")
+  expect not plan.homes.any(home => home.viewing_needs_embalming)
+  expect estimates_for(plan).map(estimate => (estimate.total(), estimate.is_complete()))
+    == [(598_000, true), (586_000, true), (491_500, false)]
+}
+
 test "a file that isn't a sound plan is refused" {
   good = write(example_plan())
   damaged = [
@@ -92,6 +101,7 @@ type Edit =
   | remove_model(Product)
   | pick_model(Product)
   | buy_elsewhere(Product, Cents)
+  | require_embalming(Bool)
   | answer(Name, Price)
   | answer_for_all(Name, Price)
   | answer_package(Name, Price)
@@ -126,6 +136,7 @@ fn apply(edit plan: Plan, step: Edit) {
       catalog.pick(catalog.last_id)
     }
     :buy_elsewhere(product, cents) => plan.other_sellers[product] = cents
+    :require_embalming(is_ticked) => plan.homes[0].viewing_needs_embalming = is_ticked
     :answer(name, price) => plan.enter(:list(home.id, :item(own_wish(name))), price)
     :answer_package(name, price) => plan.enter(:list(home.id, :package(name.name)), price)
     :answer_for_all(name, price) => plan.enter(:all_homes(own_wish(name)), price)

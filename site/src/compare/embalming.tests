@@ -1,0 +1,207 @@
+// What the page shows when a home requires embalming for a viewing.
+import test_tabs { BrowserTab, css, open_tab }
+import ../steps { add_home, add_package, choice, enter, open_file }
+import ./ash_and_elm { card, open_list }
+
+with test_tabs
+
+const box = "Required for a viewing"
+const wishes: [Str] = ["Transport to the funeral home", "Viewing"]
+const no_package = "Bought separately, as no package is listed for these wishes."
+
+// This leaves the comparison open, as the other steps here do.
+fn with_no_tick() -> BrowserTab {
+  tab = open_tab("/?step=wishes")
+  for label in wishes { tab.click(choice(label)) }
+  tab.click("Price lists")
+  add_list(tab, "Ash", ["2000", "400", "450", "795"])
+  add_list(tab, "Elm", ["2300", "450", "500", "700"])
+  tab.click("Compare")
+  tab
+}
+
+fn add_list(tab: BrowserTab, name: Str, prices: [Str]) {
+  add_home(tab, name)
+  for i, label in ["Basic services fee"] + wishes + ["Embalming"] { enter(tab, label, prices[i]) }
+}
+
+fn ticked_at_ash() -> BrowserTab {
+  tab = with_no_tick()
+  click_box(tab, "Ash")
+  tab
+}
+
+fn click_box(tab: BrowserTab, home: Str) {
+  open_list(tab, home)
+  tab.click(box)
+  tab.click("Compare")
+}
+
+fn click_wish(tab: BrowserTab, label: Str) {
+  tab.click("Wishes")
+  tab.click(choice(label))
+  tab.click("Compare")
+}
+
+fn set_embalming(tab: BrowserTab, home: Str, typed: Str) {
+  open_list(tab, home)
+  enter(tab, "Embalming", typed)
+  tab.click("Compare")
+}
+
+fn add_ash_package(tab: BrowserTab, name: Str, price: Str, contents: [Str]) {
+  open_list(tab, "Ash")
+  add_package(tab, name, price, contents)
+  tab.click("Compare")
+}
+
+fn standings(tab: BrowserTab) -> List<Text> { tab.texts(css(".home-card :is(.badge, .total)")) }
+
+fn asked(tab: BrowserTab, number: Int) -> List<Text> {
+  tab.texts(css(".questions:nth-child({number}) form p"))
+}
+
+fn expect_ticked_at_ash_alone(tab: BrowserTab) {
+  for home in ["Ash", "Elm"] {
+    open_list(tab, home)
+    expect tab.is_checked(box) == (home == "Ash")
+  }
+
+  tab.click("Compare")
+}
+
+fn expect_ash_to_add_embalming(tab: BrowserTab) {
+  expect standings(tab) == ["$395 more", "$3,645", "Cheapest", "$3,250"]
+  expect tab.texts(css(".home-card:first-child :is(dt, dd)"))
+    == ["Required fees", "$2,000", "Items bought separately", "$1,645"]
+  tab.click("Wishes")
+  expect not tab.is_checked(choice("Embalming"))
+  expect_ticked_at_ash_alone(tab)
+}
+
+test "a home that requires embalming is charged for it, after a reload and from a file too" {
+  tab = with_no_tick()
+  expect standings(tab) == ["Cheapest", "$2,850", "$400 more", "$3,250"]
+  click_box(tab, "Ash")
+  expect_ash_to_add_embalming(tab)
+  tab.reload()
+  expect_ash_to_add_embalming(tab)
+  tab.click("Save to a file")
+  relative = open_tab("/", browser: "relative")
+  open_file(relative, tab.downloads()[0].body)
+  expect_ash_to_add_embalming(relative)
+
+  click_box(tab, "Ash")
+  expect standings(tab) == ["Cheapest", "$2,850", "$400 more", "$3,250"]
+}
+
+test "it's charged once for two days of viewing, and not at all with no viewing" {
+  tab = ticked_at_ash()
+  tab.click("Wishes")
+  enter(tab, "Number of days: Viewing", "2")
+  tab.click("Compare")
+  expect standings(tab) == ["$345 more", "$4,095", "Cheapest", "$3,750"]
+  click_wish(tab, "Viewing")
+  expect standings(tab) == ["Cheapest", "$2,400", "$350 more", "$2,750"]
+}
+
+test "no other service brings it in" {
+  tab = ticked_at_ash()
+  for label in ["Viewing", "Funeral ceremony", "Memorial service", "Graveside service"] {
+    click_wish(tab, label)
+  }
+
+  expect tab.texts(css(".home-card .total")) == ["at least $2,400", "at least $2,750"]
+}
+
+test "embalming that's wished too is charged once" {
+  tab = ticked_at_ash()
+  click_wish(tab, "Embalming")
+  expect standings(tab) == ["Cheapest", "$3,645", "$305 more", "$3,950"]
+}
+
+test "each home that requires it charges its own price" {
+  tab = ticked_at_ash()
+  click_box(tab, "Elm")
+  expect standings(tab) == ["Cheapest", "$3,645", "$305 more", "$3,950"]
+}
+
+test "a home that doesn't require it needs no price for it" {
+  tab = ticked_at_ash()
+  set_embalming(tab, "Elm", "")
+  expect card(tab, 2) == ["Cheapest", "$3,250", no_package]
+  expect asked(tab, 2).is_empty()
+}
+
+test "a home that requires it and has no price is asked, and Undo leaves the tick" {
+  tab = ticked_at_ash()
+  set_embalming(tab, "Ash", "")
+  unpriced: List<Text> = ["Incomplete", "at least $2,850", "Lowest complete estimate", "$3,250"]
+  expect standings(tab) == unpriced
+  expect asked(tab, 1) == ["Embalming: What do you charge for this?"]
+  enter(tab, "Price of Embalming at Ash", "795")
+  expect standings(tab) == ["$395 more", "$3,645", "Cheapest", "$3,250"]
+  tab.click("Undo")
+  expect standings(tab) == unpriced
+  expect_ticked_at_ash_alone(tab)
+}
+
+test "a starting price or Not offered is a gap, as it is for a wish" {
+  tab = ticked_at_ash()
+  set_embalming(tab, "Ash", "from 795")
+  expect standings(tab) == ["Incomplete", "at least $3,645", "Cheapest", "$3,250"]
+  expect asked(tab, 1) == ["Embalming: Prices start at $795. What is the firm price for us?"]
+  set_embalming(tab, "Ash", "n/a")
+  expect standings(tab) == ["Incomplete", "at least $2,850", "Lowest complete estimate", "$3,250"]
+  expect asked(tab, 1)
+    == ["Embalming: You don’t offer this by itself. Can it be arranged, and at what price?"]
+}
+
+test "it's charged on top of a package that leaves it out" {
+  tab = ticked_at_ash()
+  add_ash_package(tab, "Farewell", "2,600", wishes)
+  expect card(tab, 1) == ["$145 more", "$3,395", "With the “Farewell” package, which saves $250."]
+  expect tab.texts(css(".options :is(.name, .sum)"))[..4]
+    == ["Everything separately", "$3,645", "Farewell", "$3,395"]
+}
+
+test "it isn't charged again beside a package that includes it" {
+  tab = ticked_at_ash()
+  add_ash_package(tab, "Tribute", "3,200", wishes + ["Embalming"])
+  expect card(tab, 1) == ["Cheapest", "$3,200", "With the “Tribute” package, which saves $445."]
+  set_embalming(tab, "Ash", "n/a")
+  expect card(tab, 1) == [
+    "Cheapest",
+    "$3,200",
+    "With the “Tribute” package, which has what the home won’t sell by itself: Embalming.",
+  ]
+}
+
+test "pasting a list leaves the tick alone" {
+  tab = ticked_at_ash()
+  for (home, line) in [("Ash", "Embalming $800"), ("Elm", "Embalming, required for viewing $710")] {
+    open_list(tab, home)
+    tab.click("Paste its price list")
+    tab.type("Text from its PDF, email or web page", line)
+    tab.click("Find the prices")
+    tab.type("Item for: {line}", "Embalming")
+    tab.click("Save 1 price")
+  }
+
+  expect_ticked_at_ash_alone(tab)
+  expect standings(tab) == ["$400 more", "$3,650", "Cheapest", "$3,250"]
+}
+
+test "the box can be ticked on a small phone" {
+  set_time_limit(5m)
+  tab = with_no_tick()
+  tab.resize(340, 700)
+  open_list(tab, "Ash")
+  tab.tap(box)
+  for step in ["Price lists", "Print", "Compare"] {
+    tab.click(step)
+    expect not tab.overflows_horizontally(css("html"))
+  }
+
+  expect standings(tab) == ["$395 more", "$3,645", "Cheapest", "$3,250"]
+}
