@@ -110,14 +110,18 @@ pub fn cell(quote: Quote, subject: Subject) -> Cell {
         tone: if package.is_firm { :charged } else { :missing },
       }
     }
-    :item(item) =>
-      line_cell(quote.line(item) else return Cell { text: "No such fee", tone: :absent })
+    :item(item) => line_cell(quote.line(item) else return absent_cell(item))
     :total => Cell {
       text: verdict.total_text(quote),
       note: if quote.is_complete() { "" } else { "incomplete" },
       tone: if quote.is_complete() { :charged } else { :missing },
     }
   }
+}
+
+// For a row that only other homes need.
+fn absent_cell(item: Item) -> Cell {
+  Cell { text: if item == items.embalming { "Not required" } else { "No such fee" }, tone: :absent }
 }
 
 fn line_cell(line: Line) -> Cell {
@@ -151,7 +155,7 @@ fn note(line: Line) -> Text {
   claim if line.source == :other_seller { result == "from another seller" }
 
   if line.source == :other_seller { return "from another seller" }
-  shown = working(line)
+  shown: Text = if line.is_for_viewing { "required for a viewing" } else { working(line) }
   :model(name) = line.source else return shown
   if shown.is_empty() { name } else { "{name}, {shown}" }
 }

@@ -17,6 +17,8 @@ pub data Line {
   price: Price,
   allowance: Cents? = none,
   source: Source = :list,
+  // The family didn't ask for it, but the home requires it for their viewing.
+  is_for_viewing: Bool = false,
 } where 0 <= included <= count
 
 // How many have to be bought on top of the package.
@@ -130,6 +132,7 @@ pub spec fn is_fair(quote: Quote, plan: Plan, home: Home) -> Bool {
     and every line in quote.lines {
       line.price == plan.price_at(home, line.item)
         and line.source == source_of(plan, home, line.item)
+        and line.is_for_viewing == (line.item == items.embalming and not plan.wishes.has(line.item))
     }
 }
 
@@ -149,6 +152,7 @@ pub fn quote_for(plan: Plan, home: Home, package: read Package?) -> Quote {
     price: plan.price_at(home, item),
     allowance: coverage.allowance(plan, home, package, item),
     source: source_of(plan, home, item),
+    is_for_viewing: item == items.embalming and plan.adds_embalming(home),
   })
 
   Quote { package, lines }
