@@ -9,6 +9,7 @@ import ./rules/price { Price }
 
 const basic_fee = Item.standard(:basic_services)
 const records_fee = Item.fee("Records fee")
+const embalming = Item.standard(:embalming)
 const viewing = Item.standard(:viewing)
 const cremation = Item.standard(:cremation)
 const urn = Item.standard(:urn)
@@ -20,6 +21,7 @@ const certificates = Item.standard(:certificates)
 const all_items: List<Item> = [
   basic_fee,
   records_fee,
+  embalming,
   viewing,
   cremation,
   urn,
@@ -55,9 +57,9 @@ pub fn random_plan(seed: Int) -> Plan {
 fn random_home(edit rng: random.Rng, id: Int, name: Str) -> Home {
   var home = Home { id, name }
   if rng.below(3) == 0 { home.fees.push("Records fee") }
-  listable = all_items.filter(
-    item => not products.has(item) and (item != records_fee or not home.fees.is_empty())
-  )
+  listable = all_items
+    .filter(item => not products.has(item) and item != embalming)
+    .filter(item => item != records_fee or not home.fees.is_empty())
   for item in listable {
     if item != certificates or rng.below(2) == 0 { home.prices[item] = random_price(edit rng) }
   }
@@ -91,6 +93,21 @@ pub fn random_plan_with_products(seed: Int) -> Plan {
         if rng.below(3) == 0 { package.allowances[product] = rng.below(4) * step_cents }
         if rng.below(12) == 0 { package.needs_home_casket = true }
       }
+    }
+  }
+
+  plan
+}
+
+// The same plan, with embalming as well, which some homes require for a viewing.
+pub fn with_embalming(start: Plan, seed: Int) -> Plan {
+  var rng = random.new(1_000_000 + seed), plan = start
+  if rng.below(4) == 0 { plan.wishes[embalming] = 1 }
+  for edit home in plan.homes {
+    home.prices[embalming] = random_price(edit rng)
+    home.viewing_needs_embalming = rng.below(2) == 0
+    for edit package in home.packages {
+      if rng.below(2) == 0 { package.contents[embalming] = 1 }
     }
   }
 
@@ -152,7 +169,9 @@ fn buy(plan: Plan, home: Home, package: Package) -> Way {
   var total: Int = package.price, refused = Set<Item>(), gaps = Set<Text>()
   if not package.is_firm { gaps.add("“{package.name}” package") }
   for item in all_items {
-    is_required = item == basic_fee or (item == records_fee and not home.fees.is_empty())
+    is_required = item == basic_fee
+      or (item == records_fee and not home.fees.is_empty())
+      or (item == embalming and home.viewing_needs_embalming and plan.wishes.has(viewing))
     wanted: Int = if is_required { 1 } else { plan.wishes.get(item) else 0 }
     var price = home.prices.get(item) else Price.unlisted
     var included: Int = package.contents.get(item) else 0, credit = 0

@@ -1,6 +1,7 @@
 // The rules need no browser, so these try far more plans than random_plans.tests can.
-import ./model { Way, best_at, random_plan_with_products, ways_at }
+import ./model { Way, best_at, random_plan_with_products, ways_at, with_embalming }
 import ./rules/estimate { estimate_for }
+import ./rules/plan { Plan }
 import ./rules/quote { Quote }
 
 const plan_count = 1500
@@ -18,11 +19,16 @@ test "every way of buying comes to what the model works out" {
   set_time_limit(5m)
   for seed in 0..plan_count {
     plan = random_plan_with_products(seed)
-    for home in plan.homes {
-      estimate = estimate_for(plan, home)
-      expect estimate.ways().map(as_way) == ways_at(plan, home)
-      expect as_way(estimate.chosen) == best_at(plan, home)
-    }
+    expect_the_models_ways(plan)
+    expect_the_models_ways(with_embalming(plan, seed))
+  }
+}
+
+fn expect_the_models_ways(plan: Plan) {
+  for home in plan.homes {
+    estimate = estimate_for(plan, home)
+    expect estimate.ways().map(as_way) == ways_at(plan, home)
+    expect as_way(estimate.chosen) == best_at(plan, home)
   }
 }
 

@@ -2,19 +2,25 @@
 // them with the model.
 import json
 import test_tabs { BrowserTab, css, open_blank_tab }
-import ./model { Way, best_at, random_plan, random_plan_with_products, ways_at }
+import ./model { Way, best_at, random_plan, random_plan_with_products, ways_at, with_embalming }
 import ./rules/home { Home }
 import ./rules/money { dollars }
 import ./rules/plan { Plan }
 
 with test_tabs
 
-// The plans after the first 60 have models, allowances and other sellers.
-const plain_count = 60
-const plan_count = 90
+const plan_count = 110
+
+fn plan_of(seed: Int) -> Plan {
+  match seed {
+    0..=59 => random_plan(seed)
+    60..=89 => random_plan_with_products(seed)
+    else => with_embalming(random_plan(seed), seed)
+  }
+}
 
 fn open_plan(seed: Int) -> (BrowserTab, Plan) {
-  plan = if seed < plain_count { random_plan(seed) } else { random_plan_with_products(seed) }
+  plan = plan_of(seed)
 
   // Opening it from a file would put its ids in order.
   tab = open_blank_tab(browser: "family {seed}")
