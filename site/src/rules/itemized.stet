@@ -153,6 +153,7 @@ fn line_cell(line: Line) -> Cell {
 fn note(line: Line) -> Text {
   claim if line.source is :model(name) { result.starts_with(name) }
   claim if line.source == :other_seller { result == "from another seller" }
+  claim if line.is_for_viewing and line.source == :list { result == "required for a viewing" }
 
   if line.source == :other_seller { return "from another seller" }
   shown: Text = if line.is_for_viewing { "required for a viewing" } else { working(line) }

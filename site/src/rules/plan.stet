@@ -41,12 +41,23 @@ pub fn Plan.needs(self, home: Home) -> Map<Item, Count> {
       or (count == 1 and (home.required().has(item) or (must_embalm and item == items.embalming)))
   }
 
+  var needs = @wishes_and_fees(home)
+  if @adds_embalming(home) { needs[items.embalming] = 1 }
+  needs
+}
+
+fn Plan.wishes_and_fees(self, home: Home) -> Map<Item, Count> {
+  claim every item, count in @wishes { result.get(item) == count }
+  claim result.has(items.basic_fee) and every name in home.fees { result.has(:fee(name)) }
+  claim every item, count in result {
+    @wishes.has(item) or (count == 1 and home.required().has(item))
+  }
+
   var needs = @wishes
   for item in home.required() {
     if not needs.has(item) { needs[item] = 1 }
   }
 
-  if @adds_embalming(home) { needs[items.embalming] = 1 }
   needs
 }
 
