@@ -6,7 +6,7 @@ import ./items { Count, Item, Product }
 import ./money { Cents }
 import ./plan { Plan }
 import ./price { Price }
-import ./quote { Line, Quote, quote_for }
+import ./quote { Line, Quote, is_fair, quote_for }
 import ./ranking { standing }
 
 // What one of an item really costs. It keeps to the price list, which may leave it open, and
@@ -53,10 +53,25 @@ pub proof fn a_bill_is_the_package_and_what_it_leaves_out(
 
   spec ordered = items.in_order(needs.keys())
   spec lines = quote_for(plan, home, way).lines
+  prove lines.map(line => line.item) == ordered
+  each_line_is_what_is_owed(quote_for(plan, home, way), plan, home, way, answers)
   prove lines.map(line => real_charge(line, answers))
     == ordered.map(item => owed(plan, home, way, item, needs[item], answers))
   prove lines.sum(line => real_charge(line, answers))
     == ordered.sum(item => owed(plan, home, way, item, needs[item], answers))
+}
+
+proof fn each_line_is_what_is_owed(
+  quote: Quote,
+  plan: Plan,
+  home: Home,
+  way: Package?,
+  answers: Map<Entry, Cents>,
+) {
+  require is_fair(quote, plan, home) and identical(quote.package, way)
+  claim every line in quote.lines {
+    real_charge(line, answers) == owed(plan, home, way, line.item, line.count, answers)
+  }
 }
 
 // What's paid for one item on top of the package. It looks at no allowance but the item's own, and

@@ -47,13 +47,9 @@ pub proof fn a_tick_is_only_for_a_viewing_without_embalming(
 
   spec on_offer = home.packages.filter(package => plan.can_use(package))
   a_way_ignores_the_tick(plan, home, is_ticked, none)
-  prove identical(after.separately, before.separately)
-  prove after.packages.size == on_offer.size and before.packages.size == on_offer.size
   prove every i in 0..on_offer.size { identical(after.packages[i], before.packages[i]) } by {
     a_way_ignores_the_tick(plan, home, is_ticked, on_offer[i])
   }
-
-  prove identical(after.packages, before.packages)
 }
 
 proof fn a_way_ignores_the_tick(plan: Plan, home: Home, is_ticked: Bool, way: Package?) {
@@ -62,13 +58,7 @@ proof fn a_way_ignores_the_tick(plan: Plan, home: Home, is_ticked: Bool, way: Pa
   spec ticked = with_tick(home, is_ticked)
   claim identical(quote_for(plan, ticked, way), quote_for(plan, home, way))
 
-  maps_go_by_entries()
   prove identical(plan.needs(ticked), plan.needs(home))
-
-  spec after = quote_for(plan, ticked, way).lines
-  spec before = quote_for(plan, home, way).lines
-  prove after.size == before.size
-  prove every i in 0..after.size { identical(after[i], before[i]) }
 }
 
 // The family is neither surprised by embalming on the bill, nor charged for it twice.

@@ -153,6 +153,8 @@ pub proof fn a_dearer_package_has_a_reason(plan: Plan, home: Home) {
   }
 
   each_item_supplied_is_one_refusal_less(estimate.chosen.lines, estimate.separately.lines)
+
+  // So the package has fewer refusals just when it supplies something that's withheld.
   prove estimate.separately.refusals() - estimate.chosen.refusals()
     == estimate.only_in_package().size
   if estimate.only_in_package().first() is some(item) {
