@@ -77,3 +77,93 @@ README.md names each of these, or one like it. I tried them, and each could misl
    the suggestion charges both there. (README.md doesn't name this one.)
 7. **An old Undo takes back a newer pick of the same model.** Pick Tin, Gold and Tin again, and press
    the first notice's Undo: the pick is cleared. The notice lasts only ten seconds.
+
+## 2027-01-09, a second review, of commit a6512eb
+
+The code is the same as above, so those bugs are still open. I tried the built page in Chromium, where
+the first review hadn't looked: pasted text whose lines belong together, the step that checks a paste,
+and several answers typed before any is saved.
+
+These showed no fault: real PDFs (in dark mode, and of five homes with every wish), a plan and a file
+from the oldest saved format, a file with a byte order mark, blocked storage, the site in a nested
+folder, counts out of range, double clicks on picks, and 25 pastes of about 300 lines of random text.
+
+### Bugs, worst first
+
+In each, the two homes have a basic fee of $2,000, unless it says otherwise.
+
+**4. A pasted price is saved as firm if the words that qualify it are on the next line, and the check
+hides those words.**
+
+- *Input.* Elm's viewing is $400 a day. Wish a viewing. At Ash, paste this and save:
+
+      Viewing $150
+      (per hour)
+
+- *Right answer.* Ash is "Incomplete", "at least $2,150", and is asked for the firm price. The page
+  says so if the same text is on one line, or if the second line has no brackets. SPEC.md says that an
+  incomplete estimate is never called the cheapest. Three hours at Ash cost more than Elm's day.
+- *What it did.* "Ash is the cheapest, at $2,150", with no question about the viewing. The check showed
+  only "Viewing $150", as "$150 per day". "(per hour)" wasn't on it, so checking each line there, as
+  README.md advises, can't catch this.
+- These are read as firm too, where `⏎` is a line break: `Viewing $150⏎Per hour`,
+  `CASKETS $995⏎AND UP`, `Caskets $995⏎(starting price)`, `Caskets $995⏎– $12,000`,
+  `Transfer $395⏎+ mileage` and `Transfer $395⏎Plus $3 per mile`.
+
+**5. A pasted item gets its neighbor's price, and the check shows that as a line of the list.**
+
+- *Input.* Elm's embalming is $700. Wish embalming. At Ash, paste a list that has each price above its
+  item, `$795⏎Embalming⏎$350⏎Hearse`, and save. A table that's copied a column at a time,
+  `Hearse⏎Embalming⏎$350⏎$795`, does the same.
+- *Right answer.* Ash's embalming is $795, so Elm is the cheapest, at $2,700. Or else the page leaves
+  these prices out, since it can't tell whose they are.
+- *What it did.* "Ash is the cheapest, at $2,350". The check quoted the list as "Embalming $350", and
+  didn't show "Hearse" at all. The only hint was a bare "$795", which was left out.
+
+**6. "Save for all homes" erases an answer that's typed for another home, and puts its own in place.**
+
+- *Input.* Elm's fee is $2,200. Wish an obituary, which neither home lists. On Compare, type 900 at
+  Ash's question and 200 at Elm's. Press "Save for all homes" at Elm's, meaning to save Ash's next.
+- *Right answer.* The 900 stays in its field, or the page asks before it's lost, as it does for a link
+  or a reload. Once it's saved, Ash is $2,900, and Elm is the cheapest, at $2,400.
+- *What it did.* Ash's question and the 900 vanished, with no warning: "Ash is the cheapest, at
+  $2,200". Undo brought the question back empty.
+- A plain "Save" loses typing too, if it makes a package win. Ash has a $2,500 package with the fee,
+  transport and a hearse, and no separate price for those two. Wish both, type 600 and 350 at their
+  questions, and save the first. The 350 is gone, and "Everything separately" has "No firm price for:
+  Hearse".
+
+**7. A double click on "Find the prices" saves the guesses unchecked, over typed prices.**
+
+- *Input.* Ash's casket is $2,400 and Elm's is $1,500. Wish a casket. At Ash, paste
+  `Infant casket $200⏎Embalming $795⏎Hearse $350`, and double-click "Find the prices".
+- *Right answer.* The guesses stay on the screen, with "was $2,400" beside the casket. README.md's first
+  step is to check them, and nothing should be saved before that.
+- *What it did.* The dialog closed with "Saved 3 prices for Ash", and no Undo. The $2,400 was gone: "Ash
+  is the cheapest, at $2,200".
+- It did so with three lines in windows from 1,280 to 1,920 pixels wide, and with four at 1,280. It
+  didn't with one line, with five or more, or at a phone's width. Pressing Enter twice on the button did
+  it with eight.
+
+**More cases of the bugs above.** Like bug 1, `Urns not to exceed $500` and `Urns below $500` are read
+as a firm $500, though README.md has "up to" start at $0. Bug 3 happens with a model too: renaming it in
+a dialog that was left open put back $900 over another tab's $1,900.
+
+### For the owner to decide
+
+8. **A "Direct cremation" package can be the base of a burial with a viewing.** A new package starts as
+   sold for "Any funeral", whatever its name. Left so, a $1,200 one made Ash "Cheapest" at $2,700 and
+   "saves $1,700". Without it Ash is $4,400, above Elm's $3,900. Should "Sold for" have to be chosen?
+9. **The first pasted line that mentions an item wins.** `Infant casket $200⏎Caskets $1,995` offers a
+   firm $200 casket, and leaves out the real line. `Pacemaker removal $75` takes the place of transport
+   in the same way. The check does show both lines. Should both start as "Leave this out"?
+10. **A pasted heading, a footnote or a part of a day leaves a price firm.** Examples are
+    `Starting prices⏎Caskets $995`, `Caskets $995*⏎* Starting price`, `Viewing (half day) $250` and
+    `Transfer $395 (mileage extra)`. The tests want `$995*` to be firm. Should these be starting prices?
+11. **Washing and dressing is charged on top of required embalming,** though the Wishes screen explains
+    it as "without embalming". With washing and a viewing wished, Ash charges both $300 and $795, and
+    isn't asked whether one includes the other. Should it be asked?
+12. **Real prices that are entered in the example can't be saved to a file,** and closing the tab loses
+    them without asking. The banner does say that they'll go. Should the example have "Save to a file"?
+13. **One fee gets two rows if two homes spell it with different capitals.** Ash's "Paperwork fee" and
+    Elm's "paperwork fee" each read "No such fee" at the other home. The totals aren't affected.
