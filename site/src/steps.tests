@@ -36,6 +36,33 @@ pub fn give_allowance(tab: BrowserTab, label: Str, amount: Str) {
   tab.type("Allowance: {label}", amount)
 }
 
+pub fn paste_list(tab: BrowserTab, text: Str) {
+  tab.click("Paste its price list")
+  tab.type("Text from its PDF, email or web page", text)
+  tab.click("Find the prices")
+}
+
+// Ash and Elm each have a basic fee of $2,000, and Elm has these prices too. Ash's list is left open.
+pub fn two_homes(wishes: [Str], at_elm: [(Str, Str)]) -> BrowserTab {
+  tab = open_tab("/?step=wishes")
+  for label in wishes { tab.click(choice(label)) }
+  tab.click("Price lists")
+  for name in ["Ash", "Elm"] {
+    add_home(tab, name)
+    enter(tab, "Basic services fee", "2000")
+  }
+
+  for (label, price) in at_elm { enter(tab, label, price) }
+  tab.click(role(:tab, "Ash"))
+  tab
+}
+
+// Opens the comparison, and reads each home's badge and total.
+pub fn standings(tab: BrowserTab) -> List<Text> {
+  tab.click("Compare")
+  tab.texts(css(".home-card :is(.badge, .total)"))
+}
+
 pub fn open_example() -> BrowserTab {
   tab = open_tab("/")
   tab.click("Look through the example")

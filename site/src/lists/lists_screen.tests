@@ -1,5 +1,5 @@
 import test_tabs { BrowserTab, css, open_tab, role }
-import ../steps { add_home, add_package, choice, enter, open_example, open_file }
+import ../steps { add_home, add_package, choice, enter, open_example, open_file, paste_list }
 
 with test_tabs
 
@@ -189,12 +189,6 @@ test "a required fee can be in a package, and leaves it when it's removed" {
   tab.click("Remove Mileage")
   tab.click(css("dialog button", text: "Remove"))
   expect tab.texts(css(".package p")) == ["Basic services fee"]
-}
-
-fn paste_list(tab: BrowserTab, text: Str) {
-  tab.click("Paste its price list")
-  tab.type("Text from its PDF, email or web page", text)
-  tab.click("Find the prices")
 }
 
 test "pasted prices are saved as the family has checked them" {

@@ -299,3 +299,9 @@ test "a line is left out just when it's for several of an item that's counted" (
     expect read_filled(wording, name, "{number}", cents).item == item
   }
 }
+
+test "an hourly rate after a dash, and each kind of ceiling, isn't firm" {
+  expect guesses("Viewing—hourly $150") == [(:viewing, :starting_at(15_000))]
+  expect guesses("Urns not to exceed $500") == [(:urn, :starting_at(0))]
+  expect guesses("Urns below $500") == [(:urn, :starting_at(0))]
+}

@@ -1,0 +1,21 @@
+// From a paste, through the check of its guesses, to which home is called the cheapest.
+import test_tabs { BrowserTab, css }
+import ../steps { paste_list, standings, two_homes }
+
+with test_tabs
+
+test "a pasted starting price doesn't make its home the cheapest" {
+  tab = two_homes(["Casket"], [("Casket", "1200")])
+  paste_list(
+    tab,
+    each(
+      "Caskets—starting at $995",
+      "Caskets from only $995",
+      "Caskets from US$995",
+      "Caskets–from $995",
+      "Caskets from\u{202f}$995",
+    ),
+  )
+  tab.click("Save 1 price")
+  expect standings(tab) == ["Incomplete", "at least $2,995", "Lowest complete estimate", "$3,200"]
+}
