@@ -196,8 +196,12 @@ test "a range starts at its lower end, whichever has the $ sign" (signed: Cents,
   }
 }
 
+const ceiling_wordings: List<Text> = [
+  "up to", "under", "less than", "no more than", "maximum:", "not to exceed", "below",
+]
+
 test "a ceiling says nothing of how low a price goes" (cents: Cents) {
-  for words in ["up to", "under", "less than", "no more than", "maximum:"] {
+  for words in ceiling_wordings {
     expect guesses("Urns {words} {money.dollars(cents)}") == [(:urn, :starting_at(0))]
   }
 }
@@ -304,4 +308,58 @@ test "an hourly rate after a dash, and each kind of ceiling, isn't firm" {
   expect guesses("Viewing—hourly $150") == [(:viewing, :starting_at(15_000))]
   expect guesses("Urns not to exceed $500") == [(:urn, :starting_at(0))]
   expect guesses("Urns below $500") == [(:urn, :starting_at(0))]
+}
+
+const all_spaces =
+  "\t\u{a0}\u{1680}\u{2000}\u{2001}\u{2002}\u{2003}\u{2004}\u{2005}\u{2006}\u{2007}"
+    + "\u{2008}\u{2009}\u{200a}\u{200b}\u{202f}\u{205f}\u{3000}\u{feff}"
+
+const all_dashes = "-‐‑‒–—―−⸺﹘﹣－"
+
+// Each wording on one line, with what it says of an urn whose amount is $95.
+fn urn_wordings() -> List<(Text, Price)> {
+  all = open_wordings.map(wording => (copy wording, Price.starting_at(9_500)))
+    + firm_wordings.map(wording => (copy wording, Price.exactly(9_500)))
+    + ceiling_wordings.map(words => ("{words} #", Price.starting_at(0)))
+  all.map(
+    ((wording, price)) => (wording.trim_prefix("|").replace("|", " ").replace("#", "$95"), price)
+  )
+}
+
+test "a wording means the same with any kind of space" {
+  space = each(all_spaces.char_list())
+  for (wording, price) in urn_wordings() {
+    expect guesses("Urns {wording}".replace(" ", "{space}")) == [(:urn, price)]
+  }
+}
+
+test "a wording means the same after any kind of dash, and with any in it" {
+  dash = each(all_dashes.char_list())
+  for (wording, price) in urn_wordings() {
+    expect guesses("Urns{dash}{wording.replace("-", "{dash}")}") == [(:urn, price)]
+  }
+
+  for range in ["95{dash}$900", "$900{dash}95", "from{dash}$95", "starting{dash}at $95"] {
+    expect guesses("Urns {range}") == [(:urn, :starting_at(9_500))]
+    expect guesses("Urns—{range}") == [(:urn, :starting_at(9_500))]
+  }
+}
+
+test "a small word or the currency before an amount doesn't change what kind of price it is" {
+  padding = each("only ", "just ", "US", "USD ", "U.S. ", "only US", "as little as ", "a mere ")
+  for (wording, price) in urn_wordings() {
+    if not wording.ends_with("$95") { continue }
+    expect guesses("Urns {wording.replace("$", "{padding}$")}") == [(:urn, price)]
+  }
+}
+
+test "words that would open a price before its amount don't leave it firm after it" {
+  words = each(ceiling_wordings + ["from", "over", "about", "starting at"])
+  expect guesses("Urns $95 ({words})")[0].1 is :starting_at(_)
+}
+
+test "a model's number, the hours of a day and a pointer to a note leave a price firm" {
+  for wording in ["B-12 - $95", "2–4 – $95", "(see below) $95", "$95 (see below)"] {
+    expect guesses("Urn {wording}") == [(:urn, :exactly(9_500))]
+  }
 }
