@@ -1,5 +1,6 @@
 // Guesses at the prices in text that was copied from a price list. They're only guesses, so the
 // page has the family look them over before any is saved.
+import unicode
 import ./items { Standard }
 import ./pasted_count { names_several }
 import ./pasted_price { price_in, spaced_words }
@@ -47,11 +48,11 @@ fn runs_on(above: Str, line: Str) -> Bool {
 
 const joining_words: List<Text> = ["and", "&", "or", "per", "to", "from", "at", "as"]
 
-// Drops the dots that lead to a price, and extra spaces.
+// Drops the dots that lead to a price, and leaves one plain space for each run of any kind.
 fn squeeze(line: Str) -> Text {
-  var text = line.replace("\u{a0}", " ").replace("…", " ").replace("_", " ")
+  var text = line.replace("\u{200b}", " ").replace("…", " ").replace("_", " ")
   while text.contains("...") { text = text.replace("...", "..") }
-  text.replace("..", " ").words().list().filter(word => word != ".").join(" ")
+  unicode.words(text.replace("..", " ")).filter(word => word != ".").join(" ")
 }
 
 // A package's price would be badly wrong as the price of an item that it mentions.

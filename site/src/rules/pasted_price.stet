@@ -1,15 +1,17 @@
 // Reads the price in one line of a pasted list. Estimates rely on a firm price being all that's
 // charged, and on a starting price being the least, so any doubt makes a price open, and low.
+import unicode
 import ./money { Cents }
 import ./price { Price }
 
 // An amount, and the text between it and its neighbors.
 data Amount { before: Str, cents: Cents, after: Str }
 
-pub fn price_in(line: Str) -> Price? {
+pub fn price_in(text: Str) -> Price? {
+  line = with_usual_dashes(text)
   amounts = amounts_in(line)
   first = try amounts.first()
-  if ends_in_any(first.before, ceilings) { return Price.starting_at(0) }
+  if is_ceiling(first.before) { return Price.starting_at(0) }
   if amounts.size == 1 and is_firm(first, line) { return Price.exactly(first.cents) }
 
   var lowest = first.lowest()
@@ -21,8 +23,20 @@ pub fn price_in(line: Str) -> Price? {
 }
 
 const ceilings: List<Text> = [
-  " up to ", " under ", " less than ", " no more than ", " maximum ", " max ",
+  " up to ", " under ", " less than ", " no more than ", " maximum ", " max ", " not to exceed ",
+  " below ",
 ]
+
+fn is_ceiling(before: Str) -> Bool {
+  ends_in_any(before, ceilings) and not ends_in_any(before, [" see below "])
+}
+
+pub fn is_dash(char: Char) -> Bool { unicode.category(char) == :dash_punctuation or char == '−' }
+
+// Keeps each hyphen, and writes every other kind of dash as "–".
+fn with_usual_dashes(text: Str) -> Text {
+  unicode.split_where(text, char => char != '-' and is_dash(char)).join("–")
+}
 
 // Only a number after a dollar sign counts, since lists are full of miles, days and phone numbers.
 fn amounts_in(line: Str) -> List<Amount> {
@@ -50,7 +64,14 @@ fn Amount.lowest(self) -> Cents {
 fn Amount.range_start(self) -> Cents? {
   lower = @before.lower_ascii()
   rest = try range_signs.filter_map(sign => lower.trim().strip_suffix(sign)).first()
-  money.read_amount(try rest.words().list().last())
+  word = try rest.words().list().last()
+
+  // The 95 of "urns–95" counts, but not the 12 of "B-12" or the 4 of "2–4".
+  if word.cut_last_text("–") is (name, some(number)) and name.bytes.last() is some('a'..='z') {
+    return money.read_amount(number)
+  }
+
+  money.read_amount(word)
 }
 
 fn Amount.range_end(self) -> Cents? {
@@ -61,7 +82,7 @@ fn Amount.range_end(self) -> Cents? {
   money.read_amount(number)
 }
 
-const dashes: List<Text> = ["-", "–", "—"]
+const dashes: List<Text> = ["-", "–"]
 const range_signs: List<Text> = dashes + ["to", "thru", "through"]
 const measures: List<Text> = [" mile", " minute", " hour", " day", " gauge", " inch"]
 
@@ -86,7 +107,9 @@ fn ends_the_price(after: Str) -> Bool {
 }
 
 fn is_remark(text: Str) -> Bool {
-  first_word = spaced_words(text).trim().cut(' ').0
+  words = spaced_words(text)
+  if hedges.has(words) or ceilings.has(words) { return false }
+  first_word = words.trim().cut(' ').0
   if first_word is "up" | "and" | "or" | "to" | "thru" | "through" { return false }
   text.bytes is ['(', ..] | ['A'..='Z', 'a'..='z', ..] or dashes.any(dash => {
     text.strip_prefix("{dash} ")?.get(0) is some('a'..='z' | 'A'..='Z')
@@ -105,9 +128,16 @@ const signs_of_more: List<Text> = [
 
 const hedges: List<Text> = [" from ", " over ", " about ", " around ", " to "]
 
+// These may come between a phrase and its amount, as in "from only US$995".
+const padding: List<Text> = [
+  "only", "just", "a", "mere", "as", "little", "the", "low", "price", "of", "us", "usd", "u", "s",
+]
+
 fn ends_in_any(text: Str, phrases: [Text]) -> Bool {
   words = spaced_words(text)
-  phrases.any(phrase => words.ends_with(phrase))
+  var rest: Str = words.trim_end()
+  while rest.cut_last(' ') is (start, some(last)) and padding.has(last) { rest = start }
+  phrases.any(phrase => rest.ends_with(phrase.trim_end()))
 }
 
 const amount_bytes = ascii_set("0123456789,.")
@@ -121,8 +151,7 @@ pub fn leading_number(text: Str) -> (Str, Str) {
 
 // Lower-case words with a space on each side, so that "urn" isn't found in "return".
 pub fn spaced_words(line: Str) -> Text {
-  words = line.lower_ascii().split_in(non_letters).filter(word => not word.is_empty())
-  " {words.join(" ")} "
+  lower = line.lower_ascii()
+  words = unicode.split_where(lower, char => not unicode.is_letter(char))
+  " {words.filter(word => not word.is_empty()).join(" ")} "
 }
-
-const non_letters = ascii_set_where(c => c is not 'a'..='z')
