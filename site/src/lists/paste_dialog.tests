@@ -19,3 +19,10 @@ test "a pasted starting price doesn't make its home the cheapest" {
   tab.click("Save 1 price")
   expect standings(tab) == ["Incomplete", "at least $2,995", "Lowest complete estimate", "$3,200"]
 }
+
+test "a daily rate isn't the whole price of an item that isn't counted in days" {
+  tab = two_homes(["Rental casket"], [("Rental casket", "500")])
+  paste_list(tab, "Rental casket $300 per day")
+  tab.click("Save 1 price")
+  expect standings(tab) == ["Incomplete", "at least $2,300", "Lowest complete estimate", "$2,500"]
+}
