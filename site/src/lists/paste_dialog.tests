@@ -26,3 +26,19 @@ test "a daily rate isn't the whole price of an item that isn't counted in days" 
   tab.click("Save 1 price")
   expect standings(tab) == ["Incomplete", "at least $2,300", "Lowest complete estimate", "$2,500"]
 }
+
+test "whether a rate is firm follows the item that the family chooses for it" {
+  tab = two_homes([], [])
+  (line, item, shown, kind) = each(
+    ("Viewing $300 per day", "Rental casket", "from $300", "starting"),
+    ("Rental casket $300 per day", "Viewing", "$300", "firm"),
+    ("Chapel $300 per day", "Limousine", "from $300", "starting"),
+    ("Chapel $300 per day", "Viewing", "$300", "firm"),
+  )
+
+  paste_list(tab, line)
+  tab.type("Item for: {line}", item)
+  expect tab.texts(css(".found strong")) == [shown]
+  tab.click("Save 1 price")
+  expect (tab.value(item), tab.value("Kind of price: {item}")) == ("300", kind)
+}

@@ -123,10 +123,15 @@ const open_wordings: List<Text> = [
   "# To 1,000,000",
   "# - 1,000,000 per day",
   "#, depending on size",
+  "#|per|day",
+  "#/day",
+  "# a day",
+  "(per day)|#",
+  "# per copy",
 ]
 
 const firm_wordings: List<Text> = [
-  "|#", "|#.", "# each", "#|per|day", "#/day", "# a day", "(per day)|#", "# per copy", "#*",
+  "|#", "|#.", "# each", "#*",
   "# (not required by law)", "# - see the note", "# Optional",
 ]
 
@@ -361,5 +366,20 @@ test "words that would open a price before its amount don't leave it firm after 
 test "a model's number, the hours of a day and a pointer to a note leave a price firm" {
   for wording in ["B-12 - $95", "2–4 – $95", "(see below) $95", "$95 (see below)"] {
     expect guesses("Urn {wording}") == [(:urn, :exactly(9_500))]
+  }
+}
+
+test "a rate is firm just for an item that the page counts by that unit" {
+  (item, unit) = (each(Standard.all), each("day", "car", "vehicle", "copy", "certificate"))
+  is_its_own = match item {
+    :refrigeration | :viewing => unit == "day"
+    :limousine => unit is "car" | "vehicle"
+    :certificates => unit is "copy" | "certificate"
+    else => false
+  }
+
+  price: Price = if is_its_own { :exactly(9_500) } else { :starting_at(9_500) }
+  for wording in ["$95 per #", "$95\nper\n#", "$95/#", "$95 a #", "(per #) $95", "(per #)\n$95"] {
+    expect guesses("{phrases(item).cut(',').0} {wording.replace("#", unit)}") == [(item, price)]
   }
 }
