@@ -32,7 +32,9 @@ pub view PasteDialog(home: Home, on.close) {
     checked = copy @findings
     store.change_home(home.id, it => {
       for finding in checked {
-        if finding.item is some(item) { it.prices[:standard(item)] = finding.price }
+        if finding.item is some(item) and finding.price() is some(price) {
+          it.prices[:standard(item)] = price
+        }
       }
     })
 
@@ -76,6 +78,8 @@ pub view PasteDialog(home: Home, on.close) {
 const sample = "Basic services of funeral director and staff ..... $2,195\nEmbalming ..... $750"
 
 view FoundLine(home: Home, edit finding: Finding) {
+  price = @finding.price() else return
+
   <li class.left-out={@finding.item is none}>
     <span class="source">{@finding.line}</span>
     <select aria-label="Item for: {@finding.line}" value={edit @finding.item}>
@@ -83,11 +87,11 @@ view FoundLine(home: Home, edit finding: Finding) {
       for item in Standard.all { <option value={item.name}>{item.label}</option> }
     </select>
     <span class="found">
-      <strong>{wording.price_text(@finding.price)}</strong>
+      <strong>{wording.price_text(price)}</strong>
       if @finding.item is some(item) {
         earlier = home.listed(:standard(item))
         if item.unit is some(unit) { <small>"per {unit}"</small> }
-        if earlier != :unlisted and earlier != @finding.price {
+        if earlier != :unlisted and earlier != price {
           <small class="warning">"was {wording.price_text(earlier)}"</small>
         }
       }

@@ -8,17 +8,20 @@ import ./price { Price }
 
 // A line that has a price. `item` is none if there's no telling what it's for, or if the
 // price seems to be for several.
-pub data Finding { line: Text, price: Price, item: Standard?, is_for_several: Bool }
+pub data Finding { line: Text, item: Standard?, is_for_several: Bool }
+
+// This isn't stored, since it can change when the family chooses another item.
+pub fn Finding.price(self) -> Price? { price_in(@line, @item) }
 
 pub fn read_list(text: Str) -> List<Finding> {
   var findings = List<Finding>()
   for line in unwrapped_lines(text) {
-    price = price_in(line) else continue
+    if price_in(line, none) is none { continue }
     guess = item_in(line)
     is_repeat = findings.any(earlier => earlier.item == guess)
     is_for_several = guess?.unit is not none and names_several(line)
     item = if is_repeat or is_for_several { none } else { guess }
-    findings.push(Finding { line, price, item, is_for_several })
+    findings.push(Finding { line, item, is_for_several })
   }
 
   findings

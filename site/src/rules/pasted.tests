@@ -1,7 +1,7 @@
 import ./money { Cents }
 
 fn guesses(text: Str) -> List<(Standard?, Price)> {
-  read_list(text).map(finding => (finding.item, finding.price))
+  read_list(text).filter_map(finding => finding.price().map(price => (finding.item, price)))
 }
 
 test "a list in the usual wording" {

@@ -1,18 +1,20 @@
 // Reads the price in one line of a pasted list. Estimates rely on a firm price being all that's
 // charged, and on a starting price being the least, so any doubt makes a price open, and low.
 import unicode
+import ./items { Standard }
 import ./money { Cents }
 import ./price { Price }
 
 // An amount, and the text between it and its neighbors.
 data Amount { before: Str, cents: Cents, after: Str }
 
-pub fn price_in(text: Str) -> Price? {
+// Whether a rate such as "$85 per day" is firm depends on the item that it's for.
+pub fn price_in(text: Str, item: Standard?) -> Price? {
   line = with_usual_dashes(text)
   amounts = amounts_in(line)
   first = try amounts.first()
   if is_ceiling(first.before) { return Price.starting_at(0) }
-  if amounts.size == 1 and is_firm(first, line) { return Price.exactly(first.cents) }
+  if amounts.size == 1 and is_firm(first, line, units_of(item)) { return Price.exactly(first.cents) }
 
   var lowest = first.lowest()
   for other in amounts[1..] {
@@ -87,9 +89,9 @@ const range_signs: List<Text> = dashes + ["to", "thru", "through"]
 const measures: List<Text> = [" mile", " minute", " hour", " day", " gauge", " inch"]
 
 // Wording that's attached to the amount has to be known to be harmless.
-fn is_firm(amount: Amount, line: Str) -> Bool {
+fn is_firm(amount: Amount, line: Str, units: [Str]) -> Bool {
   words = spaced_words(line.replace("&", " and "))
-  ends_the_price(amount.after)
+  ends_the_price(amount.after, units)
     and amount.range_start() is none
     and not line.has('+')
     and not signs_of_more.any(sign => words.contains(sign))
@@ -98,7 +100,7 @@ fn is_firm(amount: Amount, line: Str) -> Bool {
 }
 
 // After a firm amount comes nothing, its unit, or a separate remark such as "(not required)".
-fn ends_the_price(after: Str) -> Bool {
+fn ends_the_price(after: Str, units: [Str]) -> Bool {
   rest = after.trim().trim_end_chars(ascii_set(".,;:* "))
   lower = rest.lower_ascii()
   lower is "" | "each"
@@ -116,8 +118,16 @@ fn is_remark(text: Str) -> Bool {
   })
 }
 
-// The page multiplies by these itself.
-const units: List<Text> = ["day", "car", "vehicle", "copy", "certificate"]
+// The page multiplies by these itself. A line that has no item yet may have any of them.
+fn units_of(item: Standard?) -> List<Str> {
+  chosen = item else return ["day", "car", "vehicle", "copy", "certificate"]
+  match chosen.unit {
+    none => []
+    some("car") => ["car", "vehicle"]
+    some("certificate") => ["certificate", "copy"]
+    some(unit) => [unit]
+  }
+}
 
 // These count wherever they are in the line, and `hedges` only just before the amount.
 const signs_of_more: List<Text> = [
