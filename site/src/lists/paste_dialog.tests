@@ -42,3 +42,25 @@ test "whether a rate is firm follows the item that the family chooses for it" {
   tab.click("Save 1 price")
   expect (tab.value(item), tab.value("Kind of price: {item}")) == ("300", kind)
 }
+
+fn lines_shown(tab: BrowserTab) -> List<Text> { tab.texts(css("dialog .source")) }
+
+test "a price is read with the line below that qualifies it" {
+  tab = two_homes(["Viewing"], [("Viewing", "400")])
+  paste_list(tab, "Viewing $150\n(per hour)")
+  expect lines_shown(tab) == ["Viewing $150 (per hour)"]
+  expect tab.texts(css(".found strong")) == ["from $150"]
+  tab.click("Save 1 price")
+  expect standings(tab) == ["Incomplete", "at least $2,150", "Lowest complete estimate", "$2,400"]
+  expect tab.texts(css(".questions form p"))
+    == ["Viewing: Prices start at $150. What is the firm price per day for us? We’d need 1 day."]
+}
+
+test "the check shows a heading and a footnote in their places" {
+  tab = two_homes([], [])
+  paste_list(tab, "MERCHANDISE\nCaskets $995*\n* Oak costs more")
+  expect lines_shown(tab) == ["MERCHANDISE", "Caskets $995*", "* Oak costs more"]
+  expect tab.count(css("dialog select")) == 1
+  tab.click("Save 1 price")
+  expect tab.value("Casket") == "995"
+}

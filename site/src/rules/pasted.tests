@@ -383,3 +383,26 @@ test "a rate is firm just for an item that the page counts by that unit" {
     expect guesses("{phrases(item).cut(',').0} {wording.replace("#", unit)}") == [(item, price)]
   }
 }
+
+test "the line below can make a price a starting one" {
+  for below in ["AND UP", "(starting price)", "– $12,000"] {
+    expect guesses("CASKETS $995\n{below}") == [(:casket, :starting_at(99_500))]
+  }
+
+  for below in ["+ mileage", "Plus $3 per mile"] {
+    expect guesses("Transfer $395\n{below}") == [(:transfer, :starting_at(39_500))]
+  }
+}
+
+test "a remark or another item on the line below leaves a price firm" {
+  expect guesses("Embalming $795\n(not required by law)") == [(:embalming, :exactly(79_500))]
+  expect guesses("Hearse $350\nPermit $35") == [(:hearse, :exactly(35_000)), (:permit, :exactly(3_500))]
+  for text in [
+    "(a) Hearse $350\n(b) Limousine $300",
+    "(a) Hearse $350 (local)\n(b) Limousine $300 (local)",
+    "- Hearse $350\n- Limousine $300",
+    "Hearse $350\nOrdinary limousine $300",
+  ] {
+    expect guesses(text) == [(:hearse, :exactly(35_000)), (:limousine, :exactly(30_000))]
+  }
+}
