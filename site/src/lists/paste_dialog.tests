@@ -1,4 +1,5 @@
 // From a paste, through the check of its guesses, to which home is called the cheapest.
+import random
 import test_tabs { BrowserTab, css }
 import ../steps { paste_list, standings, two_homes }
 
@@ -63,4 +64,22 @@ test "the check shows a heading and a footnote in their places" {
   expect tab.count(css("dialog select")) == 1
   tab.click("Save 1 price")
   expect tab.value("Casket") == "995"
+}
+
+const usual_lines: List<Text> = [
+  "GENERAL PRICE LIST", "Embalming", "Hearse $350", "Hearse $400", "Urns from", "$95", "$795",
+  "(per hour)", "– $12,000", "* Oak costs more", "Caskets $12,50", "Refrigeration, 3 days $225",
+]
+
+test "the check shows every word and amount of a paste, in order" {
+  set_time_limit(120s)
+  tab = two_homes([], [])
+  var rng = random.new(1)
+  for _ in 0..30 {
+    var lines = List.filled_by(rng.below(8), _ => usual_lines[rng.below(usual_lines.size)])
+    lines.insert(rng.below(lines.size + 1), "Vault $900")
+    paste_list(tab, lines.join("\n"))
+    expect lines_shown(tab).join(" ") == lines.join(" ")
+    tab.click("Cancel")
+  }
 }

@@ -406,3 +406,47 @@ test "a remark or another item on the line below leaves a price firm" {
     expect guesses(text) == [(:hearse, :exactly(35_000)), (:limousine, :exactly(30_000))]
   }
 }
+
+const opening_lines: List<Text> = [
+  "(per hour)", "[per hour]", "(Starting price).", "(oak) (and up)", "(oak (red) and up)", "(from)",
+  "+ tax", "+$3 a mile", "Per room", "Per-hour", "Plus fuel", "Plus: $3 a mile", "And above",
+  "And/or more", "Or higher", "- $1,000,000", "—$1,000,000.", "− 1,000,000", "-- $1,000,000",
+]
+
+test "a line that opens the price above does so in any capitals, and past a remark" (cents: Cents) {
+  for below in opening_lines {
+    for cased in [copy below, below.upper_ascii(), below.lower_ascii()] {
+      for between in ["\n", "\r\n\n\u{202f}", "\n(pine)\n"] {
+        text = "Hearse $350\nUrns {money.dollars(cents)}{between}{cased}\nVault $900"
+        expect guesses(text)
+          == [(:hearse, :exactly(35_000)), (:urn, :starting_at(cents)), (:vault, :exactly(90_000))]
+      }
+    }
+  }
+}
+
+// Generated text rarely looks like a price list, so these lines are built from its usual parts.
+type Part = item(Standard) | amount(Cents) | joining(u8) | opening(u8) | dots | other(Text)
+
+fn as_text(part: Part) -> Text {
+  match part {
+    :item(item) => item.label
+    :amount(cents) => money.dollars(cents)
+    :joining(choice) => joining_words[Int(choice) % joining_words.size]
+    :opening(choice) => opening_lines[Int(choice) % opening_lines.size]
+    :dots => "....."
+    :other(text) => text
+  }
+}
+
+// All but the spaces, and the dots and underlines that lead to a price.
+fn ink(text: Str) -> List<Char> {
+  text.char_list().filter(char => {
+    not char.is_space() and char is not '.' | '…' | '_' | '\u{200b}' | '\u{feff}'
+  })
+}
+
+test "whatever is pasted, the findings have all of it, in order" (parts: List<(Part, Bool)>) {
+  text = parts.map(((part, ends_line)) => as_text(part) + if ends_line { "\n" } else { " " }).join("")
+  expect ink(read_list(text).map(finding => finding.line).join("")) == ink(text)
+}
