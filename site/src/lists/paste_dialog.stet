@@ -4,6 +4,7 @@ import ../parts/keep_typing { KeepTyping }
 import ../rules/home { Home }
 import ../rules/items { Standard }
 import ../rules/pasted { Finding }
+import ../rules/price { Price }
 import ../rules/wording
 import ../store
 
@@ -15,12 +16,14 @@ pub view PasteDialog(home: Home, on.close) {
   live placed = @findings.count(finding => finding.item is not none)
 
   fn find_prices() {
-    @findings = pasted.read_list(@text)
-    @problem = if @findings.is_empty() {
-      "No prices were found. Each needs a $ sign."
-    } else {
-      none
+    found = pasted.read_list(@text)
+    if found.all(finding => finding.price() is none) {
+      @problem = "No prices were found. Each needs a $ sign."
+      return
     }
+
+    @findings = found
+    @problem = none
   }
 
   fn save() {
@@ -57,7 +60,13 @@ pub view PasteDialog(home: Home, on.close) {
           "be added by hand."
         </p>
         <ul>
-          for i, _ in @findings key i { <FoundLine home={home} finding={edit @findings[i]}/> }
+          for i, finding in @findings key i {
+            if finding.price() is some(price) {
+              <FoundLine home={home} finding={edit @findings[i]} price={price}/>
+            } else {
+              <li><span class="source muted">{finding.line}</span></li>
+            }
+          }
         </ul>
       }
       <footer>
@@ -77,9 +86,7 @@ pub view PasteDialog(home: Home, on.close) {
 
 const sample = "Basic services of funeral director and staff ..... $2,195\nEmbalming ..... $750"
 
-view FoundLine(home: Home, edit finding: Finding) {
-  price = @finding.price() else return
-
+view FoundLine(home: Home, edit finding: Finding, price: Price) {
   <li class.left-out={@finding.item is none}>
     <span class="source">{@finding.line}</span>
     <select aria-label="Item for: {@finding.line}" value={edit @finding.item}>

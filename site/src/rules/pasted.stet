@@ -3,20 +3,25 @@
 import unicode
 import ./items { Standard }
 import ./pasted_count { names_several }
-import ./pasted_price { price_in, spaced_words }
+import ./pasted_price { cut_brackets, is_dash, leading_number, price_in, punctuation, spaced_words }
 import ./price { Price }
 
-// A line that has a price. `item` is none if there's no telling what it's for, or if the
-// price seems to be for several.
-pub data Finding { line: Text, item: Standard?, is_for_several: Bool }
+// A line of the list. `item` is none if it has no price, if there's no telling what that's for, or
+// if it seems to be for several.
+pub data Finding { line: Text, item: Standard? = none, is_for_several: Bool = false }
 
 // This isn't stored, since it can change when the family chooses another item.
 pub fn Finding.price(self) -> Price? { price_in(@line, @item) }
 
+// Lines with no price are kept, since they may qualify one in a way that only a person would see.
 pub fn read_list(text: Str) -> List<Finding> {
   var findings = List<Finding>()
   for line in unwrapped_lines(text) {
-    if price_in(line, none) is none { continue }
+    if price_in(line, none) is none {
+      findings.push(Finding { line })
+      continue
+    }
+
     guess = item_in(line)
     is_repeat = findings.any(earlier => earlier.item == guess)
     is_for_several = guess?.unit is not none and names_several(line)
@@ -46,7 +51,33 @@ fn unwrapped_lines(text: Str) -> List<Text> {
 fn runs_on(above: Str, line: Str) -> Bool {
   (line.starts_with("$") and not above.has('$'))
     or joining_words.any(word => above.ends_with(" {word}") or "{line} ".starts_with("{word} "))
-    or (above.has('$') and line.starts_with("plus "))
+    or (above.has('$') and qualifies_a_price(line))
+}
+
+fn qualifies_a_price(line: Str) -> Bool {
+  first_word = unicode.split_prefix_where(line, unicode.is_letter).0.lower_ascii()
+  (dash, rest) = unicode.split_prefix_where(line, is_dash)
+  first_word is "per" | "plus" | "and" | "or"
+    or line.starts_with("+")
+    or (not dash.is_empty() and is_only_an_amount(rest))
+    or is_in_brackets(line)
+}
+
+fn is_only_an_amount(text: Str) -> Bool {
+  (number, after) = leading_number(text.trim().trim_prefix("US").trim_prefix("$"))
+  not number.is_empty() and after.trim_chars(punctuation) is "" | "+"
+}
+
+// "(a) Hearse (local)" starts and ends with a bracket, but isn't wholly in them.
+fn is_in_brackets(line: Str) -> Bool {
+  var rest = line
+  while not rest.is_empty() {
+    (bracketed, beyond) = cut_brackets(rest)
+    if bracketed.is_empty() { return false }
+    rest = beyond.trim_start_chars(punctuation)
+  }
+
+  true
 }
 
 const joining_words: List<Text> = ["and", "&", "or", "per", "to", "from", "at", "as"]

@@ -26,7 +26,7 @@ test "a list in the usual wording" {
     (:rental_casket, :exactly(90_000)),
   ]
 
-  expect read_list(text)[2].line == "Transfer of remains within 30 miles $395."
+  expect read_list(text)[3].line == "Transfer of remains within 30 miles $395."
 }
 
 test "a price that could go higher is only a starting price" {

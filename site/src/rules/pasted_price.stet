@@ -101,11 +101,35 @@ fn is_firm(amount: Amount, line: Str, units: [Str]) -> Bool {
 
 // After a firm amount comes nothing, its unit, or a separate remark such as "(not required)".
 fn ends_the_price(after: Str, units: [Str]) -> Bool {
-  rest = after.trim().trim_end_chars(ascii_set(".,;:* "))
+  var rest = after.trim().trim_end_chars(punctuation)
+  while rest.starts_with("(") {
+    (remark, beyond) = cut_brackets(rest)
+    if not is_remark(remark) { return false }
+    rest = beyond.trim_start_chars(punctuation)
+  }
+
   lower = rest.lower_ascii()
   lower is "" | "each"
     or units.any(unit => lower == "/{unit}" or lower == "per {unit}" or lower == "a {unit}")
     or is_remark(rest)
+}
+
+pub const punctuation = ascii_set(".,;:* ")
+
+// Splits text into the part in brackets that it starts with, if any, and what follows.
+pub fn cut_brackets(text: Str) -> (Str, Str) {
+  var depth = 0
+  for i, byte in text.bytes {
+    if byte is '(' | '[' | '{' {
+      depth += 1
+    } else if depth == 0 {
+      return (text[..i], text[i..])
+    } else if byte is ')' | ']' | '}' {
+      depth -= 1
+    }
+  }
+
+  (text, "")
 }
 
 fn is_remark(text: Str) -> Bool {
