@@ -83,3 +83,18 @@ test "the check shows every word and amount of a paste, in order" {
     tab.click("Cancel")
   }
 }
+
+const stray_note =
+  "This paste has prices apart from their items. Please choose the item that this is for."
+
+test "amounts that were copied a column at a time are left for the family to place" {
+  tab = two_homes(["Embalming"], [("Embalming", "700")])
+  paste_list(tab, "Hearse\nEmbalming\n$350\n$795\nUrn $95")
+  expect lines_shown(tab) == ["Hearse", "Embalming", "$350", "$795", "Urn $95"]
+  expect tab.texts(css(".left-out .source")) == ["$350", "$795"]
+  expect tab.texts(css("dialog .note")) == [stray_note, stray_note]
+  expect tab.value("Item for: Urn $95") == "urn"
+  tab.type("Item for: $795", "Embalming")
+  tab.click("Save 2 prices")
+  expect standings(tab) == ["$95 more", "$2,795", "Cheapest", "$2,700"]
+}

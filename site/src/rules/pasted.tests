@@ -450,3 +450,9 @@ test "whatever is pasted, the findings have all of it, in order" (parts: List<(P
   text = parts.map(((part, ends_line)) => as_text(part) + if ends_line { "\n" } else { " " }).join("")
   expect ink(read_list(text).map(finding => finding.line).join("")) == ink(text)
 }
+
+test "an item doesn't get the price that's above its neighbor" {
+  expect guesses("$795\nEmbalming\n$350\nHearse") == [(none, :exactly(79_500)), (none, :exactly(35_000))]
+  expect guesses("Embalming\n$795\nHearse\n$350")
+    == [(:embalming, :exactly(79_500)), (:hearse, :exactly(35_000))]
+}
