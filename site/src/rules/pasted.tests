@@ -396,7 +396,8 @@ test "the line below can make a price a starting one" {
 
 test "a remark or another item on the line below leaves a price firm" {
   expect guesses("Embalming $795\n(not required by law)") == [(:embalming, :exactly(79_500))]
-  expect guesses("Hearse $350\nPermit $35") == [(:hearse, :exactly(35_000)), (:permit, :exactly(3_500))]
+  expect guesses("Hearse $350\nPermit $35")
+    == [(:hearse, :exactly(35_000)), (:permit, :exactly(3_500))]
   for text in [
     "(a) Hearse $350\n(b) Limousine $300",
     "(a) Hearse $350 (local)\n(b) Limousine $300 (local)",
@@ -447,12 +448,69 @@ fn ink(text: Str) -> List<Char> {
 }
 
 test "whatever is pasted, the findings have all of it, in order" (parts: List<(Part, Bool)>) {
-  text = parts.map(((part, ends_line)) => as_text(part) + if ends_line { "\n" } else { " " }).join("")
+  text =
+    parts.map(((part, ends_line)) => as_text(part) + if ends_line { "\n" } else { " " }).join("")
   expect ink(read_list(text).map(finding => finding.line).join("")) == ink(text)
 }
 
 test "an item doesn't get the price that's above its neighbor" {
-  expect guesses("$795\nEmbalming\n$350\nHearse") == [(none, :exactly(79_500)), (none, :exactly(35_000))]
+  expect guesses("$795\nEmbalming\n$350\nHearse")
+    == [(none, :exactly(79_500)), (none, :exactly(35_000))]
   expect guesses("Embalming\n$795\nHearse\n$350")
     == [(:embalming, :exactly(79_500)), (:hearse, :exactly(35_000))]
+}
+
+type Layout = beside | below | above | names_first | prices_first
+
+fn laid_out(layout: Layout, names: [Text], amounts: [Text]) -> List<Text> {
+  match layout {
+    :names_first => return names + amounts
+    :prices_first => return amounts + names
+    else => {}
+  }
+
+  var lines = List<Text>()
+  for i, name in names {
+    if layout == :beside { lines.push("{name} {amounts[i]}") }
+    if layout == :below { lines.extend([name, amounts[i]]) }
+    if layout == :above { lines.extend([amounts[i], name]) }
+  }
+
+  lines
+}
+
+test "however a table is copied, an item gets its own price or none" (
+  drawn: List<(Standard, Cents)>,
+) {
+  listed = Map.of_pairs(drawn)
+  names: List<Text> = listed.keys().map(item => phrases(item).cut(',').0)
+  for layout in Layout.all {
+    is_clear = layout is :beside | :below or (layout == :names_first and listed.size == 1)
+    expected =
+      listed.map((item, cents) => (if is_clear { some(item) } else { none }, Price.exactly(cents)))
+    for (wording, separator) in [("#", "\n"), ("..... #.", "\n\n"), ("\u{a0}#*", "\r\n")] {
+      amounts = listed.values().map(cents => wording.replace("#", money.dollars(cents)))
+      text = separator + laid_out(layout, names, amounts).join(separator)
+      expect guesses(text) == expected
+      if not is_clear { expect read_list(text).size == 2 * listed.size }
+    }
+  }
+}
+
+test "an amount that's shown by itself is still opened by a line that it may belong to" {
+  for (lines, price) in [
+    ("Urns\n$95\n(per hour)", Price.starting_at(9_500)),
+    ("Urns\n$95\nand up", :starting_at(9_500)),
+    ("Urns\n$95\n– $900", :starting_at(9_500)),
+    ("URNS FROM ONLY\n$95", :starting_at(9_500)),
+    ("Urns starting at\n$95", :starting_at(9_500)),
+    ("Urns up to\n$95", :starting_at(0)),
+    ("Viewing (per hour)\n$95\nUrn", :starting_at(9_500)),
+    ("Urn\n$95\nViewing (per hour)", :starting_at(9_500)),
+    ("Urn\n$95\nViewing", :exactly(9_500)),
+  ] {
+    text = "$795\nEmbalming\n{lines}"
+    expect guesses(text) == [(none, :exactly(79_500)), (none, price)]
+    expect read_list(text).map(finding => finding.line).has("$95")
+  }
 }
