@@ -103,10 +103,6 @@ view FoundLine(home: Home, edit finding: Finding, price: Price) {
         }
       }
     </span>
-    if @finding.is_for_several {
-      <small class="note warning">
-        "This may be the price of several. Please enter the price of one by hand."
-      </small>
-    }
+    if @finding.doubt is some(doubt) { <small class="note warning">{doubt.note}</small> }
   </li>
 }

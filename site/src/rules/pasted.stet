@@ -6,45 +6,107 @@ import ./pasted_count { names_several }
 import ./pasted_price { cut_brackets, is_dash, leading_number, price_in, punctuation, spaced_words }
 import ./price { Price }
 
-// A line of the list. `item` is none if it has no price, if there's no telling what that's for, or
-// if it seems to be for several.
-pub data Finding { line: Text, item: Standard? = none, is_for_several: Bool = false }
+// Why a line starts as left out.
+pub table Doubt | note: Str {
+  several | "This may be the price of several. Please enter the price of one by hand."
+  stray | "This paste has prices apart from their items. Please choose the item that this is for."
+}
 
-// This isn't stored, since it can change when the family chooses another item.
-pub fn Finding.price(self) -> Price? { price_in(@line, @item) }
+// A line of the list. Its price comes from `readings`, which are the ways that it may have been
+// meant. `item` is none if it has no price, if there's no telling what that's for, or if there's a
+// doubt.
+pub data Finding { line: Text, readings: List<Text> = [], item: Standard? = none, doubt: Doubt? = none }
+
+// The lowest and most open of its readings. This isn't stored, since it can change when the family
+// chooses another item.
+pub fn Finding.price(self) -> Price? {
+  @readings.filter_map(text => price_in(text, @item)).min_by(price => (price.least(), price is :exactly(_)))
+}
 
 // Lines with no price are kept, since they may qualify one in a way that only a person would see.
 pub fn read_list(text: Str) -> List<Finding> {
+  lines = text.lines().map(squeeze).filter(line => not line.is_empty())
+  has_strays = has_stray_amounts(lines)
   var findings = List<Finding>()
-  for line in unwrapped_lines(text) {
-    if price_in(line, none) is none {
-      findings.push(Finding { line })
+  for passage in passages(lines) {
+    if has_strays and lines[passage.start..passage.end].any(is_lone_amount) {
+      findings.append(taken_apart(passage, lines))
+    } else {
+      findings.push(guess(passage.text, passage.text))
+    }
+  }
+
+  leave_out_repeats(edit findings)
+  findings
+}
+
+fn guess(line: Str, reading: Str) -> Finding {
+  if price_in(line, none) is none { return Finding { line } }
+  item = item_in(line)
+  if item?.unit is not none and names_several(reading) {
+    return Finding { line, readings: [reading], doubt: :several }
+  }
+
+  Finding { line, readings: [reading], item }
+}
+
+fn leave_out_repeats(edit findings: [Finding]) {
+  var seen = Set<Standard>()
+  for edit finding in findings {
+    item = finding.item else continue
+    if seen.has(item) { finding.item = none }
+    seen.add(item)
+  }
+}
+
+fn is_lone_amount(line: Str) -> Bool {
+  is_only_an_amount(line) and price_in(line, none) is not none
+}
+
+// Whether the list has each price above its item, or was copied a column at a time.
+fn has_stray_amounts(lines: [Text]) -> Bool {
+  for i, line in lines {
+    if is_lone_amount(line) and (i == 0 or is_lone_amount(lines[i - 1])) { return true }
+  }
+
+  false
+}
+
+// A stray amount may belong to the line above it or the one below, so either can make it a starting
+// price.
+fn taken_apart(passage: Passage, lines: [Text]) -> List<Finding> {
+  var findings = List<Finding>()
+  for i in passage.start..passage.end {
+    line = lines[i]
+    if not is_lone_amount(line) {
+      findings.push(if i == passage.start { guess(line, passage.text) } else { Finding { line } })
       continue
     }
 
-    guess = item_in(line)
-    is_repeat = findings.any(earlier => earlier.item == guess)
-    is_for_several = guess?.unit is not none and names_several(line)
-    item = if is_repeat or is_for_several { none } else { guess }
-    findings.push(Finding { line, item, is_for_several })
+    var readings: List<Text> = [passage.text]
+    if lines.get(i + 1) is some(below) and not below.has('$') { readings.push("{below} {line}") }
+    findings.push(Finding { line, readings, doubt: :stray })
   }
 
   findings
 }
 
-fn unwrapped_lines(text: Str) -> List<Text> {
-  var lines = List<Text>()
-  for raw in text.lines() {
-    line = squeeze(raw)
-    if line.is_empty() { continue }
-    if lines.last() is some(above) and runs_on(above, line) {
-      lines[lines.size - 1].add(" {line}")
+// The lines from `start` up to `end`, which are read as one.
+data Passage { text: Text, start: Int, end: Int }
+
+fn passages(lines: [Text]) -> List<Passage> {
+  var all = List<Passage>()
+  for i, line in lines {
+    if all.last() is some(above) and runs_on(above.text, line) {
+      edit last = all[all.size - 1]
+      last.text.add(" {line}")
+      last.end = i + 1
     } else {
-      lines.push(line)
+      all.push(Passage { text: line, start: i, end: i + 1 })
     }
   }
 
-  lines
+  all
 }
 
 // Text from a PDF often has the price on a line of its own, or breaks in the middle of a phrase.

@@ -301,7 +301,7 @@ test "a line is left out just when it's for several of an item that's counted" (
 
     found = read_filled(text, name, count, cents)
     expect found.item == if is_several { none } else { item }
-    expect found.is_for_several == is_several
+    expect (found.doubt == :several) == is_several
   }
 
   for wording in other_wordings {
