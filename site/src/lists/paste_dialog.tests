@@ -98,3 +98,16 @@ test "amounts that were copied a column at a time are left for the family to pla
   tab.click("Save 2 prices")
   expect standings(tab) == ["$95 more", "$2,795", "Cheapest", "$2,700"]
 }
+
+const rival_note = "Another line gives this item a different price. Please choose one."
+
+test "two prices for one item are both left out, until the family chooses" {
+  tab = two_homes(["Cremation"], [("Cremation", "450")])
+  lines: List<Text> = ["Cremation with Memorial Service $3,495", "Crematory fee $395"]
+  paste_list(tab, lines.join("\n"))
+  expect tab.texts(css(".left-out .source")) == lines
+  expect tab.texts(css("dialog .note")) == [rival_note, rival_note]
+  tab.type("Item for: Crematory fee $395", "Cremation")
+  tab.click("Save 1 price")
+  expect standings(tab) == ["Cheapest", "$2,395", "$55 more", "$2,450"]
+}

@@ -514,3 +514,7 @@ test "an amount that's shown by itself is still opened by a line that it may bel
     expect read_list(text).map(finding => finding.line).has("$95")
   }
 }
+
+test "a price that's given twice is offered once" {
+  expect guesses("Hearse $350\nHearse $350") == [(:hearse, :exactly(35_000)), (none, :exactly(35_000))]
+}
