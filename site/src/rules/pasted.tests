@@ -48,9 +48,9 @@ test "a price that could go higher is only a starting price" {
   }
 }
 
-test "a package, a repeat and an unknown line are left for the family to place" {
+test "a package, two prices for one item and an unknown line are left for the family to place" {
   text = "Direct cremation with container $1,500\nUrn $90\nUrn engraving $40\nReturn postage $25"
-  expect read_list(text).map(finding => finding.item) == [none, :urn, none, none]
+  expect read_list(text).map(finding => finding.item) == [none, none, none, none]
 }
 
 test "any text can be read, and no item is guessed twice" (lines: List<(Text, Standard, Text)>) {
@@ -516,5 +516,46 @@ test "an amount that's shown by itself is still opened by a line that it may bel
 }
 
 test "a price that's given twice is offered once" {
-  expect guesses("Hearse $350\nHearse $350") == [(:hearse, :exactly(35_000)), (none, :exactly(35_000))]
+  expect guesses("Hearse $350\nHearse $350")
+    == [(:hearse, :exactly(35_000)), (none, :exactly(35_000))]
+}
+
+// There are few items and prices, so that lines often meet.
+table Counted | item: Standard | name: Str {
+  cooling     | :refrigeration | "Refrigeration"
+  visit       | :viewing       | "Visitation"
+}
+
+table Quoted | text: Str        | price: Price {
+  low        | "$85"            | :exactly(8_500)
+  low_again  | "$85.00 per day" | :exactly(8_500)
+  high       | "$225"           | :exactly(22_500)
+  open       | "from $85"       | :starting_at(8_500)
+}
+
+table Scope | words: Str {
+  one       | ""
+  several   | "(3 days)"
+  bundled   | "package"
+}
+
+test "in any order, an item is offered just when its lines agree on the price" (
+  drawn: List<(Counted, Scope, Quoted)>,
+) {
+  text =
+    drawn.map(((counted, scope, quoted)) => "{counted.name} {scope.words} {quoted.text}").join("\n")
+  findings = read_list(text)
+  for counted in Counted.all {
+    prices =
+      Set.of(drawn.filter(line => line.0 == counted and line.1 == :one).map(line => line.2.price))
+    offered = findings
+      .filter(finding => finding.item == counted.item)
+      .filter_map(finding => finding.price())
+    expect offered == if prices.size == 1 { prices.keys() } else { [] }
+    for i, line in drawn {
+      if line.0 != counted { continue }
+      expect (findings[i].doubt is not none)
+        == (line.1 == :several or (line.1 == :one and prices.size > 1))
+    }
+  }
 }
