@@ -42,7 +42,8 @@ pub fn paste_list(tab: BrowserTab, text: Str) {
   tab.click("Find the prices")
 }
 
-// Ash and Elm each have a basic fee of $2,000, and Elm has these prices too. Ash's list is left open.
+// Ash and Elm each have a basic fee of $2,000, and Elm has these prices too. Ash's list is left
+// open.
 pub fn two_homes(wishes: [Str], at_elm: [(Str, Str)]) -> BrowserTab {
   tab = open_tab("/?step=wishes")
   for label in wishes { tab.click(choice(label)) }

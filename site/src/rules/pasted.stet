@@ -8,19 +8,27 @@ import ./price { Price }
 
 // Why a line starts as left out.
 pub table Doubt | note: Str {
-  several | "This may be the price of several. Please enter the price of one by hand."
-  stray | "This paste has prices apart from their items. Please choose the item that this is for."
+  several       | "This may be the price of several. Please enter the price of one by hand."
+  stray         | "This paste has prices apart from their items. Please choose the item that this is for."
+  disputed      | "Another line gives this item a different price. Please choose one."
 }
 
 // A line of the list. Its price comes from `readings`, which are the ways that it may have been
 // meant. `item` is none if it has no price, if there's no telling what that's for, or if there's a
 // doubt.
-pub data Finding { line: Text, readings: List<Text> = [], item: Standard? = none, doubt: Doubt? = none }
+pub data Finding {
+  line: Text,
+  readings: List<Text> = [],
+  item: Standard? = none,
+  doubt: Doubt? = none,
+}
 
 // The lowest and most open of its readings. This isn't stored, since it can change when the family
 // chooses another item.
 pub fn Finding.price(self) -> Price? {
-  @readings.filter_map(text => price_in(text, @item)).min_by(price => (price.least(), price is :exactly(_)))
+  @readings
+    .filter_map(text => price_in(text, @item))
+    .min_by(price => (price.least(), price is :exactly(_)))
 }
 
 // Lines with no price are kept, since they may qualify one in a way that only a person would see.
@@ -50,12 +58,18 @@ fn guess(line: Str, reading: Str) -> Finding {
   Finding { line, readings: [reading], item }
 }
 
+// An item is offered once, and only if all its lines agree on the price.
 fn leave_out_repeats(edit findings: [Finding]) {
-  var seen = Set<Standard>()
-  for edit finding in findings {
-    item = finding.item else continue
-    if seen.has(item) { finding.item = none }
-    seen.add(item)
+  for item in Standard.all {
+    rivals = findings.filter(finding => finding.item == item)
+    is_agreed = rivals.all(rival => rival.price() == rivals[0].price())
+    var is_first = true
+    for edit finding in findings {
+      if finding.item != item { continue }
+      if not is_agreed { finding.doubt = :disputed }
+      if not (is_agreed and is_first) { finding.item = none }
+      is_first = false
+    }
   }
 }
 

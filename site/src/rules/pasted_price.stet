@@ -14,7 +14,9 @@ pub fn price_in(text: Str, item: Standard?) -> Price? {
   amounts = amounts_in(line)
   first = try amounts.first()
   if is_ceiling(first.before) { return Price.starting_at(0) }
-  if amounts.size == 1 and is_firm(first, line, units_of(item)) { return Price.exactly(first.cents) }
+  if amounts.size == 1 and is_firm(first, line, units_of(item)) {
+    return Price.exactly(first.cents)
+  }
 
   var lowest = first.lowest()
   for other in amounts[1..] {
