@@ -1,7 +1,7 @@
 // From a paste, through the check of its guesses, to which home is called the cheapest.
 import random
 import test_tabs { BrowserTab, css }
-import ../steps { paste_list, standings, two_homes }
+import ../steps { enter, paste_list, standings, two_homes }
 
 with test_tabs
 
@@ -110,4 +110,32 @@ test "two prices for one item are both left out, until the family chooses" {
   tab.type("Item for: Crematory fee $395", "Cremation")
   tab.click("Save 1 price")
   expect standings(tab) == ["Cheapest", "$2,395", "$55 more", "$2,450"]
+}
+
+const find = "Find the prices"
+
+// Leaves the text in the dialog, before its prices are looked for.
+fn fill_in(tab: BrowserTab, text: Str) {
+  tab.click("Paste its price list")
+  tab.paste("Text from its PDF, email or web page", text)
+}
+
+test "a double click or a second Enter leaves the guesses on the screen, unsaved" {
+  set_time_limit(120s)
+  tab = two_homes([], [])
+  enter(tab, "Casket", "2400")
+  fill_in(tab, "Infant casket $200\nEmbalming $795\nHearse $350")
+
+  // Asking about layout moves the test to Chromium, where a click goes to whatever is under it.
+  expect tab.bounding_box(css("html")).width <= 1280.0
+  if each(true, false) {
+    tab.double_click(find)
+  } else {
+    tab.press_in(find, "enter")
+    tab.press("enter")
+  }
+
+  expect tab.texts(css(".found small")) == ["was $2,400"]
+  tab.click("Cancel")
+  expect (tab.value("Casket"), tab.value("Embalming"), tab.value("Hearse")) == ("2,400", "", "")
 }
