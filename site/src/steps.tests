@@ -36,9 +36,13 @@ pub fn give_allowance(tab: BrowserTab, label: Str, amount: Str) {
   tab.type("Allowance: {label}", amount)
 }
 
-pub fn paste_list(tab: BrowserTab, text: Str) {
+pub fn begin_paste(tab: BrowserTab, text: Str) {
   tab.click("Paste its price list")
-  tab.type("Text from its PDF, email or web page", text)
+  tab.paste("Text from its PDF, email or web page", text)
+}
+
+pub fn paste_list(tab: BrowserTab, text: Str) {
+  begin_paste(tab, text)
   tab.click("Find the prices")
 }
 

@@ -1,7 +1,7 @@
 // From a paste, through the check of its guesses, to which home is called the cheapest.
 import random
 import test_tabs { BrowserTab, css }
-import ../steps { enter, paste_list, standings, two_homes }
+import ../steps { begin_paste, enter, paste_list, standings, two_homes }
 
 with test_tabs
 
@@ -114,17 +114,11 @@ test "two prices for one item are both left out, until the family chooses" {
 
 const find = "Find the prices"
 
-// Leaves the text in the dialog, before its prices are looked for.
-fn fill_in(tab: BrowserTab, text: Str) {
-  tab.click("Paste its price list")
-  tab.paste("Text from its PDF, email or web page", text)
-}
-
 test "a double click or a second Enter leaves the guesses on the screen, unsaved" {
   set_time_limit(120s)
   tab = two_homes([], [])
   enter(tab, "Casket", "2400")
-  fill_in(tab, "Infant casket $200\nEmbalming $795\nHearse $350")
+  begin_paste(tab, "Infant casket $200\nEmbalming $795\nHearse $350")
 
   // Asking about layout moves the test to Chromium, where a click goes to whatever is under it.
   expect tab.bounding_box(css("html")).width <= 1280.0
@@ -138,4 +132,66 @@ test "a double click or a second Enter leaves the guesses on the screen, unsaved
   expect tab.texts(css(".found small")) == ["was $2,400"]
   tab.click("Cancel")
   expect (tab.value("Casket"), tab.value("Embalming"), tab.value("Hearse")) == ("2,400", "", "")
+}
+
+type Repeat = double_click | enter_twice | enter_held | space_twice
+
+fn press_again(tab: BrowserTab, how: Repeat) {
+  match how {
+    :double_click => tab.double_click(find)
+    :enter_twice | :space_twice => {
+      key = if how == :enter_twice { "enter" } else { "space" }
+      tab.press_in(find, key)
+      tab.press(key)
+    }
+    :enter_held => {
+      tab.focus(find)
+      tab.key_down("enter")
+      for _ in 0..3 { tab.key_repeat("enter") }
+      tab.key_up("enter")
+    }
+  }
+}
+
+const priced_lines: List<Text> = [
+  "Casket $200", "Embalming $795", "Hearse $350", "Urn $95", "Vault $900", "Viewing $450",
+  "Permit $35", "Flowers $150", "Obituary $250", "Limousine $300",
+]
+
+// The length of the list and the size of the window decide what comes under the pointer. They make
+// no difference to a key.
+test "however Find the prices is pressed again, the page is as one press leaves it" {
+  set_time_limit(5m)
+  (width, height) = each((1280, 800), (390, 800))
+  tab = two_homes([], [])
+  tab.resize(width, height)
+  expect tab.bounding_box(css("html")).width <= F64(width)
+  stored = tab.stored(:local, "funeral-plan")
+  for count in 1..=priced_lines.size {
+    text = priced_lines[..count].join("\n")
+    paste_list(tab, text)
+    after_one = tab.screen()
+    tab.click("Cancel")
+    for how in Repeat.all {
+      if how != :double_click and count != 3 { continue }
+      begin_paste(tab, text)
+      press_again(tab, how)
+      expect tab.stored(:local, "funeral-plan") == stored
+      expect tab.screen() == after_one and tab.count(css("dialog select:focus")) == 0
+      tab.click("Cancel")
+    }
+  }
+}
+
+test "the guesses can be saved by the keyboard alone" {
+  tab = two_homes([], [])
+  begin_paste(tab, "Embalming $795")
+  tab.press_in(find, "enter")
+  for control in ["Item for: Embalming $795", "Cancel", "Save 1 price"] {
+    tab.press("tab")
+    expect tab.is_focused(control)
+  }
+
+  tab.press("enter")
+  expect tab.value("Embalming") == "795"
 }
