@@ -1,5 +1,16 @@
 textarea { min-height: 14rem; max-height: 50vh; }
-ul { display: grid; gap: 0; margin: 0; padding: 0; list-style: none; }
+p:focus { outline: none; }
+
+/* The check is taller than the text's form, so its buttons aren't where the pointer was left. */
+ul {
+  display: grid;
+  align-content: start;
+  gap: 0;
+  min-height: 19rem;
+  margin: 0;
+  padding: 0;
+  list-style: none;
+}
 
 li {
   display: flex;

@@ -8,23 +8,62 @@ import ../rules/price { Price }
 import ../rules/wording
 import ../store
 
-// Takes the text of a price list, and then has the family check what was found in it.
+// Takes the text of a price list, and then has the family check what was found in it. The two steps
+// share no button, so Stet drops the rest of a double click or tap, whatever comes under it.
 pub view PasteDialog(home: Home, on.close) {
-  var text = ""
   var findings: List<Finding> = []
-  var problem: Text? = none
-  live placed = @findings.count(finding => finding.item is not none)
+
+  // The browser would still have that second press select a word, or open a select.
+  fn drop_repeat(event: PointerEvent) {
+    if event.click_count > 1 and not @findings.is_empty() { event.prevent_default() }
+  }
+
+  <dialog.AlertDialog
+    class="large"
+    aria-label="Paste a price list"
+    on.mousedown={drop_repeat(event)}
+    on.close={on.close()}
+  >
+    <KeepTyping is_unsaved={true}/>
+    if @findings.is_empty() {
+      <TextForm home={home} on.found={@findings = value} on.close={on.close()}/>
+    } else {
+      <CheckForm home={home} findings={edit @findings} on.close={on.close()}/>
+    }
+  </dialog.AlertDialog>
+}
+
+view TextForm(home: Home, on.found: List<Finding>, on.close) {
+  var text = ""
+  var has_no_prices = false
 
   fn find_prices() {
-    found = pasted.read_list(@text)
-    if found.all(finding => finding.price() is none) {
-      @problem = "No prices were found. Each needs a $ sign."
-      return
-    }
-
-    @findings = found
-    @problem = none
+    findings = pasted.read_list(@text)
+    @has_no_prices = findings.all(finding => finding.price() is none)
+    if not @has_no_prices { on.found(findings) }
   }
+
+  <form on.submit={find_prices()}>
+    <h2>"Paste the price list from {home.name}"</h2>
+    <label>
+      "Text from its PDF, email or web page"
+      <textarea autofocus placeholder={sample} value={edit @text}></textarea>
+    </label>
+    <footer>
+      if @has_no_prices {
+        <p class="danger" role="alert">"No prices were found. Each needs a $ sign."</p>
+      }
+      <button type="button" on.click={on.close()}>"Cancel"</button>
+      <button class="primary">"Find the prices"</button>
+    </footer>
+  </form>
+}
+
+const sample = "Basic services of funeral director and staff ..... $2,195\nEmbalming ..... $750"
+
+view CheckForm(home: Home, edit findings: List<Finding>, on.close) {
+  var problem: Text? = none
+  live placed = @findings.count(finding => finding.item is not none)
 
   fn save() {
     if pasted.repeated_item(@findings) is some(repeated) {
@@ -45,46 +84,32 @@ pub view PasteDialog(home: Home, on.close) {
     on.close()
   }
 
-  <dialog.AlertDialog class="large" aria-label="Paste a price list" on.close={on.close()}>
-    <KeepTyping is_unsaved={true}/>
-    <form on.submit={if @findings.is_empty() { find_prices() } else { save() }}>
-      <h2>"Paste the price list from {home.name}"</h2>
-      if @findings.is_empty() {
-        <label>
-          "Text from its PDF, email or web page"
-          <textarea autofocus placeholder={sample} value={edit @text}></textarea>
-        </label>
-      } else {
-        <p class="muted">
-          "These are guesses, so please check each line. Packages and extra required fees have to "
-          "be added by hand."
-        </p>
-        <ul>
-          for i, finding in @findings key i {
-            if finding.price() is some(price) {
-              <FoundLine home={home} finding={edit @findings[i]} price={price}/>
-            } else {
-              <li><span class="source muted">{finding.line}</span></li>
-            }
-          }
-        </ul>
-      }
-      <footer>
-        if @problem is some(problem) { <p class="danger" role="alert">{problem}</p> }
-        <button type="button" on.click={on.close()}>"Cancel"</button>
-        <button class="primary" disabled={not @findings.is_empty() and @placed == 0}>
-          if @findings.is_empty() {
-            "Find the prices"
-          } else {
-            "Save {@placed.with_noun("price", "prices")}"
-          }
-        </button>
-      </footer>
-    </form>
-  </dialog.AlertDialog>
-}
+  <form on.submit={save()}>
+    <h2>"Paste the price list from {home.name}"</h2>
 
-const sample = "Basic services of funeral director and staff ..... $2,195\nEmbalming ..... $750"
+    // The focus starts on this text, where a second Enter does nothing.
+    <p class="muted" tabindex="-1" autofocus>
+      "These are guesses, so please check each line. Packages and extra required fees have to be "
+      "added by hand."
+    </p>
+    <ul>
+      for i, finding in @findings key i {
+        if finding.price() is some(price) {
+          <FoundLine home={home} finding={edit @findings[i]} price={price}/>
+        } else {
+          <li><span class="source muted">{finding.line}</span></li>
+        }
+      }
+    </ul>
+    <footer>
+      if @problem is some(problem) { <p class="danger" role="alert">{problem}</p> }
+      <button type="button" on.click={on.close()}>"Cancel"</button>
+      <button class="primary" disabled={@placed == 0}>
+        "Save {@placed.with_noun("price", "prices")}"
+      </button>
+    </footer>
+  </form>
+}
 
 view FoundLine(home: Home, edit finding: Finding, price: Price) {
   <li class.left-out={@finding.item is none}>

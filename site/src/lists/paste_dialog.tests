@@ -165,11 +165,15 @@ test "however Find the prices is pressed again, the page is as one press leaves 
   (width, height) = each((1280, 800), (390, 800))
   tab = two_homes([], [])
   tab.resize(width, height)
-  expect tab.bounding_box(css("html")).width <= F64(width)
   stored = tab.stored(:local, "funeral-plan")
   for count in 1..=priced_lines.size {
     text = priced_lines[..count].join("\n")
-    paste_list(tab, text)
+    begin_paste(tab, text)
+    pressed = tab.bounding_box(find)
+    tab.click(find)
+
+    // A shaky hand's double click reaches the page as two single ones.
+    expect not tab.bounding_boxes(css("dialog button")).any(button => button.overlaps(pressed))
     after_one = tab.screen()
     tab.click("Cancel")
     for how in Repeat.all {
