@@ -1,0 +1,35 @@
+// What a package is sold for has to be the family's own choice.
+import test_tabs { css, role }
+import ../steps { choice, enter, standings, two_homes }
+
+with test_tabs
+
+const transport = "Transport to the funeral home"
+const refusal = "Please choose what the package is sold for."
+
+test "a direct cremation doesn't become the base of a burial because Sold for was overlooked" {
+  tab = two_homes(
+    [transport, "Viewing", "Casket"],
+    [(transport, "400"), ("Viewing", "500"), ("Casket", "1000")],
+  )
+  for (label, price) in [(transport, "900"), ("Viewing", "500"), ("Casket", "1000")] {
+    enter(tab, label, price)
+  }
+
+  tab.click("Add a package")
+  tab.type("Name", "Direct cremation")
+  tab.type("Price in dollars", "1200")
+  for label in [transport, "Cremation"] { tab.click(choice(label)) }
+  tab.click("Save")
+  expect tab.count(css(".package")) == 0 and tab.texts(role(:alert)) == [refusal]
+  expect (tab.value("Name"), tab.value("Price in dollars")) == ("Direct cremation", "1200")
+  expect tab.is_checked(choice(transport)) and tab.is_checked(choice("Cremation"))
+
+  tab.type("Sold for", "A cremation with no viewing or ceremony")
+  tab.click("Save")
+  tab.click("Change Direct cremation")
+  expect tab.value("Sold for") == "direct_cremation"
+  tab.click("Save")
+  expect tab.count(css("dialog")) == 0
+  expect standings(tab) == ["$500 more", "$4,400", "Cheapest", "$3,900"]
+}
