@@ -19,6 +19,7 @@ pub fn add_package(tab: BrowserTab, name: Str, price: Str, contents: [Str]) {
   tab.click("Add a package")
   tab.type("Name", name)
   tab.type("Price in dollars", price)
+  tab.type("Sold for", "Any funeral")
   for label in contents { tab.click(choice(label)) }
   tab.click("Save")
 }

@@ -1,5 +1,8 @@
 // What a package is sold for has to be the family's own choice.
-import test_tabs { css, role }
+import json
+import test_tabs { BrowserTab, css, role }
+import ../rules/home { Terms }
+import ../rules/plan { Plan }
 import ../steps { choice, enter, standings, two_homes }
 
 with test_tabs
@@ -32,4 +35,28 @@ test "a direct cremation doesn't become the base of a burial because Sold for wa
   tab.click("Save")
   expect tab.count(css("dialog")) == 0
   expect standings(tab) == ["$500 more", "$4,400", "Cheapest", "$3,900"]
+}
+
+fn saved_terms(tab: BrowserTab) -> List<Terms> {
+  plan = json.decode<Plan>(tab.stored(:local, "funeral-plan") else panic("nothing is saved"))
+  plan.homes[0].packages.map(package => package.terms)
+}
+
+test "each package is saved only with the terms that were chosen for it, and keeps them" {
+  tab = two_homes([], [])
+  is_by_enter = each(false, true)
+  for i, terms in Terms.all {
+    tab.click("Add a package")
+    expect tab.value("Sold for") == ""
+    tab.type("Name", terms.name)
+    tab.type("Price in dollars", "900")
+    if is_by_enter { tab.press("enter") } else { tab.click("Save") }
+    expect saved_terms(tab) == Terms.all[..i] and tab.texts(role(:alert)) == [refusal]
+
+    tab.type("Sold for", terms.label)
+    tab.click("Save")
+    tab.click("Change {terms.name}")
+    tab.click("Save")
+    expect saved_terms(tab) == Terms.all[..i + 1] and tab.count(css("dialog")) == 0
+  }
 }
