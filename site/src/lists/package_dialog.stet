@@ -17,7 +17,7 @@ pub view PackageDialog(home: Home, package: read Package?, on.close) {
   var name: Text = package?.name else ""
   var price: Text = if package is some(known) { money.plain(known.price) } else { "" }
   var kind: Kind = if package?.is_firm == false { :starting } else { :firm }
-  var terms: Terms = package?.terms else :any_funeral
+  var terms: Terms? = package?.terms
   var needs_home_casket = package?.needs_home_casket == true
   var ticked = first_ticks(package)
   var typed_allowances = Map.of(Product.all, product => (product, allowance_text(package, product)))
@@ -43,6 +43,11 @@ pub view PackageDialog(home: Home, package: read Package?, on.close) {
       return
     }
 
+    sold_for = @terms else {
+      @problem = "Please choose what the package is sold for."
+      return
+    }
+
     var contents = @ticked, allowances = Map<Product, Cents>()
     for product, typed in @typed_allowances {
       if typed.is_blank() or not contents.has(product.item()) { continue }
@@ -58,7 +63,7 @@ pub view PackageDialog(home: Home, package: read Package?, on.close) {
       name: names.tidy(@name),
       price: cents,
       contents,
-      terms: @terms,
+      terms: sold_for,
       is_firm: @kind == :firm,
       allowances,
       needs_home_casket: @needs_home_casket,
@@ -94,6 +99,7 @@ pub view PackageDialog(home: Home, package: read Package?, on.close) {
         <label>
           "Sold for"
           <select value={edit @terms}>
+            if package is none { <option value="">"Choose one"</option> }
             for choice in Terms.all { <option value={choice.name}>{choice.label}</option> }
           </select>
         </label>
