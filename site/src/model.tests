@@ -154,6 +154,24 @@ pub fn best_at(plan: Plan, home: Home) -> Way {
     else panic("buying separately is always a way")
 }
 
+// The home is asked which model its chosen package includes, in this order.
+pub fn model_questions(plan: Plan, home: Home) -> List<Text> {
+  chosen = best_at(plan, home).name
+  package = home.packages.first_where(other => other.name == chosen) else return []
+  var asked = List<Text>()
+  for item, product in products {
+    if not plan.wishes.has(item) or plan.other_sellers.has(product) { continue }
+    if not package.contents.has(item) or package.allowances.has(product) { continue }
+    if home.catalogs.get(product) is some(catalog) and not catalog.models.is_empty() {
+      asked.push(
+        "Which {product.name} does the “{chosen}” package include, and what would our pick add?"
+      )
+    }
+  }
+
+  asked
+}
+
 fn is_sold(package: Package, plan: Plan) -> Bool {
   if package.needs_home_casket
       and (not plan.wishes.has(casket) or plan.other_sellers.has(:casket)) {

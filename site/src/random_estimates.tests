@@ -1,7 +1,8 @@
 // The rules need no browser, so these try far more plans than random_plans.tests can.
-import ./model { Way, best_at, random_plan_with_products, ways_at, with_embalming }
+import ./model { Way, best_at, model_questions, random_plan_with_products, ways_at, with_embalming }
 import ./rules/estimate { estimate_for }
 import ./rules/plan { Plan }
+import ./rules/questions
 import ./rules/quote { Quote }
 
 const plan_count = 1500
@@ -58,4 +59,20 @@ test "whichever model is then picked, the model's total and saving bear out the 
   }
 
   expect has_saved_more
+}
+
+test "a home is asked which model its package includes just when the slow model says so" {
+  set_time_limit(5m)
+  var counts = Set<Int>()
+  for seed in 0..plan_count {
+    plan = random_plan_with_products(seed)
+    for home in plan.homes {
+      asked =
+        questions.to_confirm(estimate_for(plan, home)).filter(text => text.starts_with("Which"))
+      expect asked == model_questions(plan, home)
+      counts.add(asked.size)
+    }
+  }
+
+  expect counts.has(0) and counts.has(1) and counts.has(2)
 }

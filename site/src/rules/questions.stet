@@ -1,8 +1,10 @@
 // What to ask a home before relying on its estimate.
 import ./catalog { Model }
-import ./estimate { Estimate }
-import ./home { Entry }
+import ./estimate { Estimate, estimate_for }
+import ./home { Entry, Home }
+import ./items { Product }
 import ./money { dollars }
+import ./plan { Plan }
 import ./quote { Line }
 import ./wording
 
@@ -72,6 +74,22 @@ pub fn to_confirm(estimate: Estimate) -> List<Text> {
     "Is there anything else we’d have to pay, such as mileage, weekend charges or sales tax?"
   )
   questions
+}
+
+// A total never rests on a guess at which model a package includes without the home being asked.
+pub proof fn an_included_model_is_asked_about(plan: Plan, home: Home, product: Product) {
+  spec estimate = estimate_for(plan, home)
+  spec buys_a_model = plan.wishes.has(product.item())
+    and not plan.other_sellers.has(product)
+    and not home.models(product.item()).is_empty()
+  claim if buys_a_model
+      and estimate.chosen.package is some(package)
+      and package.contents.has(product.item())
+      and not package.allowances.has(product) {
+    to_confirm(estimate).has(
+      "Which {product.noun} does the “{package.name}” package include, and what would our pick add?"
+    )
+  }
 }
 
 fn is_added_by_home(line: Line) -> Bool {
