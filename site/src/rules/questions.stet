@@ -59,7 +59,15 @@ fn ask(line: Line) -> Text {
 
 // What a price list can't tell you, even if it has every price.
 pub fn to_confirm(estimate: Estimate) -> List<Text> {
-  var questions = List<Text>()
+  claim every product in estimate.pickable() {
+    if estimate.chosen.package is some(chosen)
+        and chosen.contents.has(product.item())
+        and not chosen.allowances.has(product) {
+      result.has(ask_which(product, chosen.name))
+    }
+  }
+
+  var questions = about_included_models(estimate)
   if estimate.chosen.package is some(package) and estimate.chosen.lines.any(is_added_by_home) {
     questions.push(
       "Can we add our other items to the “{package.name}” package at your listed prices?"
@@ -76,20 +84,33 @@ pub fn to_confirm(estimate: Estimate) -> List<Text> {
   questions
 }
 
+// A package that simply includes an item is taken to allow its lowest price. That may be far too
+// much, if the family has entered only the model that it wants.
+fn about_included_models(estimate: Estimate) -> List<Text> {
+  package = estimate.chosen.package else return []
+  estimate.pickable()
+    .filter(product => package.contents.has(product.item()) and not package.allowances.has(product))
+    .map(product => ask_which(product, package.name))
+}
+
+fn ask_which(product: Product, package_name: Str) -> Text {
+  "Which {product.noun} does the “{package_name}” package include, and what would our pick add?"
+}
+
 // A total never rests on a guess at which model a package includes without the home being asked.
 pub proof fn an_included_model_is_asked_about(plan: Plan, home: Home, product: Product) {
+  require plan.wishes.has(product.item()) and not plan.other_sellers.has(product)
+  require not home.models(product.item()).is_empty()
+
   spec estimate = estimate_for(plan, home)
-  spec buys_a_model = plan.wishes.has(product.item())
-    and not plan.other_sellers.has(product)
-    and not home.models(product.item()).is_empty()
-  claim if buys_a_model
-      and estimate.chosen.package is some(package)
+  claim if estimate.chosen.package is some(package)
       and package.contents.has(product.item())
       and not package.allowances.has(product) {
-    to_confirm(estimate).has(
-      "Which {product.noun} does the “{package.name}” package include, and what would our pick add?"
-    )
+    to_confirm(estimate).has(ask_which(product, package.name))
   }
+
+  prove estimate.separately.line(product.item()) is some(line) and line.source != :other_seller
+  prove estimate.pickable().has(product)
 }
 
 fn is_added_by_home(line: Line) -> Bool {
