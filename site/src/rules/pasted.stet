@@ -98,7 +98,10 @@ fn taken_apart(passage: Passage, lines: [Text]) -> List<Finding> {
     }
 
     var readings: List<Text> = [passage.text]
-    if lines.get(i + 1) is some(below) and not below.has('$') { readings.push("{below} {line}") }
+    for beside in [i - 1, i + 1] {
+      if lines.get(beside) is some(words) and not words.has('$') { readings.push("{words} {line}") }
+    }
+
     findings.push(Finding { line, readings, doubt: :stray })
   }
 

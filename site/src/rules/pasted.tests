@@ -498,6 +498,7 @@ test "however a table is copied, an item gets its own price or none" (
 }
 
 test "an amount that's shown by itself is still opened by a line that it may belong to" {
+  amount = each("$95", "US$95")
   for (lines, price) in [
     ("Urns\n$95\n(per hour)", Price.starting_at(9_500)),
     ("Urns\n$95\nand up", :starting_at(9_500)),
@@ -509,9 +510,9 @@ test "an amount that's shown by itself is still opened by a line that it may bel
     ("Urn\n$95\nViewing (per hour)", :starting_at(9_500)),
     ("Urn\n$95\nViewing", :exactly(9_500)),
   ] {
-    text = "$795\nEmbalming\n{lines}"
+    text = "$795\nEmbalming\n{lines.replace("$95", amount)}"
     expect guesses(text) == [(none, :exactly(79_500)), (none, price)]
-    expect read_list(text).map(finding => finding.line).has("$95")
+    expect read_list(text).map(finding => finding.line).has(amount)
   }
 }
 
