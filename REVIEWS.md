@@ -1,5 +1,8 @@
 # Reviews
 
+Of the bugs below, 3 and 6 are still open, and the others are fixed. The owner has had questions 8 and
+9 acted on, and question 2 has led to a question for the home. On the rest, the page stays as it is.
+
 ## 2027-01-09, of commit 807040d
 
 I tried the built page in Chromium, at a desktop's and a phone's width and in its print layout.
