@@ -1,9 +1,9 @@
 import random
 import test_tabs { BrowserTab, TabStorageArea, css, open_tab, role, wait }
-import ./steps { add_home, choice, enter, open_example, open_file }
 import ./rules/home { Home }
 import ./rules/plan { Plan }
 import ./rules/plan_file
+import ./steps { add_home, enter, open_example, open_file, save_file, tick_box }
 
 with test_tabs
 
@@ -85,15 +85,15 @@ test "a saved file opens in a relative's browser, once they agree to lose what's
   enter(tab, "Basic services fee", "1900")
   enter(tab, "Urn", "95")
   tab.click("Wishes")
-  tab.click(choice("Urn"))
-  tab.click("Save to a file")
+  tab.click(tick_box("Urn"))
+  file = save_file(tab)
 
   relative = open_tab("/?step=lists", browser: "relative")
   add_home(relative, "Elm")
-  open_file(relative, tab.downloads()[0].body)
+  open_file(relative, file.bytes)
   relative.click("Cancel")
   expect relative.texts(role(:tab)) == ["Elm"]
-  open_file(relative, tab.downloads()[0].body)
+  open_file(relative, file.bytes)
   relative.click("Replace")
   expect relative.texts(css("h1")) == ["Your wishes come to $1,995 at Ash."]
 }
@@ -103,8 +103,7 @@ test "a file with the highest id still opens after a home is added" {
   open_file(tab, plan_file.write(Plan { homes: [Home { id: 999_999, name: "Ash" }] }).bytes)
   tab.click("Price lists")
   add_home(tab, "Elm")
-  tab.click("Save to a file")
-  expect plan_file.read(tab.downloads()[0].text())?.homes.size == 2
+  expect plan_file.read(save_file(tab))?.homes.size == 2
 }
 
 test "the wrong file changes nothing, and erasing takes a yes" {

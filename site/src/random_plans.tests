@@ -1,11 +1,11 @@
 // No claim says what a view draws. So these open random plans, read the screens back, and compare
 // them with the model.
-import json
-import test_tabs { BrowserTab, css, open_blank_tab }
+import test_tabs { BrowserTab, css }
 import ./model { Way, best_at, random_plan, random_plan_with_products, ways_at, with_embalming }
 import ./rules/home { Home }
 import ./rules/money { dollars }
 import ./rules/plan { Plan }
+import ./steps { open_saved_plan }
 
 with test_tabs
 
@@ -21,12 +21,7 @@ fn plan_of(seed: Int) -> Plan {
 
 fn open_plan(seed: Int) -> (BrowserTab, Plan) {
   plan = plan_of(seed)
-
-  // Opening it from a file would put its ids in order.
-  tab = open_blank_tab(browser: "family {seed}")
-  tab.store(:local, "funeral-plan", json.encode(plan))
-  tab.visit("/?step=compare")
-  (tab, plan)
+  (open_saved_plan(plan, "family {seed}"), plan)
 }
 
 fn estimates_of(plan: Plan) -> List<Way> { plan.homes.map(home => best_at(plan, home)) }

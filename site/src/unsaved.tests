@@ -1,8 +1,8 @@
 // What has been typed and isn't saved yet. A test's tab says no when it's asked whether to leave.
 import test_tabs { BrowserTab, css, open_tab, role }
-import ./steps { add_home, choice, enter, open_example, open_file }
 import ./rules/example { example_plan }
 import ./rules/plan_file
+import ./steps { add_home, ash_and_elm, enter, open_example, open_file, tick_box, transport }
 
 with test_tabs
 
@@ -11,9 +11,9 @@ test "Back doesn't lose a half-filled package" {
   tab.click("Price lists")
   tab.click("Add a package")
   tab.type("Name", "Simple")
-  tab.click(choice("Urn"))
+  tab.click(tick_box("Urn"))
   tab.back()
-  expect tab.value("Name") == "Simple" and tab.is_checked(choice("Urn"))
+  expect tab.value("Name") == "Simple" and tab.is_checked(tick_box("Urn"))
 }
 
 test "going on to print doesn't lose answers that weren't saved, and asks just once" {
@@ -100,41 +100,31 @@ test "a price that leaving its field has saved doesn't hold up a link" {
   expect tab.texts(css(".home-card .total"))[0] == "$5,850" and tab.browser_messages().is_empty()
 }
 
-const transport = "Transport to the funeral home"
 const leaving = "Leave without saving what you’ve typed?"
 
-// Leaves Ash's list open, with transport at $400.
-fn ash_and_elm() -> BrowserTab {
-  tab = open_tab("/?step=lists")
-  for name in ["Ash", "Elm"] { add_home(tab, name) }
-  tab.click(role(:tab, "Ash"))
-  enter(tab, transport, "400")
-  tab
-}
-
-fn open_list(tab: BrowserTab) -> Text { tab.texts(css(".heading h2"))[0] }
+fn open_home(tab: BrowserTab) -> Text { tab.texts(css(".heading h2"))[0] }
 
 test "choosing another home's list asks before it loses a price that can't be read" {
-  tab = ash_and_elm()
+  tab = ash_and_elm(at_ash: [(transport, "400")])
   tab.type(transport, "475 weekends")
   tab.click(role(:tab, "Elm"))
   expect tab.is_visible(leaving)
   tab.click("Stay")
-  expect (open_list(tab), tab.value(transport)) == ("Ash", "475 weekends")
+  expect (open_home(tab), tab.value(transport)) == ("Ash", "475 weekends")
   expect tab.is_visible("Write it like 395 or 995-4,500. It’s still $400.")
 
   tab.click(role(:tab, "Elm"))
   tab.click("Leave")
-  expect open_list(tab) == "Elm"
+  expect open_home(tab) == "Elm"
   tab.click(role(:tab, "Ash"))
-  expect (open_list(tab), tab.value(transport)) == ("Ash", "400")
+  expect (open_home(tab), tab.value(transport)) == ("Ash", "400")
 }
 
 test "a price that can be read is saved, and another list opens with no question" {
-  tab = ash_and_elm()
+  tab = ash_and_elm(at_ash: [(transport, "400")])
   tab.type(transport, "475")
   tab.click(role(:tab, "Elm"))
-  expect open_list(tab) == "Elm" and not tab.is_visible(leaving)
+  expect open_home(tab) == "Elm" and not tab.is_visible(leaving)
   tab.click(role(:tab, "Ash"))
   expect tab.value(transport) == "475"
 }
@@ -189,24 +179,24 @@ test "leaving the example asks about any typing, and goes after a yes" {
 
   // What was typed has gone, so there's nothing more to ask about.
   add_home(tab, "Ash")
-  expect open_list(tab) == "Ash"
+  expect open_home(tab) == "Ash"
 }
 
 test "an arrow key or a new home would open another list too, so they ask" {
-  tab = ash_and_elm()
+  tab = ash_and_elm(at_ash: [(transport, "400")])
   enter(tab, transport, unsaved_text)
   tab.press_in(role(:tab, "Ash"), "right")
   tab.click("Stay")
   tab.click("Add a funeral home")
   tab.click("Stay")
-  expect (open_list(tab), tab.value(transport)) == ("Ash", unsaved_text)
+  expect (open_home(tab), tab.value(transport)) == ("Ash", unsaved_text)
 
   tab.click(role(:tab, "Ash"))
   expect not tab.is_visible(leaving)
   tab.click("Add a funeral home")
   tab.click("Leave")
   enter(tab, "Name", "Oak")
-  expect open_list(tab) == "Oak" and not tab.is_visible(leaving)
+  expect open_home(tab) == "Oak" and not tab.is_visible(leaving)
 }
 
 test "opening a file asks about typing, even if there's no saved work to replace" {

@@ -1,6 +1,6 @@
 // Entering a package's allowances, and what the page then shows.
-import test_tabs { BrowserTab, css, open_tab }
-import ../steps { add_home, add_package, choice, enter, give_allowance }
+import test_tabs { BrowserTab, css }
+import ../steps { add_list, add_package, enter, give_allowance, open_with_wishes, tick_box }
 
 with test_tabs
 
@@ -8,13 +8,8 @@ const vault = "Grave liner or vault"
 
 // Leaves Oak's list open.
 fn oak() -> BrowserTab {
-  tab = open_tab("/?step=wishes")
-  for label in ["Casket", vault] { tab.click(choice(label)) }
-  tab.click("Price lists")
-  add_home(tab, "Oak")
-  enter(tab, "Basic services fee", "1500")
-  enter(tab, "Casket", "900")
-  enter(tab, vault, "1300")
+  tab = open_with_wishes(["Casket", vault])
+  add_list(tab, "Oak", [("Basic services fee", "1500"), ("Casket", "900"), (vault, "1300")])
   add_package(tab, "Plain", "3000", [])
   tab.click("Change Plain")
   give_allowance(tab, "Casket", "1,200")
@@ -78,7 +73,7 @@ test "an allowance has to be firm, and goes when it's cleared or its item is unt
   }
 
   tab.type("Allowance: Casket", "")
-  tab.click(choice(vault))
+  tab.click(tick_box(vault))
   give_allowance(tab, "Urn", "0")
   tab.click("Save")
   expect contents(tab) == "Basic services fee · Urn ($0 allowance) · Casket"

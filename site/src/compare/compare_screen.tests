@@ -1,6 +1,6 @@
 import test_tabs { BrowserTab, css, open_tab, role }
 import ../rules/items
-import ../steps { add_home, choice, enter, open_example }
+import ../steps { add_home, enter, open_example, open_list, tick_box }
 
 with test_tabs
 
@@ -88,7 +88,7 @@ test "with every wish ticked, the table still has them all" {
   tab = open_example()
   tab.click("Wishes")
   for item in items.standard_items()[1..] {
-    if not tab.is_checked(choice(item.label())) { tab.click(choice(item.label())) }
+    if not tab.is_checked(tick_box(item.label())) { tab.click(tick_box(item.label())) }
   }
 
   tab.click("Compare")
@@ -114,7 +114,7 @@ test "every way of buying is shown, with the one that's used" {
 test "dropping the viewing brings in the direct cremation package" {
   tab = open_example()
   tab.click("Wishes")
-  for label in ["Viewing", "Rental casket", "Washing and dressing"] { tab.click(choice(label)) }
+  for label in ["Viewing", "Rental casket", "Washing and dressing"] { tab.click(tick_box(label)) }
   tab.click("Compare")
   expect tab.texts(css(".home-card .total")) == ["$3,280", "$4,335", "at least $4,070"]
   expect tab.texts(css("h1")) == ["Alder & Finch is the cheapest, at $3,280."]
@@ -146,8 +146,7 @@ test "a blank answer isn't saved, and a wrong one can be undone" {
 test "Undo doesn't wipe out a newer price" {
   tab = open_example()
   enter(tab, "Price of Urn at Cedar Hill", "2000")
-  tab.click("Price lists")
-  tab.click(role(:tab, "Cedar Hill"))
+  open_list(tab, "Cedar Hill")
   enter(tab, "Urn", "200")
   tab.click("Undo")
   expect tab.value("Urn") == "200"
@@ -155,8 +154,7 @@ test "Undo doesn't wipe out a newer price" {
 
 test "Undo brings back a home's own price for an outside cost, after an answer of n/a" {
   tab = open_example()
-  tab.click("Price lists")
-  tab.click(role(:tab, "Brookside Chapel"))
+  open_list(tab, "Brookside Chapel")
   enter(tab, "Newspaper obituary", "from 400")
   tab.click("Compare")
   expect totals(tab) == ["$5,980", "at least $5,935", "at least $4,915"]
@@ -194,8 +192,7 @@ test "an Undo from the example doesn't reach the family's own prices" {
   enter(tab, "Price of Urn at Cedar Hill", "2000")
   tab.click("Leave the example")
   tab.click("Undo")
-  tab.click("Price lists")
-  tab.click(role(:tab, "Elm"))
+  open_list(tab, "Elm")
   expect tab.value("Urn") == "2,000"
 }
 
@@ -213,7 +210,7 @@ test "an answer that can't be read isn't saved, and a range leaves the question 
 test "an unknown outside cost leaves every estimate incomplete, until it's saved for all homes" {
   tab = open_example()
   tab.click("Wishes")
-  tab.click(choice("Flowers"))
+  tab.click(tick_box("Flowers"))
   tab.click("Compare")
   expect tab.texts(css(".home-card .badge")) == ["Incomplete", "Incomplete", "Incomplete"]
   tab.type("Price of Flowers at Alder & Finch", "100")
@@ -242,11 +239,10 @@ test "the questions can be copied for an email" {
 
 test "a package that fills the gaps isn't chosen unless it's sure to help, but is pointed out" {
   tab = open_example()
-  tab.click("Price lists")
-  tab.click(role(:tab, "Cedar Hill"))
+  open_list(tab, "Cedar Hill")
   tab.click("Change Simple Remembrance")
   tab.type("Price in dollars", "4400")
-  for label in ["Refrigeration", "Urn", "Rental casket"] { tab.click(choice(label)) }
+  for label in ["Refrigeration", "Urn", "Rental casket"] { tab.click(tick_box(label)) }
   tab.type("Number of days: Refrigeration", "4")
   tab.click("Save")
   tab.click("Compare")

@@ -1,29 +1,32 @@
 // What the page shows when a home requires embalming for a viewing.
-import test_tabs { BrowserTab, css, open_tab }
-import ../steps { add_home, add_package, choice, enter, open_file }
-import ./ash_and_elm { card, open_list }
+import test_tabs { BrowserTab, css }
+import ../steps {
+  add_package, ash_and_elm, enter, open_as_relative, open_list, paste_list, tick_box, toggle_wish,
+  transport,
+}
+import ./casket_homes { card }
 
 with test_tabs
 
 const box = "Required for a viewing"
-const wishes: [Str] = ["Transport to the funeral home", "Viewing"]
+const wishes: [Str] = [transport, "Viewing"]
 const note = "required for a viewing"
 const no_package = "Bought separately, as no package is listed for these wishes."
 
 // This leaves the comparison open, as the other steps here do.
 fn with_no_tick() -> BrowserTab {
-  tab = open_tab("/?step=wishes")
-  for label in wishes { tab.click(choice(label)) }
-  tab.click("Price lists")
-  add_list(tab, "Ash", ["2000", "400", "450", "795"])
-  add_list(tab, "Elm", ["2300", "450", "500", "700"])
+  tab = ash_and_elm(
+    wishes: wishes,
+    at_ash: [(transport, "400"), ("Viewing", "450"), ("Embalming", "795")],
+    at_elm: [
+      ("Basic services fee", "2300"),
+      (transport, "450"),
+      ("Viewing", "500"),
+      ("Embalming", "700"),
+    ],
+  )
   tab.click("Compare")
   tab
-}
-
-fn add_list(tab: BrowserTab, name: Str, prices: [Str]) {
-  add_home(tab, name)
-  for i, label in ["Basic services fee"] + wishes + ["Embalming"] { enter(tab, label, prices[i]) }
 }
 
 fn ticked_at_ash() -> BrowserTab {
@@ -35,12 +38,6 @@ fn ticked_at_ash() -> BrowserTab {
 fn click_box(tab: BrowserTab, home: Str) {
   open_list(tab, home)
   tab.click(box)
-  tab.click("Compare")
-}
-
-fn click_wish(tab: BrowserTab, label: Str) {
-  tab.click("Wishes")
-  tab.click(choice(label))
   tab.click("Compare")
 }
 
@@ -91,7 +88,7 @@ fn expect_ash_to_add_embalming(tab: BrowserTab) {
   expect cells(tab)[..3] == ["Embalming", "$795 {note}", "Not required"]
   expect cells(tab)[3..] == ["Embalming", "$795 {note}", "Embalming", "Not required"]
   tab.click("Wishes")
-  expect not tab.is_checked(choice("Embalming"))
+  expect not tab.is_checked(tick_box("Embalming"))
   expect_ticked_at_ash_alone(tab)
 }
 
@@ -102,10 +99,7 @@ test "a home that requires embalming is charged for it, after a reload and from 
   expect_ash_to_add_embalming(tab)
   tab.reload()
   expect_ash_to_add_embalming(tab)
-  tab.click("Save to a file")
-  relative = open_tab("/", browser: "relative")
-  open_file(relative, tab.downloads()[0].body)
-  expect_ash_to_add_embalming(relative)
+  expect_ash_to_add_embalming(open_as_relative(tab))
 
   click_box(tab, "Ash")
   expect standings(tab) == ["Cheapest", "$2,850", "$400 more", "$3,250"]
@@ -117,7 +111,7 @@ test "it's charged once for two days of viewing, and not at all with no viewing"
   enter(tab, "Number of days: Viewing", "2")
   tab.click("Compare")
   expect standings(tab) == ["$345 more", "$4,095", "Cheapest", "$3,750"]
-  click_wish(tab, "Viewing")
+  toggle_wish(tab, "Viewing")
   expect standings(tab) == ["Cheapest", "$2,400", "$350 more", "$2,750"]
   expect rows(tab) == ["Basic services fee", "Transport to the funeral home", "Total"]
 }
@@ -125,7 +119,7 @@ test "it's charged once for two days of viewing, and not at all with no viewing"
 test "no other service brings it in" {
   tab = ticked_at_ash()
   for label in ["Viewing", "Funeral ceremony", "Memorial service", "Graveside service"] {
-    click_wish(tab, label)
+    toggle_wish(tab, label)
   }
 
   expect tab.texts(css(".home-card .total")) == ["at least $2,400", "at least $2,750"]
@@ -134,7 +128,7 @@ test "no other service brings it in" {
 
 test "embalming that's wished too is charged once" {
   tab = ticked_at_ash()
-  click_wish(tab, "Embalming")
+  toggle_wish(tab, "Embalming")
   expect standings(tab) == ["Cheapest", "$3,645", "$305 more", "$3,950"]
   expect cells(tab) == ["Embalming", "$795", "$700"]
 }
@@ -205,9 +199,7 @@ test "pasting a list leaves the tick alone" {
   tab = ticked_at_ash()
   for (home, line) in [("Ash", "Embalming $800"), ("Elm", "Embalming, required for viewing $710")] {
     open_list(tab, home)
-    tab.click("Paste its price list")
-    tab.type("Text from its PDF, email or web page", line)
-    tab.click("Find the prices")
+    paste_list(tab, line)
     tab.type("Item for: {line}", "Embalming")
     tab.click("Save 1 price")
   }

@@ -1,16 +1,17 @@
 // A package that simply includes a casket doesn't say which one, so the home has to be asked.
 import test_tabs { BrowserTab, css }
-import ../steps { add_model, add_package, enter, standings, two_homes }
-import ./ash_and_elm { open_list, pick, remove_casket }
+import ../steps { add_model, add_package, ash_and_elm, enter, open_list, standings, transport }
+import ./casket_homes { pick, remove_casket }
 
 with test_tabs
 
-const transport = "Transport to the funeral home"
 const question = "Which casket does the “Classic” package include, and what would our pick add?"
 
 fn classic_with_bronze() -> BrowserTab {
-  tab = two_homes([transport, "Casket"], [(transport, "400"), ("Casket", "1500")])
-  enter(tab, transport, "450")
+  tab = ash_and_elm(wishes: [transport, "Casket"], at_ash: [(transport, "450")], at_elm: [
+    (transport, "400"),
+    ("Casket", "1500"),
+  ])
   add_model(tab, "casket", "Bronze", "6000")
   add_package(tab, "Classic", "3600", [transport, "Casket"])
   tab.click("Compare")

@@ -1,11 +1,11 @@
-import json
-import test_tabs { BrowserTab, css, open_blank_tab }
+import test_tabs { BrowserTab, css }
 import ../rules/helpers { home_with, wishing }
+import ../steps { open_saved_plan }
 
 with test_tabs
 
 // Each home's total is $12,345.50.
-fn open_homes(count: Int, step: Str) -> BrowserTab {
+fn open_homes(count: Int) -> BrowserTab {
   var plan = wishing([(:urn, 1)])
   for id in 1..=count {
     var home = home_with("Home {id}", [(:basic_services, 12_000)])
@@ -14,10 +14,7 @@ fn open_homes(count: Int, step: Str) -> BrowserTab {
     plan.homes.push(home)
   }
 
-  tab = open_blank_tab(browser: "{count} homes")
-  tab.store(:local, "funeral-plan", json.encode(plan))
-  tab.visit("/?step={step}")
-  tab
+  open_saved_plan(plan, "{count} homes")
 }
 
 // A figure on two lines would be about twice as tall as the word "Total".
@@ -28,7 +25,7 @@ fn are_totals_whole(tab: BrowserTab) -> Bool {
 
 test "a total isn't split across lines on a tablet with five homes" {
   set_time_limit(120s)
-  tab = open_homes(5, "compare")
+  tab = open_homes(5)
   tab.resize(820, 1100)
   expect are_totals_whole(tab)
 }
@@ -36,7 +33,7 @@ test "a total isn't split across lines on a tablet with five homes" {
 test "totals stay whole for any number of homes, on any screen and on paper" {
   set_time_limit(5m)
   for count in [1, 4, 6, 9] {
-    tab = open_homes(count, "compare")
+    tab = open_homes(count)
     for step in ["Compare", "Print"] {
       tab.click(step)
       for width in [340, 700, 780, 1024, 1280] {

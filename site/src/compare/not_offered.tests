@@ -1,23 +1,12 @@
 // What the cards and the sheets show when a home won't sell something by itself.
-import test_tabs { BrowserTab, css, open_tab }
-import ../steps { add_home, add_package, choice, enter }
+import test_tabs { BrowserTab, css }
+import ../steps { add_home, add_package, enter, open_with_wishes, toggle_wish, transport }
 
 with test_tabs
 
 const basic_fee = "Basic services fee"
 
-const cremation_wishes: [Str] = [
-  "Transport to the funeral home",
-  "Cremation",
-  "Cremation container",
-]
-
-fn wishing(labels: [Str]) -> BrowserTab {
-  tab = open_tab("/?step=wishes")
-  for label in labels { tab.click(choice(label)) }
-  tab.click("Price lists")
-  tab
-}
+const cremation_wishes: [Str] = [transport, "Cremation", "Cremation container"]
 
 fn mark_not_offered(tab: BrowserTab, label: Str) {
   tab.type("Kind of price: {label}", "Not offered")
@@ -25,7 +14,7 @@ fn mark_not_offered(tab: BrowserTab, label: Str) {
 
 // Leaves Society's list open, with one package and no prices.
 fn elm_and_society() -> BrowserTab {
-  tab = wishing(cremation_wishes)
+  tab = open_with_wishes(cremation_wishes)
   add_home(tab, "Elm")
   enter(tab, basic_fee, "1900")
   for i, price in ["400", "350", "95"] { enter(tab, cremation_wishes[i], price) }
@@ -101,7 +90,7 @@ test "blank prices don't justify the package, until one is answered with n/a" {
 
 // Ash has a livestream only in its two dearer packages, which are sold for `terms`.
 fn ash_with_livestream(terms: Str) -> BrowserTab {
-  tab = wishing(["Urn", "Livestream"])
+  tab = open_with_wishes(["Urn", "Livestream"])
   add_home(tab, "Ash")
   enter(tab, basic_fee, "1000")
   enter(tab, "Urn", "200")
@@ -115,12 +104,6 @@ fn ash_with_livestream(terms: Str) -> BrowserTab {
   }
 
   tab
-}
-
-fn toggle_wish(tab: BrowserTab, label: Str) {
-  tab.click("Wishes")
-  tab.click(choice(label))
-  tab.click("Compare")
 }
 
 test "a dearer package is used for what only it has, and claims no saving" {
@@ -170,7 +153,7 @@ test "a package that isn't sold for these wishes supplies nothing" {
 
 test "a package has to supply every day that's wanted" {
   days = "Number of days: Refrigeration"
-  tab = wishing(["Refrigeration"])
+  tab = open_with_wishes(["Refrigeration"])
   add_home(tab, "Ash")
   enter(tab, basic_fee, "1000")
   mark_not_offered(tab, "Refrigeration")
@@ -196,7 +179,7 @@ test "a package has to supply every day that's wanted" {
 }
 
 test "an outside cost never justifies a package, since someone else sells it" {
-  tab = wishing(["Flowers"])
+  tab = open_with_wishes(["Flowers"])
   add_home(tab, "Ash")
   enter(tab, basic_fee, "1000")
   mark_not_offered(tab, "Flowers")
@@ -221,7 +204,7 @@ test "an outside cost never justifies a package, since someone else sells it" {
 
 test "a question's Not offered button does what typing n/a does" {
   label = each("Basic services fee", "Urn", "Flowers")
-  tab = wishing(["Urn", "Flowers"])
+  tab = open_with_wishes(["Urn", "Flowers"])
   add_home(tab, "Ash")
   tab.click("Compare")
   unanswered = card(tab)

@@ -1,8 +1,8 @@
 // What the page shows when the casket comes from another seller.
-import test_tabs { BrowserTab, css, open_tab }
-import ../steps { add_package, choice, enter, open_file }
-import ./ash_and_elm {
-  ash_and_elm, card, casket_row, open_list, remove_casket, services, steel_and_poplar,
+import test_tabs { BrowserTab, css }
+import ../steps { add_package, enter, open_as_relative, open_list, tick_box }
+import ./casket_homes {
+  card, casket_row, remove_casket, services, steel_and_poplar, with_no_casket_picked,
 }
 
 with test_tabs
@@ -34,10 +34,7 @@ test "another seller's casket counts at every home, until its field is cleared" 
   expect_the_same_casket(tab)
   tab.reload()
   expect_the_same_casket(tab)
-  tab.click("Save to a file")
-  relative = open_tab("/", browser: "relative")
-  open_file(relative, tab.downloads()[0].body)
-  expect_the_same_casket(relative)
+  expect_the_same_casket(open_as_relative(tab))
 
   set_seller(tab, "")
   expect tab.texts(css(".home-card .total")) == ["$4,200", "$4,650"]
@@ -45,7 +42,7 @@ test "another seller's casket counts at every home, until its field is cleared" 
 }
 
 test "a home's Not offered doesn't count then, and nor does a pick that's still to be made" {
-  tab = ash_and_elm()
+  tab = with_no_casket_picked()
   open_list(tab, "Elm")
   for name in ["Poplar", "Bronze"] { remove_casket(tab, name) }
   enter(tab, "Casket", "n/a")
@@ -54,7 +51,7 @@ test "a home's Not offered doesn't count then, and nor does a pick that's still 
 }
 
 test "anything but a firm price or a blank is turned down" {
-  tab = ash_and_elm()
+  tab = with_no_casket_picked()
   set_seller(tab, "1,100")
   tab.click("Wishes")
   for typed in ["900 to 1,200", "from 900", "n/a", "cheap", "-5"] {
@@ -65,15 +62,15 @@ test "anything but a firm price or a blank is turned down" {
 }
 
 test "its row is among the outside costs, and it counts only while it's wished" {
-  tab = ash_and_elm()
+  tab = with_no_casket_picked()
   set_seller(tab, "1,100")
   tab.click("Wishes")
-  for label in ["Livestream", "Flowers"] { tab.click(choice(label)) }
+  for label in ["Livestream", "Flowers"] { tab.click(tick_box(label)) }
   tab.click("Compare")
   expect tab.texts(css(".itemized td:first-child .figure"))[3..]
     == ["Livestream", "Casket", "Flowers", "Total"]
   tab.click("Wishes")
-  tab.click(choice("Casket"))
+  tab.click(tick_box("Casket"))
   expect tab.texts(css(".running strong")) == ["at least $3,000", "at least $3,250"]
 }
 
@@ -110,7 +107,7 @@ test "a package that's only with the home's casket isn't available without one" 
   tab = with_cheap_package()
   open_list(tab, "Ash")
   tab.click("Change Simple")
-  tab.click(choice("Only with the home’s casket"))
+  tab.click(tick_box("Only with the home’s casket"))
   tab.click("Save")
   tab.reload()
   expect tab.texts(css(".package p")).last() == "Only with the home’s casket."
@@ -125,7 +122,7 @@ test "a package that's only with the home's casket isn't available without one" 
   expect card(tab, 1) == ["Cheapest", "$3,100", "With the “Simple” package, which saves $1,700."]
 
   tab.click("Wishes")
-  tab.click(choice("Casket"))
+  tab.click(tick_box("Casket"))
   tab.click("Compare")
   expect card(tab, 1) == ["Cheapest", "$3,000", no_package]
   expect tab.texts(css(".options li:nth-child(2) :is(.name, .sum, small)")) == unavailable

@@ -1,25 +1,15 @@
 // Which homes an answer about an outside cost reaches.
-import test_tabs { BrowserTab, css, open_tab }
-import ../steps { add_home, choice, enter }
+import test_tabs { BrowserTab, css }
+import ../steps { add_list, ash_and_elm, enter, open_list, transport }
 
 with test_tabs
 
-const transport = "Transport to the funeral home"
-
-fn add_priced_home(tab: BrowserTab, name: Str, basic_fee: Str) {
-  add_home(tab, name)
-  enter(tab, "Basic services fee", basic_fee)
-  enter(tab, transport, "400")
-}
-
-// Nobody has a price for the flowers.
-fn ash_and_elm() -> BrowserTab {
-  tab = open_tab("/?step=wishes")
-  for label in [transport, "Flowers"] { tab.click(choice(label)) }
-  tab.click("Price lists")
-  add_priced_home(tab, "Ash", "1600")
-  add_priced_home(tab, "Elm", "1500")
-  tab
+fn with_unpriced_flowers() -> BrowserTab {
+  ash_and_elm(
+    wishes: [transport, "Flowers"],
+    at_ash: [("Basic services fee", "1600"), (transport, "400")],
+    at_elm: [("Basic services fee", "1500"), (transport, "400")],
+  )
 }
 
 fn totals(tab: BrowserTab) -> List<Text> { tab.texts(css(".home-card .total")) }
@@ -34,7 +24,7 @@ fn family_figure(tab: BrowserTab) -> Text {
 }
 
 test "one home's free flowers aren't free at another" {
-  tab = ash_and_elm()
+  tab = with_unpriced_flowers()
   tab.click("Compare")
   enter(tab, "Price of Flowers at Ash", "0")
   expect totals(tab) == ["$2,000", "at least $1,900"]
@@ -55,9 +45,8 @@ fn save_for_all(tab: BrowserTab, text: Str) {
 }
 
 test "an amount that's saved for all homes counts at those with none of their own" {
-  tab = ash_and_elm()
-  add_priced_home(tab, "Oak", "1700")
-  enter(tab, "Flowers", "90")
+  tab = with_unpriced_flowers()
+  add_list(tab, "Oak", [("Basic services fee", "1700"), (transport, "400"), ("Flowers", "90")])
   tab.click("Compare")
   save_for_all(tab, "150")
   expect tab.is_visible("Flowers: $150 for all homes")
@@ -71,7 +60,7 @@ test "an amount that's saved for all homes counts at those with none of their ow
 }
 
 test "n/a and a blank can't be saved for all homes" {
-  tab = ash_and_elm()
+  tab = with_unpriced_flowers()
   tab.click("Compare")
   saved = tab.stored(:local, "funeral-plan")
   save_for_all(tab, "")
@@ -82,7 +71,8 @@ test "n/a and a blank can't be saved for all homes" {
 }
 
 test "only an outside cost that the home has no amount for can be saved for all homes" {
-  tab = ash_and_elm()
+  tab = with_unpriced_flowers()
+  open_list(tab, "Elm")
   enter(tab, transport, "")
   tab.click("Compare")
   for_all = css("button", text: "Save for all homes")

@@ -1,7 +1,7 @@
 import test_tabs { BrowserTab, css, open_tab }
-import ../steps { add_model, add_package, choice, enter, open_file }
-import ./ash_and_elm {
-  ash_and_elm, card, casket_row, open_list, pick, remove_casket, services, steel_and_poplar,
+import ../steps { add_model, add_package, enter, open_as_relative, open_list, tick_box }
+import ./casket_homes {
+  card, casket_row, pick, remove_casket, services, steel_and_poplar, with_no_casket_picked,
 }
 
 with test_tabs
@@ -14,7 +14,7 @@ fn saves(package: Str, amount: Str) -> Text {
 }
 
 test "with no pick, the casket is a gap, and its question lists the models" {
-  tab = ash_and_elm()
+  tab = with_no_casket_picked()
   expect card(tab, 1) == ["Incomplete", "at least $3,900", saves("Simple", "at least $95"), gap]
   expect card(tab, 2) == ["Incomplete", "at least $4,450", no_package, gap]
   expect casket_row(tab) == ["Casket", "from $0 from $995 less the $1,500 allowance", "from $1,200"]
@@ -44,17 +44,14 @@ fn expect_steel_and_poplar(tab: BrowserTab) {
 }
 
 test "a pick is the home's firm price, on the sheet, after a reload and from a file too" {
-  tab = ash_and_elm()
+  tab = with_no_casket_picked()
   pick(tab, "Ash", "Steel, $1,800")
   tab.click("Pick Poplar: Casket at Elm")
   expect_steel_and_poplar(tab)
   tab.reload()
   expect_steel_and_poplar(tab)
 
-  tab.click("Save to a file")
-  relative = open_tab("/", browser: "relative")
-  open_file(relative, tab.downloads()[0].body)
-  expect_steel_and_poplar(relative)
+  expect_steel_and_poplar(open_as_relative(tab))
   tab.click("Print")
   expect casket_row(tab)[3..] == ["Casket", steel, "Casket", "$1,400 Poplar"]
 }
@@ -110,7 +107,7 @@ test "Undo finds a model that has been renamed, and keeps another tab's newer pi
 }
 
 test "a package that simply includes the casket allows the lowest price, while there are models" {
-  tab = ash_and_elm()
+  tab = with_no_casket_picked()
   open_list(tab, "Elm")
   add_package(tab, "Classic", "4100", services + ["Casket"])
   tab.click("Change Classic")
@@ -129,7 +126,7 @@ test "a package that simply includes the casket allows the lowest price, while t
   open_list(tab, "Elm")
   for name in ["Poplar", "Bronze"] { remove_casket(tab, name) }
   tab.click("Change Classic")
-  expect tab.is_checked(choice("Casket")) and tab.count(css("dialog small")) == 0
+  expect tab.is_checked(tick_box("Casket")) and tab.count(css("dialog small")) == 0
   tab.click("Cancel")
   tab.click("Compare")
   expect card(tab, 2)[1..] == ["$4,100", saves("Classic", "at least $350")]
@@ -139,7 +136,7 @@ test "a package that simply includes the casket allows the lowest price, while t
 
 test "models, picks and allowances fit a small phone, even with a long name" {
   set_time_limit(5m)
-  tab = ash_and_elm()
+  tab = with_no_casket_picked()
   tab.resize(340, 700)
   open_list(tab, "Ash")
   name = "W".repeat(60)

@@ -1,25 +1,27 @@
 // What the page shows when a package has only a starting price.
-import test_tabs { BrowserTab, css, open_tab, role }
-import ../steps { add_home, add_package, choice, enter, open_file }
+import test_tabs { BrowserTab, css }
+import ../steps { add_package, ash_and_elm, enter, open_as_relative, open_list, transport }
 
 with test_tabs
 
-const wishes: [Str] = ["Transport to the funeral home", "Cremation", "Cremation container"]
+const wishes: [Str] = [transport, "Cremation", "Cremation container"]
+
+const prices: [(Str, Str)] = [
+  ("Basic services fee", "1900"),
+  (transport, "400"),
+  ("Cremation", "350"),
+  ("Cremation container", "95"),
+]
 
 // Separately, each home comes to $2,745. This leaves Ash's list open.
-fn ash_and_elm(ash_package: Str) -> BrowserTab {
-  tab = open_tab("/?step=wishes")
-  for label in wishes { tab.click(choice(label)) }
-  tab.click("Price lists")
-  for (name, package) in [("Ash", ash_package), ("Elm", "1895")] {
-    add_home(tab, name)
-    enter(tab, "Basic services fee", "1900")
-    for i, price in ["400", "350", "95"] { enter(tab, wishes[i], price) }
-    add_package(tab, "Direct", package, wishes)
+fn with_ash_package_at(ash_price: Str) -> BrowserTab {
+  tab = ash_and_elm(wishes: wishes, at_ash: prices, at_elm: prices)
+  for (home, price) in [("Elm", "1895"), ("Ash", ash_price)] {
+    open_list(tab, home)
+    add_package(tab, "Direct", price, wishes)
     expect tab.count(css(".package")) == 1
   }
 
-  tab.click(role(:tab, "Ash"))
   tab
 }
 
@@ -42,21 +44,18 @@ fn expect_ash_is_incomplete(tab: BrowserTab) {
 }
 
 test "a package with a range isn't called the cheapest, after a reload or from a file either" {
-  tab = ash_and_elm("1,495 to 2,100")
+  tab = with_ash_package_at("1,495 to 2,100")
   expect tab.texts(css(".package .price")) == ["from $1,495"]
   tab.click("Compare")
   expect_ash_is_incomplete(tab)
   tab.reload()
   expect_ash_is_incomplete(tab)
 
-  tab.click("Save to a file")
-  relative = open_tab("/", browser: "relative")
-  open_file(relative, tab.downloads()[0].body)
-  expect_ash_is_incomplete(relative)
+  expect_ash_is_incomplete(open_as_relative(tab))
 }
 
 test "the sheet and the email say that the package's price isn't firm, and ask for it" {
-  tab = ash_and_elm("1,495 to 2,100")
+  tab = with_ash_package_at("1,495 to 2,100")
   tab.click("Compare")
   tab.click("Copy for an email to Ash")
   expect (tab.copied() else "").lines().has("1. {question}")
@@ -70,7 +69,7 @@ const answer = "Price of “Direct” package at Ash"
 const no_saving = "Bought separately, as no package would save money."
 
 test "an answer about the package has the ways weighed again, and can be undone" {
-  tab = ash_and_elm("1,495 to 2,100")
+  tab = with_ash_package_at("1,495 to 2,100")
   tab.click("Compare")
   expect tab.texts(css(".questions form button")) == ["Save"]
   enter(tab, answer, "1,695")
@@ -93,7 +92,7 @@ test "an answer about the package has the ways weighed again, and can be undone"
 }
 
 test "Undo doesn't wipe out a package's newer price" {
-  tab = ash_and_elm("1,495 to 2,100")
+  tab = with_ash_package_at("1,495 to 2,100")
   tab.click("Compare")
   enter(tab, answer, "1,695")
   tab.click("Price lists")
@@ -104,7 +103,7 @@ test "Undo doesn't wipe out a package's newer price" {
 }
 
 test "a package that starts above a firm one can't come in any lower" {
-  tab = ash_and_elm("from 2,000")
+  tab = with_ash_package_at("from 2,000")
   tab.click("Compare")
   expect card(tab, 1) == ["Incomplete", "at least $2,000", not_firm, gap, ceiling]
   expect card(tab, 2)[0] == "Cheapest"
@@ -113,7 +112,7 @@ test "a package that starts above a firm one can't come in any lower" {
 }
 
 test "a package that starts at the price of buying separately isn't used" {
-  tab = ash_and_elm("2,745+")
+  tab = with_ash_package_at("2,745+")
   tab.click("Compare")
   expect card(tab, 1) == ["$850 more", "$2,745", no_saving]
   expect tab.count(css(".questions form")) == 0
@@ -121,7 +120,7 @@ test "a package that starts at the price of buying separately isn't used" {
 }
 
 test "a starting package is still used for what only it has, with no ceiling" {
-  tab = ash_and_elm("1,495 to 2,100")
+  tab = with_ash_package_at("1,495 to 2,100")
   enter(tab, "Basic services fee", "n/a")
   for label in wishes { enter(tab, label, "n/a") }
   tab.click("Compare")

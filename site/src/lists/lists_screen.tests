@@ -1,5 +1,7 @@
 import test_tabs { BrowserTab, css, open_tab, role }
-import ../steps { add_home, add_package, choice, enter, open_example, open_file, paste_list }
+import ../steps {
+  add_home, add_package, enter, open_example, open_file, open_list, paste_list, save_file, tick_box,
+}
 
 with test_tabs
 
@@ -86,7 +88,7 @@ test "a package can be added, changed and removed" {
   tab.click("Change Simple")
   tab.type("Name", "Plain")
   tab.type("Sold for", "A cremation")
-  tab.click(choice("Urn"))
+  tab.click(tick_box("Urn"))
   tab.type("Number of days: Refrigeration", "3")
   tab.click("Save")
   expect tab.texts(css(".package h4 span")) == ["Plain", "$1,995"]
@@ -108,7 +110,7 @@ test "a package with no price or a repeated name isn't saved, and Cancel keeps t
   expect tab.is_visible("“Simple” is already here. Please use another name.")
   tab.click("Cancel")
   tab.click("Change Simple")
-  tab.click(choice("Urn"))
+  tab.click(tick_box("Urn"))
   tab.click("Cancel")
   expect tab.texts(css(".package p")) == ["Basic services fee"]
 }
@@ -170,8 +172,7 @@ test "a new package doesn't replace one that came from a file with no name" {
   tab = open_tab("/?step=lists")
   add_home(tab, "Ash")
   add_package(tab, "Plain", "900", [])
-  tab.click("Save to a file")
-  open_file(tab, tab.downloads()[0].text().replace("Plain", "").bytes)
+  open_file(tab, save_file(tab).replace("Plain", "").bytes)
   tab.click("Replace")
   tab.click("Price lists")
   add_package(tab, "Simple", "5", [])
@@ -248,8 +249,7 @@ test "a paste that's canceled, or has no prices, changes nothing" {
 
 test "a price list marks what its estimate still needs, and so do the running totals" {
   tab = open_example()
-  tab.click("Price lists")
-  tab.click(role(:tab, "Cedar Hill"))
+  open_list(tab, "Cedar Hill")
   expect tab.texts(css(".gap .label")) == ["Refrigeration", "Urn", "Rental casket"]
   enter(tab, "Refrigeration", "free")
   expect tab.texts(css(".gap .label")) == ["Urn", "Rental casket"]
@@ -333,8 +333,7 @@ fn replace_with_birch(tab: BrowserTab, how: Replacement) {
   if how == :file_opened {
     relative = open_tab("/?step=lists", browser: "relative")
     add_home_with_fee(relative, "Birch")
-    relative.click("Save to a file")
-    open_file(tab, relative.downloads()[0].body)
+    open_file(tab, save_file(relative).bytes)
     tab.click("Replace")
     return
   }

@@ -3,30 +3,26 @@ import json
 import test_tabs { BrowserTab, css, role }
 import ../rules/home { Terms }
 import ../rules/plan { Plan }
-import ../steps { choice, enter, standings, two_homes }
+import ../steps { ash_and_elm, standings, tick_box, transport }
 
 with test_tabs
 
-const transport = "Transport to the funeral home"
 const refusal = "Please choose what the package is sold for."
 
 test "a direct cremation doesn't become the base of a burial because Sold for was overlooked" {
-  tab = two_homes(
-    [transport, "Viewing", "Casket"],
-    [(transport, "400"), ("Viewing", "500"), ("Casket", "1000")],
+  tab = ash_and_elm(
+    wishes: [transport, "Viewing", "Casket"],
+    at_ash: [(transport, "900"), ("Viewing", "500"), ("Casket", "1000")],
+    at_elm: [(transport, "400"), ("Viewing", "500"), ("Casket", "1000")],
   )
-  for (label, price) in [(transport, "900"), ("Viewing", "500"), ("Casket", "1000")] {
-    enter(tab, label, price)
-  }
-
   tab.click("Add a package")
   tab.type("Name", "Direct cremation")
   tab.type("Price in dollars", "1200")
-  for label in [transport, "Cremation"] { tab.click(choice(label)) }
+  for label in [transport, "Cremation"] { tab.click(tick_box(label)) }
   tab.click("Save")
   expect tab.count(css(".package")) == 0 and tab.texts(role(:alert)) == [refusal]
   expect (tab.value("Name"), tab.value("Price in dollars")) == ("Direct cremation", "1200")
-  expect tab.is_checked(choice(transport)) and tab.is_checked(choice("Cremation"))
+  expect tab.is_checked(tick_box(transport)) and tab.is_checked(tick_box("Cremation"))
 
   tab.type("Sold for", "A cremation with no viewing or ceremony")
   tab.click("Save")
@@ -43,7 +39,7 @@ fn saved_terms(tab: BrowserTab) -> List<Terms> {
 }
 
 test "each package is saved only with the terms that were chosen for it, and keeps them" {
-  tab = two_homes([], [])
+  tab = ash_and_elm()
   is_by_enter = each(false, true)
   for i, terms in Terms.all {
     tab.click("Add a package")

@@ -1,12 +1,12 @@
 // From a paste, through the check of its guesses, to which home is called the cheapest.
 import random
 import test_tabs { BrowserTab, css }
-import ../steps { begin_paste, enter, paste_list, standings, two_homes }
+import ../steps { ash_and_elm, begin_paste, enter, paste_list, standings }
 
 with test_tabs
 
 test "a pasted starting price doesn't make its home the cheapest" {
-  tab = two_homes(["Casket"], [("Casket", "1200")])
+  tab = ash_and_elm(wishes: ["Casket"], at_elm: [("Casket", "1200")])
   paste_list(
     tab,
     each(
@@ -22,14 +22,14 @@ test "a pasted starting price doesn't make its home the cheapest" {
 }
 
 test "a daily rate isn't the whole price of an item that isn't counted in days" {
-  tab = two_homes(["Rental casket"], [("Rental casket", "500")])
+  tab = ash_and_elm(wishes: ["Rental casket"], at_elm: [("Rental casket", "500")])
   paste_list(tab, "Rental casket $300 per day")
   tab.click("Save 1 price")
   expect standings(tab) == ["Incomplete", "at least $2,300", "Lowest complete estimate", "$2,500"]
 }
 
 test "whether a rate is firm follows the item that the family chooses for it" {
-  tab = two_homes([], [])
+  tab = ash_and_elm()
   (line, item, shown, kind) = each(
     ("Viewing $300 per day", "Rental casket", "from $300", "starting"),
     ("Rental casket $300 per day", "Viewing", "$300", "firm"),
@@ -47,7 +47,7 @@ test "whether a rate is firm follows the item that the family chooses for it" {
 fn lines_shown(tab: BrowserTab) -> List<Text> { tab.texts(css("dialog .source")) }
 
 test "a price is read with the line below that qualifies it" {
-  tab = two_homes(["Viewing"], [("Viewing", "400")])
+  tab = ash_and_elm(wishes: ["Viewing"], at_elm: [("Viewing", "400")])
   paste_list(tab, "Viewing $150\n(per hour)")
   expect lines_shown(tab) == ["Viewing $150 (per hour)"]
   expect tab.texts(css(".found strong")) == ["from $150"]
@@ -58,7 +58,7 @@ test "a price is read with the line below that qualifies it" {
 }
 
 test "the check shows a heading and a footnote in their places" {
-  tab = two_homes([], [])
+  tab = ash_and_elm()
   paste_list(tab, "MERCHANDISE\nCaskets $995*\n* Oak costs more")
   expect lines_shown(tab) == ["MERCHANDISE", "Caskets $995*", "* Oak costs more"]
   expect tab.count(css("dialog select")) == 1
@@ -73,7 +73,7 @@ const usual_lines: List<Text> = [
 
 test "the check shows every word and amount of a paste, in order" {
   set_time_limit(120s)
-  tab = two_homes([], [])
+  tab = ash_and_elm()
   var rng = random.new(1)
   for _ in 0..30 {
     var lines = List.filled_by(rng.below(8), _ => usual_lines[rng.below(usual_lines.size)])
@@ -88,7 +88,7 @@ const stray_note =
   "This paste has prices apart from their items. Please choose the item that this is for."
 
 test "amounts that were copied a column at a time are left for the family to place" {
-  tab = two_homes(["Embalming"], [("Embalming", "700")])
+  tab = ash_and_elm(wishes: ["Embalming"], at_elm: [("Embalming", "700")])
   paste_list(tab, "Hearse\nEmbalming\n$350\n$795\nUrn $95")
   expect lines_shown(tab) == ["Hearse", "Embalming", "$350", "$795", "Urn $95"]
   expect tab.texts(css(".left-out .source")) == ["$350", "$795"]
@@ -102,7 +102,7 @@ test "amounts that were copied a column at a time are left for the family to pla
 const rival_note = "Another line gives this item a different price. Please choose one."
 
 test "two prices for one item are both left out, until the family chooses" {
-  tab = two_homes(["Cremation"], [("Cremation", "450")])
+  tab = ash_and_elm(wishes: ["Cremation"], at_elm: [("Cremation", "450")])
   lines: List<Text> = ["Cremation with Memorial Service $3,495", "Crematory fee $395"]
   paste_list(tab, lines.join("\n"))
   expect tab.texts(css(".left-out .source")) == lines
@@ -116,7 +116,7 @@ const find = "Find the prices"
 
 test "a double click or a second Enter leaves the guesses on the screen, unsaved" {
   set_time_limit(120s)
-  tab = two_homes([], [])
+  tab = ash_and_elm()
   enter(tab, "Casket", "2400")
   begin_paste(tab, "Infant casket $200\nEmbalming $795\nHearse $350")
 
@@ -163,7 +163,7 @@ const priced_lines: List<Text> = [
 test "however Find the prices is pressed again, the page is as one press leaves it" {
   set_time_limit(5m)
   (width, height) = each((1280, 800), (390, 800))
-  tab = two_homes([], [])
+  tab = ash_and_elm()
   tab.resize(width, height)
   stored = tab.stored(:local, "funeral-plan")
   for count in 1..=priced_lines.size {
@@ -188,7 +188,7 @@ test "however Find the prices is pressed again, the page is as one press leaves 
 }
 
 test "the guesses can be saved by the keyboard alone" {
-  tab = two_homes([], [])
+  tab = ash_and_elm()
   begin_paste(tab, "Embalming $795")
   tab.press_in(find, "enter")
   for control in ["Item for: Embalming $795", "Cancel", "Save 1 price"] {

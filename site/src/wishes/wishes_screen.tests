@@ -1,5 +1,5 @@
 import test_tabs { css, open_tab }
-import ../steps { add_home, choice, enter, open_example }
+import ../steps { add_home, enter, open_example, tick_box }
 
 with test_tabs
 
@@ -46,7 +46,7 @@ test "the running totals follow the wishes" {
   tab.click("Wishes")
   enter(tab, "Number of days: Refrigeration", "1")
   expect tab.texts(css(".running strong")) == ["$5,895", "$5,650", "at least $4,915"]
-  tab.click(choice("Livestream"))
+  tab.click(tick_box("Livestream"))
   expect tab.texts(css(".running strong")) == ["$6,045", "at least $5,650", "at least $4,915"]
   expect tab.texts(css(".running .badge"))
     == ["Lowest complete estimate", "Incomplete", "Incomplete"]
@@ -56,22 +56,22 @@ test "a starting point asks before it replaces the family's own choices" {
   tab = open_tab("/?step=wishes")
   tab.click("Simple burial")
   tab.click("Simple cremation")
-  expect tab.is_checked(choice("Cremation")) and not tab.is_checked(choice("Casket"))
-  tab.click(choice("Urn"))
+  expect tab.is_checked(tick_box("Cremation")) and not tab.is_checked(tick_box("Casket"))
+  tab.click(tick_box("Urn"))
   tab.click("Simple burial")
   tab.click("Cancel")
-  expect tab.is_checked(choice("Urn"))
+  expect tab.is_checked(tick_box("Urn"))
   tab.click("Simple burial")
   tab.click("Replace")
-  expect tab.is_checked(choice("Casket")) and not tab.is_checked(choice("Urn"))
+  expect tab.is_checked(tick_box("Casket")) and not tab.is_checked(tick_box("Urn"))
 }
 
 test "a reminder adds its item, and then goes" {
   tab = open_tab("/?step=wishes")
-  tab.click(choice("Cremation"))
+  tab.click(tick_box("Cremation"))
   expect tab.count(css(".reminder")) == 2
   tab.click("Add cremation container")
-  expect tab.is_checked(choice("Cremation container")) and tab.count(css(".reminder")) == 1
+  expect tab.is_checked(tick_box("Cremation container")) and tab.count(css(".reminder")) == 1
 }
 
 test "an outside cost of the family's own is added at every home" {

@@ -1,15 +1,22 @@
-// The two homes that the tests of models and other sellers share, and ways to read their figures.
-import test_tabs { BrowserTab, css, open_tab, role }
-import ../steps { add_home, add_model, add_package, choice, enter, give_allowance }
+// Ash and Elm with models of casket, for the tests of picks and other sellers.
+import test_tabs { BrowserTab, css }
+import ../steps { add_model, add_package, ash_and_elm, give_allowance, open_list, transport }
 
-pub const services: [Str] = ["Transport to the funeral home", "Graveside service"]
+const graveside = "Graveside service"
+pub const services: [Str] = [transport, graveside]
 
-// Nothing is picked. This leaves the comparison open.
-pub fn ash_and_elm() -> BrowserTab {
-  tab = open_tab("/?step=wishes")
-  for label in services + ["Casket"] { tab.click(choice(label)) }
-  tab.click("Price lists")
-  add_list(tab, "Ash", ["2000", "400", "600", "995 to 8,000"])
+// This leaves the comparison open.
+pub fn with_no_casket_picked() -> BrowserTab {
+  tab = ash_and_elm(
+    wishes: services + ["Casket"],
+    at_ash: [(transport, "400"), (graveside, "600"), ("Casket", "995 to 8,000")],
+    at_elm: [
+      ("Basic services fee", "2300"),
+      (transport, "450"),
+      (graveside, "500"),
+      ("Casket", "from 1,200"),
+    ],
+  )
   for (name, price) in [("Pine", "995"), ("Steel", "1800"), ("Cherry", "3200")] {
     add_model(tab, "casket", name, price)
   }
@@ -19,7 +26,7 @@ pub fn ash_and_elm() -> BrowserTab {
   give_allowance(tab, "Casket", "1500")
   tab.click("Save")
 
-  add_list(tab, "Elm", ["2300", "450", "500", "from 1,200"])
+  open_list(tab, "Elm")
   for (name, price) in [("Poplar", "1400"), ("Bronze", "2600")] {
     add_model(tab, "casket", name, price)
   }
@@ -28,14 +35,9 @@ pub fn ash_and_elm() -> BrowserTab {
   tab
 }
 
-fn add_list(tab: BrowserTab, name: Str, prices: [Str]) {
-  add_home(tab, name)
-  for i, label in ["Basic services fee"] + services + ["Casket"] { enter(tab, label, prices[i]) }
-}
-
 // The reload clears the notices, so that the next Undo is the only one.
 pub fn steel_and_poplar() -> BrowserTab {
-  tab = ash_and_elm()
+  tab = with_no_casket_picked()
   pick(tab, "Ash", "Steel, $1,800")
   pick(tab, "Elm", "Poplar, $1,400")
   tab.reload()
@@ -44,11 +46,6 @@ pub fn steel_and_poplar() -> BrowserTab {
 
 pub fn pick(tab: BrowserTab, home: Str, option: Str) {
   tab.type("Model of casket at {home}", option)
-}
-
-pub fn open_list(tab: BrowserTab, home: Str) {
-  tab.click("Price lists")
-  tab.click(role(:tab, home))
 }
 
 pub fn remove_casket(tab: BrowserTab, name: Str) {
