@@ -5,6 +5,7 @@ import ./model { Way, best_at, random_plan, random_plan_with_products, ways_at, 
 import ./rules/home { Home }
 import ./rules/money { dollars }
 import ./rules/plan { Plan }
+import ./shown { badges, running_totals, totals, way_totals }
 import ./steps { open_saved_plan }
 
 with test_tabs
@@ -62,24 +63,24 @@ test "the cards and the running totals show what the model works out" {
   for seed in 0..plan_count {
     (tab, plan) = open_plan(seed)
     all = estimates_of(plan)
-    badges = all.map(way => badge(way, all))
+    ranks = all.map(way => badge(way, all))
     expect tab.texts(css(".home-card h3")) == plan.homes.map(home => home.name)
-    expect tab.texts(css(".home-card .total")) == all.map(figure)
-    expect tab.texts(css(".home-card .badge")) == badges
+    expect totals(tab) == all.map(figure)
+    expect badges(tab) == ranks
     for i, way in all {
-      expect_card(tab, i + 1, way, badges[i])
+      expect_card(tab, i + 1, way, ranks[i])
       expect_true_notes(tab, i + 1, way, ways_at(plan, plan.homes[i]))
     }
 
     expect tab.texts(css(".options .chosen .name")) == all.map(way => way.name)
-    expect tab.texts(css(".options .sum")) == plan.homes.flat_map(home => listed_sums(plan, home))
+    expect way_totals(tab) == plan.homes.flat_map(home => listed_sums(plan, home))
     expect tab.texts(css(".questions form strong"))
       == all.flat_map(way => way.gaps.map(label => "{label}:"))
 
     tab.click("Wishes")
-    expect tab.texts(css(".running strong")) == all.map(figure)
-    expect tab.texts(css(".running .badge")) == badges
-    for text in badges {
+    expect running_totals(tab) == all.map(figure)
+    expect tab.texts(css(".running .badge")) == ranks
+    for text in ranks {
       seen.add(if text.ends_with(" more") { "Dearer" } else { text })
     }
 
@@ -91,11 +92,11 @@ test "the cards and the running totals show what the model works out" {
 }
 
 fn expect_card(tab: BrowserTab, number: Int, way: Way, rank: Str) {
-  card = ".home-card:nth-child({number})"
-  expect (tab.count(css("{card}.best")) == 1) == (rank is "Cheapest" | "Lowest complete estimate")
-  expect tab.texts(css("{card} .gaps"))
+  within = ".home-card:nth-child({number})"
+  expect (tab.count(css("{within}.best")) == 1) == (rank is "Cheapest" | "Lowest complete estimate")
+  expect tab.texts(css("{within} .gaps"))
     == if way.gaps.is_empty() { [] } else { ["No firm price for: {way.gaps.join(", ")}."] }
-  shares = tab.texts(css("{card} dd"))
+  shares = tab.texts(css("{within} dd"))
   expect shares.sum(text => cents_in(text)) == way.total
   expect shares.any(text => text.ends_with("?")) == not way.gaps.is_empty()
 }

@@ -112,12 +112,6 @@ pub fn paste_list(tab: BrowserTab, text: Str) {
   tab.click("Find the prices")
 }
 
-// Opens the comparison, and reads each home's badge and total.
-pub fn standings(tab: BrowserTab) -> List<Text> {
-  tab.click("Compare")
-  tab.texts(css(".home-card :is(.badge, .total)"))
-}
-
 // Returns the file's text.
 pub fn save_file(tab: BrowserTab) -> Text {
   tab.click("Save to a file")

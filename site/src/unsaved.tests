@@ -2,6 +2,7 @@
 import test_tabs { BrowserTab, css, open_tab, role }
 import ./rules/example { example_plan }
 import ./rules/plan_file
+import ./shown { home_shown, totals }
 import ./steps { add_home, ash_and_elm, enter, open_example, open_file, tick_box, transport }
 
 with test_tabs
@@ -97,12 +98,10 @@ test "a price that leaving its field has saved doesn't hold up a link" {
   tab.click("Price lists")
   tab.type("Urn", "95")
   tab.click("Compare")
-  expect tab.texts(css(".home-card .total"))[0] == "$5,850" and tab.browser_messages().is_empty()
+  expect totals(tab)[0] == "$5,850" and tab.browser_messages().is_empty()
 }
 
 const leaving = "Leave without saving what you’ve typed?"
-
-fn open_home(tab: BrowserTab) -> Text { tab.texts(css(".heading h2"))[0] }
 
 test "choosing another home's list asks before it loses a price that can't be read" {
   tab = ash_and_elm(at_ash: [(transport, "400")])
@@ -110,21 +109,21 @@ test "choosing another home's list asks before it loses a price that can't be re
   tab.click(role(:tab, "Elm"))
   expect tab.is_visible(leaving)
   tab.click("Stay")
-  expect (open_home(tab), tab.value(transport)) == ("Ash", "475 weekends")
+  expect (home_shown(tab), tab.value(transport)) == ("Ash", "475 weekends")
   expect tab.is_visible("Write it like 395 or 995-4,500. It’s still $400.")
 
   tab.click(role(:tab, "Elm"))
   tab.click("Leave")
-  expect open_home(tab) == "Elm"
+  expect home_shown(tab) == "Elm"
   tab.click(role(:tab, "Ash"))
-  expect (open_home(tab), tab.value(transport)) == ("Ash", "400")
+  expect (home_shown(tab), tab.value(transport)) == ("Ash", "400")
 }
 
 test "a price that can be read is saved, and another list opens with no question" {
   tab = ash_and_elm(at_ash: [(transport, "400")])
   tab.type(transport, "475")
   tab.click(role(:tab, "Elm"))
-  expect open_home(tab) == "Elm" and not tab.is_visible(leaving)
+  expect home_shown(tab) == "Elm" and not tab.is_visible(leaving)
   tab.click(role(:tab, "Ash"))
   expect tab.value(transport) == "475"
 }
@@ -179,7 +178,7 @@ test "leaving the example asks about any typing, and goes after a yes" {
 
   // What was typed has gone, so there's nothing more to ask about.
   add_home(tab, "Ash")
-  expect open_home(tab) == "Ash"
+  expect home_shown(tab) == "Ash"
 }
 
 test "an arrow key or a new home would open another list too, so they ask" {
@@ -189,14 +188,14 @@ test "an arrow key or a new home would open another list too, so they ask" {
   tab.click("Stay")
   tab.click("Add a funeral home")
   tab.click("Stay")
-  expect (open_home(tab), tab.value(transport)) == ("Ash", unsaved_text)
+  expect (home_shown(tab), tab.value(transport)) == ("Ash", unsaved_text)
 
   tab.click(role(:tab, "Ash"))
   expect not tab.is_visible(leaving)
   tab.click("Add a funeral home")
   tab.click("Leave")
   enter(tab, "Name", "Oak")
-  expect open_home(tab) == "Oak" and not tab.is_visible(leaving)
+  expect home_shown(tab) == "Oak" and not tab.is_visible(leaving)
 }
 
 test "opening a file asks about typing, even if there's no saved work to replace" {

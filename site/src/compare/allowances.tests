@@ -1,5 +1,6 @@
 // Entering a package's allowances, and what the page then shows.
 import test_tabs { BrowserTab, css }
+import ../shown { card, column, way_totals }
 import ../steps { add_list, add_package, enter, give_allowance, open_with_wishes, tick_box }
 
 with test_tabs
@@ -18,14 +19,10 @@ fn oak() -> BrowserTab {
   tab
 }
 
-fn card(tab: BrowserTab) -> List<Text> { tab.texts(css(".home-card :is(.total, .notes p)")) }
-
-fn column(tab: BrowserTab) -> List<Text> { tab.texts(css(".itemized td:nth-child(2)")) }
-
 test "each allowance comes off its own item, and what's left of one is lost" {
   tab = oak()
   tab.click("Compare")
-  expect card(tab) == ["$3,300", "With the “Plain” package, which saves $400."]
+  expect card(tab, 1) == ["Complete", "$3,300", "With the “Plain” package, which saves $400."]
   cells: List<Text> = [
     "$3,000 Plain",
     "In the package",
@@ -34,9 +31,9 @@ test "each allowance comes off its own item, and what's left of one is lost" {
     "$3,300",
   ]
 
-  expect column(tab) == cells
+  expect column(tab, 2) == cells
   tab.click("Print")
-  expect column(tab) == cells + cells
+  expect column(tab, 2) == cells + cells
 }
 
 test "an allowance leaves a blank or Not offered as a gap" {
@@ -44,18 +41,19 @@ test "an allowance leaves a blank or Not offered as a gap" {
   enter(tab, vault, "")
   tab.click("Compare")
   unpriced: List<Text> = [
+    "Incomplete",
     "at least $2,400",
     "Bought separately, as no package is sure to save money.",
     "No firm price for: {vault}.",
   ]
 
   sums: List<Text> = ["at least $2,400", "at least $3,000"]
-  expect card(tab) == unpriced and tab.texts(css(".options .sum")) == sums
+  expect card(tab, 1) == unpriced and way_totals(tab) == sums
   tab.click("Not offered: {vault} at Oak")
-  expect column(tab)[2] == "Not offered"
-  expect card(tab) == unpriced and tab.texts(css(".options .sum")) == sums
+  expect column(tab, 2)[2] == "Not offered"
+  expect card(tab, 1) == unpriced and way_totals(tab) == sums
   tab.click("Undo")
-  expect column(tab)[2] == "No price"
+  expect column(tab, 2)[2] == "No price"
 }
 
 fn contents(tab: BrowserTab) -> Text { tab.texts(css(".package p"))[0] }

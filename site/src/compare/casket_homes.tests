@@ -53,10 +53,6 @@ pub fn remove_casket(tab: BrowserTab, name: Str) {
   tab.click("Remove")
 }
 
-pub fn card(tab: BrowserTab, number: Int) -> List<Text> {
-  tab.texts(css(".home-card:nth-child({number}) :is(.badge, .total, .notes p)"))
-}
-
 // The casket's row is the last before the total.
 pub fn casket_row(tab: BrowserTab) -> List<Text> {
   tab.texts(css(".itemized tr:nth-last-child(2) td"))

@@ -1,5 +1,6 @@
-import test_tabs { BrowserTab, css, open_tab, role }
+import test_tabs { css, open_tab, role }
 import ../rules/items
+import ../shown { badges, column, no_saving, totals, way_totals }
 import ../steps { add_home, enter, open_example, open_list, tick_box }
 
 with test_tabs
@@ -10,15 +11,14 @@ test "the example's cards show totals that were worked out by hand" {
   expect tab.texts(css(".verdict p")) == [
     "Cedar Hill has 3 items with no firm price. It would cost less if those add under $945 to its total.",
   ]
-  expect tab.texts(css(".home-card .total")) == ["$5,980", "$5,860", "at least $4,915"]
-  expect tab.texts(css(".home-card .badge"))
-    == ["$120 more", "Lowest complete estimate", "Incomplete"]
+  expect totals(tab) == ["$5,980", "$5,860", "at least $4,915"]
+  expect badges(tab) == ["$120 more", "Lowest complete estimate", "Incomplete"]
   expect tab.texts(css(".home-card.best h3")) == ["Brookside Chapel"]
   expect tab.texts(css(".home-card dd"))
     == ["$4,695", "$860", "$425", "$1,990", "$3,400", "$470", "$3,495", "$995 + ?", "$425"]
   expect tab.texts(css(".home-card .notes p")) == [
     "With the “Farewell and Cremation” package, which saves $565.",
-    "Bought separately, as no package would save money.",
+    no_saving,
     "With the “Simple Remembrance” package, which saves $235.",
     "No firm price for: Refrigeration, Urn, Rental casket.",
   ]
@@ -46,10 +46,6 @@ test "with no homes or no wishes, the comparison says what's needed" {
   tab.click("Compare")
   expect tab.texts(css("h1")) == ["No estimate is complete yet."]
   expect tab.texts(css(".home-card dd")) == ["?", "?"]
-}
-
-fn column(tab: BrowserTab, number: Int) -> List<Text> {
-  tab.texts(css(".itemized tbody td:nth-child({number})"))
 }
 
 test "the example's table has the same rows for every home" {
@@ -97,7 +93,7 @@ test "with every wish ticked, the table still has them all" {
 
 test "every way of buying is shown, with the one that's used" {
   tab = open_example()
-  expect tab.texts(css(".options .sum")) == [
+  expect way_totals(tab) == [
     "$6,545", "$5,980", "not available", "not available", "$5,860", "$6,770", "at least $5,150",
     "at least $4,915",
   ]
@@ -116,11 +112,9 @@ test "dropping the viewing brings in the direct cremation package" {
   tab.click("Wishes")
   for label in ["Viewing", "Rental casket", "Washing and dressing"] { tab.click(tick_box(label)) }
   tab.click("Compare")
-  expect tab.texts(css(".home-card .total")) == ["$3,280", "$4,335", "at least $4,070"]
+  expect totals(tab) == ["$3,280", "$4,335", "at least $4,070"]
   expect tab.texts(css("h1")) == ["Alder & Finch is the cheapest, at $3,280."]
 }
-
-fn totals(tab: BrowserTab) -> List<Text> { tab.texts(css(".home-card .total")) }
 
 test "answering the questions completes an estimate, which can then be the cheapest" {
   tab = open_example()
@@ -130,7 +124,7 @@ test "answering the questions completes an estimate, which can then be the cheap
   expect tab.texts(css(".questions form p")) == ["Rental casket: What do you charge for this?"]
   enter(tab, "Price of Rental casket at Cedar Hill", "600")
   expect tab.texts(css("h1")) == ["Cedar Hill is the cheapest, at $5,765."]
-  expect tab.texts(css(".home-card .badge")) == ["$215 more", "$95 more", "Cheapest"]
+  expect badges(tab) == ["$215 more", "$95 more", "Cheapest"]
 }
 
 test "a blank answer isn't saved, and a wrong one can be undone" {
@@ -212,7 +206,7 @@ test "an unknown outside cost leaves every estimate incomplete, until it's saved
   tab.click("Wishes")
   tab.click(tick_box("Flowers"))
   tab.click("Compare")
-  expect tab.texts(css(".home-card .badge")) == ["Incomplete", "Incomplete", "Incomplete"]
+  expect badges(tab) == ["Incomplete", "Incomplete", "Incomplete"]
   tab.type("Price of Flowers at Alder & Finch", "100")
   tab.click("Save for all homes: Flowers at Alder & Finch")
   expect totals(tab) == ["$6,080", "$5,960", "at least $5,015"]

@@ -1,17 +1,16 @@
 // What the page shows when a home requires embalming for a viewing.
 import test_tabs { BrowserTab, css }
+import ../shown { card, no_package, row, row_names, standings, totals }
 import ../steps {
   add_package, ash_and_elm, enter, open_as_relative, open_list, paste_list, tick_box, toggle_wish,
   transport,
 }
-import ./casket_homes { card }
 
 with test_tabs
 
 const box = "Required for a viewing"
 const wishes: [Str] = [transport, "Viewing"]
 const note = "required for a viewing"
-const no_package = "Bought separately, as no package is listed for these wishes."
 
 // This leaves the comparison open, as the other steps here do.
 fn with_no_tick() -> BrowserTab {
@@ -53,14 +52,8 @@ fn add_ash_package(tab: BrowserTab, name: Str, price: Str, contents: [Str]) {
   tab.click("Compare")
 }
 
-fn standings(tab: BrowserTab) -> List<Text> { tab.texts(css(".home-card :is(.badge, .total)")) }
-
-// The embalming's row comes after the basic fee's, and that after any package's.
-fn cells(tab: BrowserTab, row: Int = 2) -> List<Text> {
-  tab.texts(css(".itemized tr:nth-child({row}) td"))
-}
-
-fn rows(tab: BrowserTab) -> List<Text> { tab.texts(css(".itemized td:first-child .figure")) }
+// It comes after the basic fee's, while no home uses a package.
+fn embalming_row(tab: BrowserTab) -> List<Text> { row(tab, 2) }
 
 fn asked(tab: BrowserTab, number: Int) -> List<Text> {
   tab.texts(css(".questions:nth-child({number}) form p"))
@@ -79,14 +72,14 @@ fn expect_ash_to_add_embalming(tab: BrowserTab) {
   expect standings(tab) == ["$395 more", "$3,645", "Cheapest", "$3,250"]
   expect tab.texts(css(".home-card:first-child :is(dt, dd)"))
     == ["Required fees", "$2,000", "Items bought separately", "$1,645"]
-  expect rows(tab)
+  expect row_names(tab)
     == ["Basic services fee", "Embalming", "Viewing", "Transport to the funeral home", "Total"]
-  expect cells(tab) == ["Embalming", "$795 {note}", "Not required"]
+  expect embalming_row(tab) == ["Embalming", "$795 {note}", "Not required"]
 
   // The summary comes first, and then each home's sheet.
   tab.click("Print")
-  expect cells(tab)[..3] == ["Embalming", "$795 {note}", "Not required"]
-  expect cells(tab)[3..] == ["Embalming", "$795 {note}", "Embalming", "Not required"]
+  expect embalming_row(tab)[..3] == ["Embalming", "$795 {note}", "Not required"]
+  expect embalming_row(tab)[3..] == ["Embalming", "$795 {note}", "Embalming", "Not required"]
   tab.click("Wishes")
   expect not tab.is_checked(tick_box("Embalming"))
   expect_ticked_at_ash_alone(tab)
@@ -113,7 +106,7 @@ test "it's charged once for two days of viewing, and not at all with no viewing"
   expect standings(tab) == ["$345 more", "$4,095", "Cheapest", "$3,750"]
   toggle_wish(tab, "Viewing")
   expect standings(tab) == ["Cheapest", "$2,400", "$350 more", "$2,750"]
-  expect rows(tab) == ["Basic services fee", "Transport to the funeral home", "Total"]
+  expect row_names(tab) == ["Basic services fee", "Transport to the funeral home", "Total"]
 }
 
 test "no other service brings it in" {
@@ -122,22 +115,22 @@ test "no other service brings it in" {
     toggle_wish(tab, label)
   }
 
-  expect tab.texts(css(".home-card .total")) == ["at least $2,400", "at least $2,750"]
-  expect not rows(tab).has("Embalming")
+  expect totals(tab) == ["at least $2,400", "at least $2,750"]
+  expect not row_names(tab).has("Embalming")
 }
 
 test "embalming that's wished too is charged once" {
   tab = ticked_at_ash()
   toggle_wish(tab, "Embalming")
   expect standings(tab) == ["Cheapest", "$3,645", "$305 more", "$3,950"]
-  expect cells(tab) == ["Embalming", "$795", "$700"]
+  expect embalming_row(tab) == ["Embalming", "$795", "$700"]
 }
 
 test "each home that requires it charges its own price" {
   tab = ticked_at_ash()
   click_box(tab, "Elm")
   expect standings(tab) == ["Cheapest", "$3,645", "$305 more", "$3,950"]
-  expect cells(tab) == ["Embalming", "$795 {note}", "$700 {note}"]
+  expect embalming_row(tab) == ["Embalming", "$795 {note}", "$700 {note}"]
 }
 
 test "a home that doesn't require it needs no price for it" {
@@ -145,19 +138,19 @@ test "a home that doesn't require it needs no price for it" {
   set_embalming(tab, "Elm", "")
   expect card(tab, 2) == ["Cheapest", "$3,250", no_package]
   expect asked(tab, 2).is_empty()
-  expect cells(tab) == ["Embalming", "$795 {note}", "Not required"]
+  expect embalming_row(tab) == ["Embalming", "$795 {note}", "Not required"]
 }
 
 test "a home that requires it and has no price is asked, and Undo leaves the tick" {
   tab = ticked_at_ash()
   set_embalming(tab, "Ash", "")
   unpriced: List<Text> = ["Incomplete", "at least $2,850", "Lowest complete estimate", "$3,250"]
-  expect standings(tab) == unpriced and cells(tab)[1] == "No price {note}"
+  expect standings(tab) == unpriced and embalming_row(tab)[1] == "No price {note}"
   expect asked(tab, 1) == ["Embalming: What do you charge for this?"]
   enter(tab, "Price of Embalming at Ash", "795")
   expect standings(tab) == ["$395 more", "$3,645", "Cheapest", "$3,250"]
   tab.click("Undo")
-  expect standings(tab) == unpriced and cells(tab)[1] == "No price {note}"
+  expect standings(tab) == unpriced and embalming_row(tab)[1] == "No price {note}"
   expect_ticked_at_ash_alone(tab)
 }
 
@@ -165,11 +158,11 @@ test "a starting price or Not offered is a gap, as it is for a wish" {
   tab = ticked_at_ash()
   set_embalming(tab, "Ash", "from 795")
   expect standings(tab) == ["Incomplete", "at least $3,645", "Cheapest", "$3,250"]
-  expect cells(tab)[1] == "from $795 {note}"
+  expect embalming_row(tab)[1] == "from $795 {note}"
   expect asked(tab, 1) == ["Embalming: Prices start at $795. What is the firm price for us?"]
   set_embalming(tab, "Ash", "n/a")
   expect standings(tab) == ["Incomplete", "at least $2,850", "Lowest complete estimate", "$3,250"]
-  expect cells(tab)[1] == "Not offered {note}"
+  expect embalming_row(tab)[1] == "Not offered {note}"
   expect asked(tab, 1)
     == ["Embalming: You don’t offer this by itself. Can it be arranged, and at what price?"]
 }
@@ -186,7 +179,7 @@ test "it isn't charged again beside a package that includes it" {
   tab = ticked_at_ash()
   add_ash_package(tab, "Tribute", "3,200", wishes + ["Embalming"])
   expect card(tab, 1) == ["Cheapest", "$3,200", "With the “Tribute” package, which saves $445."]
-  expect cells(tab, row: 3) == ["Embalming", "In the package {note}", "Not required"]
+  expect row(tab, 3) == ["Embalming", "In the package {note}", "Not required"]
   set_embalming(tab, "Ash", "n/a")
   expect card(tab, 1) == [
     "Cheapest",

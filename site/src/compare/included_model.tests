@@ -1,6 +1,7 @@
 // A package that simply includes a casket doesn't say which one, so the home has to be asked.
 import test_tabs { BrowserTab, css }
-import ../steps { add_model, add_package, ash_and_elm, enter, open_list, standings, transport }
+import ../shown { standings }
+import ../steps { add_model, add_package, ash_and_elm, enter, open_list, transport }
 import ./casket_homes { pick, remove_casket }
 
 with test_tabs
@@ -21,6 +22,7 @@ fn classic_with_bronze() -> BrowserTab {
 
 // Checks the totals, and then looks on the screen, in the email and on the sheet.
 fn places_that_ask(tab: BrowserTab) -> List<Bool> {
+  tab.click("Compare")
   expect standings(tab) == ["Cheapest", "$3,600", "$300 more", "$3,900"]
   on_screen = tab.texts(css(".questions:first-child li")).has(question)
   tab.click("Copy for an email to Ash")

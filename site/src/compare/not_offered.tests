@@ -1,5 +1,6 @@
 // What the cards and the sheets show when a home won't sell something by itself.
 import test_tabs { BrowserTab, css }
+import ../shown { badges, card, column, no_saving, totals, way_totals }
 import ../steps { add_home, add_package, enter, open_with_wishes, toggle_wish, transport }
 
 with test_tabs
@@ -25,18 +26,18 @@ fn elm_and_society() -> BrowserTab {
 }
 
 fn expect_society_is_cheapest(tab: BrowserTab) {
-  expect tab.texts(css(".home-card .total")) == ["$1,895", "$995"]
-  expect tab.texts(css(".home-card .badge")) == ["$900 more", "Cheapest"]
+  expect totals(tab) == ["$1,895", "$995"]
+  expect badges(tab) == ["$900 more", "Cheapest"]
   expect tab.texts(css(".home-card.best h3")) == ["Society"]
   expect tab.texts(css("h1")) == ["Society is the cheapest, at $995."]
   included = "In the package"
-  column: List<Text> = ["$995 Direct", included, included, included, included, "$995"]
-  expect tab.texts(css(".itemized td:nth-child(3)")) == column
+  cells: List<Text> = ["$995 Direct", included, included, included, included, "$995"]
+  expect column(tab, 3) == cells
   expect tab.count(css(".questions form")) == 0
 
   tab.click("Print")
   expect tab.texts(css(".headline")) == ["Society is the cheapest, at $995."]
-  expect tab.texts(css(".paper:nth-child(3) td:nth-child(2)")) == column
+  expect tab.texts(css(".paper:nth-child(3) td:nth-child(2)")) == cells
   expect tab.count(css(".paper .answerable")) == 0
 }
 
@@ -68,17 +69,13 @@ fn package_reason(name: Str, supplied: Str) -> Text {
   "With the “{name}” package, which has what the home won’t sell by itself: {supplied}."
 }
 
-fn card(tab: BrowserTab) -> List<Text> {
-  tab.texts(css(".home-card :is(.badge, .total, .notes p)"))
-}
-
 fn price_questions(tab: BrowserTab) -> List<Text> { tab.texts(css(".questions form strong")) }
 
 test "blank prices don't justify the package, until one is answered with n/a" {
   tab = elm_and_society()
   tab.click("Compare")
-  expect tab.texts(css(".home-card .total")) == ["$1,895", "at least $0"]
-  expect tab.texts(css(".home-card .badge")) == ["Lowest complete estimate", "Incomplete"]
+  expect totals(tab) == ["$1,895", "at least $0"]
+  expect badges(tab) == ["Lowest complete estimate", "Incomplete"]
   expect tab.is_visible(
     "With the “Direct” package everything has a price, so you needn’t pay over $995."
   )
@@ -109,24 +106,24 @@ fn ash_with_livestream(terms: Str) -> BrowserTab {
 test "a dearer package is used for what only it has, and claims no saving" {
   tab = ash_with_livestream("Any funeral")
   tab.click("Compare")
-  expect card(tab) == ["Complete", "$2,000", package_reason("Full", "Livestream")]
+  expect card(tab, 1) == ["Complete", "$2,000", package_reason("Full", "Livestream")]
   ways: List<Text> = ["not available", "not available", "$2,600", "$2,000"]
-  expect tab.texts(css(".options .sum")) == ways
+  expect way_totals(tab) == ways
   refusal = "The home won’t sell this by itself: Livestream."
   expect tab.texts(css(".options small")) == [refusal, refusal]
   tab.click("Print")
   expect tab.texts(css(".two-parts p")) == [package_reason("Full", "Livestream")]
-  expect tab.texts(css(".options .sum")) == ways
+  expect way_totals(tab) == ways
 
   toggle_wish(tab, "Livestream")
-  expect card(tab) == ["Complete", "$1,100", "With the “Plain” package, which saves $100."]
+  expect card(tab, 1) == ["Complete", "$1,100", "With the “Plain” package, which saves $100."]
 }
 
 test "what no way of buying has is named and asked about" {
   tab = ash_with_livestream("Any funeral")
   mark_not_offered(tab, "Limousine")
   toggle_wish(tab, "Limousine")
-  expect card(tab) == [
+  expect card(tab, 1) == [
     "Incomplete",
     "at least $2,000",
     package_reason("Full", "Livestream"),
@@ -140,7 +137,7 @@ test "what no way of buying has is named and asked about" {
 test "a package that isn't sold for these wishes supplies nothing" {
   tab = ash_with_livestream("A cremation")
   tab.click("Compare")
-  expect card(tab) == [
+  expect card(tab, 1) == [
     "Incomplete",
     "at least $1,100",
     "With the “Plain” package, which saves $100.",
@@ -148,7 +145,7 @@ test "a package that isn't sold for these wishes supplies nothing" {
   ]
 
   // Buying separately lacks no more than "Plain" does, so it keeps its figure.
-  expect tab.texts(css(".options .sum"))[..2] == ["at least $1,200", "at least $1,100"]
+  expect way_totals(tab)[..2] == ["at least $1,200", "at least $1,100"]
 }
 
 test "a package has to supply every day that's wanted" {
@@ -165,12 +162,12 @@ test "a package has to supply every day that's wanted" {
   tab.click("Wishes")
   enter(tab, days, "3")
   tab.click("Compare")
-  expect card(tab) == ["Complete", "$1,300", package_reason("Care", "Refrigeration")]
+  expect card(tab, 1) == ["Complete", "$1,300", package_reason("Care", "Refrigeration")]
 
   tab.click("Wishes")
   enter(tab, days, "5")
   tab.click("Compare")
-  expect card(tab) == [
+  expect card(tab, 1) == [
     "Incomplete",
     "at least $1,000",
     "Bought separately, as no package is sure to save money.",
@@ -192,14 +189,14 @@ test "an outside cost never justifies a package, since someone else sells it" {
     "No firm price for: Flowers.",
     "With the “Bloom” package everything has a price, so you needn’t pay over $1,200.",
   ]
-  expect card(tab) == unpriced
+  expect card(tab, 1) == unpriced
   enter(tab, "Price of Flowers at Ash", "n/a")
-  expect tab.is_visible("Flowers: not offered") and card(tab) == unpriced
+  expect tab.is_visible("Flowers: not offered") and card(tab, 1) == unpriced
 
   tab.click("Wishes")
   enter(tab, "Cost of Flowers", "80")
   tab.click("Compare")
-  expect card(tab) == ["Complete", "$1,080", "Bought separately, as no package would save money."]
+  expect card(tab, 1) == ["Complete", "$1,080", no_saving]
 }
 
 test "a question's Not offered button does what typing n/a does" {
@@ -207,7 +204,7 @@ test "a question's Not offered button does what typing n/a does" {
   tab = open_with_wishes(["Urn", "Flowers"])
   add_home(tab, "Ash")
   tab.click("Compare")
-  unanswered = card(tab)
+  unanswered = card(tab, 1)
   enter(tab, "Price of {label} at Ash", "n/a")
   (saved, shown) = (tab.stored(:local, "funeral-plan"), tab.texts(css("main")))
   tab.click("Undo")
@@ -217,5 +214,5 @@ test "a question's Not offered button does what typing n/a does" {
   expect tab.stored(:local, "funeral-plan") == saved and tab.texts(css("main")) == shown
   expect tab.is_visible("{label}: not offered")
   tab.click("Undo")
-  expect tab.stored(:local, "funeral-plan") != saved and card(tab) == unanswered
+  expect tab.stored(:local, "funeral-plan") != saved and card(tab, 1) == unanswered
 }

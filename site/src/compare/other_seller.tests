@@ -1,14 +1,14 @@
 // What the page shows when the casket comes from another seller.
 import test_tabs { BrowserTab, css }
+import ../shown { card, no_package, no_saving, row_names, running_totals, totals, way_totals }
 import ../steps { add_package, enter, open_as_relative, open_list, tick_box }
 import ./casket_homes {
-  card, casket_row, remove_casket, services, steel_and_poplar, with_no_casket_picked,
+  casket_row, remove_casket, services, steel_and_poplar, with_no_casket_picked,
 }
 
 with test_tabs
 
 const field = "Another seller’s price: Casket"
-const no_package = "Bought separately, as no package is listed for these wishes."
 
 fn set_seller(tab: BrowserTab, typed: Str) {
   tab.click("Wishes")
@@ -17,10 +17,9 @@ fn set_seller(tab: BrowserTab, typed: Str) {
 }
 
 fn expect_the_same_casket(tab: BrowserTab) {
-  expect card(tab, 1)
-    == ["Cheapest", "$4,100", "Bought separately, as no package would save money."]
+  expect card(tab, 1) == ["Cheapest", "$4,100", no_saving]
   expect card(tab, 2) == ["$250 more", "$4,350", no_package]
-  expect tab.texts(css(".options .sum")) == ["$4,100", "$5,000", "$4,350"]
+  expect way_totals(tab) == ["$4,100", "$5,000", "$4,350"]
   expect tab.texts(css(".home-card dl div:last-child :is(dt, dd)"))
     == ["Outside costs", "$1,100", "Outside costs", "$1,100"]
   marked = "$1,100 from another seller"
@@ -37,7 +36,7 @@ test "another seller's casket counts at every home, until its field is cleared" 
   expect_the_same_casket(open_as_relative(tab))
 
   set_seller(tab, "")
-  expect tab.texts(css(".home-card .total")) == ["$4,200", "$4,650"]
+  expect totals(tab) == ["$4,200", "$4,650"]
   expect tab.texts(css(".picks option:checked")) == ["Steel, $1,800", "Poplar, $1,400"]
 }
 
@@ -57,7 +56,7 @@ test "anything but a firm price or a blank is turned down" {
   for typed in ["900 to 1,200", "from 900", "n/a", "cheap", "-5"] {
     enter(tab, field, typed)
     expect tab.is_visible("Write one firm price, like 1,100, or leave it blank. It’s still $1,100.")
-    expect tab.texts(css(".running strong")) == ["$4,100", "$4,350"]
+    expect running_totals(tab) == ["$4,100", "$4,350"]
   }
 }
 
@@ -67,11 +66,10 @@ test "its row is among the outside costs, and it counts only while it's wished" 
   tab.click("Wishes")
   for label in ["Livestream", "Flowers"] { tab.click(tick_box(label)) }
   tab.click("Compare")
-  expect tab.texts(css(".itemized td:first-child .figure"))[3..]
-    == ["Livestream", "Casket", "Flowers", "Total"]
+  expect row_names(tab)[3..] == ["Livestream", "Casket", "Flowers", "Total"]
   tab.click("Wishes")
   tab.click(tick_box("Casket"))
-  expect tab.texts(css(".running strong")) == ["at least $3,000", "at least $3,250"]
+  expect running_totals(tab) == ["at least $3,000", "at least $3,250"]
 }
 
 // "Simple" costs $2,800 here.
@@ -96,7 +94,7 @@ test "the card and the sheet say what goes unused in the package" {
     "The package’s casket goes unused, as your casket is from another seller.",
   ]
 
-  expect tab.texts(css(".home-card .total")) == ["$3,900", "$4,100"]
+  expect totals(tab) == ["$3,900", "$4,100"]
   expect tab.texts(css(".home-card .notes p")) == notes
   expect tab.count(css(".questions li")) == 2
   tab.click("Print")

@@ -1,5 +1,6 @@
 // Which homes an answer about an outside cost reaches.
 import test_tabs { BrowserTab, css }
+import ../shown { badges, totals }
 import ../steps { add_list, ash_and_elm, enter, open_list, transport }
 
 with test_tabs
@@ -11,10 +12,6 @@ fn with_unpriced_flowers() -> BrowserTab {
     at_elm: [("Basic services fee", "1500"), (transport, "400")],
   )
 }
-
-fn totals(tab: BrowserTab) -> List<Text> { tab.texts(css(".home-card .total")) }
-
-fn badges(tab: BrowserTab) -> List<Text> { tab.texts(css(".home-card .badge")) }
 
 fn family_figure(tab: BrowserTab) -> Text {
   tab.click("Wishes")

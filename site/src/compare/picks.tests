@@ -1,13 +1,13 @@
 import test_tabs { BrowserTab, css, open_tab }
+import ../shown { card, no_package }
 import ../steps { add_model, add_package, enter, open_as_relative, open_list, tick_box }
 import ./casket_homes {
-  card, casket_row, pick, remove_casket, services, steel_and_poplar, with_no_casket_picked,
+  casket_row, pick, remove_casket, services, steel_and_poplar, with_no_casket_picked,
 }
 
 with test_tabs
 
 const gap = "No firm price for: Casket."
-const no_package = "Bought separately, as no package is listed for these wishes."
 
 fn saves(package: Str, amount: Str) -> Text {
   "With the “{package}” package, which saves {amount}."

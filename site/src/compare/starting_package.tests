@@ -1,5 +1,6 @@
 // What the page shows when a package has only a starting price.
 import test_tabs { BrowserTab, css }
+import ../shown { card, no_saving, way_totals }
 import ../steps { add_package, ash_and_elm, enter, open_as_relative, open_list, transport }
 
 with test_tabs
@@ -23,10 +24,6 @@ fn with_ash_package_at(ash_price: Str) -> BrowserTab {
   }
 
   tab
-}
-
-fn card(tab: BrowserTab, number: Int) -> List<Text> {
-  tab.texts(css(".home-card:nth-child({number}) :is(.badge, .total, .notes p)"))
 }
 
 const not_firm = "With the “Direct” package, whose price isn’t firm."
@@ -66,7 +63,6 @@ test "the sheet and the email say that the package's price isn't firm, and ask f
 }
 
 const answer = "Price of “Direct” package at Ash"
-const no_saving = "Bought separately, as no package would save money."
 
 test "an answer about the package has the ways weighed again, and can be undone" {
   tab = with_ash_package_at("1,495 to 2,100")
@@ -116,7 +112,7 @@ test "a package that starts at the price of buying separately isn't used" {
   tab.click("Compare")
   expect card(tab, 1) == ["$850 more", "$2,745", no_saving]
   expect tab.count(css(".questions form")) == 0
-  expect tab.texts(css(".options .sum"))[..2] == ["$2,745", "at least $2,745"]
+  expect way_totals(tab)[..2] == ["$2,745", "at least $2,745"]
 }
 
 test "a starting package is still used for what only it has, with no ceiling" {

@@ -3,7 +3,8 @@ import json
 import test_tabs { BrowserTab, css, role }
 import ../rules/home { Terms }
 import ../rules/plan { Plan }
-import ../steps { ash_and_elm, standings, tick_box, transport }
+import ../shown { standings }
+import ../steps { ash_and_elm, tick_box, transport }
 
 with test_tabs
 
@@ -30,6 +31,7 @@ test "a direct cremation doesn't become the base of a burial because Sold for wa
   expect tab.value("Sold for") == "direct_cremation"
   tab.click("Save")
   expect tab.count(css("dialog")) == 0
+  tab.click("Compare")
   expect standings(tab) == ["$500 more", "$4,400", "Cheapest", "$3,900"]
 }
 

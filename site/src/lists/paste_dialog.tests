@@ -1,7 +1,8 @@
 // From a paste, through the check of its guesses, to which home is called the cheapest.
 import random
 import test_tabs { BrowserTab, css }
-import ../steps { ash_and_elm, begin_paste, enter, paste_list, standings }
+import ../shown { standings }
+import ../steps { ash_and_elm, begin_paste, enter, paste_list }
 
 with test_tabs
 
@@ -18,6 +19,7 @@ test "a pasted starting price doesn't make its home the cheapest" {
     ),
   )
   tab.click("Save 1 price")
+  tab.click("Compare")
   expect standings(tab) == ["Incomplete", "at least $2,995", "Lowest complete estimate", "$3,200"]
 }
 
@@ -25,6 +27,7 @@ test "a daily rate isn't the whole price of an item that isn't counted in days" 
   tab = ash_and_elm(wishes: ["Rental casket"], at_elm: [("Rental casket", "500")])
   paste_list(tab, "Rental casket $300 per day")
   tab.click("Save 1 price")
+  tab.click("Compare")
   expect standings(tab) == ["Incomplete", "at least $2,300", "Lowest complete estimate", "$2,500"]
 }
 
@@ -52,6 +55,7 @@ test "a price is read with the line below that qualifies it" {
   expect lines_shown(tab) == ["Viewing $150 (per hour)"]
   expect tab.texts(css(".found strong")) == ["from $150"]
   tab.click("Save 1 price")
+  tab.click("Compare")
   expect standings(tab) == ["Incomplete", "at least $2,150", "Lowest complete estimate", "$2,400"]
   expect tab.texts(css(".questions form p"))
     == ["Viewing: Prices start at $150. What is the firm price per day for us? We’d need 1 day."]
@@ -96,6 +100,7 @@ test "amounts that were copied a column at a time are left for the family to pla
   expect tab.value("Item for: Urn $95") == "urn"
   tab.type("Item for: $795", "Embalming")
   tab.click("Save 2 prices")
+  tab.click("Compare")
   expect standings(tab) == ["$95 more", "$2,795", "Cheapest", "$2,700"]
 }
 
@@ -109,6 +114,7 @@ test "two prices for one item are both left out, until the family chooses" {
   expect tab.texts(css("dialog .note")) == [rival_note, rival_note]
   tab.type("Item for: Crematory fee $395", "Cremation")
   tab.click("Save 1 price")
+  tab.click("Compare")
   expect standings(tab) == ["Cheapest", "$2,395", "$55 more", "$2,450"]
 }
 

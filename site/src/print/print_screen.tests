@@ -1,4 +1,5 @@
 import test_tabs { css }
+import ../shown { no_saving }
 import ../steps { add_home, open_example }
 
 with test_tabs
@@ -47,7 +48,7 @@ test "each sheet says how its own home was priced" {
   tab.click("Print")
   expect tab.texts(css(".two-parts p")) == [
     "With the “Farewell and Cremation” package, which saves $565.",
-    "Bought separately, as no package would save money.",
+    no_saving,
     "With the “Simple Remembrance” package, which saves $235.",
   ]
 

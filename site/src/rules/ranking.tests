@@ -2,7 +2,7 @@ import ./estimate { estimate_for }
 import ./helpers { home_with, wishing }
 
 // Each home has a basic fee, and perhaps a price for the urn that the family wants.
-fn standings(homes: [(Int, Int?)]) -> List<Standing> {
+fn ranks_of(homes: [(Int, Int?)]) -> List<Standing> {
   all = homes.map(((fee, urn)) => {
     var home = home_with("Ash", [(:basic_services, fee)])
     if urn is some(amount) { home.prices[:standard(:urn)] = :exactly(amount * 100) }
@@ -12,16 +12,15 @@ fn standings(homes: [(Int, Int?)]) -> List<Standing> {
   all.map(estimate => standing(estimate, all))
 }
 
-expect standings([(900, 100)]) == [:alone]
-expect standings([(900, 150), (900, 100)]) == [:dearer(5_000), :cheapest]
-expect standings([(900, 100), (800, 200)]) == [:cheapest, :cheapest]
-expect standings([(1, none), (2, none)]) == [:incomplete, :incomplete]
+expect ranks_of([(900, 100)]) == [:alone]
+expect ranks_of([(900, 150), (900, 100)]) == [:dearer(5_000), :cheapest]
+expect ranks_of([(900, 100), (800, 200)]) == [:cheapest, :cheapest]
+expect ranks_of([(1, none), (2, none)]) == [:incomplete, :incomplete]
 
 test "a low incomplete estimate isn't the cheapest, and stops another from being called that" {
-  expect standings([(999, none), (900, 100), (900, 300)])
-    == [:incomplete, :leading, :dearer(20_000)]
+  expect ranks_of([(999, none), (900, 100), (900, 300)]) == [:incomplete, :leading, :dearer(20_000)]
 }
 
 test "an incomplete estimate that's already as high doesn't" {
-  expect standings([(1000, none), (900, 100)]) == [:incomplete, :cheapest]
+  expect ranks_of([(1000, none), (900, 100)]) == [:incomplete, :cheapest]
 }

@@ -1,4 +1,5 @@
 import test_tabs { css, open_tab }
+import ../shown { running_totals }
 import ../steps { add_home, enter, open_example, tick_box }
 
 with test_tabs
@@ -45,9 +46,9 @@ test "the running totals follow the wishes" {
   tab = open_example()
   tab.click("Wishes")
   enter(tab, "Number of days: Refrigeration", "1")
-  expect tab.texts(css(".running strong")) == ["$5,895", "$5,650", "at least $4,915"]
+  expect running_totals(tab) == ["$5,895", "$5,650", "at least $4,915"]
   tab.click(tick_box("Livestream"))
-  expect tab.texts(css(".running strong")) == ["$6,045", "at least $5,650", "at least $4,915"]
+  expect running_totals(tab) == ["$6,045", "at least $5,650", "at least $4,915"]
   expect tab.texts(css(".running .badge"))
     == ["Lowest complete estimate", "Incomplete", "Incomplete"]
 }
@@ -79,13 +80,13 @@ test "an outside cost of the family's own is added at every home" {
   tab.click("Wishes")
   enter(tab, "Another outside cost", "Organist")
   enter(tab, "Cost of Organist", "120.50")
-  expect tab.texts(css(".running strong")) == ["$6,100.50", "$5,980.50", "at least $5,035.50"]
+  expect running_totals(tab) == ["$6,100.50", "$5,980.50", "at least $5,035.50"]
 }
 
 test "n/a isn't taken as the family's figure for an outside cost" {
   tab = open_example()
   tab.click("Wishes")
   enter(tab, "Cost of Death certificates", "n/a")
-  expect tab.texts(css(".running strong")) == ["$5,980", "$5,860", "at least $4,915"]
+  expect running_totals(tab) == ["$5,980", "$5,860", "at least $4,915"]
   expect tab.texts(css(".price-field small")) == ["Write it like 395 or 995-4,500. It’s still $22."]
 }
