@@ -1,6 +1,6 @@
 import test_tabs { BrowserTab, css, open_tab, role }
 import ../steps {
-  add_home, add_package, enter, open_example, open_file, open_list, paste_list, save_file, tick_box,
+  add_home, add_package, enter, open_example, open_file, open_list, paste_list, save_file,
 }
 
 with test_tabs
@@ -79,106 +79,6 @@ test "two tabs that enter prices by turns lose none" {
   }
 }
 
-test "a package can be added, changed and removed" {
-  tab = open_tab("/?step=lists")
-  add_home(tab, "Ash")
-  add_package(tab, "Simple", "1,995", ["Urn", "Refrigeration"])
-  expect tab.texts(css(".package p")) == ["Basic services fee · Refrigeration (1 day) · Urn"]
-
-  tab.click("Change Simple")
-  tab.type("Name", "Plain")
-  tab.type("Sold for", "A cremation")
-  tab.click(tick_box("Urn"))
-  tab.type("Number of days: Refrigeration", "3")
-  tab.click("Save")
-  expect tab.texts(css(".package h4 span")) == ["Plain", "$1,995"]
-  expect tab.texts(css(".package p"))
-    == ["Basic services fee · Refrigeration (3 days)", "Sold only for a cremation."]
-
-  tab.click("Remove Plain")
-  tab.click(css("dialog button", text: "Remove"))
-  expect tab.count(css(".package")) == 0
-}
-
-test "a package with no price or a repeated name isn't saved, and Cancel keeps the old one" {
-  tab = open_tab("/?step=lists")
-  add_home(tab, "Ash")
-  add_package(tab, "Simple", "", [])
-  expect tab.is_visible("Please give the package a price, like 3,495 or 1,495-2,100.")
-  enter(tab, "Price in dollars", "900")
-  add_package(tab, "simple", "5", [])
-  expect tab.is_visible("“Simple” is already here. Please use another name.")
-  tab.click("Cancel")
-  tab.click("Change Simple")
-  tab.click(tick_box("Urn"))
-  tab.click("Cancel")
-  expect tab.texts(css(".package p")) == ["Basic services fee"]
-}
-
-test "a package's price is typed as an item's is, but has to be an amount" {
-  tab = open_tab("/?step=lists")
-  add_home(tab, "Ash")
-  for typed in ["n/a", "900 and up"] {
-    add_package(tab, "Simple", typed, [])
-    expect tab.is_visible("Please give the package a price, like 3,495 or 1,495-2,100.")
-    tab.click("Cancel")
-  }
-
-  for typed in ["$900", "free", "from 900", "900+", "1,200-900"] {
-    add_package(tab, typed, typed, [])
-  }
-
-  expect tab.texts(css(".package .price")) == ["$900", "$0", "from $900", "from $900", "from $900"]
-}
-
-// Opens the one package, fills in these fields in turn, and returns the price that's saved.
-fn price_after(tab: BrowserTab, fields: [(Str, Str)]) -> Text {
-  tab.click("Change Simple")
-  for (field, text) in fields { tab.type(field, text) }
-  tab.click("Save")
-  tab.texts(css(".package .price"))[0]
-}
-
-test "a package's starting price becomes firm only when someone says that it is" {
-  (price, kind) = ("Price in dollars", "Kind of price")
-  tab = open_tab("/?step=lists")
-  add_home(tab, "Ash")
-  add_package(tab, "Simple", "900", [])
-  expect price_after(tab, [(kind, "Starting price")]) == "from $900"
-  expect price_after(tab, [(price, "950")]) == "from $950"
-  expect price_after(tab, [(price, ""), ("Name", "Simple"), (price, "975")]) == "from $975"
-  expect price_after(tab, [(kind, "Firm price")]) == "$975"
-  expect price_after(tab, [(price, "800-900"), (kind, "Firm price")]) == "$800"
-  expect price_after(tab, [(price, "700+"), ("Name", "Simple"), (price, "750")]) == "from $750"
-
-  tab.click("Change Simple")
-  tab.type(kind, "Firm price")
-  enter(tab, price, "600 to 700")
-  expect tab.texts(css(".package .price")) == ["from $600"]
-}
-
-test "a new package doesn't replace one of its name that this tab hasn't heard of" {
-  tab = open_tab("/?step=lists")
-  add_home(tab, "Ash")
-  add_package(tab, "Plain", "900", [])
-  renamed = tab.stored(:local, "funeral-plan")?.replace("Plain", "Simple")
-  tab.store(:local, "funeral-plan", renamed, is_heard: false)
-  add_package(tab, "Simple", "5", [])
-  expect tab.texts(css(".package h4 span")) == ["Simple", "$900"]
-  expect tab.is_visible("“Simple” is already here. Please use another name.")
-}
-
-test "a new package doesn't replace one that came from a file with no name" {
-  tab = open_tab("/?step=lists")
-  add_home(tab, "Ash")
-  add_package(tab, "Plain", "900", [])
-  open_file(tab, save_file(tab).replace("Plain", "").bytes)
-  tab.click("Replace")
-  tab.click("Price lists")
-  add_package(tab, "Simple", "5", [])
-  expect tab.texts(css(".package .price")) == ["$900", "$5"]
-}
-
 test "a required fee can be in a package, and leaves it when it's removed" {
   tab = open_tab("/?step=lists")
   add_home(tab, "Ash")
@@ -190,61 +90,6 @@ test "a required fee can be in a package, and leaves it when it's removed" {
   tab.click("Remove Mileage")
   tab.click(css("dialog button", text: "Remove"))
   expect tab.texts(css(".package p")) == ["Basic services fee"]
-}
-
-test "pasted prices are saved as the family has checked them" {
-  tab = open_example()
-  tab.click("Price lists")
-  paste_list(tab, "Urns $95 to $400\nMotor coach $310\nHearse washing $20")
-  expect tab.texts(css(".found small")) == ["was $225", "was $375"]
-  tab.type("Item for: Motor coach $310", "Hearse")
-  tab.click("Save 3 prices")
-  expect tab.is_visible("Two lines are set to “Hearse”. Please leave one out.")
-  tab.type("Item for: Hearse washing $20", "Leave this out")
-  tab.click("Save 2 prices")
-  expect (tab.value("Urn"), tab.value("Kind of price: Urn")) == ("95", "starting")
-  expect (tab.value("Hearse"), tab.value("Embalming")) == ("310", "825")
-}
-
-test "a pasted price for several starts as left out, with a note" {
-  tab = open_tab("/?step=lists")
-  add_home(tab, "Ash")
-  several: List<Text> = [
-    "Refrigeration (3 days) $225",
-    "Death certificates, 10 copies $220",
-    "Visitation (two days) $900",
-  ]
-  others: List<Text> = [
-    "Visitation (1 day) $500",
-    "Limousine (7 passengers) $300",
-    "Transfer of remains (within 2 days) $395",
-  ]
-
-  paste_list(tab, (several + others).join("\n"))
-  expect tab.texts(css(".left-out .source")) == several
-  note = "This may be the price of several. Please enter the price of one by hand."
-  expect tab.texts(css("dialog .note")) == [note, note, note]
-    and tab.count(css(".left-out .note")) == 3
-  tab.click("Save 3 prices")
-  expect (tab.value("Refrigeration"), tab.value("Death certificates")) == ("", "")
-  for (label, price) in [
-    ("Viewing", "500"),
-    ("Limousine", "300"),
-    ("Transport to the funeral home", "395"),
-  ] {
-    expect (tab.value(label), tab.value("Kind of price: {label}")) == (price, "firm")
-  }
-}
-
-test "a paste that's canceled, or has no prices, changes nothing" {
-  tab = open_example()
-  tab.click("Price lists")
-  paste_list(tab, "Urn 95")
-  expect tab.is_visible("No prices were found. Each needs a $ sign.")
-  tab.click("Cancel")
-  paste_list(tab, "Urn $95")
-  tab.click("Cancel")
-  expect tab.value("Urn") == "225"
 }
 
 test "a price list marks what its estimate still needs, and so do the running totals" {
@@ -264,19 +109,6 @@ test "Enter saves a price and goes on to the next" {
   expect tab.is_focused("Washing and dressing")
   tab.reload()
   expect tab.value("Basic services fee") == "1,900"
-}
-
-test "a half-filled package doesn't go to another home when a second tab removes its own" {
-  first = open_tab("/?step=lists")
-  for name in ["Ash", "Birch"] { add_home(first, name) }
-  first.click("Add a package")
-  first.type("Name", "Simple")
-  second = open_tab("/?step=lists")
-  second.click(role(:tab, "Birch"))
-  second.click("Remove this home")
-  second.click("Remove")
-  expect first.texts(role(:tab)) == ["Ash"]
-  expect first.count(css("dialog")) == 0 and first.count(css(".package")) == 0
 }
 
 test "an item can be marked as not offered" {

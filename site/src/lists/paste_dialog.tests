@@ -1,10 +1,65 @@
 // From a paste, through the check of its guesses, to which home is called the cheapest.
 import random
-import test_tabs { BrowserTab, css }
+import test_tabs { BrowserTab, css, open_tab }
 import ../shown { standings }
-import ../steps { ash_and_elm, begin_paste, enter, paste_list }
+import ../steps { add_home, ash_and_elm, begin_paste, enter, open_example, paste_list }
 
 with test_tabs
+
+test "pasted prices are saved as the family has checked them" {
+  tab = open_example()
+  tab.click("Price lists")
+  paste_list(tab, "Urns $95 to $400\nMotor coach $310\nHearse washing $20")
+  expect tab.texts(css(".found small")) == ["was $225", "was $375"]
+  tab.type("Item for: Motor coach $310", "Hearse")
+  tab.click("Save 3 prices")
+  expect tab.is_visible("Two lines are set to “Hearse”. Please leave one out.")
+  tab.type("Item for: Hearse washing $20", "Leave this out")
+  tab.click("Save 2 prices")
+  expect (tab.value("Urn"), tab.value("Kind of price: Urn")) == ("95", "starting")
+  expect (tab.value("Hearse"), tab.value("Embalming")) == ("310", "825")
+}
+
+test "a pasted price for several starts as left out, with a note" {
+  tab = open_tab("/?step=lists")
+  add_home(tab, "Ash")
+  several: List<Text> = [
+    "Refrigeration (3 days) $225",
+    "Death certificates, 10 copies $220",
+    "Visitation (two days) $900",
+  ]
+  others: List<Text> = [
+    "Visitation (1 day) $500",
+    "Limousine (7 passengers) $300",
+    "Transfer of remains (within 2 days) $395",
+  ]
+
+  paste_list(tab, (several + others).join("\n"))
+  expect tab.texts(css(".left-out .source")) == several
+  note = "This may be the price of several. Please enter the price of one by hand."
+  expect tab.texts(css("dialog .note")) == [note, note, note]
+    and tab.count(css(".left-out .note")) == 3
+  tab.click("Save 3 prices")
+  expect (tab.value("Refrigeration"), tab.value("Death certificates")) == ("", "")
+  for (label, price) in [
+    ("Viewing", "500"),
+    ("Limousine", "300"),
+    ("Transport to the funeral home", "395"),
+  ] {
+    expect (tab.value(label), tab.value("Kind of price: {label}")) == (price, "firm")
+  }
+}
+
+test "a paste that's canceled, or has no prices, changes nothing" {
+  tab = open_example()
+  tab.click("Price lists")
+  paste_list(tab, "Urn 95")
+  expect tab.is_visible("No prices were found. Each needs a $ sign.")
+  tab.click("Cancel")
+  paste_list(tab, "Urn $95")
+  tab.click("Cancel")
+  expect tab.value("Urn") == "225"
+}
 
 test "a pasted starting price doesn't make its home the cheapest" {
   tab = ash_and_elm(wishes: ["Casket"], at_elm: [("Casket", "1200")])
