@@ -1,7 +1,7 @@
 import test_tabs { css, open_tab, role }
 import ../rules/items
 import ../shown { badges, column, no_saving, totals, way_totals }
-import ../steps { add_home, enter, open_example, open_list, tick_box }
+import ../steps { add_home, add_list, ash_and_elm, enter, open_example, open_list, tick_box }
 
 with test_tabs
 
@@ -250,4 +250,19 @@ test "a package that fills the gaps isn't chosen unless it's sure to help, but i
   expect tab.is_visible(ceiling)
   tab.click("Print")
   expect tab.is_visible(ceiling)
+}
+
+test "homes that tie share the lowest complete estimate, while a third could come in lower" {
+  tab = ash_and_elm(
+    wishes: ["Urn", "Hearse"],
+    at_ash: [("Urn", "300"), ("Hearse", "200")],
+    at_elm: [("Urn", "100"), ("Hearse", "400")],
+  )
+  add_list(tab, "Oak", [("Basic services fee", "2100")])
+  tab.click("Compare")
+  expect tab.texts(css("h1")) == ["Ash and Elm have the lowest complete estimate, at $2,500."]
+  expect badges(tab) == ["Lowest complete estimate", "Lowest complete estimate", "Incomplete"]
+  expect tab.texts(css(".verdict p")) == [
+    "Oak has 2 items with no firm price. It would cost less if those add under $400 to its total.",
+  ]
 }

@@ -1,7 +1,7 @@
-// What the page shows when the casket comes from another seller.
+// What the page shows when a casket or an urn comes from another seller.
 import test_tabs { BrowserTab, css }
-import ../shown { card, no_package, no_saving, row_names, running_totals, totals, way_totals }
-import ../steps { add_package, enter, open_as_relative, open_list, tick_box }
+import ../shown { card, no_package, no_saving, row, row_names, running_totals, totals, way_totals }
+import ../steps { add_package, ash_and_elm, enter, open_as_relative, open_list, tick_box }
 import ./casket_homes {
   casket_row, remove_casket, services, steel_and_poplar, with_no_casket_picked,
 }
@@ -124,4 +124,29 @@ test "a package that's only with the home's casket isn't available without one" 
   tab.click("Compare")
   expect card(tab, 1) == ["Cheapest", "$3,000", no_package]
   expect tab.texts(css(".options li:nth-child(2) :is(.name, .sum, small)")) == unavailable
+}
+
+test "a starting price saves nothing, and free is a price of 0" {
+  urn_field = "Another seller’s price: Urn"
+  tab = ash_and_elm(wishes: ["Urn"], at_ash: [("Urn", "300")], at_elm: [("Urn", "400")])
+  tab.click("Wishes")
+  enter(tab, urn_field, "from 90")
+  expect tab.texts(css(".other-seller small"))
+    == ["Write one firm price, like 1,100, or leave it blank. Nothing is saved yet."]
+  expect running_totals(tab) == ["$2,300", "$2,400"]
+
+  enter(tab, urn_field, "free")
+  expect tab.value(urn_field) == "0"
+  expect tab.texts(css(".other-seller small"))
+    == ["This counts at every home, in place of its own prices."]
+  tab.click("Compare")
+  expect totals(tab) == ["$2,000", "$2,000"]
+  expect row(tab, 2)[1..] == ["No charge from another seller", "No charge from another seller"]
+}
+
+test "any kind of space counts as a blank" {
+  tab = steel_and_poplar()
+  set_seller(tab, "1,100")
+  set_seller(tab, "\u{a0}")
+  expect totals(tab) == ["$4,200", "$4,650"]
 }

@@ -1,6 +1,8 @@
 import test_tabs { BrowserTab, css, open_tab }
 import ../shown { card, no_package }
-import ../steps { add_model, add_package, enter, open_as_relative, open_list, tick_box }
+import ../steps {
+  add_model, add_package, ash_and_elm, enter, open_as_relative, open_list, tick_box,
+}
 import ./casket_homes {
   casket_row, pick, remove_casket, services, steel_and_poplar, with_no_casket_picked,
 }
@@ -104,6 +106,27 @@ test "Undo finds a model that has been renamed, and keeps another tab's newer pi
   pick(open_tab("/?step=compare"), "Ash", "Cherry, $3,200")
   tab.click("Undo")
   expect card(tab, 1)[1] == "$5,600"
+}
+
+test "a pick's Undo from the example doesn't reach the family's own pick" {
+  tab = ash_and_elm(wishes: ["Urn"], at_elm: [("Urn", "400")])
+  add_model(tab, "urn", "Tin", "100")
+  tab.click("Compare")
+  tab.type("Model of urn at Ash", "Tin, $100")
+  tab.reload()
+
+  // Alder & Finch and Ash have the same id, and so will their models.
+  tab.click("Funeral Prices Side by Side")
+  tab.click("Look through the example")
+  open_list(tab, "Alder & Finch")
+  add_model(tab, "urn", "Tin", "100")
+  tab.click("Compare")
+  tab.type("Model of urn at Alder & Finch", "Tin, $100")
+  tab.click("Leave the example")
+  tab.click("Undo")
+  tab.click("Compare")
+  expect tab.texts(css(".picks option:checked")) == ["Tin, $100"]
+  expect tab.texts(css("h1")) == ["Ash is the cheapest, at $2,100."]
 }
 
 test "a package that simply includes the casket allows the lowest price, while there are models" {

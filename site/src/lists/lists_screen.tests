@@ -1,6 +1,6 @@
 import test_tabs { BrowserTab, css, open_tab, role }
 import ../steps {
-  add_home, add_package, enter, open_example, open_file, open_list, paste_list, save_file,
+  add_home, add_list, add_package, enter, open_example, open_file, open_list, paste_list, save_file,
 }
 
 with test_tabs
@@ -41,6 +41,16 @@ test "a price that can't be read stays in its field, and the page says what's sa
   expect tab.texts(css(".price-field small")) == ["Write it like 395 or 995-4,500. It’s still $90."]
   enter(tab, "Urn", "12.50")
   expect tab.count(css(".price-field small")) == 0
+}
+
+test "choosing a kind of price drops text that can't be read" {
+  tab = open_tab("/?step=lists")
+  add_list(tab, "Ash", [("Urn", "90"), ("Urn", "12,50")])
+  expect tab.attribute("Urn", "aria-invalid") == "true"
+  tab.type("Kind of price: Urn", "Starting price")
+  expect tab.value("Urn") == "90" and tab.count(css(".price-field small")) == 0
+  tab.click("Wishes")
+  expect tab.is_visible("What would you like?")
 }
 
 test "a home needs a name of its own, and can be renamed" {

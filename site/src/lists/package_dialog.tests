@@ -5,7 +5,8 @@ import ../rules/home { Terms }
 import ../rules/plan { Plan }
 import ../shown { standings }
 import ../steps {
-  add_home, add_package, ash_and_elm, enter, open_file, save_file, tick_box, transport,
+  add_home, add_package, ash_and_elm, enter, give_allowance, open_file, save_file, tick_box,
+  transport,
 }
 
 with test_tabs
@@ -172,4 +173,29 @@ test "each package is saved only with the terms that were chosen for it, and kee
     tab.click("Save")
     expect saved_terms(tab) == Terms.all[..i + 1] and tab.count(css("dialog")) == 0
   }
+}
+
+test "Save asks for one thing at a time, and ignores an allowance whose item is unticked" {
+  tab = ash_and_elm(wishes: ["Urn"], at_ash: [("Urn", "300")], at_elm: [("Urn", "300")])
+  tab.click("Add a package")
+  give_allowance(tab, "Urn", "lots")
+  tab.click("Save")
+  expect tab.texts(role(:alert)) == ["Please give it a name."]
+  for (field, text, problem) in [
+    ("Name", "Bare", "Please give the package a price, like 3,495 or 1,495-2,100."),
+    ("Price in dollars", "500", "Please choose what the package is sold for."),
+    ("Sold for", "Any funeral", "Please give the urn allowance as one amount, like 1,500."),
+  ] {
+    tab.type(field, text)
+    tab.click("Save")
+    expect tab.texts(role(:alert)) == [problem]
+  }
+
+  for label in ["Urn", "Basic services fee"] { tab.click(tick_box(label)) }
+  tab.click("Save")
+  expect tab.texts(css(".package p")) == ["Nothing is ticked as included."]
+  tab.click("Compare")
+  expect tab.texts(css("h1")) == ["Ash and Elm are the cheapest, at $2,300."]
+  expect tab.texts(css(".options li:nth-child(2) :is(.name, .sum, small)"))
+    == ["Bare", "$2,800", "$500, plus $2,300 for what it leaves out."]
 }

@@ -20,6 +20,8 @@ test "pasted prices are saved as the family has checked them" {
   expect (tab.value("Hearse"), tab.value("Embalming")) == ("310", "825")
 }
 
+const several_note = "This may be the price of several. Please enter the price of one by hand."
+
 test "a pasted price for several starts as left out, with a note" {
   tab = open_tab("/?step=lists")
   add_home(tab, "Ash")
@@ -36,8 +38,7 @@ test "a pasted price for several starts as left out, with a note" {
 
   paste_list(tab, (several + others).join("\n"))
   expect tab.texts(css(".left-out .source")) == several
-  note = "This may be the price of several. Please enter the price of one by hand."
-  expect tab.texts(css("dialog .note")) == [note, note, note]
+  expect tab.texts(css("dialog .note")) == [several_note, several_note, several_note]
     and tab.count(css(".left-out .note")) == 3
   tab.click("Save 3 prices")
   expect (tab.value("Refrigeration"), tab.value("Death certificates")) == ("", "")
@@ -123,6 +124,47 @@ test "the check shows a heading and a footnote in their places" {
   expect tab.count(css("dialog select")) == 1
   tab.click("Save 1 price")
   expect tab.value("Casket") == "995"
+}
+
+fn prices_shown(tab: BrowserTab) -> List<Text> { tab.texts(css(".found :is(strong, small)")) }
+
+test "a page number isn't the end of a range, and stays between its neighbors" {
+  tab = ash_and_elm()
+  paste_list(tab, "Hearse $350\n- 2 -\nLimousine $300")
+  expect lines_shown(tab) == ["Hearse $350", "- 2 -", "Limousine $300"]
+  expect prices_shown(tab) == ["$350", "$300", "per car"]
+  expect tab.value("Item for: Hearse $350") == "hearse"
+  expect tab.value("Item for: Limousine $300") == "limousine"
+}
+
+test "a line that begins with Or is read with the price above it" {
+  tab = ash_and_elm()
+  paste_list(tab, "Hearse $350\nOr similar vehicle")
+  expect lines_shown(tab) == ["Hearse $350 Or similar vehicle"]
+  expect prices_shown(tab) == ["from $350"]
+}
+
+test "an amount with no dash isn't read with the price above it, and has no note" {
+  tab = ash_and_elm()
+  paste_list(tab, "Caskets $995\n$12,000")
+  expect prices_shown(tab) == ["$995", "$12,000"]
+  expect tab.texts(css("dialog option:checked")) == ["Casket", "Leave this out"]
+  expect tab.count(css("dialog .note")) == 0
+}
+
+test "a price whose remark mentions a package starts as left out, with no note" {
+  tab = ash_and_elm()
+  paste_list(tab, "Basic services fee $2,395\n(Included in our direct cremations.)")
+  expect lines_shown(tab) == ["Basic services fee $2,395 (Included in our direct cremations.)"]
+  expect prices_shown(tab) == ["$2,395"]
+  expect tab.texts(css("dialog option:checked")) == ["Leave this out"]
+  expect tab.count(css("dialog .note")) == 0 and tab.is_disabled("Save 0 prices")
+}
+
+test "a count is noticed before an en dash" {
+  tab = ash_and_elm()
+  paste_list(tab, "Refrigeration (3–day) $225")
+  expect tab.texts(css(".left-out .note")) == [several_note]
 }
 
 const usual_lines: List<Text> = [

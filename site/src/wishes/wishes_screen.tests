@@ -1,6 +1,6 @@
-import test_tabs { css, open_tab }
+import test_tabs { css, open_tab, role }
 import ../shown { running_totals }
-import ../steps { add_home, enter, open_example, tick_box }
+import ../steps { add_home, ash_and_elm, enter, open_example, tick_box }
 
 with test_tabs
 
@@ -89,4 +89,18 @@ test "n/a isn't taken as the family's figure for an outside cost" {
   enter(tab, "Cost of Death certificates", "n/a")
   expect running_totals(tab) == ["$5,980", "$5,860", "at least $4,915"]
   expect tab.texts(css(".price-field small")) == ["Write it like 395 or 995-4,500. It’s still $22."]
+}
+
+test "the family's figure for an outside cost stays a starting one until it's made firm" {
+  field = "Cost of Flowers"
+  tab = ash_and_elm(wishes: ["Flowers"])
+  tab.click("Wishes")
+  enter(tab, field, "lots")
+  expect tab.texts(role(:alert)) == ["Write it like 395 or 995-4,500. Nothing is saved yet."]
+  enter(tab, field, "100-200")
+  expect running_totals(tab) == ["at least $2,100", "at least $2,100"]
+  enter(tab, field, "150")
+  expect running_totals(tab) == ["at least $2,150", "at least $2,150"]
+  tab.type("Kind of price: {field}", "Firm price")
+  expect running_totals(tab) == ["$2,150", "$2,150"]
 }
