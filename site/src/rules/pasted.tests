@@ -309,6 +309,29 @@ test "a line is left out just when it's for several of an item that's counted" (
   }
 }
 
+fn is_taken_for_several(words: Str) -> Bool {
+  read_list("Viewing ({words}) $225")[0].doubt == :several
+}
+
+test "every word for a unit can be counted, but some only in the plural" {
+  for plural in ["days", "cars", "vehicles", "limousines", "limos", "copies", "certificates"] {
+    expect is_taken_for_several("3 {plural}") and is_taken_for_several("{plural} 3")
+  }
+
+  for singular in ["day", "car", "copy", "certificate"] {
+    expect is_taken_for_several("3 {singular}") and not is_taken_for_several("{singular} 3")
+  }
+
+  for singular in ["vehicle", "limousine", "limo"] {
+    expect not is_taken_for_several("3 {singular}")
+  }
+}
+
+test "a count is found only with one of the four common dashes" {
+  found = all_dashes.char_list().filter(dash => is_taken_for_several("3{dash}day"))
+  expect found == "-‑–—".char_list()
+}
+
 test "an hourly rate after a dash, and each kind of ceiling, isn't firm" {
   expect guesses("Viewing—hourly $150") == [(:viewing, :starting_at(15_000))]
   expect guesses("Urns not to exceed $500") == [(:urn, :starting_at(0))]
@@ -381,6 +404,16 @@ test "a rate is firm just for an item that the page counts by that unit" {
   price: Price = if is_its_own { :exactly(9_500) } else { :starting_at(9_500) }
   for wording in ["$95 per #", "$95\nper\n#", "$95/#", "$95 a #", "(per #) $95", "(per #)\n$95"] {
     expect guesses("{phrases(item).cut(',').0} {wording.replace("#", unit)}") == [(item, price)]
+  }
+}
+
+test "a rate for no item yet is firm in any item's unit, and one per limousine never is" {
+  for unit in ["day", "car", "vehicle", "copy", "certificate"] {
+    expect guesses("Sundries $95 per {unit}") == [(none, :exactly(9_500))]
+  }
+
+  for unit in ["limousine", "limo"] {
+    expect guesses("Limousine $95 per {unit}") == [(:limousine, :starting_at(9_500))]
   }
 }
 
