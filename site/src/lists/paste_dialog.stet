@@ -3,7 +3,7 @@ import widgets/toasts
 import ../parts/keep_typing { KeepTyping }
 import ../rules/home { Home }
 import ../rules/items { Standard }
-import ../rules/pasted { Finding }
+import ../rules/paste/findings { Finding, read_list, repeated_item }
 import ../rules/price { Price }
 import ../rules/wording
 import ../store
@@ -38,7 +38,7 @@ view TextForm(home: Home, on.found: List<Finding>, on.close) {
   var has_no_prices = false
 
   fn find_prices() {
-    findings = pasted.read_list(@text)
+    findings = read_list(@text)
     @has_no_prices = findings.all(finding => finding.price() is none)
     if not @has_no_prices { on.found(findings) }
   }
@@ -66,7 +66,7 @@ view CheckForm(home: Home, edit findings: List<Finding>, on.close) {
   live placed = @findings.count(finding => finding.item is not none)
 
   fn save() {
-    if pasted.repeated_item(@findings) is some(repeated) {
+    if repeated_item(@findings) is some(repeated) {
       @problem = "Two lines are set to “{repeated.label}”. Please leave one out."
       return
     }

@@ -1,9 +1,11 @@
 // Reads the price in one line of a pasted list. Estimates rely on a firm price being all that's
 // charged, and on a starting price being the least, so any doubt makes a price open, and low.
-import unicode
-import ./items { Standard }
-import ./money { Cents }
-import ./price { Price }
+import ../items { Standard }
+import ../money { Cents }
+import ../price { Price }
+import ./dashes { usual_dashes, with_usual_dashes }
+import ./scanning { cut_brackets, leading_number, punctuation, spaced_words }
+import ./unit_words { rate_units }
 
 // An amount, and the text between it and its neighbors.
 data Amount { before: Str, cents: Cents, after: Str }
@@ -14,7 +16,7 @@ pub fn price_in(text: Str, item: Standard?) -> Price? {
   amounts = amounts_in(line)
   first = try amounts.first()
   if is_ceiling(first.before) { return Price.starting_at(0) }
-  if amounts.size == 1 and is_firm(first, line, units_of(item)) {
+  if amounts.size == 1 and is_firm(first, line, rate_units(item)) {
     return Price.exactly(first.cents)
   }
 
@@ -33,13 +35,6 @@ const ceilings: List<Text> = [
 
 fn is_ceiling(before: Str) -> Bool {
   ends_in_any(before, ceilings) and not ends_in_any(before, [" see below "])
-}
-
-pub fn is_dash(char: Char) -> Bool { unicode.category(char) == :dash_punctuation or char == '−' }
-
-// Keeps each hyphen, and writes every other kind of dash as "–".
-fn with_usual_dashes(text: Str) -> Text {
-  unicode.split_where(text, char => char != '-' and is_dash(char)).join("–")
 }
 
 // Only a number after a dollar sign counts, since lists are full of miles, days and phone numbers.
@@ -86,8 +81,7 @@ fn Amount.range_end(self) -> Cents? {
   money.read_amount(number)
 }
 
-const dashes: List<Text> = ["-", "–"]
-const range_signs: List<Text> = dashes + ["to", "thru", "through"]
+const range_signs: List<Text> = usual_dashes + ["to", "thru", "through"]
 const measures: List<Text> = [" mile", " minute", " hour", " day", " gauge", " inch"]
 
 // Wording that's attached to the amount has to be known to be harmless.
@@ -116,43 +110,14 @@ fn ends_the_price(after: Str, units: [Str]) -> Bool {
     or is_remark(rest)
 }
 
-pub const punctuation = ascii_set(".,;:* ")
-
-// Splits text into the part in brackets that it starts with, if any, and what follows.
-pub fn cut_brackets(text: Str) -> (Str, Str) {
-  var depth = 0
-  for i, byte in text.bytes {
-    if byte is '(' | '[' | '{' {
-      depth += 1
-    } else if depth == 0 {
-      return (text[..i], text[i..])
-    } else if byte is ')' | ']' | '}' {
-      depth -= 1
-    }
-  }
-
-  (text, "")
-}
-
 fn is_remark(text: Str) -> Bool {
   words = spaced_words(text)
   if hedges.has(words) or ceilings.has(words) { return false }
   first_word = words.trim().cut(' ').0
   if first_word is "up" | "and" | "or" | "to" | "thru" | "through" { return false }
-  text.bytes is ['(', ..] | ['A'..='Z', 'a'..='z', ..] or dashes.any(dash => {
+  text.bytes is ['(', ..] | ['A'..='Z', 'a'..='z', ..] or usual_dashes.any(dash => {
     text.strip_prefix("{dash} ")?.get(0) is some('a'..='z' | 'A'..='Z')
   })
-}
-
-// The page multiplies by these itself. A line that has no item yet may have any of them.
-fn units_of(item: Standard?) -> List<Str> {
-  chosen = item else return ["day", "car", "vehicle", "copy", "certificate"]
-  match chosen.unit {
-    none => []
-    some("car") => ["car", "vehicle"]
-    some("certificate") => ["certificate", "copy"]
-    some(unit) => [unit]
-  }
 }
 
 // These count wherever they are in the line, and `hedges` only just before the amount.
@@ -174,20 +139,4 @@ fn ends_in_any(text: Str, phrases: [Text]) -> Bool {
   var rest: Str = words.trim_end()
   while rest.cut_last(' ') is (start, some(last)) and padding.has(last) { rest = start }
   phrases.any(phrase => rest.ends_with(phrase.trim_end()))
-}
-
-const amount_bytes = ascii_set("0123456789,.")
-
-// Splits text into the number that it starts with, and what follows.
-pub fn leading_number(text: Str) -> (Str, Str) {
-  trimmed = text.trim()
-  end = trimmed.bytes.skip(0, amount_bytes)
-  (trimmed[..end].trim_end_chars(ascii_set(",.")), trimmed[end..])
-}
-
-// Lower-case words with a space on each side, so that "urn" isn't found in "return".
-pub fn spaced_words(line: Str) -> Text {
-  lower = line.lower_ascii()
-  words = unicode.split_where(lower, char => not unicode.is_letter(char))
-  " {words.filter(word => not word.is_empty()).join(" ")} "
 }

@@ -1,4 +1,4 @@
-import ./money { Cents }
+import ../money { Cents }
 
 fn guesses(text: Str) -> List<(Standard?, Price)> {
   read_list(text).filter_map(finding => finding.price().map(price => (finding.item, price)))

@@ -1,12 +1,8 @@
 // Finds a number of days, cars, copies or certificates in one line of a pasted list. The page
 // multiplies a price by the number that's wanted, so it mustn't take a price for several.
-import ./pasted_price { leading_number }
-
-const singular_units: List<Text> = ["day", "car", "copy", "certificate"]
-
-const plural_units: List<Text> = [
-  "days", "cars", "vehicles", "limousines", "limos", "copies", "certificates",
-]
+import ./dashes { is_common_dash }
+import ./scanning { leading_number }
+import ./unit_words { is_counted_unit, is_plural_unit }
 
 // These may come between a number and its unit, as in "10 certified copies".
 const fillers: List<Text> = [
@@ -34,13 +30,11 @@ fn has_count(text: Str) -> Bool {
   words = words_and_numbers(text).filter(word => not fillers.has(word))
   for i in 1..words.size {
     (first, second) = (words[i - 1], words[i])
-    if is_several(first) and (singular_units.has(second) or plural_units.has(second)) {
-      return true
-    }
+    if is_several(first) and is_counted_unit(second) { return true }
   }
 
   // The number may come last, as in "Death certificates (10)".
-  words is [.., unit, number] and plural_units.has(unit) and is_several(number)
+  words is [.., unit, number] and is_plural_unit(unit) and is_several(number)
 }
 
 fn is_several(word: Str) -> Bool {
@@ -51,18 +45,20 @@ fn is_several(word: Str) -> Bool {
     and number > 1.0
 }
 
-type Kind = letter | numeral | gap | other
+type CharKind = letter | numeral | gap | other
 
-table kind_of(char: Char) -> Kind {
-  'a'..='z'                      => :letter
-  '0'..='9' or ',' or '.' or '/' => :numeral
-  ' ' or '-' or '‑' or '–' or '—' or '(' or ')' or ':' or '+' or '×' => :gap
-  else                           => :other
+fn kind_of(char: Char) -> CharKind {
+  match char {
+    'a'..='z' => :letter
+    '0'..='9' | ',' | '.' | '/' => :numeral
+    ' ' | '(' | ')' | ':' | '+' | '×' => :gap
+    else => if is_common_dash(char) { :gap } else { :other }
+  }
 }
 
 // Splits "3-day" and "3days" in two, and keeps "1/2" and "1.5" whole.
 fn words_and_numbers(text: Str) -> List<Text> {
-  var words = List<Text>(), previous = Kind.gap
+  var words = List<Text>(), previous = CharKind.gap
   for char in text.lower_ascii().chars {
     kind = kind_of(char)
     if kind != :gap {

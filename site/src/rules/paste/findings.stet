@@ -1,10 +1,12 @@
 // Guesses at the prices in text that was copied from a price list. They're only guesses, so the
 // page has the family look them over before any is saved.
 import unicode
-import ./items { Standard }
-import ./pasted_count { names_several }
-import ./pasted_price { cut_brackets, is_dash, leading_number, price_in, punctuation, spaced_words }
-import ./price { Price }
+import ../items { Standard }
+import ../price { Price }
+import ./dashes { is_dash }
+import ./line_count { names_several }
+import ./line_price { price_in }
+import ./scanning { cut_brackets, leading_number, punctuation, spaced_words }
 
 // Why a line starts as left out.
 pub table Doubt | note: Str {
