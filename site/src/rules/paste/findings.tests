@@ -1,4 +1,6 @@
 import ../money { Cents }
+import ./line_item { phrases }
+import ./rows { joining_words }
 
 fn guesses(text: Str) -> List<(Standard?, Price)> {
   read_list(text).filter_map(finding => finding.price().map(price => (finding.item, price)))

@@ -28,6 +28,9 @@ pub fn price_in(text: Str, item: Standard?) -> Price? {
   Price.starting_at(lowest)
 }
 
+// Whether `price_in` would find a price.
+pub fn has_amount(text: Str) -> Bool { not amounts_in(text).is_empty() }
+
 const ceilings: List<Text> = [
   " up to ", " under ", " less than ", " no more than ", " maximum ", " max ", " not to exceed ",
   " below ",
