@@ -71,7 +71,7 @@ pub fn heading(subject: Subject, plan: Plan) -> Cell {
   }
 }
 
-// The amount that belongs in a cell. columns.stet proves that these add up.
+// The amount that belongs in a cell. proofs/columns.stet proves that these add up.
 pub spec fn amount(quote: Quote, subject: Subject) -> Int {
   match subject {
     :package => quote.package?.price else 0

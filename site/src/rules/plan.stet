@@ -137,7 +137,7 @@ pub fn Plan.price_in(self, place: Place) -> Price? {
 }
 
 pub fn Plan.enter(edit self, place: Place, price: Price) {
-  // Nothing but prices can change, and answers.stet says which.
+  // Nothing but prices can change, and proofs/answers.stet says which.
   claim identical(self, Plan { ..old self, homes: @homes, outside_costs: @outside_costs })
   claim @homes.size == old @homes.size
   claim every i, now in @homes {

@@ -1,8 +1,9 @@
-// A family checks a printed estimate by adding up its column. None of this runs in the page.
-import ./estimate { Estimate, estimates_for }
-import ./itemized { Subject, amount, subjects }
-import ./plan { Plan }
-import ./quote { Line, Quote }
+// A family checks a printed estimate by adding up its column. These prove that it comes to the
+// total.
+import ../estimate { Estimate, estimates_for }
+import ../itemized { Subject, amount, subjects }
+import ../plan { Plan }
+import ../quote { Line, Quote }
 
 // The rows are those of all the homes, so a column also has rows that aren't its own.
 pub proof fn a_column_adds_up(plan: Plan, all: List<Estimate>, position: Int, rows: List<Subject>) {

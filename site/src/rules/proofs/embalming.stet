@@ -1,10 +1,10 @@
-// What a home's "Required for a viewing" tick changes, and what it leaves alone. None of this runs
-// in the page.
-import ./estimate { estimate_for, estimates_for }
-import ./home { Home, Package }
-import ./items { Item, embalming }
-import ./plan { Plan }
-import ./quote { quote_for }
+// Proofs of what a home's "Required for a viewing" tick changes, and what it leaves alone. The code
+// that reads the tick is `Plan.adds_embalming`.
+import ../estimate { estimate_for, estimates_for }
+import ../home { Home, Package }
+import ../items { Item, embalming }
+import ../plan { Plan }
+import ../quote { quote_for }
 
 const viewing = Item.standard(:viewing)
 

@@ -1,14 +1,14 @@
 // A family acts on the words that it reads. These proofs go from those words, as they're worked out
-// from a plan, to the bills that it could really get. None of this runs in the page.
+// from a plan, to the bills that it could really get.
+import ../estimate { Estimate, estimate_for, estimates_for }
+import ../home { Entry, Home, Package }
+import ../money { Cents }
+import ../plan { Plan }
+import ../quote { quote_for }
+import ../ranking { standing }
+import ../verdict { badge, prospects }
 import ./bills { bill }
-import ./estimate { Estimate, estimate_for, estimates_for }
-import ./home { Entry, Home, Package }
-import ./money { Cents }
 import ./on_sale { can_buy }
-import ./plan { Plan }
-import ./quote { quote_for }
-import ./ranking { standing }
-import ./verdict { badge, prospects }
 
 pub proof fn a_starting_package_is_never_called_the_cheapest(estimate: Estimate, all: [Estimate]) {
   claim if estimate.chosen.package is some(package) and not package.is_firm {

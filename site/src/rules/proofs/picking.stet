@@ -1,13 +1,13 @@
-// What the page says while a model is still to be picked has to be true after the pick, whichever
-// it is. None of this runs in the page.
+// Proofs that what the page says while a model is still to be picked is true after the pick,
+// whichever it is. The code that picks is `Catalog.pick`.
+import ../estimate { Estimate, estimate_for, has_chosen_the_best }
+import ../home { Home, Package }
+import ../items { Item, Product }
+import ../plan { Plan }
+import ../quote { Line, Quote, quote_for }
+import ../ranking { standing }
+import ../verdict { badge, prospects }
 import ./bills { are_same_needs }
-import ./estimate { Estimate, estimate_for, has_chosen_the_best }
-import ./home { Home, Package }
-import ./items { Item, Product }
-import ./plan { Plan }
-import ./quote { Line, Quote, quote_for }
-import ./ranking { standing }
-import ./verdict { badge, prospects }
 
 // `later` is `home` with picks for some of the items that had none. Its catalogs' models are the
 // same.

@@ -1,13 +1,13 @@
 // The harm that the rules are there to prevent is a surprise on the bill. These proofs are about
-// that bill, whatever the missing prices turn out to be. None of this runs in the page.
-import ./estimate { Estimate, estimate_for }
-import ./home { Entry, Home, Package }
-import ./items { Count, Item, Product }
-import ./money { Cents }
-import ./plan { Plan }
-import ./price { Price }
-import ./quote { Line, Quote, is_fair, quote_for }
-import ./ranking { standing }
+// that bill, whatever the missing prices turn out to be.
+import ../estimate { Estimate, estimate_for }
+import ../home { Entry, Home, Package }
+import ../items { Count, Item, Product }
+import ../money { Cents }
+import ../plan { Plan }
+import ../price { Price }
+import ../quote { Line, Quote, is_fair, quote_for }
+import ../ranking { standing }
 
 // What one of an item really costs. It keeps to the price list, which may leave it open, and
 // `answers` has what the home then adds, which could be anything.

@@ -1,10 +1,10 @@
-// What happens to the prices when the family enters a home's answer to a question, or takes it
-// back. None of this runs in the page.
-import ./estimate { estimate_for }
-import ./home { Entry, Home, Package }
-import ./items { Item }
-import ./plan { Place, Plan, uses_outside_cost }
-import ./price { Price }
+// Proofs of what happens to the prices when the family enters a home's answer to a question, or
+// takes it back. The code that does so is `Plan.enter` and `Plan.take_back`.
+import ../estimate { estimate_for }
+import ../home { Entry, Home, Package }
+import ../items { Item }
+import ../plan { Place, Plan, uses_outside_cost }
+import ../price { Price }
 
 // The page gives each home an id of its own, and refuses a file that doesn't.
 fn has_own_id(plan: Plan, position: Int) -> Bool {

@@ -1,13 +1,12 @@
 // An estimate is no use if the home won't sell it, and a dearer package is no use if the family can
-// do without it. These proofs go by the price list itself, and not by a quote's lines. None of this
-// runs in the page.
+// do without it. These proofs go by the price list itself, and not by a quote's lines.
+import ../estimate { estimate_for }
+import ../home { Entry, Home, Package }
+import ../items { Item }
+import ../money { Cents }
+import ../plan { Plan }
+import ../quote { Line, Quote, is_fair, quote_for }
 import ./bills { are_same_needs, bill }
-import ./estimate { estimate_for }
-import ./home { Entry, Home, Package }
-import ./items { Item }
-import ./money { Cents }
-import ./plan { Plan }
-import ./quote { Line, Quote, is_fair, quote_for }
 
 // Someone else sells an outside cost, so it doesn't matter whether the home does. Nor does it if
 // the family has another seller. A home that has models of an item sells it, whatever its list
