@@ -1,6 +1,6 @@
+import ../rules/card_notes
 import ../rules/estimate { Estimate }
 import ../rules/money { dollars }
-import ../rules/options
 import ../rules/quote { Quote }
 import ../rules/ranking { Standing, standing }
 import ../rules/shares { Share }
@@ -27,10 +27,10 @@ view Card(estimate: Estimate, rank: Standing, highest: Int) {
     <Bar quote={estimate.chosen} highest={highest}/>
     <Shares quote={estimate.chosen}/>
     <div class="notes">
-      <p class="method">{verdict.method(estimate)}</p>
-      for text in options.unused_texts(estimate.chosen) { <p>{text}</p> }
-      if options.gaps_text(estimate.chosen) is some(text) { <p class="gaps">{text}</p> }
-      if options.ceiling_text(estimate) is some(text) { <p>{text}</p> }
+      <p class="method">{card_notes.method(estimate)}</p>
+      for text in card_notes.unused_texts(estimate.chosen) { <p>{text}</p> }
+      if card_notes.gaps_text(estimate.chosen) is some(text) { <p class="gaps">{text}</p> }
+      if card_notes.ceiling_text(estimate) is some(text) { <p>{text}</p> }
     </div>
   </article>
 }

@@ -1,8 +1,8 @@
 import locale
 import ../compare/itemized_table { ItemizedTable }
 import ../compare/options_list { OptionsList }
+import ../rules/card_notes
 import ../rules/estimate { Estimate }
-import ../rules/options
 import ../rules/questions
 import ../rules/verdict { verdict }
 import ../store
@@ -32,9 +32,9 @@ pub view HomeSheet(estimate: Estimate) {
       />
       <div>
         <h3>"How this was priced"</h3>
-        <p>{verdict.method(estimate)}</p>
-        for text in options.unused_texts(estimate.chosen) { <p>{text}</p> }
-        if options.ceiling_text(estimate) is some(text) { <p>{text}</p> }
+        <p>{card_notes.method(estimate)}</p>
+        for text in card_notes.unused_texts(estimate.chosen) { <p>{text}</p> }
+        if card_notes.ceiling_text(estimate) is some(text) { <p>{text}</p> }
         <OptionsList estimate={estimate}/>
       </div>
     </div>

@@ -1,9 +1,9 @@
+import ./card_notes { method }
 import ./estimate { Estimate, estimate_for }
 import ./helpers { home_with, package_of, wishing }
 import ./items { Product }
 import ./options { options }
 import ./price { Price }
-import ./verdict { method }
 
 const urn_and_hearse = wishing([(:urn, 1), (:hearse, 1)])
 

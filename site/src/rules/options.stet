@@ -1,7 +1,7 @@
 // Describes each way of buying that an estimate weighed, so that the family can check its choice.
+import ./card_notes { gaps_text }
 import ./estimate { Estimate }
 import ./home { Package }
-import ./items { Product }
 import ./money { dollars }
 import ./plan { Plan }
 import ./quote { Quote }
@@ -88,52 +88,4 @@ fn refusal_text(quote: Quote) -> Text {
 
   what = if quote.refusals() == 1 { "this by itself" } else { "these by themselves" }
   "The home won’t sell {what}: {wording.labels(quote.refused())}."
-}
-
-// Names all that a quote can't price.
-pub fn gaps_text(quote: Quote) -> Text? {
-  claim (result is none) == quote.is_complete()
-  claim if result is some(text) {
-    every gap in quote.gaps() { text.contains(gap.label()) }
-  }
-
-  if quote.is_complete() { return none }
-  "No firm price for: {wording.with_commas(quote.gaps().map(gap => gap.label()))}."
-}
-
-// A sentence for each thing in a package that goes unused, since another seller's takes its place.
-pub fn unused_texts(quote: Quote) -> List<Text> {
-  package = quote.package else return []
-  quote.lines
-    .filter(line => line.source == :other_seller and package.named_items().has(line.item))
-    .filter_map(line => line.item.product())
-    .map(product => unused_text(package, product))
-}
-
-fn unused_text(package: Package, product: Product) -> Text {
-  allowance = if package.allowances.has(product) { " allowance" } else { "" }
-  "The package’s {product.noun}{allowance} goes unused, as your {product.noun} is from another seller."
-}
-
-pub fn ceiling_text(estimate: Estimate) -> Text? {
-  claim if estimate.sure_alternative() is some(sure) {
-    result is some(text)
-      and text.ends_with("you needn’t pay over {dollars(sure.total())}.")
-      and if sure.package is some(package) {
-        text.starts_with("With the “{package.name}” package")
-      } else {
-        text.starts_with("Bought separately")
-      }
-  } else {
-    result is none
-  }
-
-  sure = try estimate.sure_alternative()
-  way: Text = if sure.package is some(package) {
-    "With the “{package.name}” package"
-  } else {
-    "Bought separately,"
-  }
-
-  "{way} everything has a price, so you needn’t pay over {dollars(sure.total())}."
 }

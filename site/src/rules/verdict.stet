@@ -135,67 +135,3 @@ pub fn total_text(quote: Quote) -> Text {
 
   if quote.is_complete() { dollars(quote.total()) } else { "at least {dollars(quote.total())}" }
 }
-
-// Says how the wishes are bought, and why.
-pub fn method(estimate: Estimate) -> Text {
-  claim result.starts_with("Bought separately") == (estimate.chosen.package is none)
-  claim if estimate.chosen.package is some(package) {
-    result.starts_with("With the “{package.name}” package")
-  }
-
-  claim if estimate.chosen.package is none {
-    result.ends_with("no package would save money.")
-      == (estimate.is_complete() and not estimate.packages.is_empty())
-  }
-
-  claim if estimate.chosen.package is some(package) and not package.is_firm {
-    result.starts_with("With the “{package.name}” package, whose price isn’t firm")
-  }
-
-  // If there's no saving to work out, it names what only the package has, or else says no more.
-  claim if estimate.chosen.package is some(package) and estimate.saving() is none {
-    if not package.is_firm and estimate.only_in_package().is_empty() {
-      result == "With the “{package.name}” package, whose price isn’t firm."
-    } else {
-      result.ends_with("won’t sell by itself: {wording.labels(estimate.only_in_package())}.")
-    }
-  }
-
-  // A saving is given as exact just when no missing price could change it.
-  claim if estimate.chosen.package is not none
-      and estimate.saving() is some(saving)
-      and saving > 0 {
-    if estimate.is_saving_exact() {
-      result.ends_with("saves {dollars(saving)}.")
-    } else {
-      result.ends_with("saves at least {dollars(saving)}.")
-    }
-  }
-
-  package = estimate.chosen.package else {
-    if estimate.packages.is_empty() {
-      return "Bought separately, as no package is listed for these wishes."
-    }
-
-    if estimate.is_complete() { return "Bought separately, as no package would save money." }
-    return "Bought separately, as no package is sure to save money."
-  }
-
-  saving = estimate.saving() else {
-    supplied = estimate.only_in_package()
-    reason = "has what the home won’t sell by itself: {wording.labels(supplied)}."
-    if package.is_firm { return "With the “{package.name}” package, which {reason}" }
-    if supplied.is_empty() {
-      return "With the “{package.name}” package, whose price isn’t firm."
-    }
-
-    return "With the “{package.name}” package, whose price isn’t firm. It {reason}"
-  }
-
-  if saving == 0 {
-    return "With the “{package.name}” package, which leaves less unpriced."
-  }
-
-  amount = "{if estimate.is_saving_exact() { "" } else { "at least " }}{dollars(saving)}"
-  "With the “{package.name}” package, which saves {amount}."
-}

@@ -37,30 +37,6 @@ test "one that's no lower is ruled out" {
   }
 }
 
-fn method_with_set_at(amount: Int) -> Text {
-  set = package_of("Set", amount, [(:basic_services, 1), (:urn, 1)])
-  method(for_urn(home_with("Ash", [(:basic_services, 900)], [set])))
-}
-
-expect method_with_set_at(850) == "With the “Set” package, which saves at least $50."
-expect method_with_set_at(900) == "With the “Set” package, which leaves less unpriced."
-expect method_with_set_at(950) == "Bought separately, as no package is sure to save money."
-
-test "a package with fewer refusals claims no saving even if it's cheaper, and names only those" {
-  contents: List<(Standard, Int)> = [(:basic_services, 1), (:urn, 1), (:viewing, 1), (:casket, 1)]
-  var home = home_with("Ash", [(:basic_services, 900)], [package_of("Set", 500, contents)])
-  home.add_fee("Records fee")
-  home.packages[0].contents[:fee("Records fee")] = 1
-  home.prices[:fee("Records fee")] = :not_offered
-  for standard in [Standard.urn, :viewing, :casket] {
-    home.prices[:standard(standard)] = :not_offered
-  }
-
-  // The casket isn't wanted, and the package has only one of the two days of viewing.
-  expect method(estimate_for(wishing([(:urn, 1), (:viewing, 2)]), home))
-    == "With the “Set” package, which has what the home won’t sell by itself: Records fee, Urn."
-}
-
 test "beside a starting package, the lowest way that prices everything is pointed out" {
   contents: List<(Standard, Int)> = [(:basic_services, 1), (:urn, 1)]
   starting = Package { ..package_of("Set", 500, contents), is_firm: false }

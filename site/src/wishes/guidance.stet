@@ -1,7 +1,7 @@
 // What stands around the list of wishes: places to start from, reminders and running totals.
 import widgets/dialog
 import ../compare/cards { Badge }
-import ../rules/options
+import ../rules/card_notes
 import ../rules/ranking { standing }
 import ../rules/suggestions { StartingPoint, reminders }
 import ../rules/verdict
@@ -54,7 +54,7 @@ pub view RunningTotals() {
           <strong>{verdict.total_text(estimate.chosen)}</strong>
           <div>
             <Badge rank={standing(estimate, store.estimates)}/>
-            if options.gaps_text(estimate.chosen) is some(text) {
+            if card_notes.gaps_text(estimate.chosen) is some(text) {
               " " <small class="warning">{text}</small>
             }
           </div>
