@@ -26,15 +26,15 @@ pub fn estimate_for(plan: Plan, home: Home) -> Estimate {
   spec on_offer = home.packages.filter(package => plan.can_use(package))
   claim result.packages.size == on_offer.size
   claim every i, way in result.packages { identical(way, quote_for(plan, home, on_offer[i])) }
-  claim result.chosen == result.separately or result.packages.has(result.chosen)
 
   // A package is chosen only if it's the home's and is sold for these wishes.
   claim if result.chosen.package is some(package) {
     home.packages.has(package) and plan.can_use(package)
   }
 
-  // Unless it has fewer refusals than buying separately, its total also has to be no higher.
-  claim is_as_good(result.chosen, result.separately)
+  // Unless it has fewer refusals than buying separately, its total also has to be no higher. At the
+  // same total, it has to leave fewer gaps.
+  claim has_chosen_the_best(result)
   claim if result.chosen.package is not none
       and result.chosen.refusals() == result.separately.refusals()
       and result.total() == result.separately.total() {
@@ -47,8 +47,6 @@ pub fn estimate_for(plan: Plan, home: Home) -> Estimate {
     if plan.can_use(package) { is_as_good(result.chosen, quote_for(plan, home, package)) }
   }
 
-  claim has_chosen_the_best(result)
-
   separately = quote_for(plan, home, none)
   suitable = home.packages.filter(package => plan.can_use(package))
   packages = suitable.map(package => quote_for(plan, home, package))
@@ -56,6 +54,7 @@ pub fn estimate_for(plan: Plan, home: Home) -> Estimate {
   Estimate { home, separately, packages, chosen }
 }
 
+// The chosen way is one of those that were priced, and is as good as any of them.
 pub spec fn has_chosen_the_best(estimate: Estimate) -> Bool {
   (identical(estimate.chosen, estimate.separately)
       or any way in estimate.packages { identical(estimate.chosen, way) })

@@ -91,6 +91,8 @@ pub proof fn nothing_on_sale_is_below_the_estimate(
   claim estimate_for(plan, home).total() <= bill(quote_for(plan, home, way), answers)
 
   on_sale_means_no_refusals(quote_for(plan, home, way), plan, home)
+  prove quote_for(plan, home, way).refusals() == 0
+  prove estimate_for(plan, home).total() <= quote_for(plan, home, way).total()
   bills.a_total_is_the_bill_or_below_it(quote_for(plan, home, way), answers)
 }
 
