@@ -19,6 +19,8 @@ pub data Package {
   key name: Text,
   price: Cents,
   contents: Map<Item, Count>,
+  // A new package's terms are always chosen. The default is part of the saved format, though, and
+  // without it a plan or a file that leaves them out would no longer open.
   terms: Terms = :any_funeral,
   // If this is false, `price` is a starting price.
   is_firm: Bool = true,

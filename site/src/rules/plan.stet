@@ -46,6 +46,8 @@ pub fn Plan.needs(self, home: Home) -> Map<Item, Count> {
   needs
 }
 
+// This is apart from `needs` so that it never reads the embalming tick. That's how
+// proofs/embalming.stet can tell that the rest of the needs are the same with the tick and without.
 fn Plan.wishes_and_fees(self, home: Home) -> Map<Item, Count> {
   claim every item, count in @wishes { result.get(item) == count }
   claim result.has(items.basic_fee) and every name in home.fees { result.has(:fee(name)) }

@@ -43,6 +43,12 @@ test "so does a file from before a home could require embalming, with no box tic
     == [(598_000, true), (586_000, true), (491_500, false)]
 }
 
+test "a package whose terms are left out of a file is sold for any funeral" {
+  without_terms = write(example_plan()).replace(`,"terms":"cremation"`, "")
+  expect example_plan().homes[0].packages[0].terms == :cremation
+  expect read(without_terms)?.homes[0].packages[0].terms == :any_funeral
+}
+
 test "a file that isn't a sound plan is refused" {
   good = write(example_plan())
   damaged = [
