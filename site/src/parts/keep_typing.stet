@@ -16,6 +16,22 @@ pub view KeepTyping(is_unsaved: Bool) {
   }
 }
 
+// Goes around a field that saves when it's left, or at Enter. Until then its typing is unsaved, and
+// so is text that it couldn't read.
+pub view SavesOnChange(is_unread: Bool = false, children: view(), ...span) {
+  var is_typing = false
+
+  <span
+    on.input={@is_typing = true}
+    on.change={@is_typing = false}
+    on.focusout={@is_typing = false}
+    ...
+  >
+    <KeepTyping is_unsaved={@is_typing or is_unread}/>
+    children()
+  </span>
+}
+
 // The router doesn't hear a button. So one that takes the screen's fields away has to ask this
 // first.
 pub fn may_leave() -> Bool {

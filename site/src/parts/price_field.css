@@ -4,8 +4,7 @@
   gap: 0.25rem 0.5rem;
 }
 
-.amount { min-width: 0; text-align: end; font-variant-numeric: tabular-nums; }
-small { grid-column: 1 / -1; }
+.price-field :global(small) { grid-column: 1 / -1; }
 
 select {
   min-width: 0;

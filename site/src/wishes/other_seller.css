@@ -6,6 +6,5 @@
   padding-inline-end: 0.625rem;
 }
 
-.input { width: 7.5rem; }
-input { min-width: 0; text-align: end; font-variant-numeric: tabular-nums; }
-small { flex-basis: 100%; }
+.other-seller :global(.input) { width: 7.5rem; }
+.other-seller :global(small) { flex-basis: 100%; }

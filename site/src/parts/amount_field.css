@@ -1,0 +1,1 @@
+input { min-width: 0; text-align: end; font-variant-numeric: tabular-nums; }
