@@ -1,4 +1,4 @@
-import widgets/toasts
+import ../parts/undo { offer_undo }
 import ../rules/estimate { Estimate }
 import ../rules/home { Home }
 import ../rules/items { Product }
@@ -47,17 +47,11 @@ view Pick(home: Home, product: Product) {
 pub action record_pick(home_id: Int, product: Product, id: Int?) {
   overlap if running
 
-  was_example = copy store.is_example
   home = copy store.current.home(home_id) else return
   earlier = home.picked(product.item())?.id
   name = home.models(product.item()).first_where(model => model.id == id)?.name else "no pick"
   store.change_catalog(home_id, product, catalog => catalog.pick(id))
-  if not await toasts.show_with_button("{product.item().label()} at {home.name}: {name}", "Undo") {
-    return
-  }
-
-  // By now the family may have left the example.
-  if store.is_example == was_example {
+  if await offer_undo("{product.item().label()} at {home.name}: {name}") {
     store.change_catalog(home_id, product, catalog => catalog.take_back(id, earlier))
   }
 }

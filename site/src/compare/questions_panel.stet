@@ -1,6 +1,7 @@
 import icons { Icon }
 import widgets/toasts
 import ../parts/keep_typing { KeepTyping }
+import ../parts/undo { offer_undo }
 import ../rules/estimate { Estimate }
 import ../rules/home { Home }
 import ../rules/items { Product }
@@ -124,16 +125,12 @@ view PriceQuestion(home: Home, question: Question) {
 action record_answer(label: Text, place: Place, price: Price) {
   overlap if running
 
-  was_example = copy store.is_example
   earlier = store.current.price_in(place) else return
   store.change(plan => plan.enter(place, price))
   reach = if place is :all_homes(_) { " for all homes" } else { "" }
-  if not await toasts.show_with_button("{label}: {wording.price_text(price)}{reach}", "Undo") {
-    return
+  if await offer_undo("{label}: {wording.price_text(price)}{reach}") {
+    store.change(plan => plan.take_back(place, price, earlier))
   }
-
-  // By now the family may have left the example.
-  if store.is_example == was_example { store.change(plan => plan.take_back(place, price, earlier)) }
 }
 
 action copy_message(message: Text) {
