@@ -140,16 +140,16 @@ fn random_price(edit rng: random.Rng) -> Price {
 }
 
 // `gaps` has the labels of the package and the items with no firm price.
-pub data Way { name: Text, refusals: Int, total: Int, gaps: List<Text> }
+pub data SlowWay { name: Text, refusals: Int, total: Int, gaps: List<Text> }
 
 // Buying separately comes first, and then each package that's sold for these wishes.
-pub fn ways_at(plan: Plan, home: Home) -> List<Way> {
+pub fn ways_at(plan: Plan, home: Home) -> List<SlowWay> {
   separately = Package { name: "Everything separately", price: 0, contents: Map() }
   sold = home.packages.filter(package => is_sold(package, plan))
   ([separately] + sold).map(package => buy(plan, home, package))
 }
 
-pub fn best_at(plan: Plan, home: Home) -> Way {
+pub fn best_at(plan: Plan, home: Home) -> SlowWay {
   ways_at(plan, home).min_by(way => (way.refusals, way.total, way.gaps.size))
     else panic("buying separately is always a way")
 }
@@ -183,7 +183,7 @@ fn is_sold(package: Package, plan: Plan) -> Bool {
   terms == :any_funeral or (terms is :cremation | :direct_cremation) == plan.wishes.has(cremation)
 }
 
-fn buy(plan: Plan, home: Home, package: Package) -> Way {
+fn buy(plan: Plan, home: Home, package: Package) -> SlowWay {
   var total: Int = package.price, refused = Set<Item>(), gaps = Set<Text>()
   if not package.is_firm { gaps.add("“{package.name}” package") }
   for item in all_items {
@@ -227,5 +227,5 @@ fn buy(plan: Plan, home: Home, package: Package) -> Way {
     }
   }
 
-  Way { name: package.name, refusals: refused.size, total, gaps: gaps.keys() }
+  SlowWay { name: package.name, refusals: refused.size, total, gaps: gaps.keys() }
 }

@@ -1,18 +1,20 @@
 // The rules need no browser, so these try far more plans than random_plans.tests can.
-import ./model { Way, best_at, model_questions, random_plan_with_products, ways_at, with_embalming }
+import ./model {
+  SlowWay, best_at, model_questions, random_plan_with_products, ways_at, with_embalming,
+}
 import ./rules/estimate { estimate_for }
 import ./rules/plan { Plan }
 import ./rules/questions
-import ./rules/quote { Quote }
+import ./rules/way { Way }
 
 const plan_count = 1500
 
-fn as_way(quote: Quote) -> Way {
-  Way {
-    name: quote.package?.name else "Everything separately",
-    refusals: quote.refusals(),
-    total: quote.total(),
-    gaps: quote.gaps().map(gap => gap.label()),
+fn as_slow_way(way: Way) -> SlowWay {
+  SlowWay {
+    name: way.package?.name else "Everything separately",
+    refusals: way.refusals(),
+    total: way.total(),
+    gaps: way.gaps().map(gap => gap.label()),
   }
 }
 
@@ -28,8 +30,8 @@ test "every way of buying comes to what the model works out" {
 fn expect_the_models_ways(plan: Plan) {
   for home in plan.homes {
     estimate = estimate_for(plan, home)
-    expect estimate.ways().map(as_way) == ways_at(plan, home)
-    expect as_way(estimate.chosen) == best_at(plan, home)
+    expect estimate.ways().map(as_slow_way) == ways_at(plan, home)
+    expect as_slow_way(estimate.chosen) == best_at(plan, home)
   }
 }
 
@@ -49,7 +51,7 @@ test "whichever model is then picked, the model's total and saving bear out the 
 
           promised = estimate.saving() else continue
           ways = ways_at(plan, picked)
-          same_way = ways.first_where(way => way.name == as_way(estimate.chosen).name)
+          same_way = ways.first_where(way => way.name == as_slow_way(estimate.chosen).name)
           saved = ways[0].total - (same_way?.total else panic("a pick removes no way"))
           expect if estimate.is_saving_exact() { saved == promised } else { saved >= promised }
           if saved > promised { has_saved_more = true }

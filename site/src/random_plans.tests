@@ -1,7 +1,7 @@
 // No claim says what a view draws. So these open random plans, read the screens back, and compare
 // them with the model.
 import test_tabs { BrowserTab, css }
-import ./model { Way, best_at, random_plan, random_plan_with_products, ways_at, with_embalming }
+import ./model { SlowWay, best_at, random_plan, random_plan_with_products, ways_at, with_embalming }
 import ./rules/home { Home }
 import ./rules/money { dollars }
 import ./rules/plan { Plan }
@@ -25,9 +25,9 @@ fn open_plan(seed: Int) -> (BrowserTab, Plan) {
   (open_saved_plan(plan, "family {seed}"), plan)
 }
 
-fn estimates_of(plan: Plan) -> List<Way> { plan.homes.map(home => best_at(plan, home)) }
+fn estimates_of(plan: Plan) -> List<SlowWay> { plan.homes.map(home => best_at(plan, home)) }
 
-fn figure(way: Way) -> Text {
+fn figure(way: SlowWay) -> Text {
   if way.gaps.is_empty() { dollars(way.total) } else { "at least {dollars(way.total)}" }
 }
 
@@ -39,11 +39,11 @@ fn listed_sums(plan: Plan, home: Home) -> List<Text> {
     + List.filled(home.packages.size + 1 - ways.size, no_figure)
 }
 
-fn lowest_complete(all: [Way]) -> Int? {
+fn lowest_complete(all: [SlowWay]) -> Int? {
   all.filter(way => way.gaps.is_empty()).map(way => way.total).min()
 }
 
-fn badge(way: Way, all: [Way]) -> Text {
+fn badge(way: SlowWay, all: [SlowWay]) -> Text {
   if not way.gaps.is_empty() { return "Incomplete" }
   if all.size == 1 { return "Complete" }
   lowest = lowest_complete(all) else panic("this one is complete")
@@ -91,7 +91,7 @@ test "the cards and the running totals show what the model works out" {
     == ["Cheapest", "Complete", "Dearer", "Incomplete", "Lowest complete estimate"]
 }
 
-fn expect_card(tab: BrowserTab, number: Int, way: Way, rank: Str) {
+fn expect_card(tab: BrowserTab, number: Int, way: SlowWay, rank: Str) {
   within = ".home-card:nth-child({number})"
   expect (tab.count(css("{within}.best")) == 1) == (rank is "Cheapest" | "Lowest complete estimate")
   expect tab.texts(css("{within} .gaps"))
@@ -101,7 +101,7 @@ fn expect_card(tab: BrowserTab, number: Int, way: Way, rank: Str) {
   expect shares.any(text => text.ends_with("?")) == not way.gaps.is_empty()
 }
 
-fn expect_true_notes(tab: BrowserTab, number: Int, chosen: Way, ways: [Way]) {
+fn expect_true_notes(tab: BrowserTab, number: Int, chosen: SlowWay, ways: [SlowWay]) {
   notes = tab.texts(css(".home-card:nth-child({number}) .notes p"))
   is_starting = chosen.gaps.has("“{chosen.name}” package")
   expect notes[0].contains("isn’t firm") == is_starting
@@ -133,7 +133,7 @@ test "each printed column adds up to its own home's total, and marks its gaps" {
   }
 }
 
-fn expect_column(tab: BrowserTab, within: Str, number: Int, way: Way) {
+fn expect_column(tab: BrowserTab, within: Str, number: Int, way: SlowWay) {
   cells = tab.texts(css("{within} td:nth-child({number}) .figure"))
   expect cells.last() == figure(way)
   expect cells[..cells.size - 1].sum(text => cents_in(text)) == way.total

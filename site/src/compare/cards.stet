@@ -1,10 +1,10 @@
 import ../rules/card_notes
 import ../rules/estimate { Estimate }
 import ../rules/money { dollars }
-import ../rules/quote { Quote }
 import ../rules/ranking { Standing, standing }
 import ../rules/shares { Share }
 import ../rules/verdict
+import ../rules/way { Way }
 
 // A card for each home, with its total and what that's made of. All the bars have one scale.
 pub view Cards(estimates: [Estimate]) {
@@ -24,8 +24,8 @@ view Card(estimate: Estimate, rank: Standing, highest: Int) {
       if not estimate.is_complete() { <small>"at least "</small> }
       {dollars(estimate.total())}
     </p>
-    <Bar quote={estimate.chosen} highest={highest}/>
-    <Shares quote={estimate.chosen}/>
+    <Bar way={estimate.chosen} highest={highest}/>
+    <Shares way={estimate.chosen}/>
     <div class="notes">
       <p class="method">{card_notes.method(estimate)}</p>
       for text in card_notes.unused_texts(estimate.chosen) { <p>{text}</p> }
@@ -48,21 +48,21 @@ pub view Badge(rank: Standing) {
 // The longest bar leaves room for the hatching that stands for missing prices.
 const longest_percent = 85.0
 
-view Bar(quote: Quote, highest: Int) {
+view Bar(way: Way, highest: Int) {
   <div class="bar" aria-hidden="true">
-    for share in Share.all if shares.amount(quote, share) > 0 {
-      percent = longest_percent * F64(shares.amount(quote, share)) / F64(highest)
+    for share in Share.all if shares.amount(way, share) > 0 {
+      percent = longest_percent * F64(shares.amount(way, share)) / F64(highest)
       <span class="share-{share.name}" style.width="{percent}%"></span>
     }
-    if not quote.is_complete() { <span class="unknown"></span> }
+    if not way.is_complete() { <span class="unknown"></span> }
   </div>
 }
 
-view Shares(quote: Quote) {
+view Shares(way: Way) {
   <dl>
     for share in Share.all {
-      amount = shares.amount(quote, share)
-      has_gap = shares.has_gap(quote, share)
+      amount = shares.amount(way, share)
+      has_gap = shares.has_gap(way, share)
       if amount == 0 and not has_gap { continue }
       <div>
         <dt><span class="swatch share-{share.name}"></span>{share.label}</dt>

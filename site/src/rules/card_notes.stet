@@ -3,7 +3,7 @@ import ./estimate { Estimate }
 import ./home { Package }
 import ./items { Product }
 import ./money { dollars }
-import ./quote { Quote }
+import ./way { Way }
 import ./wording
 
 // Says how the wishes are bought, and why.
@@ -76,9 +76,9 @@ fn why_package(estimate: Estimate, package: Package) -> Text {
 }
 
 // A sentence for each thing in a package that goes unused, since another seller's takes its place.
-pub fn unused_texts(quote: Quote) -> List<Text> {
-  package = quote.package else return []
-  quote.lines
+pub fn unused_texts(way: Way) -> List<Text> {
+  package = way.package else return []
+  way.lines
     .filter(line => line.source == :other_seller and package.named_items().has(line.item))
     .filter_map(line => line.item.product())
     .map(product => unused_text(package, product))
@@ -89,15 +89,15 @@ fn unused_text(package: Package, product: Product) -> Text {
   "The package’s {product.noun}{allowance} goes unused, as your {product.noun} is from another seller."
 }
 
-// Names all that a quote can't price.
-pub fn gaps_text(quote: Quote) -> Text? {
-  claim (result is none) == quote.is_complete()
+// Names all that a way can't price.
+pub fn gaps_text(way: Way) -> Text? {
+  claim (result is none) == way.is_complete()
   claim if result is some(text) {
-    every gap in quote.gaps() { text.contains(gap.label()) }
+    every gap in way.gaps() { text.contains(gap.label()) }
   }
 
-  if quote.is_complete() { return none }
-  "No firm price for: {wording.with_commas(quote.gaps().map(gap => gap.label()))}."
+  if way.is_complete() { return none }
+  "No firm price for: {wording.with_commas(way.gaps().map(gap => gap.label()))}."
 }
 
 // The most that the family need pay, if the estimate has gaps and another way has none.

@@ -2,9 +2,9 @@
 import ./home { Home }
 import ./items { Item, Product }
 import ./plan { Plan }
-import ./quote { Quote, is_fair, quote_for }
+import ./way { Way, is_fair, way_for }
 
-pub data Estimate { home: Home, separately: Quote, packages: List<Quote>, chosen: Quote }
+pub data Estimate { home: Home, separately: Way, packages: List<Way>, chosen: Way }
 
 pub fn estimates_for(plan: Plan) -> List<Estimate> {
   // Each home gets its own estimate, once, in the family's order.
@@ -19,13 +19,13 @@ pub fn estimates_for(plan: Plan) -> List<Estimate> {
 
 pub fn estimate_for(plan: Plan, home: Home) -> Estimate {
   claim result.home == home and is_fair(result.chosen, plan, home)
-  claim identical(result.separately, quote_for(plan, home, none))
-  claim result.chosen == quote_for(plan, home, result.chosen.package)
+  claim identical(result.separately, way_for(plan, home, none))
+  claim result.chosen == way_for(plan, home, result.chosen.package)
 
   // Each package that's sold for these wishes is priced, once, and no other is.
   spec on_offer = home.packages.filter(package => plan.can_use(package))
   claim result.packages.size == on_offer.size
-  claim every i, way in result.packages { identical(way, quote_for(plan, home, on_offer[i])) }
+  claim every i, way in result.packages { identical(way, way_for(plan, home, on_offer[i])) }
 
   // A package is chosen only if it's the home's and is sold for these wishes.
   claim if result.chosen.package is some(package) {
@@ -44,12 +44,12 @@ pub fn estimate_for(plan: Plan, home: Home) -> Estimate {
   // No package is passed over that has fewer refusals, or as few and would cost less, or ties on
   // both and leaves fewer gaps.
   claim every package in home.packages {
-    if plan.can_use(package) { is_as_good(result.chosen, quote_for(plan, home, package)) }
+    if plan.can_use(package) { is_as_good(result.chosen, way_for(plan, home, package)) }
   }
 
-  separately = quote_for(plan, home, none)
+  separately = way_for(plan, home, none)
   suitable = home.packages.filter(package => plan.can_use(package))
-  packages = suitable.map(package => quote_for(plan, home, package))
+  packages = suitable.map(package => way_for(plan, home, package))
   chosen = best_of(separately, packages)
   Estimate { home, separately, packages, chosen }
 }
@@ -62,13 +62,13 @@ pub spec fn has_chosen_the_best(estimate: Estimate) -> Bool {
     and every way in estimate.packages { is_as_good(estimate.chosen, way) }
 }
 
-spec fn is_as_good(chosen: Quote, other: Quote) -> Bool {
+spec fn is_as_good(chosen: Way, other: Way) -> Bool {
   if chosen.refusals() != other.refusals() { return chosen.refusals() < other.refusals() }
   if chosen.total() != other.total() { return chosen.total() < other.total() }
   chosen.gaps().size <= other.gaps().size
 }
 
-fn best_of(separately: Quote, packages: [Quote]) -> Quote {
+fn best_of(separately: Way, packages: [Way]) -> Way {
   claim identical(result, separately) or any way in packages { identical(result, way) }
   claim is_as_good(result, separately)
   claim result == separately or is_better(result, separately)
@@ -85,12 +85,12 @@ fn best_of(separately: Quote, packages: [Quote]) -> Quote {
 // Refusals come first, since a low total is no use if the home won't sell it. A missing price
 // counts for nothing in a total, so a package has to win even if all that's unpriced turns out to
 // be free. At the same total, it only helps if it leaves less unpriced.
-fn is_better(candidate: Quote, best: Quote) -> Bool {
+fn is_better(candidate: Way, best: Way) -> Bool {
   (candidate.refusals(), candidate.total(), candidate.gaps().size)
     < (best.refusals(), best.total(), best.gaps().size)
 }
 
-pub fn Estimate.ways(self) -> List<Quote> { [@separately] + @packages }
+pub fn Estimate.ways(self) -> List<Way> { [@separately] + @packages }
 
 pub fn Estimate.total(self) -> Int { @chosen.total() }
 
@@ -122,7 +122,7 @@ pub fn Estimate.is_saving_exact(self) -> Bool {
 }
 
 // If the estimate has gaps but another way has none, the family needn't pay more than that.
-pub fn Estimate.sure_alternative(self) -> Quote? {
+pub fn Estimate.sure_alternative(self) -> Way? {
   spec ways = [@separately] + @packages
   claim (result is none) == (@is_complete() or every way in ways { not way.is_complete() })
   claim if result is some(sure) {
@@ -132,5 +132,5 @@ pub fn Estimate.sure_alternative(self) -> Quote? {
   }
 
   if @is_complete() { return none }
-  @ways().filter(option => option.is_complete()).min_by(option => option.total())
+  @ways().filter(way => way.is_complete()).min_by(way => way.total())
 }

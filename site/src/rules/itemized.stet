@@ -3,8 +3,8 @@ import ./estimate { Estimate }
 import ./items { Item }
 import ./money { dollars }
 import ./plan { Plan }
-import ./quote { Line, Quote }
 import ./verdict
+import ./way { Line, Way }
 import ./wording
 
 pub type Subject = package | item(Item) | total
@@ -72,20 +72,20 @@ pub fn heading(subject: Subject, plan: Plan) -> Cell {
 }
 
 // The amount that belongs in a cell. proofs/columns.stet proves that these add up.
-pub spec fn amount(quote: Quote, subject: Subject) -> Int {
+pub spec fn amount(way: Way, subject: Subject) -> Int {
   match subject {
-    :package => quote.package?.price else 0
-    :item(item) => quote.line(item)?.charge() else 0
-    :total => quote.total()
+    :package => way.package?.price else 0
+    :item(item) => way.line(item)?.charge() else 0
+    :total => way.total()
   }
 }
 
 // Whether a cell's amount might turn out to be more.
-spec fn is_open(quote: Quote, subject: Subject) -> Bool {
+spec fn is_open(way: Way, subject: Subject) -> Bool {
   match subject {
-    :package => quote.package?.is_firm == false
-    :item(item) => quote.line(item) is some(line) and line.is_gap()
-    :total => not quote.is_complete()
+    :package => way.package?.is_firm == false
+    :item(item) => way.line(item) is some(line) and line.is_gap()
+    :total => not way.is_complete()
   }
 }
 
@@ -97,24 +97,24 @@ spec fn shows(text: Str, cents: Int, is_open: Bool) -> Bool {
   text == "from {dollars(cents)}" or text == "at least {dollars(cents)}"
 }
 
-pub fn cell(quote: Quote, subject: Subject) -> Cell {
-  claim shows(result.text, amount(quote, subject), is_open(quote, subject))
-  claim (result.tone == :missing) == is_open(quote, subject)
+pub fn cell(way: Way, subject: Subject) -> Cell {
+  claim shows(result.text, amount(way, subject), is_open(way, subject))
+  claim (result.tone == :missing) == is_open(way, subject)
 
   match subject {
     :package => {
-      package = quote.package else return Cell { text: "None used", tone: :absent }
+      package = way.package else return Cell { text: "None used", tone: :absent }
       Cell {
         text: wording.price_text(package.listed()),
         note: package.name,
         tone: if package.is_firm { :charged } else { :missing },
       }
     }
-    :item(item) => line_cell(quote.line(item) else return absent_cell(item))
+    :item(item) => line_cell(way.line(item) else return absent_cell(item))
     :total => Cell {
-      text: verdict.total_text(quote),
-      note: if quote.is_complete() { "" } else { "incomplete" },
-      tone: if quote.is_complete() { :charged } else { :missing },
+      text: verdict.total_text(way),
+      note: if way.is_complete() { "" } else { "incomplete" },
+      tone: if way.is_complete() { :charged } else { :missing },
     }
   }
 }

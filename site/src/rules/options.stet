@@ -4,8 +4,8 @@ import ./estimate { Estimate }
 import ./home { Package }
 import ./money { dollars }
 import ./plan { Plan }
-import ./quote { Quote }
 import ./verdict
+import ./way { Way }
 import ./wording
 
 pub data Option { name: Text, total: Text, notes: List<Text>, is_chosen: Bool = false }
@@ -19,9 +19,9 @@ pub fn options(plan: Plan, estimate: Estimate) -> List<Option> {
     result[i].total == "not available" and not result[i].is_chosen
   }
 
-  var all = estimate.ways().map(quote => describe(quote, estimate))
+  var all = estimate.ways().map(way => describe(way, estimate))
   for package in estimate.home.packages {
-    if estimate.packages.any(quote => quote.package == package) { continue }
+    if estimate.packages.any(way => way.package == package) { continue }
     all.push(Option {
       name: package.name,
       total: "not available",
@@ -44,7 +44,7 @@ fn unmet_terms(plan: Plan, package: Package) -> List<Text> {
   reasons
 }
 
-spec fn describes(option: Option, way: Quote, estimate: Estimate) -> Bool {
+spec fn describes(option: Option, way: Way, estimate: Estimate) -> Bool {
   option.is_chosen == (way == estimate.chosen)
     and (if way.package is some(package) { option.name == package.name })
     and if way.refusals() > estimate.chosen.refusals() {
@@ -54,38 +54,38 @@ spec fn describes(option: Option, way: Quote, estimate: Estimate) -> Bool {
     }
 }
 
-fn describe(quote: Quote, estimate: Estimate) -> Option {
-  claim describes(result, quote, estimate)
+fn describe(way: Way, estimate: Estimate) -> Option {
+  claim describes(result, way, estimate)
 
-  name: Text = quote.package?.name else "Everything separately"
+  name: Text = way.package?.name else "Everything separately"
 
   // Its total leaves out what the home won't sell, so it would look like a bargain.
-  if quote.refusals() > estimate.chosen.refusals() {
-    return Option { name, total: "not available", notes: [refusal_text(quote)] }
+  if way.refusals() > estimate.chosen.refusals() {
+    return Option { name, total: "not available", notes: [refusal_text(way)] }
   }
 
   var notes = List<Text>()
-  if quote.package is some(package) {
-    rest = quote.total() - package.price
+  if way.package is some(package) {
+    rest = way.total() - package.price
     if rest > 0 {
       from = if package.is_firm { "" } else { "From " }
       notes.push("{from}{dollars(package.price)}, plus {dollars(rest)} for what it leaves out.")
     }
 
-    unwanted = package.named_items().filter(item => quote.line(item) is none)
+    unwanted = package.named_items().filter(item => way.line(item) is none)
     if not unwanted.is_empty() {
       notes.push("You didn’t ask for: {wording.labels(unwanted)}.")
     }
   }
 
-  if gaps_text(quote) is some(text) { notes.push(text) }
-  Option { name, total: verdict.total_text(quote), notes, is_chosen: quote == estimate.chosen }
+  if gaps_text(way) is some(text) { notes.push(text) }
+  Option { name, total: verdict.total_text(way), notes, is_chosen: way == estimate.chosen }
 }
 
-fn refusal_text(quote: Quote) -> Text {
+fn refusal_text(way: Way) -> Text {
   claim result.starts_with("The home won’t sell ")
-  claim result.ends_with(": {wording.labels(quote.refused())}.")
+  claim result.ends_with(": {wording.labels(way.refused())}.")
 
-  what = if quote.refusals() == 1 { "this by itself" } else { "these by themselves" }
-  "The home won’t sell {what}: {wording.labels(quote.refused())}."
+  what = if way.refusals() == 1 { "this by itself" } else { "these by themselves" }
+  "The home won’t sell {what}: {wording.labels(way.refused())}."
 }

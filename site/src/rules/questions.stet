@@ -5,7 +5,7 @@ import ./home { Entry, Home }
 import ./items { Product }
 import ./money { dollars }
 import ./plan { Plan }
-import ./quote { Line }
+import ./way { Line }
 import ./wording
 
 // If there are `models`, the answer is a pick among them, and not a price.

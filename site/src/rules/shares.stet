@@ -1,5 +1,5 @@
-// Where the money in a quote goes.
-import ./quote { Line, Quote }
+// Where the money in a way of buying goes.
+import ./way { Line, Way }
 
 pub table Share | label: Str {
   package       | "Package"
@@ -8,14 +8,14 @@ pub table Share | label: Str {
   outside       | "Outside costs"
 }
 
-pub fn amount(quote: Quote, share: Share) -> Int {
-  if share == :package { return quote.package_price() }
-  quote.lines.sum(line => if share_of(line) == share { line.charge() } else { 0 })
+pub fn amount(way: Way, share: Share) -> Int {
+  if share == :package { return way.package_price() }
+  way.lines.sum(line => if share_of(line) == share { line.charge() } else { 0 })
 }
 
-pub fn has_gap(quote: Quote, share: Share) -> Bool {
-  if share == :package { return quote.has_starting_package() }
-  quote.lines.any(line => share_of(line) == share and line.is_gap())
+pub fn has_gap(way: Way, share: Share) -> Bool {
+  if share == :package { return way.has_starting_package() }
+  way.lines.any(line => share_of(line) == share and line.is_gap())
 }
 
 fn share_of(line: Line) -> Share {
@@ -23,18 +23,18 @@ fn share_of(line: Line) -> Share {
   if line.item.group() == :required { :required } else { :separate }
 }
 
-pub proof fn the_shares_add_up(quote: Quote) {
-  claim amount(quote, :package)
-      + amount(quote, :required)
-      + amount(quote, :separate)
-      + amount(quote, :outside)
-    == quote.total()
+pub proof fn the_shares_add_up(way: Way) {
+  claim amount(way, :package)
+      + amount(way, :required)
+      + amount(way, :separate)
+      + amount(way, :outside)
+    == way.total()
 }
 
-pub proof fn some_share_shows_each_gap(quote: Quote) {
-  claim quote.is_complete()
-    == not (has_gap(quote, :package)
-      or has_gap(quote, :required)
-      or has_gap(quote, :separate)
-      or has_gap(quote, :outside))
+pub proof fn some_share_shows_each_gap(way: Way) {
+  claim way.is_complete()
+    == not (has_gap(way, :package)
+      or has_gap(way, :required)
+      or has_gap(way, :separate)
+      or has_gap(way, :outside))
 }

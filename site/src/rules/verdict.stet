@@ -1,8 +1,8 @@
 // The sentences that sum up a comparison. Only `ranking` decides who is cheapest.
 import ./estimate { Estimate }
 import ./money { dollars }
-import ./quote { Quote }
 import ./ranking { Standing, is_lowest_complete, standing }
+import ./way { Way }
 import ./wording
 
 pub data Verdict { headline: Text, details: List<Text> }
@@ -125,13 +125,13 @@ pub fn badge(rank: Standing) -> Text {
 }
 
 // A total that has gaps is never written as a bare figure.
-pub fn total_text(quote: Quote) -> Text {
-  claim result.ends_with(dollars(quote.total()))
-  claim if quote.is_complete() {
-    result == dollars(quote.total())
+pub fn total_text(way: Way) -> Text {
+  claim result.ends_with(dollars(way.total()))
+  claim if way.is_complete() {
+    result == dollars(way.total())
   } else {
     result.starts_with("at least ")
   }
 
-  if quote.is_complete() { dollars(quote.total()) } else { "at least {dollars(quote.total())}" }
+  if way.is_complete() { dollars(way.total()) } else { "at least {dollars(way.total())}" }
 }

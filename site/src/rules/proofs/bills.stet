@@ -6,8 +6,8 @@ import ../items { Count, Item, Product }
 import ../money { Cents }
 import ../plan { Plan }
 import ../price { Price }
-import ../quote { Line, Quote, is_fair, quote_for }
 import ../ranking { standing }
+import ../way { Line, Way, is_fair, way_for }
 
 // What one of an item really costs. It keeps to the price list, which may leave it open, and
 // `answers` has what the home then adds, which could be anything.
@@ -21,13 +21,9 @@ spec fn real_price(item: Item, price: Price, answers: Map<Entry, Cents>) -> Int 
 }
 
 // A home can add anything to a package's starting price too.
-spec fn real_package_price(way: read Package?, answers: Map<Entry, Cents>) -> Int {
-  package = way else return 0
-  if package.is_firm {
-    package.price
-  } else {
-    package.price + (answers.get(:package(package.name)) else 0)
-  }
+spec fn real_package_price(package: read Package?, answers: Map<Entry, Cents>) -> Int {
+  used = package else return 0
+  if used.is_firm { used.price } else { used.price + (answers.get(:package(used.name)) else 0) }
 }
 
 spec fn real_charge(line: Line, answers: Map<Entry, Cents>) -> Int {
@@ -35,42 +31,42 @@ spec fn real_charge(line: Line, answers: Map<Entry, Cents>) -> Int {
   max(0, full - (line.allowance else 0))
 }
 
-pub spec fn bill(quote: Quote, answers: Map<Entry, Cents>) -> Int {
-  real_package_price(quote.package, answers) + quote.lines.sum(line => real_charge(line, answers))
+pub spec fn bill(way: Way, answers: Map<Entry, Cents>) -> Int {
+  real_package_price(way.package, answers) + way.lines.sum(line => real_charge(line, answers))
 }
 
-// A quote's lines could be wrong, so this works the bill out again from the wishes and the list.
+// A way's lines could be wrong, so this works the bill out again from the wishes and the list.
 pub proof fn a_bill_is_the_package_and_what_it_leaves_out(
   plan: Plan,
   home: Home,
-  way: Package?,
+  package: Package?,
   answers: Map<Entry, Cents>,
 ) {
   spec needs = plan.needs(home)
-  claim bill(quote_for(plan, home, way), answers)
-    == real_package_price(way, answers)
-      + needs.keys().sum(item => owed(plan, home, way, item, needs[item], answers))
+  claim bill(way_for(plan, home, package), answers)
+    == real_package_price(package, answers)
+      + needs.keys().sum(item => owed(plan, home, package, item, needs[item], answers))
 
   spec ordered = items.in_order(needs.keys())
-  spec lines = quote_for(plan, home, way).lines
+  spec lines = way_for(plan, home, package).lines
   prove lines.map(line => line.item) == ordered
-  each_line_is_what_is_owed(quote_for(plan, home, way), plan, home, way, answers)
+  each_line_is_what_is_owed(way_for(plan, home, package), plan, home, package, answers)
   prove lines.map(line => real_charge(line, answers))
-    == ordered.map(item => owed(plan, home, way, item, needs[item], answers))
+    == ordered.map(item => owed(plan, home, package, item, needs[item], answers))
   prove lines.sum(line => real_charge(line, answers))
-    == ordered.sum(item => owed(plan, home, way, item, needs[item], answers))
+    == ordered.sum(item => owed(plan, home, package, item, needs[item], answers))
 }
 
 proof fn each_line_is_what_is_owed(
-  quote: Quote,
+  way: Way,
   plan: Plan,
   home: Home,
-  way: Package?,
+  package: Package?,
   answers: Map<Entry, Cents>,
 ) {
-  require is_fair(quote, plan, home) and identical(quote.package, way)
-  claim every line in quote.lines {
-    real_charge(line, answers) == owed(plan, home, way, line.item, line.count, answers)
+  require is_fair(way, plan, home) and identical(way.package, package)
+  claim every line in way.lines {
+    real_charge(line, answers) == owed(plan, home, package, line.item, line.count, answers)
   }
 }
 
@@ -79,26 +75,26 @@ proof fn each_line_is_what_is_owed(
 spec fn owed(
   plan: Plan,
   home: Home,
-  way: Package?,
+  package: Package?,
   item: Item,
   count: Count,
   answers: Map<Entry, Cents>,
 ) -> Int {
   if plan.other_seller_price(item) is some(cents) { return count * cents }
   each = real_price(item, plan.price_at(home, item), answers)
-  package = way else return count * each
-  if package.allowance(item) is some(allowance) { return max(0, count * each - allowance) }
-  included = package.contents.get(item) else return count * each
+  used = package else return count * each
+  if used.allowance(item) is some(allowance) { return max(0, count * each - allowance) }
+  included = used.contents.get(item) else return count * each
   if home.lowest_price(item) is some(lowest) { return max(0, count * each - lowest) }
   max(0, count - included) * each
 }
 
-pub proof fn a_total_is_the_bill_or_below_it(quote: Quote, answers: Map<Entry, Cents>) {
-  claim quote.total() <= bill(quote, answers)
-  claim if quote.is_complete() { quote.total() == bill(quote, answers) }
+pub proof fn a_total_is_the_bill_or_below_it(way: Way, answers: Map<Entry, Cents>) {
+  claim way.total() <= bill(way, answers)
+  claim if way.is_complete() { way.total() == bill(way, answers) }
 
   // It's no lower than it has to be: it's the bill if the home adds nothing.
-  claim if answers.is_empty() { quote.total() == bill(quote, answers) }
+  claim if answers.is_empty() { way.total() == bill(way, answers) }
 }
 
 // on_sale.stet says when there's no saving to work out.
@@ -167,8 +163,8 @@ pub proof fn an_allowance_comes_off_its_own_item_once(
   package: Package,
   item: Item,
 ) {
-  claim if quote_for(plan, home, package).line(item) is some(line)
-      and quote_for(plan, home, none).line(item) is some(separate) {
+  claim if way_for(plan, home, package).line(item) is some(line)
+      and way_for(plan, home, none).line(item) is some(separate) {
     0 <= line.charge() <= separate.charge()
       and if package.allowance(item) is some(allowance) {
         separate.charge() - line.charge() <= allowance
@@ -183,19 +179,19 @@ pub proof fn an_allowance_comes_off_its_own_item_once(
 pub proof fn another_sellers_price_is_the_same_everywhere(
   plan: Plan,
   home: Home,
-  way: Package?,
+  package: Package?,
   product: Product,
   cents: Cents,
   answers: Map<Entry, Cents>,
 ) {
   require plan.wishes.get(product.item()) == 1 and plan.other_sellers.get(product) == cents
 
-  spec quote = quote_for(plan, home, way)
-  claim quote.line(product.item()) is some(line)
+  spec way = way_for(plan, home, package)
+  claim way.line(product.item()) is some(line)
     and line.charge() == cents
     and real_charge(line, answers) == cents
     and line.source == :other_seller
 
   // Questions are only about gaps.
-  claim not quote.gaps().has(:item(product.item()))
+  claim not way.gaps().has(:item(product.item()))
 }

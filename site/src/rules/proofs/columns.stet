@@ -3,22 +3,22 @@
 import ../estimate { Estimate, estimates_for }
 import ../itemized { Subject, amount, subjects }
 import ../plan { Plan }
-import ../quote { Line, Quote }
+import ../way { Line, Way }
 
 // The rows are those of all the homes, so a column also has rows that aren't its own.
 pub proof fn a_column_adds_up(plan: Plan, all: List<Estimate>, position: Int, rows: List<Subject>) {
   require identical(all, estimates_for(plan)) and 0 <= position < all.size
   require rows == subjects(all)
 
-  spec quote = all[position].chosen
+  spec way = all[position].chosen
   spec above = rows[..rows.size - 1]
-  claim above.sum(row => amount(quote, row)) == amount(quote, :total)
+  claim above.sum(row => amount(way, row)) == amount(way, :total)
 
-  prove are_distinct(quote.lines)
-  rows_add_up_to_their_lines(quote, above)
+  prove are_distinct(way.lines)
+  rows_add_up_to_their_lines(way, above)
 
   // No line is left without a row, so the rows have every charge.
-  prove every line in quote.lines { above.has(:item(line.item)) }
+  prove every line in way.lines { above.has(:item(line.item)) }
 }
 
 spec fn are_distinct(lines: [Line]) -> Bool {
@@ -31,16 +31,16 @@ spec fn charged_in(rows: [Subject], lines: [Line]) -> Int {
   lines.sum(line => if rows.has(:item(line.item)) { line.charge() } else { 0 })
 }
 
-proof fn rows_add_up_to_their_lines(quote: Quote, rows: [Subject]) {
-  require are_distinct(quote.lines)
+proof fn rows_add_up_to_their_lines(way: Way, rows: [Subject]) {
+  require are_distinct(way.lines)
   require every row in rows { rows.count_of(row) == 1 and row != :total }
-  claim rows.sum(row => amount(quote, row))
-    == charged_in(rows, quote.lines) + if rows.has(:package) { amount(quote, :package) } else { 0 }
+  claim rows.sum(row => amount(way, row))
+    == charged_in(rows, way.lines) + if rows.has(:package) { amount(way, :package) } else { 0 }
 
   if rows.last() is some(last) {
     spec rest = rows[..rows.size - 1]
-    rows_add_up_to_their_lines(quote, rest)
-    a_row_adds_its_line(rest, last, quote.lines)
+    rows_add_up_to_their_lines(way, rest)
+    a_row_adds_its_line(rest, last, way.lines)
   }
 }
 

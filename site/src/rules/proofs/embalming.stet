@@ -4,7 +4,7 @@ import ../estimate { estimate_for, estimates_for }
 import ../home { Home, Package }
 import ../items { Item, embalming }
 import ../plan { Plan }
-import ../quote { quote_for }
+import ../way { way_for }
 
 const viewing = Item.standard(:viewing)
 
@@ -52,24 +52,24 @@ pub proof fn a_tick_is_only_for_a_viewing_without_embalming(
   }
 }
 
-proof fn a_way_ignores_the_tick(plan: Plan, home: Home, is_ticked: Bool, way: Package?) {
+proof fn a_way_ignores_the_tick(plan: Plan, home: Home, is_ticked: Bool, package: Package?) {
   require not plan.wishes.has(viewing) or plan.wishes.has(embalming)
 
   spec ticked = with_tick(home, is_ticked)
-  claim identical(quote_for(plan, ticked, way), quote_for(plan, home, way))
+  claim identical(way_for(plan, ticked, package), way_for(plan, home, package))
 
   prove identical(plan.needs(ticked), plan.needs(home))
 }
 
 // The family is neither surprised by embalming on the bill, nor charged for it twice.
-pub proof fn required_embalming_is_paid_for_once(plan: Plan, home: Home, way: Package?) {
+pub proof fn required_embalming_is_paid_for_once(plan: Plan, home: Home, package: Package?) {
   require home.viewing_needs_embalming
   require plan.wishes.has(viewing) and not plan.wishes.has(embalming)
 
   spec listed = home.listed(embalming)
-  claim quote_for(plan, home, way).line(embalming) is some(line)
+  claim way_for(plan, home, package).line(embalming) is some(line)
     and line.is_for_viewing
-    and if way?.contents.has(embalming) == true {
+    and if package?.contents.has(embalming) == true {
       line.charge() == 0 and not line.is_gap()
     } else {
       line.charge() == listed.least() and line.is_gap() == (listed is not :exactly(_))
@@ -77,8 +77,8 @@ pub proof fn required_embalming_is_paid_for_once(plan: Plan, home: Home, way: Pa
 }
 
 // Nor does it pay for embalming that neither it nor the home asks for.
-pub proof fn no_other_embalming_is_added(plan: Plan, home: Home, way: Package?) {
+pub proof fn no_other_embalming_is_added(plan: Plan, home: Home, package: Package?) {
   require not plan.wishes.has(embalming)
   require not home.viewing_needs_embalming or not plan.wishes.has(viewing)
-  claim quote_for(plan, home, way).line(embalming) is none
+  claim way_for(plan, home, package).line(embalming) is none
 }

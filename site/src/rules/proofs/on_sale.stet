@@ -1,11 +1,11 @@
 // An estimate is no use if the home won't sell it, and a dearer package is no use if the family can
-// do without it. These proofs go by the price list itself, and not by a quote's lines.
+// do without it. These proofs go by the price list itself, and not by a way's lines.
 import ../estimate { estimate_for }
 import ../home { Entry, Home, Package }
 import ../items { Item }
 import ../money { Cents }
 import ../plan { Plan }
-import ../quote { Line, Quote, is_fair, quote_for }
+import ../way { Line, Way, is_fair, way_for }
 import ./bills { are_same_needs, bill }
 
 // Someone else sells an outside cost, so it doesn't matter whether the home does. Nor does it if
@@ -31,47 +31,48 @@ spec fn is_on_sale(plan: Plan, home: Home, package: read Package?) -> Bool {
 }
 
 // The way is one of the home's, is sold for these wishes, and needs nothing that's withheld.
-pub spec fn can_buy(plan: Plan, home: Home, way: Package?) -> Bool {
-  (if way is some(package) {
-    plan.can_use(package) and any listed in home.packages { identical(listed, package) }
+pub spec fn can_buy(plan: Plan, home: Home, package: Package?) -> Bool {
+  (if package is some(used) {
+    plan.can_use(used) and any listed in home.packages { identical(listed, used) }
   })
-    and quote_for(plan, home, way) returns _
-    and is_on_sale(plan, home, way)
+    and way_for(plan, home, package) returns _
+    and is_on_sale(plan, home, package)
 }
 
-pub proof fn refusals_are_the_withheld_needs(plan: Plan, home: Home, way: Package?) {
+pub proof fn refusals_are_the_withheld_needs(plan: Plan, home: Home, package: Package?) {
   spec needs = plan.needs(home)
-  claim quote_for(plan, home, way).refusals() == needs.keys()
-    .count(item => is_withheld(plan, home, item) and supplied(way, item) < needs[item])
+  claim way_for(plan, home, package).refusals() == needs.keys()
+    .count(item => is_withheld(plan, home, item) and supplied(package, item) < needs[item])
 
   spec ordered = items.in_order(needs.keys())
-  spec quote = quote_for(plan, home, way)
-  lines_follow_the_list(quote, plan, home)
-  prove quote.lines.map(line => line.item) == ordered
-  prove quote.refusals() == quote.lines.count(
-    line => is_withheld(plan, home, line.item) and supplied(way, line.item) < needs[line.item]
+  spec way = way_for(plan, home, package)
+  lines_follow_the_list(way, plan, home)
+  prove way.lines.map(line => line.item) == ordered
+  prove way.refusals() == way.lines.count(
+    line => is_withheld(plan, home, line.item) and supplied(package, line.item) < needs[line.item]
   )
-  prove quote.refusals()
-    == ordered.count(item => is_withheld(plan, home, item) and supplied(way, item) < needs[item])
+  prove way.refusals() == ordered.count(
+    item => is_withheld(plan, home, item) and supplied(package, item) < needs[item]
+  )
 }
 
-proof fn lines_follow_the_list(quote: Quote, plan: Plan, home: Home) {
-  require is_fair(quote, plan, home)
-  claim every line in quote.lines { line.is_withheld() == is_withheld(plan, home, line.item) }
-  claim every line in quote.lines {
+proof fn lines_follow_the_list(way: Way, plan: Plan, home: Home) {
+  require is_fair(way, plan, home)
+  claim every line in way.lines { line.is_withheld() == is_withheld(plan, home, line.item) }
+  claim every line in way.lines {
     if line.is_withheld() {
-      (line.extra() > 0) == (supplied(quote.package, line.item) < line.count)
+      (line.extra() > 0) == (supplied(way.package, line.item) < line.count)
     }
   }
 }
 
-pub proof fn an_estimate_is_on_sale_if_any_way_is(plan: Plan, home: Home, way: Package?) {
-  require can_buy(plan, home, way)
+pub proof fn an_estimate_is_on_sale_if_any_way_is(plan: Plan, home: Home, package: Package?) {
+  require can_buy(plan, home, package)
 
   spec chosen = estimate_for(plan, home).chosen
   claim is_on_sale(plan, home, chosen.package)
 
-  spec other = quote_for(plan, home, way)
+  spec other = way_for(plan, home, package)
   prove is_on_sale(plan, home, other.package)
   on_sale_means_no_refusals(other, plan, home)
 
@@ -84,16 +85,16 @@ pub proof fn an_estimate_is_on_sale_if_any_way_is(plan: Plan, home: Home, way: P
 pub proof fn nothing_on_sale_is_below_the_estimate(
   plan: Plan,
   home: Home,
-  way: Package?,
+  package: Package?,
   answers: Map<Entry, Cents>,
 ) {
-  require can_buy(plan, home, way)
-  claim estimate_for(plan, home).total() <= bill(quote_for(plan, home, way), answers)
+  require can_buy(plan, home, package)
+  claim estimate_for(plan, home).total() <= bill(way_for(plan, home, package), answers)
 
-  on_sale_means_no_refusals(quote_for(plan, home, way), plan, home)
-  prove quote_for(plan, home, way).refusals() == 0
-  prove estimate_for(plan, home).total() <= quote_for(plan, home, way).total()
-  bills.a_total_is_the_bill_or_below_it(quote_for(plan, home, way), answers)
+  on_sale_means_no_refusals(way_for(plan, home, package), plan, home)
+  prove way_for(plan, home, package).refusals() == 0
+  prove estimate_for(plan, home).total() <= way_for(plan, home, package).total()
+  bills.a_total_is_the_bill_or_below_it(way_for(plan, home, package), answers)
 }
 
 // The family could really have what the page gives as the most that it need pay.
@@ -115,18 +116,18 @@ pub proof fn the_sure_alternative_can_be_bought(
       plan.can_use(package) and any listed in home.packages { identical(listed, package) }
     }
 
-    prove quote_for(plan, home, sure.package) returns _
+    prove way_for(plan, home, sure.package) returns _
     prove sure.refusals() == 0
     on_sale_means_no_refusals(sure, plan, home)
     bills.a_total_is_the_bill_or_below_it(sure, answers)
   }
 }
 
-proof fn on_sale_means_no_refusals(quote: Quote, plan: Plan, home: Home) {
-  require is_fair(quote, plan, home)
-  claim is_on_sale(plan, home, quote.package) == (quote.refusals() == 0)
+proof fn on_sale_means_no_refusals(way: Way, plan: Plan, home: Home) {
+  require is_fair(way, plan, home)
+  claim is_on_sale(plan, home, way.package) == (way.refusals() == 0)
 
-  lines_follow_the_list(quote, plan, home)
+  lines_follow_the_list(way, plan, home)
 }
 
 // The page gives these items as its reason for a package, in place of a saving.

@@ -4,9 +4,9 @@ import ../estimate { Estimate, estimate_for, has_chosen_the_best }
 import ../home { Home, Package }
 import ../items { Item, Product }
 import ../plan { Plan }
-import ../quote { Line, Quote, quote_for }
 import ../ranking { standing }
 import ../verdict { badge, prospects }
+import ../way { Line, Way, way_for }
 import ./bills { are_same_needs }
 
 // `later` is `home` with picks for some of the items that had none. Its catalogs' models are the
@@ -55,14 +55,14 @@ proof fn a_pick_keeps_the_lowest_price(home: Home, later: Home, item: Item) {
       and lowest <= cents)
 }
 
-proof fn a_pick_settles_lines(plan: Plan, home: Home, later: Home, way: Package?) {
+proof fn a_pick_settles_lines(plan: Plan, home: Home, later: Home, package: Package?) {
   require has_more_picks(later, home)
-  claim are_settled(quote_for(plan, later, way).lines, quote_for(plan, home, way).lines)
+  claim are_settled(way_for(plan, later, package).lines, way_for(plan, home, package).lines)
 
   prove identical(plan.needs(later), plan.needs(home))
 
-  spec after = quote_for(plan, later, way).lines
-  spec before = quote_for(plan, home, way).lines
+  spec after = way_for(plan, later, package).lines
+  spec before = way_for(plan, home, package).lines
   prove after.size == before.size
   prove every i in 0..after.size { is_settled(after[i], before[i]) } by {
     a_pick_keeps_the_lowest_price(home, later, before[i].item)
@@ -93,20 +93,20 @@ proof fn a_settled_line_costs_no_less(after: Line, before: Line) {
   claim after.charge() >= before.charge()
 }
 
-spec fn is_no_cheaper(after: Quote, before: Quote) -> Bool {
+spec fn is_no_cheaper(after: Way, before: Way) -> Bool {
   after.package_price() + charges(after.lines) >= before.package_price() + charges(before.lines)
     and after.refusals() == before.refusals()
 }
 
-pub proof fn no_way_gets_cheaper(plan: Plan, home: Home, later: Home, way: Package?) {
+pub proof fn no_way_gets_cheaper(plan: Plan, home: Home, later: Home, package: Package?) {
   require has_more_picks(later, home)
 
-  spec before = quote_for(plan, home, way)
-  spec after = quote_for(plan, later, way)
+  spec before = way_for(plan, home, package)
+  spec after = way_for(plan, later, package)
   claim is_no_cheaper(after, before)
   claim if before.is_complete() { after.is_complete() and after.total() == before.total() }
 
-  a_pick_settles_lines(plan, home, later, way)
+  a_pick_settles_lines(plan, home, later, package)
   settling_lowers_nothing(after.lines, before.lines)
 }
 
@@ -171,8 +171,8 @@ pub proof fn a_saving_stays_true(plan: Plan, home: Home, later: Home) {
   require has_more_picks(later, home)
 
   spec before = estimate_for(plan, home)
-  spec packaged = quote_for(plan, later, before.chosen.package)
-  spec separate = quote_for(plan, later, none)
+  spec packaged = way_for(plan, later, before.chosen.package)
+  spec separate = way_for(plan, later, none)
   claim if before.saving() is some(saving) {
     if before.is_saving_exact() {
       separate.total() - packaged.total() == saving

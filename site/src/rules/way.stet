@@ -46,18 +46,16 @@ pub fn Line.is_paid_outside(self) -> Bool { @item.is_outside() or @source == :ot
 // Whether the home won't sell the item by itself. Someone else sells an outside cost.
 pub fn Line.is_withheld(self) -> Bool { @price == :not_offered and not @item.is_outside() }
 
-pub data Quote { package: Package?, lines: List<Line> }
+pub data Way { package: Package?, lines: List<Line> }
 
-pub fn Quote.package_price(self) -> Int { @package?.price else 0 }
+pub fn Way.package_price(self) -> Int { @package?.price else 0 }
 
-pub fn Quote.has_starting_package(self) -> Bool {
-  @package is some(package) and not package.is_firm
-}
+pub fn Way.has_starting_package(self) -> Bool { @package is some(package) and not package.is_firm }
 
 // If there are gaps, this is only the least that the bill could be.
-pub fn Quote.total(self) -> Int { @package_price() + @lines.sum(line => line.charge()) }
+pub fn Way.total(self) -> Int { @package_price() + @lines.sum(line => line.charge()) }
 
-pub fn Quote.open_lines(self) -> List<Line> {
+pub fn Way.open_lines(self) -> List<Line> {
   claim result
     == @lines.filter(line => line.included < line.count and line.price is not :exactly(_))
 
@@ -65,7 +63,7 @@ pub fn Quote.open_lines(self) -> List<Line> {
 }
 
 // All that has no firm price. A package that has only a starting price is one gap.
-pub fn Quote.gaps(self) -> List<Entry> {
+pub fn Way.gaps(self) -> List<Entry> {
   unpriced = @open_lines().map(line => Entry.item(line.item))
   if @package is some(package) and not package.is_firm {
     [Entry.package(package.name)] + unpriced
@@ -74,28 +72,27 @@ pub fn Quote.gaps(self) -> List<Entry> {
   }
 }
 
-pub proof fn the_gaps_are_all_that_is_open(quote: Quote) {
-  claim quote.gaps().size
-    == quote.open_lines().size + if quote.has_starting_package() { 1 } else { 0 }
-  claim every line in quote.open_lines() { quote.gaps().has(:item(line.item)) }
-  claim if quote.package is some(package) {
-    quote.gaps().has(:package(package.name)) == not package.is_firm
+pub proof fn the_gaps_are_all_that_is_open(way: Way) {
+  claim way.gaps().size == way.open_lines().size + if way.has_starting_package() { 1 } else { 0 }
+  claim every line in way.open_lines() { way.gaps().has(:item(line.item)) }
+  claim if way.package is some(package) {
+    way.gaps().has(:package(package.name)) == not package.is_firm
   }
 }
 
 // How many items would have to be bought separately, wholly or in part, though they can't be.
-pub fn Quote.refusals(self) -> Int {
+pub fn Way.refusals(self) -> Int {
   @lines.count(line => line.extra() > 0 and line.is_withheld())
 }
 
 // The items that `refusals` counts.
-pub fn Quote.refused(self) -> List<Item> {
+pub fn Way.refused(self) -> List<Item> {
   claim result.size == @refusals()
 
   @lines.filter(line => line.extra() > 0 and line.is_withheld()).map(line => line.item)
 }
 
-pub fn Quote.is_complete(self) -> Bool {
+pub fn Way.is_complete(self) -> Bool {
   claim result == @gaps().is_empty()
   claim result
     == (@package?.is_firm != false
@@ -104,7 +101,7 @@ pub fn Quote.is_complete(self) -> Bool {
   not @has_starting_package() and not @lines.any(line => line.is_gap())
 }
 
-pub fn Quote.line(self, item: Item) -> read Line? { @lines.first_where(line => line.item == item) }
+pub fn Way.line(self, item: Item) -> read Line? { @lines.first_where(line => line.item == item) }
 
 // Every need has a line with its full count, and there's no other line, nor two for one item.
 pub spec fn covers(lines: [Line], needs: Map<Item, Count>) -> Bool {
@@ -119,17 +116,17 @@ pub spec fn covers(lines: [Line], needs: Map<Item, Count>) -> Bool {
 
 // A line is charged only for the number that's needed beyond what the package has, and has the
 // allowance for its own item.
-pub spec fn charges_only_extras(quote: Quote, plan: Plan, home: Home) -> Bool {
-  every line in quote.lines {
-    line.extra() == max(0, line.count - coverage.supplied(plan, home, quote.package, line.item))
-      and line.allowance == coverage.allowance(plan, home, quote.package, line.item)
+pub spec fn charges_only_extras(way: Way, plan: Plan, home: Home) -> Bool {
+  every line in way.lines {
+    line.extra() == max(0, line.count - coverage.supplied(plan, home, way.package, line.item))
+      and line.allowance == coverage.allowance(plan, home, way.package, line.item)
   }
 }
 
-pub spec fn is_fair(quote: Quote, plan: Plan, home: Home) -> Bool {
-  covers(quote.lines, plan.needs(home))
-    and charges_only_extras(quote, plan, home)
-    and every line in quote.lines {
+pub spec fn is_fair(way: Way, plan: Plan, home: Home) -> Bool {
+  covers(way.lines, plan.needs(home))
+    and charges_only_extras(way, plan, home)
+    and every line in way.lines {
       line.price == plan.price_at(home, line.item)
         and line.source == source_of(plan, home, line.item)
         and line.is_for_viewing == (line.item == items.embalming and not plan.wishes.has(line.item))
@@ -141,7 +138,7 @@ fn source_of(plan: Plan, home: Home, item: Item) -> Source {
   if home.picked(item) is some(model) { :model(model.name) } else { :list }
 }
 
-pub fn quote_for(plan: Plan, home: Home, package: read Package?) -> Quote {
+pub fn way_for(plan: Plan, home: Home, package: read Package?) -> Way {
   claim result.package == package and is_fair(result, plan, home)
 
   needs = plan.needs(home)
@@ -155,5 +152,5 @@ pub fn quote_for(plan: Plan, home: Home, package: read Package?) -> Quote {
     is_for_viewing: item == items.embalming and plan.adds_embalming(home),
   })
 
-  Quote { package, lines }
+  Way { package, lines }
 }
