@@ -4,9 +4,9 @@ import ../rules/verdict { verdict }
 import ../store
 import ./cards { Cards }
 import ./itemized_table { ItemizedTable }
-import ./options_list { OptionsList }
 import ./picks { Picks }
 import ./questions_panel { QuestionsPanel }
+import ./ways_list { WaysList }
 
 pub view CompareScreen() {
   live summary = verdict(store.estimates)
@@ -32,7 +32,7 @@ pub view CompareScreen() {
       </p>
       <div class="per-home">
         for estimate in store.estimates key estimate.home.id {
-          <div class="panel"><h3>{estimate.home.name}</h3><OptionsList estimate={estimate}/></div>
+          <div class="panel"><h3>{estimate.home.name}</h3><WaysList estimate={estimate}/></div>
         }
       </div>
     </section>

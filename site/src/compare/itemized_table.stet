@@ -28,9 +28,9 @@ pub view ItemizedTable(shown: [Estimate], label: Str, amount_heading: Str? = non
     view cell(row, field) {
       subject = @subjects.get(row.position) else return
       if shown.first_where(estimate => field_of(estimate) == field) is some(estimate) {
-        <Entry cell={itemized.cell(estimate.chosen, subject)}/>
+        <CellText cell={itemized.cell(estimate.chosen, subject)}/>
       } else {
-        <Entry cell={itemized.heading(subject, store.current)}/>
+        <CellText cell={itemized.heading(subject, store.current)}/>
       }
     }
   </data_table.Table>
@@ -42,7 +42,7 @@ fn home_column(estimate: Estimate, heading: Str) -> data_table.Column {
   data_table.column(field_of(estimate), heading, numeric: true, cell_class: "wrap", has_data: false)
 }
 
-view Entry(cell: Cell) {
+view CellText(cell: Cell) {
   <span class="entry">
     <span class="figure tone-{cell.tone.name}">{cell.text}</span>
     if not cell.note.is_empty() { " " <small>{cell.note}</small> }

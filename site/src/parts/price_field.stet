@@ -7,7 +7,7 @@ pub view PriceField(
   label: Str,
   price: Price,
   blank: Str,
-  can_be_refused: Bool = true,
+  can_be_not_offered: Bool = true,
   on.change: Price,
   ...input,
 ) {
@@ -30,7 +30,7 @@ pub view PriceField(
     <AmountField
       label={label}
       saved={price.amount()}
-      understand={typed => read_allowed(typed, can_be_refused)}
+      understand={typed => read_allowed(typed, can_be_not_offered)}
       advice="Write it like 395 or 995-4,500."
       unread={edit @unread}
       on.change={enter(value)}
@@ -44,7 +44,7 @@ pub view PriceField(
       >
         if price.amount() is none {
           <option value="unlisted">{blank}</option>
-          if can_be_refused {
+          if can_be_not_offered {
             <option value="not_offered">"Not offered"</option>
           }
         } else {
@@ -56,9 +56,9 @@ pub view PriceField(
   </div>
 }
 
-fn read_allowed(typed: Str, can_be_refused: Bool) -> Price? {
+fn read_allowed(typed: Str, can_be_not_offered: Bool) -> Price? {
   price = try read_price(typed)
-  if price == :not_offered and not can_be_refused { none } else { price }
+  if price == :not_offered and not can_be_not_offered { none } else { price }
 }
 
 type Kind = firm | starting | unlisted | not_offered

@@ -1,6 +1,6 @@
 import locale
 import ../compare/itemized_table { ItemizedTable }
-import ../compare/options_list { OptionsList }
+import ../compare/ways_list { WaysList }
 import ../rules/card_notes
 import ../rules/estimate { Estimate }
 import ../rules/questions
@@ -35,7 +35,7 @@ pub view HomeSheet(estimate: Estimate) {
         <p>{card_notes.method(estimate)}</p>
         for text in card_notes.unused_texts(estimate.chosen) { <p>{text}</p> }
         if card_notes.ceiling_text(estimate) is some(text) { <p>{text}</p> }
-        <OptionsList estimate={estimate}/>
+        <WaysList estimate={estimate}/>
       </div>
     </div>
     <h3>"Questions to ask"</h3>

@@ -1,7 +1,7 @@
 import ./estimate { estimate_for }
 import ./helpers { home_with, package_of, wishing }
 import ./items { Standard }
-import ./options { options }
+import ./way_rows { way_rows }
 
 fn method_with_set_at(amount: Int) -> Text {
   set = package_of("Set", amount, [(:basic_services, 1), (:urn, 1)])
@@ -36,7 +36,7 @@ test "a package that might cost more isn't chosen, but is offered as a ceiling" 
   home = home_with("Ash", [(:basic_services, 900), (:hearse, 300)], packages)
   plan = wishing([(:urn, 1), (:hearse, 1)])
   estimate = estimate_for(plan, home)
-  expect options(plan, estimate).map(option => (option.total, option.is_chosen))
+  expect way_rows(plan, estimate).map(row => (row.total, row.is_chosen))
     == [("at least $1,200", true), ("$3,000", false), ("$1,400", false)]
   expect ceiling_text(estimate)
     == "With the “Set” package everything has a price, so you needn’t pay over $1,400."

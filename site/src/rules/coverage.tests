@@ -2,8 +2,8 @@ import ./card_notes { method }
 import ./estimate { Estimate, estimate_for }
 import ./helpers { home_with, package_of, wishing }
 import ./items { Product }
-import ./options { options }
 import ./price { Price }
+import ./way_rows { way_rows }
 
 const urn_and_hearse = wishing([(:urn, 1), (:hearse, 1)])
 
@@ -20,7 +20,7 @@ fn urn_at(price: Price) -> Estimate {
 test "what's left of an allowance pays for nothing else" {
   expect urn_at(:exactly(15_000)).total() == 140_000
   expect urn_at(:exactly(25_000)).total() == 145_000
-  expect options(urn_and_hearse, urn_at(:exactly(15_000)))[1].notes.last()
+  expect way_rows(urn_and_hearse, urn_at(:exactly(15_000)))[1].notes.last()
     == "You didn’t ask for: Casket."
 }
 

@@ -56,7 +56,7 @@ test "a package that fills a gap is chosen only if it can't be the dearer" {
 
 // With so few items and amounts, wishes, prices and packages often overlap and tie.
 type Few = Int where 0 <= it <= 3
-type Listing = firm(Few) | from(Few) | blank | refused
+type Listing = firm(Few) | from(Few) | blank | not_offered
 data Row { wanted: Few, listing: Listing, in_first: Few, in_second: Few }
 
 const model_items: [Standard] = [:basic_services, :viewing, :limousine, :urn, :certificates]
@@ -75,7 +75,7 @@ fn model_cost(
     for _ in allowance(row)..wanted {
       if row.listing is :firm(amount) | :from(amount) { cost += amount }
       if row.listing is not :firm(_) { unpriced.add(position) }
-      if row.listing == :refused and model_items[position] != :certificates {
+      if row.listing == :not_offered and model_items[position] != :certificates {
         refused.add(position)
       }
     }
@@ -105,7 +105,7 @@ test "an estimate agrees with buying one unit at a time" (
       :firm(amount) => Price.exactly(amount)
       :from(amount) => Price.starting_at(amount)
       :blank => Price.unlisted
-      :refused => Price.not_offered
+      :not_offered => Price.not_offered
     }
   }
 
@@ -124,7 +124,7 @@ test "an estimate agrees with buying one unit at a time" (
     },
   ]
 
-  options = [
+  ways = [
     (model_cost(rows, 0, true, _ => 0), ""),
     (model_cost(rows, first * 2, are_firm[0], row => row.in_first), "First"),
     (model_cost(rows, second * 3, are_firm[1], row => row.in_second), "Second"),
@@ -134,7 +134,7 @@ test "an estimate agrees with buying one unit at a time" (
   var plan = Plan { wishes: counts_of(rows, row => row.wanted) }
   plan.outside_costs[:standard(:certificates)] = home.listed(:standard(:certificates))
 
-  ((_, cost, unpriced), name) = options.min() else panic("there are three options")
+  ((_, cost, unpriced), name) = ways.min() else panic("there are three ways")
   chosen = estimate_for(plan, home).chosen
   expect (chosen.package?.name else "", chosen.total(), chosen.gaps().size)
     == (name, cost, unpriced)

@@ -104,7 +104,7 @@ pub fn Plan.price_at(self, home: Home, item: Item) -> Price {
     result == own
   }
 
-  // A home is never said to refuse something unless its own list says so.
+  // An item is never "Not offered" unless the home's own list says so.
   claim if result == :not_offered { goes_by_list and home.prices.get(item) == :not_offered }
 
   // Nor is a price lost. Only an outside cost ever departs from what the home asks, even a "Not
@@ -125,7 +125,7 @@ pub fn Plan.price_at(self, home: Home, item: Item) -> Price {
 // cost.
 pub type Place = list(home_id: Int, entry: Entry) | all_homes(Item)
 
-// A blank is no answer. A refusal is only ever about an item, at the home that gave it.
+// A blank is no answer. "Not offered" is only ever about an item, at the home that gave it.
 pub fn Place.takes(self, answer: Price) -> Bool {
   answer.amount() is not none or (answer == :not_offered and self is :list(_, :item(_)))
 }

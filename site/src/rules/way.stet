@@ -43,9 +43,16 @@ pub fn Line.is_gap(self) -> Bool { @extra() > 0 and @price is not :exactly(_) }
 
 pub fn Line.is_paid_outside(self) -> Bool { @item.is_outside() or @source == :other_seller }
 
-// Whether the home won't sell the item by itself. Someone else sells an outside cost.
+// Three words are easy to confuse, and each is narrower than the one before.
+// - "Not offered" is a price. It's what a home's list says of an item.
+// - An item is withheld if it's not offered, and isn't an outside cost, which someone else sells.
+//   That's the same in every way of buying at the home.
+// - It's refused if it's withheld, and this way of buying leaves some of it to be bought by itself.
 pub fn Line.is_withheld(self) -> Bool { @price == :not_offered and not @item.is_outside() }
 
+fn Line.is_refused(self) -> Bool { @extra() > 0 and @is_withheld() }
+
+// With none for `package`, everything is bought separately.
 pub data Way { package: Package?, lines: List<Line> }
 
 pub fn Way.package_price(self) -> Int { @package?.price else 0 }
@@ -80,16 +87,13 @@ pub proof fn the_gaps_are_all_that_is_open(way: Way) {
   }
 }
 
-// How many items would have to be bought separately, wholly or in part, though they can't be.
-pub fn Way.refusals(self) -> Int {
-  @lines.count(line => line.extra() > 0 and line.is_withheld())
-}
+// How many items are refused.
+pub fn Way.refusals(self) -> Int { @lines.count(line => line.is_refused()) }
 
-// The items that `refusals` counts.
-pub fn Way.refused(self) -> List<Item> {
+pub fn Way.refused_items(self) -> List<Item> {
   claim result.size == @refusals()
 
-  @lines.filter(line => line.extra() > 0 and line.is_withheld()).map(line => line.item)
+  @lines.filter(line => line.is_refused()).map(line => line.item)
 }
 
 pub fn Way.is_complete(self) -> Bool {

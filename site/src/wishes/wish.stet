@@ -41,7 +41,7 @@ view Details(item: Item, count: Count) {
         label="Cost of {item.label()}"
         price={store.current.outside_cost(item)}
         blank="Not known yet"
-        can_be_refused={false}
+        can_be_not_offered={false}
         on.change={store.set_outside_cost(item, value)}
       />
     }

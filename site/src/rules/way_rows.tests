@@ -6,7 +6,7 @@ test "a starting package is named first among its way's gaps" {
   package = Package { ..package_of("Set", 500, [(:basic_services, 1)]), is_firm: false }
   home = home_with("Ash", [(:basic_services, 900), (:hearse, 300)], [package])
   plan = wishing([(:urn, 1), (:hearse, 1)])
-  expect options(plan, estimate_for(plan, home))[1].notes
+  expect way_rows(plan, estimate_for(plan, home))[1].notes
     == ["From $500, plus $300 for what it leaves out.", "No firm price for: “Set” package, Urn."]
 }
 

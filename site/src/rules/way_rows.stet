@@ -8,9 +8,9 @@ import ./verdict
 import ./way { Way }
 import ./wording
 
-pub data Option { name: Text, total: Text, notes: List<Text>, is_chosen: Bool = false }
+pub data WayRow { name: Text, total: Text, notes: List<Text>, is_chosen: Bool = false }
 
-pub fn options(plan: Plan, estimate: Estimate) -> List<Option> {
+pub fn way_rows(plan: Plan, estimate: Estimate) -> List<WayRow> {
   // Each way is described in its own row, and any other row has no figure.
   spec ways = [estimate.separately] + estimate.packages
   claim result.size >= ways.size
@@ -22,7 +22,7 @@ pub fn options(plan: Plan, estimate: Estimate) -> List<Option> {
   var all = estimate.ways().map(way => describe(way, estimate))
   for package in estimate.home.packages {
     if estimate.packages.any(way => way.package == package) { continue }
-    all.push(Option {
+    all.push(WayRow {
       name: package.name,
       total: "not available",
       notes: unmet_terms(plan, package),
@@ -44,24 +44,24 @@ fn unmet_terms(plan: Plan, package: Package) -> List<Text> {
   reasons
 }
 
-spec fn describes(option: Option, way: Way, estimate: Estimate) -> Bool {
-  option.is_chosen == (way == estimate.chosen)
-    and (if way.package is some(package) { option.name == package.name })
+spec fn describes(row: WayRow, way: Way, estimate: Estimate) -> Bool {
+  row.is_chosen == (way == estimate.chosen)
+    and (if way.package is some(package) { row.name == package.name })
     and if way.refusals() > estimate.chosen.refusals() {
-      option.total == "not available" and option.notes == [refusal_text(way)]
+      row.total == "not available" and row.notes == [refusal_text(way)]
     } else {
-      option.total == verdict.total_text(way)
+      row.total == verdict.total_text(way)
     }
 }
 
-fn describe(way: Way, estimate: Estimate) -> Option {
+fn describe(way: Way, estimate: Estimate) -> WayRow {
   claim describes(result, way, estimate)
 
   name: Text = way.package?.name else "Everything separately"
 
   // Its total leaves out what the home won't sell, so it would look like a bargain.
   if way.refusals() > estimate.chosen.refusals() {
-    return Option { name, total: "not available", notes: [refusal_text(way)] }
+    return WayRow { name, total: "not available", notes: [refusal_text(way)] }
   }
 
   var notes = List<Text>()
@@ -79,13 +79,13 @@ fn describe(way: Way, estimate: Estimate) -> Option {
   }
 
   if gaps_text(way) is some(text) { notes.push(text) }
-  Option { name, total: verdict.total_text(way), notes, is_chosen: way == estimate.chosen }
+  WayRow { name, total: verdict.total_text(way), notes, is_chosen: way == estimate.chosen }
 }
 
 fn refusal_text(way: Way) -> Text {
   claim result.starts_with("The home won’t sell ")
-  claim result.ends_with(": {wording.labels(way.refused())}.")
+  claim result.ends_with(": {wording.labels(way.refused_items())}.")
 
   what = if way.refusals() == 1 { "this by itself" } else { "these by themselves" }
-  "The home won’t sell {what}: {wording.labels(way.refused())}."
+  "The home won’t sell {what}: {wording.labels(way.refused_items())}."
 }
