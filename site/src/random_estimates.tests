@@ -1,11 +1,11 @@
 // The rules need no browser, so these try far more plans than random_plans.tests can.
-import ./model {
-  SlowWay, best_at, model_questions, random_plan_with_products, ways_at, with_embalming,
-}
 import ./rules/estimate { estimate_for }
 import ./rules/plan { Plan }
 import ./rules/questions
 import ./rules/way { Way }
+import ./slow_check {
+  SlowWay, best_at, included_product_questions, random_plan_with_products, ways_at, with_embalming,
+}
 
 const plan_count = 1500
 
@@ -18,16 +18,16 @@ fn as_slow_way(way: Way) -> SlowWay {
   }
 }
 
-test "every way of buying comes to what the model works out" {
+test "every way of buying comes to what the slow check works out" {
   set_time_limit(5m)
   for seed in 0..plan_count {
     plan = random_plan_with_products(seed)
-    expect_the_models_ways(plan)
-    expect_the_models_ways(with_embalming(plan, seed))
+    expect_slow_check_agrees(plan)
+    expect_slow_check_agrees(with_embalming(plan, seed))
   }
 }
 
-fn expect_the_models_ways(plan: Plan) {
+fn expect_slow_check_agrees(plan: Plan) {
   for home in plan.homes {
     estimate = estimate_for(plan, home)
     expect estimate.ways().map(as_slow_way) == ways_at(plan, home)
@@ -35,7 +35,7 @@ fn expect_the_models_ways(plan: Plan) {
   }
 }
 
-test "whichever model is then picked, the model's total and saving bear out the estimate" {
+test "whichever model is then picked, the slow check's total and saving bear out the estimate" {
   set_time_limit(5m)
   var has_saved_more = false
   for seed in 0..plan_count {
@@ -63,7 +63,7 @@ test "whichever model is then picked, the model's total and saving bear out the 
   expect has_saved_more
 }
 
-test "a home is asked which model its package includes just when the slow model says so" {
+test "a home is asked which model its package includes just when the slow check says so" {
   set_time_limit(5m)
   var counts = Set<Int>()
   for seed in 0..plan_count {
@@ -71,7 +71,7 @@ test "a home is asked which model its package includes just when the slow model 
     for home in plan.homes {
       asked =
         questions.to_confirm(estimate_for(plan, home)).filter(text => text.starts_with("Which"))
-      expect asked == model_questions(plan, home)
+      expect asked == included_product_questions(plan, home)
       counts.add(asked.size)
     }
   }

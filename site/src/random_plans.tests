@@ -1,11 +1,13 @@
 // No claim says what a view draws. So these open random plans, read the screens back, and compare
-// them with the model.
+// them with the slow check.
 import test_tabs { BrowserTab, css }
-import ./model { SlowWay, best_at, random_plan, random_plan_with_products, ways_at, with_embalming }
 import ./rules/home { Home }
 import ./rules/money { dollars }
 import ./rules/plan { Plan }
 import ./shown { badges, running_totals, totals, way_totals }
+import ./slow_check {
+  SlowWay, best_at, random_plan, random_plan_with_products, ways_at, with_embalming,
+}
 import ./steps { open_saved_plan }
 
 with test_tabs
@@ -57,7 +59,7 @@ fn cents_in(text: Str) -> Int {
   money.read_amount(rest.cut(' ').0) else panic("there's no amount in {text}")
 }
 
-test "the cards and the running totals show what the model works out" {
+test "the cards and the running totals show what the slow check works out" {
   set_time_limit(5m)
   var seen = Set<Text>()
   for seed in 0..plan_count {

@@ -59,11 +59,11 @@ type Few = Int where 0 <= it <= 3
 type Listing = firm(Few) | from(Few) | blank | not_offered
 data Row { wanted: Few, listing: Listing, in_first: Few, in_second: Few }
 
-const model_items: [Standard] = [:basic_services, :viewing, :limousine, :urn, :certificates]
+const few_items: [Standard] = [:basic_services, :viewing, :limousine, :urn, :certificates]
 
-// The model buys one unit at a time. It returns the number of items that the home won't sell, the
-// cost, and the number of gaps. Death certificates come from someone else.
-fn model_cost(
+// This slow check buys one unit at a time. It returns the number of items that the home won't sell,
+// the cost, and the number of gaps. Death certificates come from someone else.
+fn slow_cost(
   rows: [Row],
   package_price: Int,
   is_firm: Bool,
@@ -75,7 +75,7 @@ fn model_cost(
     for _ in allowance(row)..wanted {
       if row.listing is :firm(amount) | :from(amount) { cost += amount }
       if row.listing is not :firm(_) { unpriced.add(position) }
-      if row.listing == :not_offered and model_items[position] != :certificates {
+      if row.listing == :not_offered and few_items[position] != :certificates {
         refused.add(position)
       }
     }
@@ -87,7 +87,7 @@ fn model_cost(
 fn counts_of(rows: [Row], count: fn(Row) -> Int) -> Map<Item, Count> {
   var counts = Map<Item, Count>()
   for position, row in rows {
-    if count(row) > 0 { counts[:standard(model_items[position])] = count(row) }
+    if count(row) > 0 { counts[:standard(few_items[position])] = count(row) }
   }
 
   counts
@@ -101,7 +101,7 @@ test "an estimate agrees with buying one unit at a time" (
 ) {
   var home = Home { id: 1, name: "Ash" }
   for position, row in rows {
-    home.prices[:standard(model_items[position])] = match row.listing {
+    home.prices[:standard(few_items[position])] = match row.listing {
       :firm(amount) => Price.exactly(amount)
       :from(amount) => Price.starting_at(amount)
       :blank => Price.unlisted
@@ -125,9 +125,9 @@ test "an estimate agrees with buying one unit at a time" (
   ]
 
   ways = [
-    (model_cost(rows, 0, true, _ => 0), ""),
-    (model_cost(rows, first * 2, are_firm[0], row => row.in_first), "First"),
-    (model_cost(rows, second * 3, are_firm[1], row => row.in_second), "Second"),
+    (slow_cost(rows, 0, true, _ => 0), ""),
+    (slow_cost(rows, first * 2, are_firm[0], row => row.in_first), "First"),
+    (slow_cost(rows, second * 3, are_firm[1], row => row.in_second), "Second"),
   ]
 
   // The family has heard the same about the certificates as the home's list says.

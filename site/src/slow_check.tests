@@ -1,4 +1,4 @@
-// Random plans, and a slow model of what they come to. The model follows README.md and buys one
+// Random plans, and a slow check of what they come to. The check follows README.md and buys one
 // unit at a time. It calls none of the rules, so it can't share their mistakes.
 import random
 import ./rules/catalog { Catalog, Model }
@@ -154,8 +154,8 @@ pub fn best_at(plan: Plan, home: Home) -> SlowWay {
     else panic("buying separately is always a way")
 }
 
-// The home is asked which model its chosen package includes, in this order.
-pub fn model_questions(plan: Plan, home: Home) -> List<Text> {
+// The home is asked which casket, vault or urn its chosen package includes, in this order.
+pub fn included_product_questions(plan: Plan, home: Home) -> List<Text> {
   chosen = best_at(plan, home).name
   package = home.packages.first_where(other => other.name == chosen) else return []
   var asked = List<Text>()
