@@ -5,7 +5,7 @@ import storage
 import ./rules/catalog { Catalog }
 import ./rules/estimate { estimates_for }
 import ./rules/example { example_plan }
-import ./rules/home { Home }
+import ./rules/home { Home, Package }
 import ./rules/items { Count, Item, Product }
 import ./rules/money { Cents }
 import ./rules/plan { Plan }
@@ -74,6 +74,13 @@ pub fn change_catalog(home_id: Int, product: Product, make_change: pure fn(edit 
 pub fn add_home(name: Str, phone: Str) -> Int {
   change(plan => _ = plan.add_home(name, phone))
   @current.last_id
+}
+
+// Saving reads the newest list, where another tab may have just used the package's name. Then it
+// isn't saved, and this returns false.
+pub fn save_package(home_id: Int, package: Package, replaced: Str?) -> Bool {
+  change_home(home_id, home => home.save_package(package, replaced))
+  @current.home(home_id)?.packages.has(package) != false
 }
 
 pub fn set_price(home_id: Int, item: Item, price: Price) {

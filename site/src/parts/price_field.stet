@@ -1,4 +1,4 @@
-import ../rules/price { Price, read_price }
+import ../rules/price { Price, PriceKind, read_price }
 import ./amount_field { AmountField }
 
 // A field for one price. Beside it, a select shows how the entry was understood, and can change
@@ -21,9 +21,9 @@ pub view PriceField(
     }
   }
 
-  fn choose(kind: Kind) {
+  fn choose(kind: PriceKind) {
     @unread = none
-    on.change(with_kind(price, kind))
+    on.change(price.with_kind(kind))
   }
 
   <div class="price-field">
@@ -37,9 +37,9 @@ pub view PriceField(
       ...
     >
       <select
-        class="kind-{kind_of(price).name}"
+        class="kind-{price.kind().name}"
         aria-label="Kind of price: {label}"
-        value={kind_of(price)}
+        value={price.kind()}
         on.change={choose(value)}
       >
         if price.amount() is none {
@@ -59,24 +59,4 @@ pub view PriceField(
 fn read_allowed(typed: Str, can_be_not_offered: Bool) -> Price? {
   price = try read_price(typed)
   if price == :not_offered and not can_be_not_offered { none } else { price }
-}
-
-type Kind = firm | starting | unlisted | not_offered
-
-fn kind_of(price: Price) -> Kind {
-  match price {
-    :exactly(_) => :firm
-    :starting_at(_) => :starting
-    :unlisted => :unlisted
-    :not_offered => :not_offered
-  }
-}
-
-fn with_kind(price: Price, kind: Kind) -> Price {
-  match kind {
-    :firm => :exactly(price.least())
-    :starting => :starting_at(price.least())
-    :unlisted => :unlisted
-    :not_offered => :not_offered
-  }
 }

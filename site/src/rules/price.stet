@@ -16,6 +16,27 @@ pub fn Price.amount(self) -> Cents? {
 // The least that the item could cost.
 pub fn Price.least(self) -> Cents { @amount() else 0 }
 
+// A price's case without its amount, for a select to show and change.
+pub type PriceKind = firm | starting | unlisted | not_offered
+
+pub fn Price.kind(self) -> PriceKind {
+  match self {
+    :exactly(_) => :firm
+    :starting_at(_) => :starting
+    :unlisted => :unlisted
+    :not_offered => :not_offered
+  }
+}
+
+pub fn Price.with_kind(self, kind: PriceKind) -> Price {
+  match kind {
+    :firm => :exactly(@least())
+    :starting => :starting_at(@least())
+    :unlisted => :unlisted
+    :not_offered => :not_offered
+  }
+}
+
 // Reads what someone typed for a price. A blank means that the list doesn't say, which is never
 // taken for "free".
 pub fn read_price(typed: Str) -> Price? {
