@@ -30,7 +30,7 @@ pub view PriceField(
     <AmountField
       label={label}
       saved={price.amount()}
-      understand={typed => read_allowed(typed, can_be_not_offered)}
+      understand={if can_be_not_offered { read_price } else { read_offered }}
       advice="Write it like 395 or 995-4,500."
       unread={edit @unread}
       on.change={enter(value)}
@@ -56,7 +56,7 @@ pub view PriceField(
   </div>
 }
 
-fn read_allowed(typed: Str, can_be_not_offered: Bool) -> Price? {
+fn read_offered(typed: Str) -> Price? {
   price = try read_price(typed)
-  if price == :not_offered and not can_be_not_offered { none } else { price }
+  if price == :not_offered { none } else { price }
 }
