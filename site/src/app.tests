@@ -3,9 +3,27 @@ import test_tabs { BrowserTab, TabStorageArea, css, open_tab, role, wait }
 import ./rules/home { Home }
 import ./rules/plan { Plan }
 import ./rules/plan_file
-import ./steps { add_home, enter, open_example, open_file, save_file, tick_box }
+import ./steps { add_home, add_list, enter, open_example, open_file, save_file, tick_box }
 
 with test_tabs
+
+test "the example in README.md runs as shown" {
+  tab = open_tab("/")
+  tab.click("Start with your price lists")
+  add_list(tab, "Ash", [("Basic services fee", "2000"), ("Urn", "300")])
+  add_list(tab, "Elm", [("Basic services fee", "1900")])
+  tab.click("Wishes")
+  tab.click(tick_box("Urn"))
+  tab.click("Compare")
+  expect tab.texts(css(".verdict :is(h1, p)")) == [
+    "Ash has the only complete estimate, at $2,300.",
+    "Elm has 1 item with no firm price. It would cost less if that adds under $400 to its total.",
+  ]
+
+  tab.type("Price of Urn at Elm", "250")
+  tab.click("Save Urn at Elm")
+  expect tab.texts(css(".verdict :is(h1, p)")) == ["Elm is the cheapest, at $2,150."]
+}
 
 test "trying the example leaves the family's own lists alone" {
   tab = open_tab("/?step=lists")
