@@ -55,7 +55,7 @@ fn add_ash_package(tab: BrowserTab, name: Str, price: Str, contents: [Str]) {
 // It comes after the basic fee's, while no home uses a package.
 fn embalming_row(tab: BrowserTab) -> List<Text> { row(tab, 2) }
 
-fn asked(tab: BrowserTab, number: Int) -> List<Text> {
+fn questions_at(tab: BrowserTab, number: Int) -> List<Text> {
   tab.texts(css(".questions:nth-child({number}) form p"))
 }
 
@@ -137,7 +137,7 @@ test "a home that doesn't require it needs no price for it" {
   tab = ticked_at_ash()
   set_embalming(tab, "Elm", "")
   expect card(tab, 2) == ["Cheapest", "$3,250", no_package]
-  expect asked(tab, 2).is_empty()
+  expect questions_at(tab, 2).is_empty()
   expect embalming_row(tab) == ["Embalming", "$795 {note}", "Not required"]
 }
 
@@ -146,7 +146,7 @@ test "a home that requires it and has no price is asked, and Undo leaves the tic
   set_embalming(tab, "Ash", "")
   unpriced: List<Text> = ["Incomplete", "at least $2,850", "Lowest complete estimate", "$3,250"]
   expect standings(tab) == unpriced and embalming_row(tab)[1] == "No price {note}"
-  expect asked(tab, 1) == ["Embalming: What do you charge for this?"]
+  expect questions_at(tab, 1) == ["Embalming: What do you charge for this?"]
   enter(tab, "Price of Embalming at Ash", "795")
   expect standings(tab) == ["$395 more", "$3,645", "Cheapest", "$3,250"]
   tab.click("Undo")
@@ -159,11 +159,11 @@ test "a starting price or Not offered is a gap, as it is for a wish" {
   set_embalming(tab, "Ash", "from 795")
   expect standings(tab) == ["Incomplete", "at least $3,645", "Cheapest", "$3,250"]
   expect embalming_row(tab)[1] == "from $795 {note}"
-  expect asked(tab, 1) == ["Embalming: Prices start at $795. What is the firm price for us?"]
+  expect questions_at(tab, 1) == ["Embalming: Prices start at $795. What is the firm price for us?"]
   set_embalming(tab, "Ash", "n/a")
   expect standings(tab) == ["Incomplete", "at least $2,850", "Lowest complete estimate", "$3,250"]
   expect embalming_row(tab)[1] == "Not offered {note}"
-  expect asked(tab, 1)
+  expect questions_at(tab, 1)
     == ["Embalming: You don’t offer this by itself. Can it be arranged, and at what price?"]
 }
 
